@@ -1,0 +1,16 @@
+// Who may do what. All staff work for one advice line and share its data, so a handler only has to
+// name the lowest role that may call it.
+import json { Json }
+import server/verbs
+
+// Each role can do everything that the ones above it in this table can.
+pub table Role | level: Int {
+  adviser      | 0
+  officer      | 1
+  coordinator  | 2
+  admin        | 3
+}
+
+pub Role is Json
+
+pub type Coordinator = verbs.HasRole<Text, 2>

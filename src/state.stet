@@ -1,0 +1,46 @@
+// The stored data, and the rules that it follows. Rows are kept in memory, and each change is
+// synced to a log on disk before its response is sent.
+import server/saved_state { Tx }
+import server/store
+import ./access { Role }
+import ./places { Place }
+
+const slug_bytes = ascii_set_where(c => c is 'a'..='z' | '0'..='9' | '-' | '_')
+
+// An id that a coordinator chooses. It has no capitals, so that each id has one spelling.
+pub type Slug = Text
+  where 1 <= it.size <= 64 and it.bytes.all(byte => slug_bytes.has(byte)),
+    "must be 1 to 64 lower-case letters, digits, - or _"
+
+pub type Name = Text where it.size <= 200 and not it.is_blank(), "must be 1 to 200 bytes of text"
+
+pub data Village { name: Name, place: Place }
+
+pub type State { pub villages: store.Table<Text, Village> = store.Table() }
+pub State is store.Tables
+
+pub const database = saved_state.Database<State>.new()
+
+pub State is saved_state.Stored {
+  keeps_members = true
+
+  // This runs after every change, whichever route or job made it. If a rule is broken, nothing is
+  // saved.
+  fn rules(before: State, after: State, edit tx: Tx) {
+    // A new table won't compile until it's listed here.
+    State { villages } = after
+    is_coordinator = tx.role >= Role.coordinator.level
+
+    tx.guard_rule(
+      "only a coordinator changes a village, and nobody removes one",
+      villages.all_changes(before.villages, (id, _, _) => is_coordinator and villages.has(id)),
+    )
+
+    // This bounds the work of a scan.
+    tx.guard_rule(
+      "there are at most 100,000 villages",
+      villages.size() <= 100_000,
+      message: "There are too many villages.",
+    )
+  }
+}
