@@ -1,6 +1,7 @@
 // Who may do what. All staff work for one advice line and share its data, so a handler only has to
 // name the lowest role that may call it.
 import json { Json }
+import server/http
 import server/verbs
 
 // Each role can do everything that the ones above it in this table can.
@@ -14,3 +15,4 @@ pub table Role | level: Int {
 pub Role is Json
 
 pub type Coordinator = verbs.HasRole<Text, 2>
+pub type Admin = http.Staff<Text>

@@ -32,3 +32,41 @@ test "a village needs a login and a place on the map, and outlasts a kill" {
     expect put_village(admin, "kiptere", -0.25).status() == 200
   })
 }
+
+fn add_account(admin: TestClient, name: Str, role: Str) -> Reply {
+  body = json.object().put("name", name).put("password", "{name} password").put("role", role)
+  admin.post("/staff", body.finish())
+}
+
+test "an admin gives people their roles, and can take them away" {
+  with_server(() => {
+    admin = log_in("root")
+    path = "/staff/{add_account(admin, "amina", "adviser").text_at("id")}"
+    amina = log_in("amina")
+    expect add_account(admin, "amina", "officer").status() == 409
+    expect add_account(amina, "baraka", "admin").status() == 403
+    expect put_village(amina, "kiptere", 0.0).status() == 403
+
+    expect admin.patch(path, `{"role":"coordinator"}`).text_at("role") == "coordinator"
+    expect put_village(amina, "kiptere", 0.0).status() == 201
+    expect admin.get("/staff").text_at("items.1.role") == "coordinator"
+
+    expect admin.patch(path, `{"disabled":true}`).status() == 200
+    expect put_village(amina, "kiptere", 0.0).status() == 401
+    expect admin.patch(path, `{"disabled":false}`).status() == 200
+    expect put_village(log_in("amina"), "kiptere", 0.0).status() == 200
+  })
+}
+
+test "people can change their password, and an admin can replace a forgotten one" {
+  with_server(() => {
+    admin = log_in("root")
+    path = "/staff/{add_account(admin, "amina", "adviser").text_at("id")}"
+    change = `{"password":"amina password","new_password":"a secret of hers"}`
+    expect log_in("amina").post("/password", change).status() == 200
+    expect anonymous().post("/login", "name=amina&password=amina+password", :form).status() == 401
+
+    expect admin.patch(path, `{"password":"amina password"}`).status() == 200
+    expect log_in("amina").post("/logout", "").status() == 204
+  })
+}
