@@ -14,5 +14,6 @@ pub table Role | level: Int {
 
 pub Role is Json
 
+pub type Adviser = http.SignedIn<Text>
 pub type Coordinator = verbs.HasRole<Text, 2>
 pub type Admin = http.Staff<Text>

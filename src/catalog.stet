@@ -1,12 +1,19 @@
-// The routes for the lists that advisers choose from.
+// The routes for the lists that advisers choose from. Problems are listed too, because one pest
+// under two spellings would hide an outbreak, and count a farm twice.
 import json { Json }
 import server/http { Request, Response }
 import server/verbs { Verbs }
-import ./access { Coordinator }
+import ./access { Adviser, Coordinator }
+import ./paging { Page, Wanted }
 import ./places { Latitude, Longitude, Place }
-import ./state { database, Name, Slug, Village }
+import ./state { database, Name, Problem, Slug, Village }
 
-pub fn add_routes(edit router: http.Router<Text>) { router.write("PUT /villages/:id", put_village) }
+pub fn add_routes(edit router: http.Router<Text>) {
+  router.read("GET /villages", list_villages)
+  router.write("PUT /villages/:id", put_village)
+  router.read("GET /problems", list_problems)
+  router.write("PUT /problems/:id", put_problem)
+}
 
 data NewVillage is Json { name: Name, latitude: Latitude, longitude: Longitude }
 data VillageView is Json { id: Text, name: Text, latitude: F64, longitude: F64 }
@@ -16,6 +23,13 @@ fn village_view(id: Str, village: Village) -> VillageView {
   VillageView { id, name: village.name, latitude, longitude }
 }
 
+fn list_villages(_: Adviser, request: Request, wanted: Wanted) -> Page<VillageView> {
+  database.read(request, state => {
+    page = state.villages.all().page(wanted.from, wanted.limit, (id, row) => village_view(id, row))
+    Page { items: page.items, next: page.next }
+  })
+}
+
 fn put_village(by: Coordinator, request: Request, id: Slug, new: NewVillage) -> Response {
   place = Place { latitude: new.latitude, longitude: new.longitude }
   village = Village { name: new.name, place }
@@ -23,5 +37,24 @@ fn put_village(by: Coordinator, request: Request, id: Slug, new: NewVillage) -> 
     status: u16 = if state.villages.has(id) { 200 } else { 201 }
     state.villages.put(id, village)
     http.json_of(status, village_view(id, village))
+  })
+}
+
+data NewProblem is Json { name: Name }
+data ProblemView is Json { id: Text, name: Text }
+
+fn list_problems(_: Adviser, request: Request, wanted: Wanted) -> Page<ProblemView> {
+  database.read(request, state => {
+    rows = state.problems.all()
+    page = rows.page(wanted.from, wanted.limit, (id, row) => ProblemView { id, name: row.name })
+    Page { items: page.items, next: page.next }
+  })
+}
+
+fn put_problem(by: Coordinator, request: Request, id: Slug, new: NewProblem) -> Response {
+  database.write(request, by.caller, (state, _) => {
+    status: u16 = if state.problems.has(id) { 200 } else { 201 }
+    state.problems.put(id, Problem { name: new.name })
+    http.json_of(status, ProblemView { id, name: new.name })
   })
 }

@@ -70,3 +70,25 @@ test "people can change their password, and an admin can replace a forgotten one
     expect log_in("amina").post("/logout", "").status() == 204
   })
 }
+
+fn hire(admin: TestClient, name: Str, role: Str) -> TestClient {
+  expect add_account(admin, name, role).status() == 201
+  log_in(name)
+}
+
+test "advisers page through the villages and problems that a coordinator lists" {
+  with_server(() => {
+    admin = log_in("root")
+    (adviser, coordinator) = (hire(admin, "amina", "adviser"), hire(admin, "chege", "coordinator"))
+    for id in ["c", "a", "b"] { expect put_village(coordinator, id, 0.5).status() == 201 }
+    expect coordinator.put("/problems/armyworm", `{"name":"Armyworm"}`).status() == 201
+    expect coordinator.put("/problems/armyworm", `{"name":"Fall armyworm"}`).status() == 200
+    expect coordinator.put("/problems/aphids", `{"name":" "}`).status() == 400
+    expect adviser.put("/problems/aphids", `{"name":"Aphids"}`).status() == 403
+
+    expect adviser.get("/problems").json_at("items") == `[{"id":"armyworm","name":"Fall armyworm"}]`
+    next = adviser.get("/villages?limit=2").text_at("next")
+    expect adviser.get("/villages?from={next}").json_at("items")
+      == `[{"id":"c","name":"c","latitude":0.5,"longitude":35}]`
+  })
+}

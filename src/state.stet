@@ -15,8 +15,13 @@ pub type Slug = Text
 pub type Name = Text where it.size <= 200 and not it.is_blank(), "must be 1 to 200 bytes of text"
 
 pub data Village { name: Name, place: Place }
+pub data Problem { name: Name }
 
-pub type State { pub villages: store.Table<Text, Village> = store.Table() }
+pub type State {
+  pub villages: store.Table<Text, Village> = store.Table(),
+  pub problems: store.Table<Text, Problem> = store.Table(),
+}
+
 pub State is store.Tables
 
 pub const database = saved_state.Database<State>.new()
@@ -28,7 +33,7 @@ pub State is saved_state.Stored {
   // saved.
   fn rules(before: State, after: State, edit tx: Tx) {
     // A new table won't compile until it's listed here.
-    State { villages } = after
+    State { villages, problems } = after
     is_coordinator = tx.role >= Role.coordinator.level
 
     tx.guard_rule(
@@ -36,7 +41,18 @@ pub State is saved_state.Stored {
       villages.all_changes(before.villages, (id, _, _) => is_coordinator and villages.has(id)),
     )
 
-    // This bounds the work of a scan.
+    tx.guard_rule(
+      "only a coordinator changes a problem, and nobody removes one",
+      problems.all_changes(before.problems, (id, _, _) => is_coordinator and problems.has(id)),
+    )
+
+    // These two bound the work of a scan.
+    tx.guard_rule(
+      "there are at most 1,000 problems",
+      problems.size() <= 1_000,
+      message: "There are too many problems.",
+    )
+
     tx.guard_rule(
       "there are at most 100,000 villages",
       villages.size() <= 100_000,
