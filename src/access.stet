@@ -2,6 +2,7 @@
 // name the lowest role that may call it.
 import json { Json }
 import server/http
+import server/saved_state { Tx }
 import server/verbs
 
 // Each role can do everything that the ones above it in this table can.
@@ -17,3 +18,8 @@ pub Role is Json
 pub type Adviser = http.SignedIn<Text>
 pub type Coordinator = verbs.HasRole<Text, 2>
 pub type Admin = http.Staff<Text>
+
+// A mistaken post can be withdrawn by whoever made it, or by a coordinator.
+pub fn may_withdraw(tx: Tx, posted_by: Str) -> Bool {
+  tx.user_id == posted_by or tx.role >= Role.coordinator.level
+}

@@ -1,18 +1,29 @@
 // The routes for the lists that advisers choose from. Problems are listed too, because one pest
 // under two spellings would hide an outbreak, and count a farm twice.
+import error
 import json { Json }
 import server/http { Request, Response }
 import server/verbs { Verbs }
 import ./access { Adviser, Coordinator }
 import ./paging { Page, Wanted }
 import ./places { Latitude, Longitude, Place }
-import ./state { database, Name, Problem, Slug, Village }
+import ./state { database, Name, Problem, Slug, State, Village }
 
 pub fn add_routes(edit router: http.Router<Text>) {
   router.read("GET /villages", list_villages)
   router.write("PUT /villages/:id", put_village)
   router.read("GET /problems", list_problems)
   router.write("PUT /problems/:id", put_problem)
+}
+
+// Fails with 400 unless both are in the lists.
+pub fn check_listed(state: State, village: Str, problem: Str) {
+  if not state.villages.has(village) { fail not_listed("village") }
+  if not state.problems.has(problem) { fail not_listed("problem") }
+}
+
+fn not_listed(field: Str) -> error.Error {
+  error.with_field(error.bad_request("isn't in the list", code: "not_listed"), field)
 }
 
 data NewVillage is Json { name: Name, latitude: Latitude, longitude: Longitude }

@@ -1,6 +1,7 @@
 // These tests run the real server on a simulated network, disk and clock, which starts on
 // 2027-03-01.
 import json
+import tasks
 import server/scenarios { Reply, TestClient, anonymous, as_user, kill, start }
 
 with scenarios
@@ -90,5 +91,102 @@ test "advisers page through the villages and problems that a coordinator lists" 
     next = adviser.get("/villages?limit=2").text_at("next")
     expect adviser.get("/villages?from={next}").json_at("items")
       == `[{"id":"c","name":"c","latitude":0.5,"longitude":35}]`
+  })
+}
+
+// Lists two problems, and the villages v0 to v9, which are 4.4 km apart on a line. Returns the
+// admin.
+fn set_up_lists() -> TestClient {
+  admin = log_in("root")
+  for id in ["armyworm", "blight"] {
+    expect admin.put("/problems/{id}", json.object().put("name", id).finish()).status() < 300
+  }
+
+  for n in 0..10 {
+    expect put_village(admin, "v{n}", F64(n) * 0.04).status() < 300
+  }
+
+  admin
+}
+
+fn call(farm: Str, village: Str, problem: Str, day: Str) -> Text {
+  json.object()
+    .put("farm", farm)
+    .put("village", village)
+    .put("crop", "Maize")
+    .put("problem", problem)
+    .put("day", day)
+    .finish()
+}
+
+fn post_batch(client: TestClient, calls: [Text]) -> Reply {
+  client.post("/calls/batch", `{"calls":[` + calls.join(",") + "]}")
+}
+
+test "a call needs a farm, a listed village and problem, and a day that has come" {
+  with_server(() => {
+    adviser = hire(set_up_lists(), "amina", "adviser")
+    refusals = [
+      ("farm", call(" ", "v0", "blight", "2027-03-01")),
+      ("village", call("f", "v10", "blight", "2027-03-01")),
+      ("problem", call("f", "v0", "rust", "2027-03-01")),
+      ("day", call("f", "v0", "blight", "2027-03-02")),
+      ("day", call("f", "v0", "blight", "2027-02-29")),
+    ]
+
+    for (field, body) in refusals {
+      reply = adviser.post("/calls", body)
+      expect reply.status() == 400 and reply.text_at("field") == field
+    }
+
+    body = `{"farm":"0712 345678","village":"v0","crop":"Maize","problem":"blight"}`
+    expect adviser.post("/calls", body).text_at("day") == "2027-03-01"
+    expect adviser.get("/calls").text_at("items.0.farm") == "+254712345678"
+    expect adviser.get("/calls?day=2027-02-28").int_at("items.size") == 0
+  })
+}
+
+test "a batch is recorded whole or not at all" {
+  with_server(() => {
+    admin = set_up_lists()
+    good = call("f", "v0", "blight", "2027-03-01")
+    refused = post_batch(admin, [good, call("f", "v0", "rust", "2027-03-01")])
+    expect refused.status() == 400 and refused.text_at("field") == "calls[1].problem"
+    expect post_batch(admin, List.filled(1_001, good)).status() == 400
+    expect post_batch(admin, [good, good]).int_at("recorded") == 2
+    expect admin.get("/calls").int_at("items.size") == 2
+  })
+}
+
+test "a call is withdrawn once, by its adviser or a coordinator" {
+  with_server(() => {
+    admin = set_up_lists()
+    amina = hire(admin, "amina", "adviser")
+    path = "/calls/{amina.post("/calls", call("f", "v0", "blight", "2027-03-01")).text_at("id")}"
+    expect hire(admin, "baraka", "officer").delete(path).status() == 403
+
+    clients = [amina, hire(admin, "chege", "coordinator")]
+    statuses = simulate(only: [], () => tasks.map_index(2, n => clients[n].delete(path).status()))
+    expect statuses.sorted() == [204, 404]
+  })
+}
+
+fn post_once(client: TestClient, n: Int) -> Reply {
+  body = call("farm {n}", "v0", "blight", "2027-03-01")
+  client.with_header("idempotency-key", "key-{n}").post("/calls", body)
+}
+
+test "whatever fails, an acknowledged call is kept and a retry doesn't save it twice" {
+  with_server(() => {
+    admin = set_up_lists()
+    replies = simulate(() => tasks.map_index(3, n => post_once(admin, n)))
+
+    saved = admin.get("/calls")
+    for reply in replies {
+      if reply.end is :status(201) { expect saved.contains(reply.text_at("id")) }
+    }
+
+    expect tasks.map_index(3, n => post_once(admin, n)).all(reply => reply.status() == 201)
+    expect admin.get("/calls").int_at("items.size") == 3
   })
 }

@@ -1,5 +1,7 @@
 // The stored data, and the rules that it follows. Rows are kept in memory, and each change is
 // synced to a log on disk before its response is sent.
+import time { Date }
+import unicode
 import server/saved_state { Tx }
 import server/store
 import ./access { Role }
@@ -12,14 +14,23 @@ pub type Slug = Text
   where 1 <= it.size <= 64 and it.bytes.all(byte => slug_bytes.has(byte)),
     "must be 1 to 64 lower-case letters, digits, - or _"
 
-pub type Name = Text where it.size <= 200 and not it.is_blank(), "must be 1 to 200 bytes of text"
+pub type Name = Text
+  where it.size <= 200 and not unicode.trim(it).is_empty(), "must be 1 to 200 bytes of text"
 
 pub data Village { name: Name, place: Place }
 pub data Problem { name: Name }
 
+pub data Call { farm: Text, village: Text, crop: Text, problem: Text, day: Date, posted_by: Text }
+pub data CallIndexes { day: store.Index<Int> }
+
+pub CallIndexes is store.Indexes<Text, Call> {
+  fn add_keys(edit self, _id: Text, call: Call) { @day.add(call.day.day_number()) }
+}
+
 pub type State {
   pub villages: store.Table<Text, Village> = store.Table(),
   pub problems: store.Table<Text, Problem> = store.Table(),
+  pub calls: store.Table<Text, Call, store.InMemory, CallIndexes> = store.Table(),
 }
 
 pub State is store.Tables
@@ -33,7 +44,7 @@ pub State is saved_state.Stored {
   // saved.
   fn rules(before: State, after: State, edit tx: Tx) {
     // A new table won't compile until it's listed here.
-    State { villages, problems } = after
+    State { villages, problems, calls } = after
     is_coordinator = tx.role >= Role.coordinator.level
 
     tx.guard_rule(
@@ -44,6 +55,15 @@ pub State is saved_state.Stored {
     tx.guard_rule(
       "only a coordinator changes a problem, and nobody removes one",
       problems.all_changes(before.problems, (id, _, _) => is_coordinator and problems.has(id)),
+    )
+
+    tx.guard_rule(
+      "a call names a listed village and problem, is never edited, and is withdrawn only by right",
+      calls.all_changes(before.calls, (_, old_call, new_call) => match (old_call, new_call) {
+        (none, some(call)) => villages.has(call.village) and problems.has(call.problem)
+        (some(call), none) => access.may_withdraw(tx, call.posted_by)
+        else => old_call == new_call
+      }),
     )
 
     // These two bound the work of a scan.
