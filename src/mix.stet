@@ -1,0 +1,83 @@
+// How strongly a circle of villages suggests that one problem's share of calls has risen. In this
+// module and those that build on it, a call is one that began an episode.
+
+import arrays
+
+// One or two cases are never a cluster, however unlikely they are.
+pub const min_cases = 3
+
+// Expected cases are counted in millionths and not as floats. So a circle's total doesn't depend on
+// the order of its villages, and rounding can't make an unchanged share look like a rise.
+pub const unit = 1_000_000
+
+// `cases` is how many of the calls were about the problem.
+pub data Tally { cases: Size = 0, calls: Size = 0 } where cases <= calls
+
+pub fn Tally.plus(self, other: Tally) -> Tally {
+  Tally { cases: @cases + other.cases, calls: @calls + other.calls }
+}
+
+pub spec fn has_larger_share(part: Tally, whole: Tally) -> Bool {
+  part.cases * whole.calls > whole.cases * part.calls
+}
+
+// Returns the cases that `calls` calls would have at the share in `whole`, in millionths, rounded
+// up.
+pub fn expected_cases(calls: Size, whole: Tally) -> Size {
+  require calls <= whole.calls
+  claim result * whole.calls >= calls * whole.cases * unit
+
+  if calls == 0 { return 0 }
+  Int((i128(calls) * whole.cases * unit + whole.calls - 1) / whole.calls)
+}
+
+// The sums over some villages of their recent calls, of the calls that those are compared with
+// (which include the recent ones), and of their expected cases.
+pub data Evidence { recent: Tally = Tally {}, whole: Tally = Tally {}, expected: Size = 0 }
+
+// Returns one village's evidence. Each village is expected to keep its own share, so it makes no
+// difference which of a circle's villages call more often.
+pub fn evidence(recent: Tally, whole: Tally) -> Evidence {
+  require recent.calls <= whole.calls
+  claim if result.recent.cases * unit > result.expected { has_larger_share(recent, whole) }
+
+  // If every shuffle would give the same count, the village would only blur the others' evidence.
+  is_informative = 0 < recent.calls < whole.calls and 0 < whole.cases < whole.calls
+  if not is_informative { return Evidence {} }
+  Evidence { recent, whole, expected: expected_cases(recent.calls, whole) }
+}
+
+pub fn Evidence.plus(self, other: Evidence) -> Evidence {
+  Evidence {
+    recent: @recent.plus(other.recent),
+    whole: @whole.plus(other.whole),
+    expected: @expected + other.expected,
+  }
+}
+
+// Returns how many more cases there are than expected.
+pub fn Evidence.excess(self) -> F64 { F64(@recent.cases * unit - @expected) / F64(unit) }
+
+// Returns the recent cases, recent other calls, earlier cases and earlier other calls that there
+// would be if `cases` millionths of the cases were recent.
+fn Evidence.cells(self, cases: Int) -> [F64; 4] {
+  earlier_cases = @whole.cases * unit - cases
+  earlier_calls = (@whole.calls - @recent.calls) * unit
+  cells = [cases, @recent.calls * unit - cases, earlier_cases, earlier_calls - earlier_cases]
+  arrays.map(cells, cell => F64(cell) / F64(unit))
+}
+
+// Returns the log-likelihood ratio of the four cells, or none unless there are more cases than
+// expected.
+pub fn Evidence.score(self) -> F64? {
+  claim (result is not none) == (@recent.cases >= 3 and @recent.cases * unit > @expected)
+
+  if @recent.cases < min_cases or @recent.cases * unit <= @expected { return none }
+  (observed, expected) = (@cells(@recent.cases * unit), @cells(@expected))
+  var total = 0.0
+  for at, count in observed {
+    if count > 0.0 { total += count * (count / expected[at]).ln() }
+  }
+
+  total
+}

@@ -1,0 +1,27 @@
+fn village(cases: Size, calls: Size, earlier_cases: Size, earlier_calls: Size) -> Evidence {
+  recent = Tally { cases, calls }
+  evidence(recent, recent.plus(Tally { cases: earlier_cases, calls: earlier_calls }))
+}
+
+test "one village's score is half of its table's G statistic" {
+  // By hand: 10 ln(10/3.333) + 10 ln(10/16.667) + 10 ln(10/16.667) + 90 ln(90/83.333).
+  expect village(10, 20, 10, 100).score() is some(score) and score.to_fixed(3) == "7.696"
+  expect village(3, 3, 0, 3).score() is some(other) and other.to_fixed(3) == "4.159"
+}
+
+test "a share that's the same or lower has no score, and nor have two cases" {
+  expect village(1_000, 3_000, 1, 3).score() is none
+  expect village(5, 100, 10, 100).score() is none
+  expect village(2, 2, 0, 1_000).score() is none
+  expect village(0, 0, 0, 0).score() is none
+}
+
+test "a circle has no score when its village with the highest share merely calls more" {
+  // The circle's own share goes from 35% to 59%.
+  expect village(600, 1_000, 60, 100).plus(village(1, 10, 10, 100)).score() is none
+}
+
+test "a village with no recent calls, or no earlier ones, leaves a circle's score alone" {
+  hot = village(10, 20, 10, 100)
+  expect hot.plus(each(village(0, 0, 30, 90), village(30, 90, 0, 0))).score() == hot.score()
+}
