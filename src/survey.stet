@@ -43,90 +43,78 @@ pub spec fn has_risen(history: History, weeks: Weeks) -> Bool {
   cases * history.all_calls() > history.all_cases() * calls
 }
 
-// Calls are compared and shuffled only within a pool. A village with earlier calls is a pool by
-// itself. One without joins a pool that starts from a copy of the earlier calls of its nearest
-// neighbor that has some, so that it can be judged without changing how that neighbor is.
-pub type Survey { pub readonly histories: List<History>, pool_of: List<Size>, pools: List<Tally> }
-  claim @pool_of.size == @histories.size and @pools.size == 2 * @histories.size
-  claim every village, history in @histories {
-    if history.earlier.calls > 0 {
-      @pool_of[village] == village
-        and @pools[village].cases == history.all_cases()
-        and @pools[village].calls == history.all_calls()
-    }
-  }
+// Calls are shuffled only within a pool. A village with earlier calls hosts a pool of its own, and
+// one without joins that of its nearest neighbor that has some. `pools` is indexed by the host.
+pub type Survey { pub readonly histories: List<History>, host_of: List<Size>, pools: List<Tally> }
 
 pub fn Survey.new(take histories: List<History>, nearest: [Nearest]) -> Survey {
   require nearest.size == histories.size
   claim result.histories == histories
 
-  var pool_of: List<Size> = List.filled_by(histories.size, village => village)
-  var borrowed = histories.map(history => history.earlier)
+  var host_of = List<Size>(), pools = List.filled(histories.size, Tally {})
   for village, history in histories {
-    if history.earlier.calls > 0 or history.whole().calls == 0 { continue }
-    host = nearest[village].first_where(other => histories[other].earlier.calls > 0) else continue
-    pool_of[village] = histories.size + host
-    borrowed[host] = borrowed[host].plus(history.whole())
+    var host = village
+    if history.earlier.calls == 0 and history.whole().calls > 0 {
+      host = nearest[village].first_where(other => histories[other].earlier.calls > 0) else village
+    }
+
+    host_of.push(host)
+    pools[host] = pools[host].plus(history.whole())
   }
 
-  pools = histories.map(history => history.whole()) + borrowed
-  Survey { histories, pool_of, pools }
+  Survey { histories, host_of, pools }
 }
 
-// Returns the calls that a village's recent ones are compared with, which include them.
-pub fn Survey.pool(self, village: Size) -> Tally { @pools[@pool_of[village]] }
-
-pub fn Survey.evidence(self, village: Size, weeks: Weeks) -> Evidence {
-  require village < @histories.size
-  claim if result.recent.cases * mix.unit > result.expected {
-    has_risen(@histories[village], weeks)
-  }
-
-  mix.evidence(@histories[village].recent(weeks), @pool(village))
+// Returns the calls that a village's recent ones are compared with, which include them. `history`
+// is its real one or a shuffled one. A host isn't compared with its guests, or their calls could
+// make its own mix seem to have changed.
+pub fn Survey.compared_with(self, village: Size, history: History) -> Tally {
+  if history.earlier.calls > 0 { history.whole() } else { @pools[@host_of[village]] }
 }
 
-// Returns the villages that have any evidence, with those of one pool next to each other.
+pub fn Survey.evidence(self, village: Size, history: History, weeks: Weeks) -> Evidence {
+  claim if result.recent.cases * mix.unit > result.expected { has_risen(history, weeks) }
+
+  mix.evidence(history.recent(weeks), @compared_with(village, history))
+}
+
+// Returns the villages that can have any evidence, a pool at a time, with each pool's host last.
 pub fn Survey.informative_villages(self) -> List<Size> {
   var villages = List<Size>()
   for village, history in @histories {
-    pool = @pool(village)
+    pool = @pools[@host_of[village]]
     if 0 < pool.cases < pool.calls and history.recent(recent_weeks).calls > 0 {
       villages.push(village)
     }
   }
 
-  villages.sorted_by(village => @pool_of[village])
+  villages.sorted_by(village => (@host_of[village], village == @host_of[village]))
 }
 
-// A village's cases in its last 1, 2, 3 and 4 weeks.
-pub type Cases = [Size; recent_weeks]
-
-// Deals each pool's cases out again among its calls, and returns what each of `villages` then has.
-// Every village keeps its number of calls in each week. `villages` is `informative_villages()`.
-pub fn Survey.shuffle(self, villages: [Size], edit rng: Rng) -> List<Cases> {
-  var dealt = List<Cases>(), cases_left = 0, calls_left = 0
-  dealt.reserve(villages.size)
+// Deals each pool's cases out again among its calls, and returns the histories that `villages` then
+// have. Every village keeps its number of calls in each week. `villages` is
+// `informative_villages()`.
+pub fn Survey.shuffle(self, villages: [Size], edit rng: Rng) -> List<History> {
+  var dealt = villages.map(village => @histories[village]), cases_left = 0, calls_left = 0
   for at, village in villages {
-    if at == 0 or @pool_of[village] != @pool_of[villages[at - 1]] {
-      cases_left = @pool(village).cases
-      calls_left = @pool(village).calls
+    host = @host_of[village]
+    if at == 0 or host != @host_of[villages[at - 1]] {
+      cases_left = @pools[host].cases
+      calls_left = @pools[host].calls
     }
 
-    var cases: Cases = [0; recent_weeks], so_far = 0
-    for week, tally in @histories[village].weeks {
-      for _ in 0..tally.calls {
-        if rng.below(calls_left) < cases_left {
-          so_far += 1
-          cases_left -= 1
-        }
-
+    for edit week in dealt[at].weeks {
+      var cases = 0
+      for _ in 0..week.calls {
+        if rng.below(calls_left) < cases_left - cases { cases += 1 }
         calls_left -= 1
       }
 
-      cases[week] = so_far
+      week.cases = cases
+      cases_left -= cases
     }
 
-    dealt.push(cases)
+    if village == host { dealt[at].earlier.cases = cases_left }
   }
 
   dealt

@@ -19,22 +19,23 @@ fn sample() -> Survey {
   )
 }
 
-test "villages with no earlier calls borrow their nearest neighbor's, and leave its pool alone" {
+test "villages with no earlier calls are compared with their nearest neighbor, but not it with them" {
   survey = sample()
-  expect survey.pool(each(0, 3)) == Tally { cases: 4, calls: 20 }
-  expect survey.pool(1) == Tally { cases: 2, calls: 20 }
-  expect survey.pool(4) == Tally { cases: 3, calls: 4 }
-  expect survey.informative_villages() == [1, 4, 0, 3]
+  compared = List.filled_by(5, at => survey.compared_with(at, survey.histories[at]))
+  expect compared[each(0, 3)] == Tally { cases: 5, calls: 25 }
+  expect compared[1] == Tally { cases: 2, calls: 20 }
+  expect compared[4] == Tally { cases: 3, calls: 4 }
+  expect survey.informative_villages() == [0, 3, 1, 4]
 }
 
-test "shuffles give each village its expected cases on average, and never more than its pool has" {
+test "a shuffle keeps each pool's cases, and gives each village its share of them on average" {
   survey = sample()
   var rng = random.new(1), totals = [0; 4]
   for _ in 0..10_000 {
-    dealt = survey.shuffle([1, 4, 0, 3], edit rng)
-    expect dealt[0][0] <= 2 and dealt[1] == [3; 4] and dealt[2][0] + dealt[3][0] <= 4
-    for at, cases in dealt { totals[at] += cases[0] }
+    dealt = survey.shuffle([0, 3, 1, 4], edit rng)
+    expect dealt[..3].sum(history => history.whole().cases) == 5 and dealt[3] == survey.histories[4]
+    for at, history in dealt { totals[at] += history.weeks[0].cases }
   }
 
-  for at, expected in [5_000, 30_000, 4_000, 6_000] { expect (totals[at] - expected).abs() < 200 }
+  for at, expected in [4_000, 6_000, 10_000, 30_000] { expect (totals[at] - expected).abs() < 200 }
 }

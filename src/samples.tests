@@ -1,0 +1,36 @@
+// Made-up districts, for the tests of the search.
+import random { Rng }
+import ./mix { Tally }
+import ./places { Nearest, Place }
+import ./survey { History }
+
+// Villages 4.4 km apart on a line, with up to five in a circle.
+pub fn line(size: Size) -> List<Nearest> {
+  villages = List.filled_by(size, at => Place { latitude: F64(at) * 0.04, longitude: 35.0 })
+  places.nearest(villages, 25.0, 5)
+}
+
+fn draw(edit rng: Rng, calls: Size, share: F64) -> Tally {
+  var cases = 0
+  for _ in 0..calls { if rng.chance(share) { cases += 1 } }
+  Tally { cases, calls }
+}
+
+// A village whose calls are about the problem by chance, at `usual` before and at `recent` since.
+// Its number of calls varies widely from week to week.
+pub fn random_village(edit rng: Rng, usual: F64, recent: F64) -> History {
+  var history = History { earlier: draw(edit rng, rng.below(6).pow(2), usual) }
+  for edit week in history.weeks { week = draw(edit rng, rng.below(4).pow(2), recent) }
+  history
+}
+
+// Every village has a share of its own, which rises in one of every five.
+pub fn random_district(edit rng: Rng, size: Size) -> List<History> {
+  var histories = List<History>()
+  for _ in 0..size {
+    usual = rng.float() * 0.5
+    histories.push(random_village(edit rng, usual, if rng.chance(0.2) { 0.9 } else { usual }))
+  }
+
+  histories
+}

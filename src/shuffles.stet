@@ -1,0 +1,88 @@
+// How often chance alone gives a score. Each shuffle is searched as the real calls are, and only
+// its highest score is kept, which allows for how many circles and periods were tried.
+import arrays
+import random
+import ./mix { Evidence }
+import ./places { Nearest }
+import ./survey { recent_weeks, History, Survey }
+
+pub const count = 999
+
+// A score is unusual if at most this many shuffles match it, which is a p-value of 0.01. The usual
+// 0.05 would give a false alarm in most scans of a few dozen problems.
+pub const max_matches = 9
+
+// The highest scores of all the shuffles, from lowest to highest.
+pub type Chance { scores: List<F64> }
+
+// Returns how many shuffles scored at least as much.
+pub fn Chance.matches(self, score: F64) -> Size {
+  @scores.size - @scores.partition_point(other => other < score)
+}
+
+// Returns the highest score that isn't unusual.
+pub fn Chance.threshold(self) -> F64 { @scores[count - 1 - max_matches] }
+
+pub fn p_value(matches: Size) -> F64 { F64(matches + 1) / F64(count + 1) }
+
+// Returns none as soon as it's clear that no circle is unusual, which for most problems takes only
+// a few dozen shuffles.
+pub fn run(survey: Survey, nearest: [Nearest], seed: Int) -> Chance? {
+  search = Search(survey, nearest)
+  strongest = search.strongest(survey, search.villages.map(village => survey.histories[village]))
+  if strongest == 0.0 { return none }
+
+  var rng = random.new(seed), scores = List<F64>(), matches = 0
+  for _ in 0..count {
+    score = search.strongest(survey, survey.shuffle(search.villages, edit rng))
+    if score >= strongest { matches += 1 }
+    if matches > max_matches { return none }
+    scores.push(score)
+  }
+
+  Chance { scores: scores.sorted_by(score => score) }
+}
+
+// The circles without the villages that can't have any evidence, as positions in `villages`.
+type Search { villages: List<Size>, circles: List<List<u32>> }
+
+fn Search.new(survey: Survey, nearest: [Nearest]) -> Search {
+  villages = survey.informative_villages()
+  var positions = List<u32?>.filled(nearest.size, none), circles = List<List<u32>>()
+  for at, village in villages { positions[village] = u32(at) }
+  for around in nearest {
+    circle = around.filter_map(village => positions[village])
+    if not circle.is_empty() { circles.push(circle) }
+  }
+
+  Search { villages, circles }
+}
+
+// Returns the highest score of any circle over any period, or 0 if none has a score. `histories`
+// has one for each of `villages`. A scan spends nearly all of its time here, so it skips each
+// circle whose `spread` shows that it can't be the best.
+fn Search.strongest(self, survey: Survey, histories: [History]) -> F64 {
+  evidence = List.filled_by(histories.size, at => {
+    arrays.map([1, 2, 3, 4], weeks => survey.evidence(@villages[at], histories[at], weeks))
+  })
+
+  excesses = evidence.map(periods => arrays.map(periods, it => it.excess()))
+  spreads = evidence.map(periods => arrays.map(periods, it => it.spread()))
+  var best = 0.0
+  for circle in @circles {
+    var excess = [0.0; recent_weeks], spread = [0.0; recent_weeks]
+    for last, at in circle {
+      for period in 0..recent_weeks {
+        excess[period] += excesses[at][period]
+        spread[period] += spreads[at][period]
+        if excess[period] * excess[period].abs() <= best * spread[period] { continue }
+
+        var total = Evidence {}
+        for inside in circle[..last + 1] { total = total.plus(evidence[inside][period]) }
+        if total.score() is some(score) { best = max(best, score) }
+      }
+    }
+  }
+
+  best
+}
