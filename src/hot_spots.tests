@@ -1,0 +1,75 @@
+import random
+import ./mix { Tally }
+import ./samples
+
+// A village with 10 calls a week, of which `cases` are about the problem.
+fn steady(cases: Size) -> History {
+  History {
+    weeks: [Tally { cases, calls: 10 }; recent_weeks],
+    earlier: Tally { cases: 12 * cases, calls: 120 },
+  }
+}
+
+fn spots_in(histories: List<History>, seed: Int = 1) -> List<HotSpot> {
+  nearest = samples.line(histories.size)
+  find(Survey(histories, nearest), nearest, seed)
+}
+
+test "outbreaks are found where and when they are, strongest first" {
+  var histories = List.filled(20, steady(1))
+  histories[2].weeks[0].cases = 8
+  for village in 11..14 {
+    for week in 0..2 { histories[village].weeks[week].cases = 6 }
+  }
+
+  spots = spots_in(histories)
+  expect spots.map(spot => (spot.villages.sorted(), spot.weeks, spot.matches))
+    == [([11, 12, 13], 2, 0), ([2], 1, 0)]
+}
+
+test "a village that always has the problem isn't a hot spot, even when it calls 100 times as much" {
+  var histories = List.filled(9, steady(1))
+  histories[4] = steady(8)
+  expect spots_in(histories).is_empty()
+  histories[4].weeks[0] = Tally { cases: 800, calls: 1_000 }
+  expect spots_in(histories).is_empty()
+}
+
+test "any rise in calls that keeps each village's mix finds nothing" (
+  villages: List<(u8, [u8; 4])>,
+) {
+  histories = villages.first_items(20).map(((share, rises)) => {
+    var history = steady(share % 11)
+    for at, edit week in history.weeks {
+      week = Tally { cases: week.cases * rises[at], calls: week.calls * rises[at] }
+    }
+
+    history
+  })
+
+  expect spots_in(histories).is_empty()
+}
+
+test "a village that never called before is a hot spot only if it's unlike its neighbor" {
+  var histories: List<History> = [steady(1), steady(7), History {}]
+  histories[2].weeks[0] = Tally { cases: 70, calls: 100 }
+  expect spots_in(histories).is_empty()
+  histories[1] = steady(1)
+  expect spots_in(histories).map(spot => spot.villages) == [[2]]
+}
+
+test "a new neighbor with other problems doesn't make a village's usual mix a hot spot" {
+  var histories: List<History> = [steady(6), History {}]
+  histories[0].weeks[0] = Tally { cases: 600, calls: 1_000 }
+  histories[1].weeks[2] = Tally { calls: 1_000 }
+  expect spots_in(histories).is_empty()
+}
+
+test "hot spots are ranked and unusual, and a seed repeats them" (seed: u32) {
+  var rng = random.new(seed)
+  histories = samples.random_district(edit rng, 10)
+  spots = spots_in(histories, seed)
+  expect spots == spots_in(histories, seed)
+  expect spots.all(spot => spot.matches <= 9)
+  for at in 1..spots.size { expect spots[at - 1].score >= spots[at].score }
+}
