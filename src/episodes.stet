@@ -5,7 +5,7 @@ import time { DayNumber }
 pub const gap_days = 21
 
 // A call, with numbers in place of its names.
-pub data Heard { farm: Size, problem: Size, village: Size, day: DayNumber }
+pub data Heard { farm: Size, problem: Size, crop: Size, village: Size, day: DayNumber }
 
 spec fn repeats(later: Heard, earlier: Heard) -> Bool {
   later.farm == earlier.farm and later.problem == earlier.problem and later.day - earlier.day <= 21

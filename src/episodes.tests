@@ -1,5 +1,5 @@
 fn on_days(days: [DayNumber]) -> List<Heard> {
-  days.map(day => Heard { farm: 0, problem: 0, village: 0, day })
+  days.map(day => Heard { farm: 0, problem: 0, crop: 0, village: 0, day })
 }
 
 test "an episode ends after more than 21 days without a call" {
@@ -10,9 +10,9 @@ test "an episode ends after more than 21 days without a call" {
   expect beginnings(on_days([0, 20, 40, 60, 82])) == [true, false, false, false, true]
 }
 
-test "another farm or problem is another episode, but another village isn't" {
-  first = Heard { farm: 0, problem: 0, village: 0, day: 0 }
+test "another farm or problem is another episode, but another crop or village isn't" {
+  first = Heard { farm: 0, problem: 0, crop: 0, village: 0, day: 0 }
   expect beginnings([first, Heard { ..first, farm: 1 }]) == [true, true]
   expect beginnings([first, Heard { ..first, problem: 1 }]) == [true, true]
-  expect beginnings([first, Heard { ..first, village: 1 }]) == [true, false]
+  expect beginnings([first, Heard { ..first, crop: 1, village: 1 }]) == [true, false]
 }

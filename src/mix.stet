@@ -82,9 +82,9 @@ pub fn Evidence.score(self) -> F64? {
   total
 }
 
-// No circle scores more than its excess squared, divided by the sum of its villages' spreads. That's
-// because a score is at most Pearson's statistic, which is that with the circle's own spread, and a
-// circle's spread is at least the sum of its parts'.
+// No circle scores more than its excess squared, divided by the sum of its villages' spreads.
+// That's because a score is at most Pearson's statistic, which is that with the circle's own
+// spread, and a circle's spread is at least the sum of its parts'.
 pub fn Evidence.spread(self) -> F64 {
   cells = @cells(@expected)
   if cells.any(cell => cell == 0.0) { 0.0 } else { 1.0 / cells.sum(cell => 1.0 / cell) }

@@ -12,7 +12,10 @@ pub fn line(size: Size) -> List<Nearest> {
 
 fn draw(edit rng: Rng, calls: Size, share: F64) -> Tally {
   var cases = 0
-  for _ in 0..calls { if rng.chance(share) { cases += 1 } }
+  for _ in 0..calls {
+    if rng.chance(share) { cases += 1 }
+  }
+
   Tally { cases, calls }
 }
 

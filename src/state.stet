@@ -27,6 +27,23 @@ pub CallIndexes is store.Indexes<Text, Call> {
   fn add_keys(edit self, _id: Text, call: Call) { @day.add(call.day.day_number()) }
 }
 
+pub data VillageCount { id: Text, cases: Int, calls: Int }
+pub data CropCount { crop: Text, cases: Int }
+
+// A cluster as one scan found it. `villages` goes outward from the center, and `matches` is how
+// many shuffles scored as much.
+pub data Cluster {
+  problem: Text,
+  center: Place,
+  radius_km: F64,
+  weeks: Int,
+  expected: F64,
+  score: F64,
+  matches: Size,
+  villages: List<VillageCount>,
+  crops: List<CropCount>,
+}
+
 pub type State {
   pub villages: store.Table<Text, Village> = store.Table(),
   pub problems: store.Table<Text, Problem> = store.Table(),

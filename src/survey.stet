@@ -16,6 +16,10 @@ pub data History {
   earlier: Tally = Tally {},
 }
 
+pub fn History.in_week(self, week: Size) -> edit Tally {
+  if week < recent_weeks { @weeks[week] } else { @earlier }
+}
+
 pub fn History.recent(self, weeks: Weeks) -> Tally {
   claim result.cases == @weeks[..weeks].sum(week => week.cases)
   claim result.calls == @weeks[..weeks].sum(week => week.calls)
