@@ -19,6 +19,10 @@ pub fn add_routes(edit router: http.Router<Text>) {
 // Fails with 400 unless both are in the lists.
 pub fn check_listed(state: State, village: Str, problem: Str) {
   if not state.villages.has(village) { fail not_listed("village") }
+  check_problem(state, problem)
+}
+
+pub fn check_problem(state: State, problem: Str) {
   if not state.problems.has(problem) { fail not_listed("problem") }
 }
 

@@ -13,12 +13,18 @@ import ./access { Role }
 import ./accounts
 import ./calls
 import ./catalog
+import ./clusters
+import ./scanner
+import ./scans
 import ./state { database }
 
 fn add_routes(edit router: http.Router<Text>) {
   accounts.add_routes(edit router)
   catalog.add_routes(edit router)
   calls.add_routes(edit router)
+  scans.add_routes(edit router)
+  clusters.add_routes(edit router)
+  scanner.start(edit router)
   router.health("/healthz", () => true)
 }
 

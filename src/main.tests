@@ -2,7 +2,7 @@
 // 2027-03-01.
 import json
 import tasks
-import server/scenarios { Reply, TestClient, anonymous, as_user, kill, start }
+import server/scenarios { Reply, TestClient, anonymous, as_user, becomes_true, kill, start, wait }
 
 with scenarios
 
@@ -132,6 +132,7 @@ test "a call needs a farm, a listed village and problem, and a day that has come
       ("problem", call("f", "v0", "rust", "2027-03-01")),
       ("day", call("f", "v0", "blight", "2027-03-02")),
       ("day", call("f", "v0", "blight", "2027-02-29")),
+      ("day", call("f", "v0", "blight", "0027-03-01")),
     ]
 
     for (field, body) in refusals {
@@ -188,5 +189,86 @@ test "whatever fails, an acknowledged call is kept and a retry doesn't save it t
 
     expect tasks.map_index(3, n => post_once(admin, n)).all(reply => reply.status() == 201)
     expect admin.get("/calls").int_at("items.size") == 3
+  })
+}
+
+// Posts `count` calls, each from a farm of its own.
+fn post_calls(client: TestClient, count: Size, village: Int, problem: Str, day: Str) {
+  calls =
+    List.filled_by(count, n => call("{n} {village} {day} {problem}", "v{village}", problem, day))
+  expect post_batch(client, calls).status() == 201
+}
+
+// Gives each of `villages` a usual mix, in which armyworm is one call in ten. Returns the admin.
+fn set_up_history(villages: [Int]) -> TestClient {
+  admin = set_up_lists()
+  for village in villages {
+    post_calls(admin, 2, village, "armyworm", "2026-12-20")
+    post_calls(admin, 18, village, "blight", "2026-12-20")
+  }
+
+  admin
+}
+
+// Runs a scan, and returns its report.
+fn scan(client: TestClient, through: Str) -> Reply {
+  id = client.post("/scans", json.object().put("through", through).finish()).int_at("id")
+  expect becomes_true(1m, () => client.get("/scans/{id}").text_at("status") == "done")
+  client.get("/clusters?scan={id}")
+}
+
+test "a scan reports an outbreak, and not a busy village or a worried farm" {
+  with_server(() => {
+    admin = set_up_history([0, 4, 9])
+    expect admin.get("/clusters").status() == 409
+
+    post_calls(admin, 10, 0, "armyworm", "2027-02-27")
+    post_calls(admin, 10, 4, "armyworm", "2027-02-27")
+    post_calls(admin, 90, 4, "blight", "2027-02-27")
+    spellings = ["0712345678", "+254 712 345678"]
+    repeats = List.filled_by(20, n => call(spellings[n % 2], "v9", "armyworm", "2027-02-27"))
+    expect post_batch(admin, repeats).status() == 201
+
+    report = scan(admin, "2027-03-01")
+    expect report.json_at("scan")
+      == `{"id":1,"through":"2027-03-01","seed":1,"status":"done","calls":190,"episodes":171,"clusters":1}`
+    expect report.json_at("items.0.villages") == `[{"id":"v0","name":"v0","cases":10,"calls":10}]`
+    expect report.text_at("items.0.since") == "2027-02-23"
+    expect report.json_at("items.0.expected") == "4"
+      and report.json_at("items.0.p_value") == "0.001"
+    expect admin.get("/clusters?problem=armyworm").body == report.body
+    expect admin.get("/clusters?problem=blight").int_at("items.size") == 0
+    expect admin.get("/clusters?problem=army-worm").status() == 400
+    expect admin.get("/clusters?scan=2").status() == 404
+  })
+}
+
+test "scans go forward in time" {
+  with_server(() => {
+    admin = log_in("root")
+    statuses = ["2027-02-10", "2027-02-10", "2027-02-09", "2027-03-02", "2027-03-01"].map(day => {
+      admin.post("/scans", json.object().put("through", day).finish()).status()
+    })
+
+    expect statuses == [202, 202, 409, 400, 202]
+  })
+}
+
+test "whatever fails, scans that are asked for together each finish once, with the same clusters" {
+  with_server(() => {
+    admin = set_up_history([0])
+    post_calls(admin, 10, 0, "armyworm", "2027-02-27")
+    replies = simulate(() => {
+      asked = tasks.map_index(2, _ => admin.post("/scans", `{}`))
+      wait(2s)
+      asked
+    })
+
+    last = scan(admin, "2027-03-01")
+    expect last.int_at("scan.id") > replies.count(reply => reply.end is :status(202))
+    expect last.int_at("items.size") == 1
+    for id in 1..last.int_at("scan.id") {
+      expect admin.get("/clusters?scan={id}").json_at("items") == last.json_at("items")
+    }
   })
 }

@@ -44,24 +44,64 @@ pub data Cluster {
   crops: List<CropCount>,
 }
 
+pub data ClusterIndexes { village: store.Index<(Int, Text, Text)> }
+
+pub ClusterIndexes is store.Indexes<(Int, Int), Cluster> {
+  fn add_keys(edit self, key: (Int, Int), cluster: Cluster) {
+    // So no report can be saved in which two clusters of one problem share a village.
+    for village in cluster.villages { @village.add_unique((key.0, cluster.problem, village.id)) }
+  }
+}
+
+pub data Summary { calls: Int, episodes: Int, clusters: Int }
+pub type Status = waiting | done(Summary) | failed
+
+pub fn Status.word(self) -> Str {
+  match self {
+    :waiting => "waiting"
+    :done(_) => "done"
+    :failed => "failed"
+  }
+}
+
+pub data Scan { through: Date, seed: Int, status: Status = :waiting }
+pub data ScanIndexes { status: store.Index<Text> }
+
+pub ScanIndexes is store.Indexes<Int, Scan> {
+  fn add_keys(edit self, _number: Int, scan: Scan) { @status.add(scan.status.word()) }
+}
+
 pub type State {
   pub villages: store.Table<Text, Village> = store.Table(),
   pub problems: store.Table<Text, Problem> = store.Table(),
   pub calls: store.Table<Text, Call, store.InMemory, CallIndexes> = store.Table(),
+
+  // Scans are numbered from 1, and a sighting's key is its scan and its rank.
+  pub scans: store.Table<Int, Scan, store.InMemory, ScanIndexes> = store.Table(),
+  pub sightings: store.Table<(Int, Int), Cluster, store.InMemory, ClusterIndexes> = store.Table(),
 }
 
 pub State is store.Tables
+
+pub fn State.oldest_waiting_scan(self) -> (Int, Scan)? {
+  @scans.all_with_key(it => it.status, "waiting").limit(1).to_list().first()
+}
+
+pub fn State.latest_done_scan(self) -> Int? {
+  @scans.all_with_key(it => it.status, "done").reversed().limit(1).keys().first()
+}
 
 pub const database = saved_state.Database<State>.new()
 
 pub State is saved_state.Stored {
   keeps_members = true
+  keeps_jobs = true
 
   // This runs after every change, whichever route or job made it. If a rule is broken, nothing is
   // saved.
   fn rules(before: State, after: State, edit tx: Tx) {
     // A new table won't compile until it's listed here.
-    State { villages, problems, calls } = after
+    State { villages, problems, calls, scans, sightings } = after
     is_coordinator = tx.role >= Role.coordinator.level
 
     tx.guard_rule(
@@ -81,6 +121,25 @@ pub State is saved_state.Stored {
         (some(call), none) => access.may_withdraw(tx, call.posted_by)
         else => old_call == new_call
       }),
+    )
+
+    tx.guard_rule(
+      "a scan that has ended never changes",
+      scans.all_old_rows(before.scans, scan => scan.status is :waiting),
+    )
+
+    tx.guard_rule(
+      "a scan's clusters are saved as it ends, and never change",
+      sightings.all_changes(before.sightings, ((number, _), _, _) => {
+        before.scans.get(number)?.status is some(:waiting)
+          and scans.get(number)?.status is some(:done(_))
+      }),
+    )
+
+    tx.guard_rule(
+      "at most 100 scans wait",
+      scans.count_by(it => it.status, "waiting") <= 100,
+      message: "Too many scans are waiting.",
     )
 
     // These two bound the work of a scan.

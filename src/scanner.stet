@@ -1,0 +1,69 @@
+// Runs the scans in the background, one at a time and in the order that they were asked for.
+import cores
+import error
+import logging
+import tasks
+import time { Date }
+import server/http
+import server/jobs
+import server/saved_state { Tx }
+import ./census { Census, Findings }
+import ./state { database, Scan, State, Summary }
+
+pub const usual_seed = 1
+
+// A queue's jobs run in any order, so a job doesn't name its scan. Each runs the oldest that waits.
+data Scans {}
+Scans is jobs.Queue { name = "scans" }
+
+const one_at_a_time = jobs.Options {
+  max_concurrent: 1,
+  give_up: :not_ever,
+  try_timeout: 3h,
+  limits: tasks.Limits { cpu: :total(2h) },
+}
+
+pub fn start(edit router: http.Router<Text>) {
+  router.background(() => Scans {}.run(database, :exact, _ => run_next(), save, one_at_a_time))
+}
+
+// Adds a scan of the weeks that end on `through`, and returns its number.
+pub fn ask(edit state: State, edit tx: Tx, through: Date, seed: Int) -> Int {
+  number = state.scans.size() + 1
+  state.scans.insert(number, Scan { through, seed })
+  Scans {}.add(edit tx, "", "")
+  number
+}
+
+// `findings` is none if the scan couldn't finish.
+data Outcome { number: Int, findings: Findings? }
+
+fn run_next() -> Outcome {
+  state = database.state()
+  (number, scan) = state.oldest_waiting_scan() else panic("each job has a scan")
+
+  // A scan that runs out of memory or time is marked as failed, so that it can't hold up the rest.
+  findings = tasks.isolated(tasks.Limits { cpu: :total(1h) }, f: () => {
+    census = cores.compute(() => Frozen.of(Census(state, scan.through))) else fail interrupted()
+    cores.compute(() => census.findings(scan.seed)) else fail interrupted()
+  }) catch tasks.StopReport(report) {
+    if tasks.is_canceled() { fail interrupted() }
+    logging.error("a scan failed", [("scan", "{number}"), ("reason", "{report}")])
+    return Outcome { number, findings: none }
+  }
+
+  Outcome { number, findings }
+}
+
+fn interrupted() -> error.Error { error.unavailable("the scan was interrupted") }
+
+fn save(edit state: State, edit _tx: Tx, _job: Text, outcome: Outcome) {
+  var scan = state.scans.get(outcome.number) else panic("scans aren't removed")
+  scan.status = :failed
+  if outcome.findings is some(Findings { calls, episodes, clusters }) {
+    scan.status = :done(Summary { calls, episodes, clusters: clusters.size })
+    for at, cluster in clusters { state.sightings.insert((outcome.number, at + 1), cluster) }
+  }
+
+  state.scans.put(outcome.number, scan)
+}
