@@ -9,16 +9,22 @@ import ./catalog
 import ./paging { PageSize }
 import ./scans { ScanView }
 import ./shuffles
-import ./state { database, Cluster, Scan, Slug, State }
+import ./state { database, Sighting, Slug, State, Track }
 
-pub fn add_routes(edit router: http.Router<Text>) { router.read("GET /clusters", list) }
+pub fn add_routes(edit router: http.Router<Text>) {
+  router.read("GET /clusters", list)
+  router.read("GET /clusters/:id", show)
+}
 
 data VillageView { id: Text, name: Text, cases: Int, calls: Int }
 data CropView { crop: Text, cases: Int }
 
 data ClusterView {
+  id: Int,
+  scan: Int,
   rank: Int,
   problem: Text,
+  first_seen: Date,
   since: Date,
   through: Date,
   cases: Int,
@@ -35,10 +41,16 @@ data ClusterView {
 
 fn to_hundredths(number: F64) -> F64 { (number * 100.0).round() / 100.0 }
 
-fn view(state: State, scan: Scan, rank: Int, cluster: Cluster) -> ClusterView {
+fn view(state: State, key: (Int, Int), sighting: Sighting) -> ClusterView {
+  Sighting { number, cluster } = sighting
+  scan = state.scans.get(key.0) else panic("scans aren't removed")
+  track = state.tracks.get(number) else panic("tracks aren't removed")
   ClusterView {
-    rank,
+    id: number,
+    scan: key.0,
+    rank: key.1,
     problem: cluster.problem,
+    first_seen: track.first_seen,
     since: scan.through.plus_days(1 - 7 * cluster.weeks) else panic("a scan's day is after year 0"),
     through: scan.through,
     cases: cluster.villages.sum(it => it.cases),
@@ -71,9 +83,9 @@ fn list(_: Coordinator, request: Request, wanted: Wanted) -> Report {
     if wanted.problem is some(problem) { catalog.check_problem(state, problem) }
 
     rows = state.sightings.all().under(number)
-    page = rows.page(wanted.from, wanted.limit, ((_, rank), cluster) => {
-      if wanted.problem is some(problem) and cluster.problem != problem { return none }
-      view(state, scan, rank, cluster)
+    page = rows.page(wanted.from, wanted.limit, (key, sighting) => {
+      if wanted.problem is some(problem) and sighting.cluster.problem != problem { return none }
+      view(state, key, sighting)
     })
 
     Report { scan: scans.view(number, scan), items: page.items, next: page.next }
@@ -82,4 +94,32 @@ fn list(_: Coordinator, request: Request, wanted: Wanted) -> Report {
 
 fn not_done() -> error.Error {
   error.conflict("there's no finished scan to show", code: "not_done")
+}
+
+type Activity = active | faded | merged
+
+// `items` is the cluster as each scan found it, newest first.
+data Story {
+  id: Int,
+  status: Activity,
+  first_seen: Date,
+  last_seen: Date,
+  merged_into: Int?,
+  items: List<ClusterView>,
+  next: Text?,
+}
+
+Story is Json { writes_null = true }
+
+fn show(_: Coordinator, request: Request, id: Int, wanted: paging.Wanted) -> Story {
+  database.read(request, state => {
+    Track { first_seen, last_seen, last_sighting, merged_into } = error.found(state.tracks.get(id))
+    var status = Activity.faded
+    if state.latest_done_scan() == last_sighting.0 { status = :active }
+    if merged_into is not none { status = :merged }
+
+    rows = state.sightings.all_by(it => it.number).under(id).reversed()
+    page = rows.page(wanted.from, wanted.limit, (key, sighting) => view(state, key, sighting))
+    Story { id, status, first_seen, last_seen, merged_into, items: page.items, next: page.next }
+  })
 }

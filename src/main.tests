@@ -2,7 +2,9 @@
 // 2027-03-01.
 import json
 import tasks
-import server/scenarios { Reply, TestClient, anonymous, as_user, becomes_true, kill, start, wait }
+import server/scenarios {
+  Reply, TestClient, anonymous, as_user, becomes_true, kill, power_loss, start, wait,
+}
 
 with scenarios
 
@@ -268,7 +270,73 @@ test "whatever fails, scans that are asked for together each finish once, with t
     expect last.int_at("scan.id") > replies.count(reply => reply.end is :status(202))
     expect last.int_at("items.size") == 1
     for id in 1..last.int_at("scan.id") {
-      expect admin.get("/clusters?scan={id}").json_at("items") == last.json_at("items")
+      expect admin.get("/clusters?scan={id}").json_at("items")
+        == last.json_at("items").replace(`"scan":` + last.json_at("scan.id"), `"scan":` + "{id}")
     }
+  })
+}
+
+// Describes each of a report's clusters by its number, its problem and its villages that have
+// cases.
+fn outline(report: Reply) -> List<Text> {
+  json.parse(report.body).at("items").items().map(cluster => {
+    villages = cluster.at("villages").items().filter(village => village.at("cases").int() > 0)
+    ids = villages.map(village => village.at("id").text()).sorted()
+    "{cluster.at("id").int()} {cluster.at("problem").text()} {ids.join(" ")}"
+  })
+}
+
+test "a cluster keeps its number as it grows and moves, even across a restart" {
+  with_server(() => {
+    admin = set_up_history([0, 1, 3, 9])
+    expect put_village(admin, "v9", 2.0).status() == 200
+    post_calls(admin, 10, 0, "armyworm", "2027-01-20")
+    expect outline(scan(admin, "2027-01-21")) == ["1 armyworm v0"]
+
+    post_calls(admin, 10, 1, "armyworm", "2027-01-22")
+    expect outline(scan(admin, "2027-01-23")) == ["1 armyworm v0 v1"]
+
+    power_loss()
+    start([])
+    post_calls(admin, 10, 3, "armyworm", "2027-02-19")
+    post_calls(admin, 30, 9, "armyworm", "2027-02-19")
+    expect outline(scan(admin, "2027-02-20")) == ["2 armyworm v9", "1 armyworm v3"]
+
+    story = admin.get("/clusters/1")
+    expect story.text_at("status") == "active" and story.text_at("first_seen") == "2027-01-21"
+    expect outline(story) == ["1 armyworm v3", "1 armyworm v0 v1", "1 armyworm v0"]
+    expect admin.get("/clusters/3").status() == 404
+  })
+}
+
+test "a cluster that merges says into which" {
+  with_server(() => {
+    admin = set_up_history([0, 4, 9])
+    post_calls(admin, 12, 0, "armyworm", "2027-02-20")
+    post_calls(admin, 10, 9, "armyworm", "2027-02-20")
+    expect put_village(admin, "v9", 2.0).status() == 200
+    expect outline(scan(admin, "2027-02-21")) == ["1 armyworm v0", "2 armyworm v9"]
+
+    expect put_village(admin, "v9", 0.01).status() == 200
+    expect outline(scan(admin, "2027-02-22")) == ["1 armyworm v0 v9"]
+    story = admin.get("/clusters/2")
+    expect story.text_at("status") == "merged" and story.int_at("merged_into") == 1
+  })
+}
+
+test "a cluster that fades keeps its number for 28 days, and only for its own problem" {
+  (problem, day, number) =
+    each(("armyworm", "2027-02-18", 1), ("armyworm", "2027-02-19", 2), ("rust", "2027-02-18", 2))
+
+  with_server(() => {
+    admin = set_up_history([0])
+    expect admin.put("/problems/rust", `{"name":"Rust"}`).status() == 201
+    post_calls(admin, 10, 0, "armyworm", "2027-01-01")
+    expect outline(scan(admin, "2027-01-21")) == ["1 armyworm v0"]
+    expect outline(scan(admin, "2027-02-01")).is_empty()
+    expect admin.get("/clusters/1").text_at("status") == "faded"
+
+    post_calls(admin, 30, 0, problem, day)
+    expect outline(scan(admin, day)) == ["{number} {problem} v0"]
   })
 }

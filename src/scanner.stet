@@ -8,6 +8,7 @@ import server/http
 import server/jobs
 import server/saved_state { Tx }
 import ./census { Census, Findings }
+import ./identities { Memory, Report }
 import ./state { database, Scan, State, Summary }
 
 pub const usual_seed = 1
@@ -35,24 +36,29 @@ pub fn ask(edit state: State, edit tx: Tx, through: Date, seed: Int) -> Int {
   number
 }
 
-// `findings` is none if the scan couldn't finish.
-data Outcome { number: Int, findings: Findings? }
+// `result` is none if the scan couldn't finish.
+data Outcome { number: Int, result: (Summary, Report)? }
 
 fn run_next() -> Outcome {
   state = database.state()
   (number, scan) = state.oldest_waiting_scan() else panic("each job has a scan")
 
   // A scan that runs out of memory or time is marked as failed, so that it can't hold up the rest.
-  findings = tasks.isolated(tasks.Limits { cpu: :total(1h) }, f: () => {
+  result = tasks.isolated(tasks.Limits { cpu: :total(1h) }, f: () => {
+    // Only scans edit the tracks, so what's remembered now still holds when this one is saved.
+    memory = cores.compute(() => Memory(state, scan.through)) else fail interrupted()
     census = cores.compute(() => Frozen.of(Census(state, scan.through))) else fail interrupted()
-    cores.compute(() => census.findings(scan.seed)) else fail interrupted()
+    cores.compute(() => {
+      Findings { calls, episodes, clusters } = census.findings(scan.seed)
+      (Summary { calls, episodes, clusters: clusters.size }, memory.identify(clusters))
+    }) else fail interrupted()
   }) catch tasks.StopReport(report) {
     if tasks.is_canceled() { fail interrupted() }
     logging.error("a scan failed", [("scan", "{number}"), ("reason", "{report}")])
-    return Outcome { number, findings: none }
+    return Outcome { number, result: none }
   }
 
-  Outcome { number, findings }
+  Outcome { number, result }
 }
 
 fn interrupted() -> error.Error { error.unavailable("the scan was interrupted") }
@@ -60,9 +66,9 @@ fn interrupted() -> error.Error { error.unavailable("the scan was interrupted") 
 fn save(edit state: State, edit _tx: Tx, _job: Text, outcome: Outcome) {
   var scan = state.scans.get(outcome.number) else panic("scans aren't removed")
   scan.status = :failed
-  if outcome.findings is some(Findings { calls, episodes, clusters }) {
-    scan.status = :done(Summary { calls, episodes, clusters: clusters.size })
-    for at, cluster in clusters { state.sightings.insert((outcome.number, at + 1), cluster) }
+  if outcome.result is some((summary, report)) {
+    scan.status = :done(summary)
+    report.save(edit state, outcome.number, scan.through)
   }
 
   state.scans.put(outcome.number, scan)

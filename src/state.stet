@@ -44,12 +44,37 @@ pub data Cluster {
   crops: List<CropCount>,
 }
 
-pub data ClusterIndexes { village: store.Index<(Int, Text, Text)> }
+pub data Sighting { number: Int, cluster: Cluster }
 
-pub ClusterIndexes is store.Indexes<(Int, Int), Cluster> {
-  fn add_keys(edit self, key: (Int, Int), cluster: Cluster) {
-    // So no report can be saved in which two clusters of one problem share a village.
-    for village in cluster.villages { @village.add_unique((key.0, cluster.problem, village.id)) }
+pub data SightingIndexes {
+  village: store.Index<(Int, Text, Text)>,
+  number: store.Index<(Int, Int)>,
+}
+
+// These keys are unique, so no report can be saved in which two clusters of one problem share a
+// village, or two clusters have one number.
+pub SightingIndexes is store.Indexes<(Int, Int), Sighting> {
+  fn add_keys(edit self, key: (Int, Int), sighting: Sighting) {
+    (scan, cluster) = (key.0, sighting.cluster)
+    for village in cluster.villages { @village.add_unique((scan, cluster.problem, village.id)) }
+    @number.add_unique((sighting.number, scan))
+  }
+}
+
+// A cluster's life over all of the scans.
+pub data Track {
+  first_seen: Date,
+  last_seen: Date,
+  last_sighting: (Int, Int),
+  merged_into: Int? = none,
+}
+
+// A cluster that has merged into another can't come back, so it's left out.
+pub data TrackIndexes { last_seen: store.Index<Int> }
+
+pub TrackIndexes is store.Indexes<Int, Track> {
+  fn add_keys(edit self, _number: Int, track: Track) {
+    if track.merged_into is none { @last_seen.add(track.last_seen.day_number()) }
   }
 }
 
@@ -76,9 +101,10 @@ pub type State {
   pub problems: store.Table<Text, Problem> = store.Table(),
   pub calls: store.Table<Text, Call, store.InMemory, CallIndexes> = store.Table(),
 
-  // Scans are numbered from 1, and a sighting's key is its scan and its rank.
+  // Scans and tracks are numbered from 1, and a sighting's key is its scan and its rank.
   pub scans: store.Table<Int, Scan, store.InMemory, ScanIndexes> = store.Table(),
-  pub sightings: store.Table<(Int, Int), Cluster, store.InMemory, ClusterIndexes> = store.Table(),
+  pub sightings: store.Table<(Int, Int), Sighting, store.InMemory, SightingIndexes> = store.Table(),
+  pub tracks: store.Table<Int, Track, store.InMemory, TrackIndexes> = store.Table(),
 }
 
 pub State is store.Tables
@@ -101,7 +127,7 @@ pub State is saved_state.Stored {
   // saved.
   fn rules(before: State, after: State, edit tx: Tx) {
     // A new table won't compile until it's listed here.
-    State { villages, problems, calls, scans, sightings } = after
+    State { villages, problems, calls, scans, sightings, tracks } = after
     is_coordinator = tx.role >= Role.coordinator.level
 
     tx.guard_rule(
@@ -133,6 +159,13 @@ pub State is saved_state.Stored {
       sightings.all_changes(before.sightings, ((number, _), _, _) => {
         before.scans.get(number)?.status is some(:waiting)
           and scans.get(number)?.status is some(:done(_))
+      }),
+    )
+
+    tx.guard_rule(
+      "a cluster's number is never freed, and one that has merged stays so",
+      tracks.all_changes(before.tracks, (number, old_track, _) => {
+        tracks.has(number) and old_track?.merged_into is none
       }),
     )
 
