@@ -19,5 +19,5 @@
 3. Clusters that are reported together for one pest share no village.
 4. A cluster keeps its number as it grows or moves, and no two clusters in a report have one number.
 5. The same calls and the same seed give the same clusters.
-6. A call that was acknowledged is never lost, and a finished report never changes.
+6. A call that was acknowledged is never lost, and what a finished scan found never changes.
 7. Only the advice line's staff can see or post anything, and only as their role allows.

@@ -16,6 +16,7 @@ pub table Role | level: Int {
 pub Role is Json
 
 pub type Adviser = http.SignedIn<Text>
+pub type Officer = verbs.HasRole<Text, 1>
 pub type Coordinator = verbs.HasRole<Text, 2>
 pub type Admin = http.Staff<Text>
 

@@ -6,6 +6,7 @@ import server/http { Request }
 import server/verbs { Verbs }
 import ./access { Coordinator }
 import ./catalog
+import ./confirmations
 import ./paging { PageSize }
 import ./scans { ScanView }
 import ./shuffles
@@ -16,7 +17,7 @@ pub fn add_routes(edit router: http.Router<Text>) {
   router.read("GET /clusters/:id", show)
 }
 
-data VillageView { id: Text, name: Text, cases: Int, calls: Int }
+data VillageView { id: Text, name: Text, cases: Int, calls: Int, confirmed: Int, not_found: Int }
 data CropView { crop: Text, cases: Int }
 
 data ClusterView {
@@ -32,6 +33,8 @@ data ClusterView {
   calls: Int,
   score: F64,
   p_value: F64,
+  confirmed: Int,
+  not_found: Int,
   latitude: F64,
   longitude: F64,
   radius_km: F64,
@@ -45,6 +48,27 @@ fn view(state: State, key: (Int, Int), sighting: Sighting) -> ClusterView {
   Sighting { number, cluster } = sighting
   scan = state.scans.get(key.0) else panic("scans aren't removed")
   track = state.tracks.get(number) else panic("tracks aren't removed")
+  villages = cluster.villages.map(it => VillageView {
+    id: it.id,
+    name: state.villages.get(it.id)?.name else panic("villages aren't removed"),
+    cases: it.cases,
+    calls: it.calls,
+    confirmed: confirmations.count(
+      state,
+      cluster.problem,
+      it.id,
+      found: true,
+      scan_day: scan.through,
+    ),
+    not_found: confirmations.count(
+      state,
+      cluster.problem,
+      it.id,
+      found: false,
+      scan_day: scan.through,
+    ),
+  })
+
   ClusterView {
     id: number,
     scan: key.0,
@@ -58,13 +82,12 @@ fn view(state: State, key: (Int, Int), sighting: Sighting) -> ClusterView {
     calls: cluster.villages.sum(it => it.calls),
     score: to_hundredths(cluster.score),
     p_value: shuffles.p_value(cluster.matches),
+    confirmed: villages.sum(it => it.confirmed),
+    not_found: villages.sum(it => it.not_found),
     latitude: cluster.center.latitude,
     longitude: cluster.center.longitude,
     radius_km: to_hundredths(cluster.radius_km),
-    villages: cluster.villages.map(it => {
-      village = state.villages.get(it.id) else panic("villages aren't removed")
-      VillageView { id: it.id, name: village.name, cases: it.cases, calls: it.calls }
-    }),
+    villages,
     crops: cluster.crops.map(it => CropView { crop: it.crop, cases: it.cases }),
   }
 }

@@ -14,6 +14,7 @@ import ./accounts
 import ./calls
 import ./catalog
 import ./clusters
+import ./confirmations
 import ./scanner
 import ./scans
 import ./state { database }
@@ -22,6 +23,7 @@ fn add_routes(edit router: http.Router<Text>) {
   accounts.add_routes(edit router)
   catalog.add_routes(edit router)
   calls.add_routes(edit router)
+  confirmations.add_routes(edit router)
   scans.add_routes(edit router)
   clusters.add_routes(edit router)
   scanner.start(edit router)

@@ -234,7 +234,8 @@ test "a scan reports an outbreak, and not a busy village or a worried farm" {
     report = scan(admin, "2027-03-01")
     expect report.json_at("scan")
       == `{"id":1,"through":"2027-03-01","seed":1,"status":"done","calls":190,"episodes":171,"clusters":1}`
-    expect report.json_at("items.0.villages") == `[{"id":"v0","name":"v0","cases":10,"calls":10}]`
+    expect report.json_at("items.0.villages")
+      == `[{"id":"v0","name":"v0","cases":10,"calls":10,"confirmed":0,"not_found":0}]`
     expect report.text_at("items.0.since") == "2027-02-23"
     expect report.json_at("items.0.expected") == "4"
       and report.json_at("items.0.p_value") == "0.001"
@@ -338,5 +339,42 @@ test "a cluster that fades keeps its number for 28 days, and only for its own pr
 
     post_calls(admin, 30, 0, problem, day)
     expect outline(scan(admin, day)) == ["{number} {problem} v0"]
+  })
+}
+
+fn confirm(client: TestClient, village: Str, problem: Str, day: Str, found: Bool = true) -> Reply {
+  body = json.object().put("village", village).put("crop", "maize").put("problem", problem)
+  client.post("/confirmations", body.put("day", day).put("found", found).finish())
+}
+
+test "a cluster shows the visits to its villages, which neither make nor change a cluster" {
+  with_server(() => {
+    admin = set_up_history([0, 9])
+    officer = hire(admin, "baraka", "officer")
+    post_calls(admin, 10, 0, "armyworm", "2027-01-30")
+    score = scan(admin, "2027-01-30").json_at("items.0.score")
+
+    for day in ["2027-01-01", "2027-01-02", "2027-02-27", "2027-02-28"] {
+      expect confirm(officer, "v0", "armyworm", day).status() == 201
+    }
+
+    for _ in 0..10 {
+      expect confirm(officer, "v9", "armyworm", "2027-01-30").status() == 201
+    }
+
+    expect confirm(officer, "v0", "blight", "2027-01-30").status() == 201
+    absent = confirm(officer, "v0", "armyworm", "2027-01-30", found: false).text_at("id")
+    shown = admin.get("/clusters")
+    expect shown.int_at("items.0.confirmed") == 2 and shown.int_at("items.0.not_found") == 1
+
+    expect hire(admin, "dalia", "officer").delete("/confirmations/{absent}").status() == 403
+    expect officer.get("/confirmations").text_at("items.0.id") == absent
+    expect officer.delete("/confirmations/{absent}").status() == 204
+    again = scan(admin, "2027-01-30")
+    expect again.int_at("items.size") == 1 and again.json_at("items.0.score") == score
+    expect again.int_at("items.0.not_found") == 0
+
+    expect confirm(officer, "v10", "armyworm", "2027-01-30").status() == 400
+    expect confirm(officer, "v0", "armyworm", "2027-03-02").status() == 400
   })
 }

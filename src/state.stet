@@ -27,6 +27,24 @@ pub CallIndexes is store.Indexes<Text, Call> {
   fn add_keys(edit self, _id: Text, call: Call) { @day.add(call.day.day_number()) }
 }
 
+// A field officer's visit. `found` is false if they looked for the problem and it wasn't there.
+pub data Confirmation {
+  village: Text,
+  crop: Text,
+  problem: Text,
+  found: Bool,
+  day: Date,
+  posted_by: Text,
+}
+
+pub data ConfirmationIndexes { subject: store.Index<(Text, Text, Int)> }
+
+pub ConfirmationIndexes is store.Indexes<Text, Confirmation> {
+  fn add_keys(edit self, _id: Text, visit: Confirmation) {
+    @subject.add((visit.problem, visit.village, visit.day.day_number()))
+  }
+}
+
 pub data VillageCount { id: Text, cases: Int, calls: Int }
 pub data CropCount { crop: Text, cases: Int }
 
@@ -100,6 +118,8 @@ pub type State {
   pub villages: store.Table<Text, Village> = store.Table(),
   pub problems: store.Table<Text, Problem> = store.Table(),
   pub calls: store.Table<Text, Call, store.InMemory, CallIndexes> = store.Table(),
+  pub confirmations: store.Table<Text, Confirmation, store.InMemory, ConfirmationIndexes> =
+    store.Table(),
 
   // Scans and tracks are numbered from 1, and a sighting's key is its scan and its rank.
   pub scans: store.Table<Int, Scan, store.InMemory, ScanIndexes> = store.Table(),
@@ -127,7 +147,7 @@ pub State is saved_state.Stored {
   // saved.
   fn rules(before: State, after: State, edit tx: Tx) {
     // A new table won't compile until it's listed here.
-    State { villages, problems, calls, scans, sightings, tracks } = after
+    State { villages, problems, calls, confirmations, scans, sightings, tracks } = after
     is_coordinator = tx.role >= Role.coordinator.level
 
     tx.guard_rule(
@@ -147,6 +167,18 @@ pub State is saved_state.Stored {
         (some(call), none) => access.may_withdraw(tx, call.posted_by)
         else => old_call == new_call
       }),
+    )
+
+    tx.guard_rule(
+      "only an officer confirms, and a confirmation is never edited, and is withdrawn only by right",
+      confirmations.all_changes(
+        before.confirmations,
+        (_, old_visit, new_visit) => match (old_visit, new_visit) {
+          (none, some(_)) => tx.role >= Role.officer.level
+          (some(visit), none) => access.may_withdraw(tx, visit.posted_by)
+          else => old_visit == new_visit
+        },
+      ),
     )
 
     tx.guard_rule(
