@@ -3,7 +3,7 @@
 import json
 import tasks
 import server/scenarios {
-  Reply, TestClient, anonymous, as_user, becomes_true, kill, power_loss, start, wait,
+  Reply, TestClient, anonymous, as_user, becomes_true, kill, move_clock, power_loss, start, wait,
 }
 
 with scenarios
@@ -376,5 +376,30 @@ test "a cluster shows the visits to its villages, which neither make nor change 
 
     expect confirm(officer, "v10", "armyworm", "2027-01-30").status() == 400
     expect confirm(officer, "v0", "armyworm", "2027-03-02").status() == 400
+  })
+}
+
+test "a scan runs every night without being asked for" {
+  with_server(() => {
+    admin = set_up_history([0])
+    post_calls(admin, 10, 0, "armyworm", "2027-03-01")
+    wait(48h)
+    expect admin.get("/scans").int_at("items.size") == 2
+    report = admin.get("/clusters")
+    expect outline(report) == ["1 armyworm v0"] and report.text_at("scan.through") == "2027-03-03"
+    expect report.text_at("items.0.first_seen") == "2027-03-02"
+  })
+}
+
+test "scans go on after a clock that was far ahead is put right" {
+  with_server(() => {
+    post_calls(set_up_history([0]), 10, 0, "armyworm", "2027-03-01")
+    move_clock(24h * 400)
+    expect outline(scan(log_in("root"), "2028-04-01")).is_empty()
+    move_clock(24h * -400)
+    admin = log_in("root")
+    expect outline(scan(admin, "2027-03-01")) == ["1 armyworm v0"]
+    wait(48h)
+    expect admin.get("/clusters").text_at("scan.through") == "2027-03-03"
   })
 }

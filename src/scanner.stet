@@ -8,6 +8,7 @@ import server/http
 import server/jobs
 import server/saved_state { Tx }
 import ./census { Census, Findings }
+import ./days
 import ./identities { Memory, Report }
 import ./state { database, Scan, State, Summary }
 
@@ -26,6 +27,13 @@ const one_at_a_time = jobs.Options {
 
 pub fn start(edit router: http.Router<Text>) {
   router.background(() => Scans {}.run(database, :exact, _ => run_next(), save, one_at_a_time))
+
+  // This is at midnight UTC, which is 3 a.m. in Kenya.
+  router.background(() => jobs.every(database, "nightly scan", 24h, ask_nightly))
+}
+
+fn ask_nightly(edit state: State, edit tx: Tx) {
+  _ = ask(edit state, edit tx, days.today(tx.now), usual_seed)
 }
 
 // Adds a scan of the weeks that end on `through`, and returns its number.
