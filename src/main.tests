@@ -2,6 +2,8 @@
 // 2027-03-01.
 import json
 import tasks
+import server/access_test { Customer }
+import server/request_search
 import server/scenarios {
   Reply, TestClient, anonymous, as_user, becomes_true, kill, move_clock, power_loss, start, wait,
 }
@@ -402,4 +404,48 @@ test "scans go on after a clock that was far ahead is put right" {
     wait(48h)
     expect admin.get("/clusters").text_at("scan.through") == "2027-03-03"
   })
+}
+
+// All staff share the line's data, so these two tests look only at roles and at people who've left.
+// They find each route by themselves.
+fn set_up_staff(name: Str) -> Customer {
+  admin = set_up_lists()
+  coordinator = hire(admin, "{name}-coordinator", "coordinator")
+  officer = hire(admin, "{name}-officer", "officer")
+  adviser = hire(admin, "{name}-adviser", "adviser")
+  leaver_id = add_account(admin, "{name}-leaver", "coordinator").text_at("id")
+  leaver = log_in("{name}-leaver")
+  expect admin.patch("/staff/{leaver_id}", `{"disabled":true}`).status() == 200
+
+  post_calls(adviser, 20, 0, "blight", "2026-12-20")
+  post_calls(adviser, 10, 0, "armyworm", "2027-03-01")
+  expect adviser.post("/calls", call(name, "v0", "blight", "2027-03-01")).status() == 201
+  expect confirm(officer, "v0", "armyworm", "2027-03-01").status() == 201
+  _ = scan(coordinator, "2027-03-01")
+
+  Customer {
+    people: [coordinator, officer, adviser],
+    staff: [admin],
+    staff_only: ["/staff/*"],
+    refused: [
+      (officer, "PUT /*"),
+      (officer, "/scans/*"),
+      (officer, "/clusters/*"),
+      (adviser, "PUT /*"),
+      (adviser, "/scans/*"),
+      (adviser, "/clusters/*"),
+      (adviser, "/confirmations/*"),
+      (leaver, "/* except /login /healthz"),
+    ],
+  }
+}
+
+test "each route refuses strangers and the roles that it isn't for" {
+  set_time_limit(5m)
+  access_test.run(with_server, set_up_staff, [:shared("/*")])
+}
+
+test "no sequence of requests breaks a rule or causes a panic" (seed: request_search.Seed) {
+  set_time_limit(5m)
+  request_search.run(with_server, seed, set_up_staff)
 }
