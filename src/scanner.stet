@@ -18,15 +18,19 @@ pub const usual_seed = 1
 data Scans {}
 Scans is jobs.Queue { name = "scans" }
 
+// A scan that keeps failing, as for lack of memory or a report too large to save, is marked as
+// failed, so that it can't hold up the rest for ever.
+const max_tries = 5
+
 const one_at_a_time = jobs.Options {
   max_concurrent: 1,
   give_up: :not_ever,
-  try_timeout: 3h,
-  limits: tasks.Limits { cpu: :total(2h) },
+  try_timeout: 2h,
+  limits: tasks.Limits { cpu: :total(1h) },
 }
 
 pub fn start(edit router: http.Router<Text>) {
-  router.background(() => Scans {}.run(database, :exact, _ => run_next(), save, one_at_a_time))
+  router.background(() => Scans {}.run(database, :exact, run_next, save, one_at_a_time))
 
   // This is at midnight UTC, which is 3 a.m. in Kenya.
   router.background(() => jobs.every(database, "nightly scan", 24h, ask_nightly))
@@ -47,24 +51,21 @@ pub fn ask(edit state: State, edit tx: Tx, through: Date, seed: Int) -> Int {
 // `result` is none if the scan couldn't finish.
 data Outcome { number: Int, result: (Summary, Report)? }
 
-fn run_next() -> Outcome {
+fn run_next(job: jobs.Job<Text>) -> Outcome {
   state = database.state()
   (number, scan) = state.oldest_waiting_scan() else panic("each job has a scan")
-
-  // A scan that runs out of memory or time is marked as failed, so that it can't hold up the rest.
-  result = tasks.isolated(tasks.Limits { cpu: :total(1h) }, f: () => {
-    // Only scans edit the tracks, so what's remembered now still holds when this one is saved.
-    memory = cores.compute(() => Memory(state, scan.through)) else fail interrupted()
-    census = cores.compute(() => Frozen.of(Census(state, scan.through))) else fail interrupted()
-    cores.compute(() => {
-      Findings { calls, episodes, clusters } = census.findings(scan.seed)
-      (Summary { calls, episodes, clusters: clusters.size }, memory.identify(clusters))
-    }) else fail interrupted()
-  }) catch tasks.StopReport(report) {
-    if tasks.is_canceled() { fail interrupted() }
-    logging.error("a scan failed", [("scan", "{number}"), ("reason", "{report}")])
+  if job.earlier_tries >= max_tries {
+    logging.error("a scan is given up", [("scan", "{number}")])
     return Outcome { number, result: none }
   }
+
+  // Only scans edit the tracks, so what's remembered now still holds when this one is saved.
+  memory = cores.compute(() => Memory(state, scan.through)) else fail interrupted()
+  census = cores.compute(() => Frozen.of(Census(state, scan.through))) else fail interrupted()
+  result = cores.compute(() => {
+    Findings { calls, episodes, clusters } = census.findings(scan.seed)
+    (Summary { calls, episodes, clusters: clusters.size }, memory.identify(clusters))
+  }) else fail interrupted()
 
   Outcome { number, result }
 }
