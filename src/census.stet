@@ -102,9 +102,15 @@ fn Census.describe(self, problem: Size, spot: HotSpot, survey: Survey, cases: [H
   var villages = List<VillageCount>(), expected = 0
   for village in spot.villages {
     history = survey.histories[village]
-    recent = history.recent(spot.weeks)
+    (recent, whole) = (history.recent(spot.weeks), history.whole())
     expected += mix.expected_cases(recent.calls, survey.compared_with(village, history))
-    villages.push(VillageCount { id: @villages[village], cases: recent.cases, calls: recent.calls })
+    villages.push(VillageCount {
+      id: @villages[village],
+      cases: recent.cases,
+      calls: recent.calls,
+      earlier_cases: whole.cases - recent.cases,
+      earlier_calls: whole.calls - recent.calls,
+    })
   }
 
   var crops = Map<Text, Int>()

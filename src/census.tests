@@ -46,8 +46,8 @@ test "a cluster says where it is, and what was heard and expected there" {
   [cluster] = findings(state).clusters else panic("there's one cluster")
   expect cluster.problem == "armyworm" and cluster.weeks == 1 and cluster.matches == 0
   expect cluster.villages == [
-    VillageCount { id: "v0", cases: 11, calls: 15 },
-    VillageCount { id: "v1", cases: 11, calls: 15 },
+    VillageCount { id: "v0", cases: 11, calls: 15, earlier_cases: 15, earlier_calls: 75 },
+    VillageCount { id: "v1", cases: 11, calls: 15, earlier_cases: 15, earlier_calls: 75 },
   ]
   expect cluster.radius_km.to_fixed(1) == "11.1"
   expect cluster.expected.to_fixed(3) == "8.667"  // 2 × 15 × 26 / 90

@@ -17,7 +17,17 @@ pub fn add_routes(edit router: http.Router<Text>) {
   router.read("GET /clusters/:id", show)
 }
 
-data VillageView { id: Text, name: Text, cases: Int, calls: Int, confirmed: Int, not_found: Int }
+data VillageView {
+  id: Text,
+  name: Text,
+  cases: Int,
+  calls: Int,
+  earlier_cases: Int,
+  earlier_calls: Int,
+  confirmed: Int,
+  not_found: Int,
+}
+
 data CropView { crop: Text, cases: Int }
 
 data ClusterView {
@@ -29,8 +39,10 @@ data ClusterView {
   since: Date,
   through: Date,
   cases: Int,
-  expected: F64,
   calls: Int,
+  earlier_cases: Int,
+  earlier_calls: Int,
+  expected: F64,
   score: F64,
   p_value: F64,
   confirmed: Int,
@@ -53,6 +65,8 @@ fn view(state: State, key: (Int, Int), sighting: Sighting) -> ClusterView {
     name: state.villages.get(it.id)?.name else panic("villages aren't removed"),
     cases: it.cases,
     calls: it.calls,
+    earlier_cases: it.earlier_cases,
+    earlier_calls: it.earlier_calls,
     confirmed: confirmations.count(
       state,
       cluster.problem,
@@ -77,9 +91,11 @@ fn view(state: State, key: (Int, Int), sighting: Sighting) -> ClusterView {
     first_seen: track.first_seen,
     since: scan.through.plus_days(1 - 7 * cluster.weeks) else panic("a scan's day is after year 0"),
     through: scan.through,
-    cases: cluster.villages.sum(it => it.cases),
+    cases: villages.sum(it => it.cases),
+    calls: villages.sum(it => it.calls),
+    earlier_cases: villages.sum(it => it.earlier_cases),
+    earlier_calls: villages.sum(it => it.earlier_calls),
     expected: to_hundredths(cluster.expected),
-    calls: cluster.villages.sum(it => it.calls),
     score: to_hundredths(cluster.score),
     p_value: shuffles.p_value(cluster.matches),
     confirmed: villages.sum(it => it.confirmed),

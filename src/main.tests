@@ -237,7 +237,7 @@ test "a scan reports an outbreak, and not a busy village or a worried farm" {
     expect report.json_at("scan")
       == `{"id":1,"through":"2027-03-01","seed":1,"status":"done","calls":190,"episodes":171,"clusters":1}`
     expect report.json_at("items.0.villages")
-      == `[{"id":"v0","name":"v0","cases":10,"calls":10,"confirmed":0,"not_found":0}]`
+      == `[{"id":"v0","name":"v0","cases":10,"calls":10,"earlier_cases":2,"earlier_calls":20,"confirmed":0,"not_found":0}]`
     expect report.text_at("items.0.since") == "2027-02-23"
     expect report.json_at("items.0.expected") == "4"
       and report.json_at("items.0.p_value") == "0.001"

@@ -45,7 +45,9 @@ pub ConfirmationIndexes is store.Indexes<Text, Confirmation> {
   }
 }
 
-pub data VillageCount { id: Text, cases: Int, calls: Int }
+// The earlier counts are for the studied weeks before the cluster's.
+pub data VillageCount { id: Text, cases: Int, calls: Int, earlier_cases: Int, earlier_calls: Int }
+
 pub data CropCount { crop: Text, cases: Int }
 
 // A cluster as one scan found it. `villages` goes outward from the center, and `matches` is how

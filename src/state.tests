@@ -39,7 +39,13 @@ fn sighting(number: Int, problem: Str, villages: [Str]) -> Sighting {
     expected: 1.0,
     score: 9.0,
     matches: 0,
-    villages: villages.map(id => VillageCount { id, cases: 5, calls: 5 }),
+    villages: villages.map(id => VillageCount {
+      id,
+      cases: 5,
+      calls: 5,
+      earlier_cases: 0,
+      earlier_calls: 20,
+    }),
     crops: [],
   }
 
