@@ -126,7 +126,7 @@ fn Census.describe(self, problem: Size, spot: HotSpot, survey: Survey, cases: [H
     center,
     radius_km: center.km_to(@places[spot.villages[spot.villages.size - 1]]),
     weeks: spot.weeks,
-    expected: F64(expected) / F64(mix.unit),
+    expected: mix.to_float(expected),
     score: spot.score,
     matches: spot.matches,
     villages,

@@ -1,14 +1,14 @@
 // How strongly a circle of villages suggests that one problem's share of calls has risen. In this
 // module and those that build on it, a call is one that began an episode.
 
-import arrays
-
 // One or two cases are never a cluster, however unlikely they are.
 pub const min_cases = 3
 
 // Expected cases are counted in millionths and not as floats. So a circle's total doesn't depend on
 // the order of its villages, and rounding can't make an unchanged share look like a rise.
 pub const unit = 1_000_000
+
+pub fn to_float(millionths: Int) -> F64 { F64(millionths) / F64(unit) }
 
 // `cases` is how many of the calls were about the problem.
 pub data Tally { cases: Size = 0, calls: Size = 0 } where cases <= calls
@@ -56,15 +56,20 @@ pub fn Evidence.plus(self, other: Evidence) -> Evidence {
 }
 
 // Returns how many more cases there are than expected.
-pub fn Evidence.excess(self) -> F64 { F64(@recent.cases * unit - @expected) / F64(unit) }
+pub fn Evidence.excess(self) -> F64 { to_float(@recent.cases * unit - @expected) }
 
 // Returns the recent cases, recent other calls, earlier cases and earlier other calls that there
 // would be if `cases` millionths of the cases were recent.
 fn Evidence.cells(self, cases: Int) -> [F64; 4] {
   earlier_cases = @whole.cases * unit - cases
   earlier_calls = (@whole.calls - @recent.calls) * unit
-  cells = [cases, @recent.calls * unit - cases, earlier_cases, earlier_calls - earlier_cases]
-  arrays.map(cells, cell => F64(cell) / F64(unit))
+  others = @recent.calls * unit - cases
+  [
+    to_float(cases),
+    to_float(others),
+    to_float(earlier_cases),
+    to_float(earlier_calls - earlier_cases),
+  ]
 }
 
 // Returns the log-likelihood ratio of the four cells, or none unless there are more cases than

@@ -1,6 +1,5 @@
 // How often chance alone gives a score. Each shuffle is searched as the real calls are, and only
 // its highest score is kept, which allows for how many circles and periods were tried.
-import arrays
 import random
 import ./mix { Evidence }
 import ./places { Nearest }
@@ -62,23 +61,20 @@ fn Search.new(survey: Survey, nearest: [Nearest]) -> Search {
 // has one for each of `villages`. A scan spends nearly all of its time here, so it skips each
 // circle whose `spread` shows that it can't be the best.
 fn Search.strongest(self, survey: Survey, histories: [History]) -> F64 {
-  evidence = List.filled_by(histories.size, at => {
-    arrays.map([1, 2, 3, 4], weeks => survey.evidence(@villages[at], histories[at], weeks))
-  })
-
-  excesses = evidence.map(periods => arrays.map(periods, it => it.excess()))
-  spreads = evidence.map(periods => arrays.map(periods, it => it.spread()))
   var best = 0.0
-  for circle in @circles {
-    var excess = [0.0; recent_weeks], spread = [0.0; recent_weeks]
-    for last, at in circle {
-      for period in 0..recent_weeks {
-        excess[period] += excesses[at][period]
-        spread[period] += spreads[at][period]
-        if excess[period] * excess[period].abs() <= best * spread[period] { continue }
+  for weeks in 1..=recent_weeks {
+    evidence =
+      List.filled_by(histories.size, at => survey.evidence(@villages[at], histories[at], weeks))
+    gauges = evidence.map(it => (it.excess(), it.spread()))
+    for circle in @circles {
+      var excess = 0.0, spread = 0.0, total = Evidence {}, in_total = 0
+      for last, at in circle {
+        excess += gauges[at].0
+        spread += gauges[at].1
+        if excess * excess.abs() <= best * spread { continue }
 
-        var total = Evidence {}
-        for inside in circle[..last + 1] { total = total.plus(evidence[inside][period]) }
+        for inside in circle[in_total..last + 1] { total = total.plus(evidence[inside]) }
+        in_total = last + 1
         if total.score() is some(score) { best = max(best, score) }
       }
     }
