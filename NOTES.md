@@ -21,3 +21,29 @@
 5. The same calls and the same seed give the same clusters.
 6. A call that was acknowledged is never lost, and what a finished scan found never changes.
 7. Only the advice line's staff can see or post anything, and only as their role allows.
+
+## Other rules that a user would notice
+- A village with no calls in the first 12 of a scan's 16 weeks has no usual mix. It's compared and
+  shuffled with the nearest village in its circle that has one, or else only with its own weeks.
+- A share also rises when calls about other problems fall off, and that can make a cluster.
+- An outbreak slowly becomes part of a village's usual mix, so one that stays level for months fades.
+- An episode counts on the day, and for the village and crop, of its first call.
+- Case and outer spaces don't matter in a farm or a crop, and 0712 345678 and +254712345678 are one farm.
+- A day can't be in the future or before 2000.
+- Calls and confirmations can't be edited. Whoever posted one, or a coordinator, can withdraw it, and
+  later scans leave it out. Villages and problems can be corrected, but not removed.
+- Clusters of all problems are ranked together, by p-value and then by score. Of villages that are
+  equally far from a center, a circle may hold only some.
+- When a cluster splits, the part that shares the most villages with it keeps its number. When clusters
+  merge, the one that shares the most keeps its number, and the others end and say where they went. A
+  cluster from a later scan comes before one that had faded.
+- A cluster shows the confirmations for its villages and problem from 28 days before its scan's day to
+  28 days after, including those posted since the scan.
+- A scan is for today, or for a day from the last scan's on. So to replay past weeks, do it in order,
+  and before the first nightly scan.
+- A scan that fails five times is marked as failed, and changes no cluster. One that a restart
+  interrupts begins again. Asking for the clusters of a scan that isn't done gets 409, and never an
+  empty list.
+- An id for a village or a problem is up to 64 lower-case letters, digits, `-` or `_`, and a name, farm
+  or crop is up to 200 bytes. There can be 100,000 villages, 1,000 problems and 100 waiting scans.
+- An admin can't change another admin's account.
