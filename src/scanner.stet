@@ -14,7 +14,8 @@ import ./state { database, Scan, State, Summary }
 
 pub const usual_seed = 1
 
-// A queue's jobs run in any order, so a job doesn't name its scan. Each runs the oldest that waits.
+// A queue's jobs run in any order, so there's only ever one, which runs the oldest scan that waits.
+// Saving that scan adds the job for the next.
 data Scans {}
 Scans is jobs.Queue { name = "scans" }
 
@@ -22,15 +23,14 @@ Scans is jobs.Queue { name = "scans" }
 // failed, so that it can't hold up the rest for ever.
 const max_tries = 5
 
-const one_at_a_time = jobs.Options {
-  max_concurrent: 1,
+const job_options = jobs.Options {
   give_up: :not_ever,
   try_timeout: 2h,
   limits: tasks.Limits { cpu: :total(1h) },
 }
 
 pub fn start(edit router: http.Router<Text>) {
-  router.background(() => Scans {}.run(database, :exact, run_next, save, one_at_a_time))
+  router.background(() => Scans {}.run(database, :exact, run_next, save, job_options))
 
   // This is at midnight UTC, which is 3 a.m. in Kenya.
   router.background(() => jobs.every(database, "nightly scan", 24h, ask_nightly))
@@ -43,10 +43,12 @@ fn ask_nightly(edit state: State, edit tx: Tx) {
 // Adds a scan of the weeks that end on `through`, and returns its number.
 pub fn ask(edit state: State, edit tx: Tx, through: Date, seed: Int) -> Int {
   number = state.scans.size() + 1
+  if state.oldest_waiting_scan() is none { add_job(edit tx) }
   state.scans.insert(number, Scan { through, seed })
-  Scans {}.add(edit tx, "", "")
   number
 }
+
+fn add_job(edit tx: Tx) { Scans {}.add(edit tx, "", "") }
 
 // `result` is none if the scan couldn't finish.
 data Outcome { number: Int, result: (Summary, Report)? }
@@ -72,7 +74,7 @@ fn run_next(job: jobs.Job<Text>) -> Outcome {
 
 fn interrupted() -> error.Error { error.unavailable("the scan was interrupted") }
 
-fn save(edit state: State, edit _tx: Tx, _job: Text, outcome: Outcome) {
+fn save(edit state: State, edit tx: Tx, _job: Text, outcome: Outcome) {
   var scan = state.scans.get(outcome.number) else panic("scans aren't removed")
   scan.status = :failed
   if outcome.result is some((summary, report)) {
@@ -81,4 +83,5 @@ fn save(edit state: State, edit _tx: Tx, _job: Text, outcome: Outcome) {
   }
 
   state.scans.put(outcome.number, scan)
+  if state.oldest_waiting_scan() is not none { add_job(edit tx) }
 }
