@@ -84,3 +84,85 @@ test "clusters of different problems are ranked together, and may share a villag
   expect findings(state).clusters.map(it => "{it.problem} at {it.villages[0].id}")
     == ["locusts at v0", "rust at v0", "locusts at v5"]
 }
+
+// Adds a village on Kiptere's latitude, and returns its number.
+fn add_village(edit state: State, longitude: F64) -> Int {
+  number = state.villages.size()
+  place = Place { latitude: -0.35, longitude }
+  state.villages.put("v{number}", Village { name: "Village {number}", place })
+  number
+}
+
+// How many farms called about each problem.
+data Farms { locusts: Size = 0, caterpillars: Size = 0, blight: Size = 0 }
+
+fn add_history(edit state: State, village: Int, earlier: Farms, recent: Farms) {
+  for (farms, days_ago) in [(earlier, 52), (recent, 2)] {
+    add_calls(edit state, farms.locusts, village, "locusts", days_ago)
+    add_calls(edit state, farms.caterpillars, village, "caterpillars", days_ago)
+    add_calls(edit state, farms.blight, village, "blight", days_ago)
+  }
+}
+
+// Kiptere is v0. It has four neighbors, where 30% of the calls are about caterpillars.
+fn kiptere(earlier: Farms, recent: Farms) -> State {
+  var state = State {}
+  add_history(edit state, add_village(edit state, 35.11), earlier, recent)
+  for longitude in [35.12, 35.13, 35.14, 35.15] {
+    village = add_village(edit state, longitude)
+    usual = Farms { caterpillars: 6, blight: 14 }
+    add_history(edit state, village, usual, Farms { caterpillars: 3, blight: 7 })
+  }
+
+  state
+}
+
+// Describes each cluster by its problem, its cases and its villages.
+fn outline(state: State) -> List<Text> {
+  findings(state).clusters.map(cluster => {
+    ids = cluster.villages.map(it => it.id).sorted()
+    "{cluster.villages.sum(it => it.cases)} {cluster.problem} in {ids.join(" ")}"
+  })
+}
+
+test "a new pest is found in a village that had one earlier call, or none" {
+  state = kiptere(Farms { blight: each(1, 0) }, Farms { locusts: 30 })
+  expect outline(state) == ["30 locusts in v0"]
+}
+
+test "a common pest is found in a village that had two earlier calls" {
+  state = kiptere(Farms { caterpillars: 1, blight: 1 }, Farms { caterpillars: 30 })
+  expect outline(state) == ["30 caterpillars in v0"]
+}
+
+test "an outbreak is found in a quiet village whose neighbors are quiet too" {
+  var state = State {}
+  village = add_village(edit state, 35.11)
+  add_history(edit state, village, Farms { blight: each(1, 0) }, Farms { locusts: 8 })
+  for step in 1..=20 {
+    neighbor = add_village(edit state, 35.11 + 0.005 * F64(step))
+    add_history(edit state, neighbor, Farms { blight: 2 }, Farms {})
+  }
+
+  expect outline(state) == ["8 locusts in v0"]
+}
+
+test "a quiet village that keeps about its own mix is no cluster, however unlike its neighbors" {
+  recent = each(Farms { locusts: 15, blight: 15 }, Farms { locusts: 16, blight: 14 })
+  expect outline(kiptere(Farms { locusts: 1, blight: 1 }, recent)).is_empty()
+}
+
+test "a quiet village that has its neighbors' mix is no cluster" {
+  expect outline(kiptere(Farms { blight: 1 }, Farms { caterpillars: 9, blight: 21 })).is_empty()
+}
+
+test "a village with a long history is judged by that, and not by its neighbors" {
+  state = kiptere(Farms { caterpillars: 80, blight: 20 }, Farms { caterpillars: 25, blight: 5 })
+  expect outline(state).is_empty()
+}
+
+test "one farm that calls 30 times from a quiet village is no cluster" {
+  var state = kiptere(Farms { blight: 1 }, Farms {})
+  for _ in 0..30 { add_call(edit state, "worried", 0, "locusts", 2) }
+  expect outline(state).is_empty()
+}
