@@ -5,60 +5,17 @@ The program's path is in PROGRAM, and a free port in PORT. The arguments, which 
 are the numbers of villages, calls and problems.
 """
 import datetime
-import http.client
-import json
 import math
-import os
 import random
-import socket
-import subprocess
 import sys
-import threading
 import time
-from concurrent.futures import ThreadPoolExecutor
 
-PORT = int(os.environ["PORT"])
+from server import log_in, send, send_all, start
+
 VILLAGES, CALLS, PROBLEMS = map(int, sys.argv[1:]) if sys.argv[1:] else (3_000, 40_000, 20)
 LAST_DAY = datetime.date(2024, 5, 1)
-ADMIN = {"name": "root", "password": "a password for tests"}
 
 rng = random.Random(1)
-local = threading.local()
-token = ""
-
-
-def start():
-    """Starts the server, and waits until it's listening."""
-    settings = {"ADMIN_NAME": ADMIN["name"], "ADMIN_PASSWORD": ADMIN["password"]}
-    with open("server.log", "a") as log:
-        server = subprocess.Popen([os.environ["PROGRAM"]], env={**os.environ, **settings}, stderr=log)
-    while server.poll() is None:
-        try:
-            socket.create_connection(("127.0.0.1", PORT)).close()
-            local.connection = None
-            return server
-        except ConnectionRefusedError:
-            time.sleep(0.05)
-    raise AssertionError("the server didn't start")
-
-
-def send(method, path, body=None):
-    """Returns the JSON of a response, which has to be a success."""
-    if not getattr(local, "connection", None):
-        local.connection = http.client.HTTPConnection("127.0.0.1", PORT, timeout=120)
-    headers = {"Content-Type": "application/json", "Authorization": f"Bearer {token}"}
-    local.connection.request(method, path, None if body is None else json.dumps(body), headers)
-    response = local.connection.getresponse()
-    text = response.read()
-    assert response.status < 300, (method, path, response.status, text)
-    return json.loads(text)
-
-
-def send_all(requests, at_once):
-    with ThreadPoolExecutor(at_once) as pool:
-        list(pool.map(lambda request: send(*request), requests))
-    local.connection = None  # The server may have closed it meanwhile.
-
 
 # The villages are scattered over a square, about 3 km apart. Armyworm is always common in its north.
 side = math.sqrt(VILLAGES) * 3 / 111
@@ -130,7 +87,7 @@ def check(report):
 
 server = start()
 try:
-    token = send("POST", "/login", ADMIN)["token"]
+    log_in()
     send_all([("PUT", f"/problems/{id}", {"name": id}) for id in problems], 32)
     villages = [{"name": f"Village {n}", "latitude": y, "longitude": x} for n, (y, x) in enumerate(places)]
     send_all([("PUT", f"/villages/v{n}", village) for n, village in enumerate(villages)], 32)
