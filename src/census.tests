@@ -1,3 +1,4 @@
+import random
 import ./state { Call, Village }
 
 const scan_day = Date { year: 2027, month: 3, day: 1 }
@@ -164,5 +165,44 @@ test "a village with a long history is judged by that, and not by its neighbors"
 test "one farm that calls 30 times from a quiet village is no cluster" {
   var state = kiptere(Farms { blight: 1 }, Farms {})
   for _ in 0..30 { add_call(edit state, "worried", 0, "locusts", 2) }
+  expect outline(state).is_empty()
+}
+
+// The villages are within 20 km, and have 30 or more earlier calls between them. Most are quiet,
+// and none has had more than one call in five about caterpillars.
+test "an outbreak far beyond what a village and its neighbors have seen is reported" (seed: u32) {
+  var rng = random.new(seed), state = State {}, earlier_calls = 0
+  while earlier_calls < 30 or rng.chance(0.8) {
+    calls = if rng.chance(0.1) { rng.below(100) } else { rng.below(4).pow(2) }
+    caterpillars = rng.below(calls / 5 + 1)
+    earlier = Farms { caterpillars, blight: calls - caterpillars }
+    village = add_village(edit state, 35.0 + 0.18 * rng.float())
+    add_history(edit state, village, earlier, Farms { blight: rng.below(3).pow(2) })
+    earlier_calls += calls
+  }
+
+  (village, farms) = (rng.below(state.villages.size()), 30 + rng.below(30))
+  problem = if rng.chance(0.5) { "locusts" } else { "caterpillars" }
+  for _ in 0..farms { add_calls(edit state, 1, village, problem, rng.below(14)) }
+  expect findings(state).clusters.any(cluster => {
+    cluster.problem == problem and cluster.villages.any(it => it.id == "v{village}")
+  })
+}
+
+test "villages that each keep their own mix are no cluster, however quiet they were" (seed: u32) {
+  var rng = random.new(seed), state = State {}
+  for _ in 0..=rng.below(12) {
+    usual = Farms { locusts: rng.below(2), caterpillars: rng.below(3), blight: rng.below(3).pow(3) }
+    times = rng.below(6).pow(2)
+    Farms { locusts, caterpillars, blight } = usual
+    recent = Farms {
+      locusts: locusts * times,
+      caterpillars: caterpillars * times,
+      blight: blight * times,
+    }
+
+    add_history(edit state, add_village(edit state, 35.0 + 0.18 * rng.float()), usual, recent)
+  }
+
   expect outline(state).is_empty()
 }
