@@ -2,6 +2,7 @@
 import time { Date, DayNumber }
 import ./episodes { Heard }
 import ./hot_spots { HotSpot }
+import ./lending { Lending }
 import ./mix
 import ./places { Place }
 import ./state { Cluster, CropCount, State, VillageCount }
@@ -79,13 +80,14 @@ pub fn Census.findings(self, seed: Int) -> Findings {
   }
 
   nearest = places.nearest(@places, max_radius_km, max_villages)
+  lending = Frozen.of(Lending(all_calls.map(history => history.earlier.calls), nearest))
   var clusters = List<Cluster>()
   for problem, cases in by_problem {
     if cases.count(case => @week_of(case) < recent_weeks) < mix.min_cases { continue }
     var histories = copy all_calls
     for case in cases { histories[case.village].in_week(@week_of(case)).cases += 1 }
 
-    survey = Survey(histories, nearest)
+    survey = Survey(histories, lending)
     for spot in hot_spots.find(survey, nearest, seed) {
       clusters.push(@describe(problem, spot, survey, cases))
     }
@@ -103,7 +105,8 @@ fn Census.describe(self, problem: Size, spot: HotSpot, survey: Survey, cases: [H
   for village in spot.villages {
     history = survey.histories[village]
     (recent, whole) = (history.recent(spot.weeks), history.whole())
-    expected += mix.expected_cases(recent.calls, survey.compared_with(village, history))
+    compared = history.compared_with(survey.borrowed(village, survey.histories), spot.weeks)
+    expected += mix.expected_cases(recent.calls, compared)
     villages.push(VillageCount {
       id: @villages[village],
       cases: recent.cases,

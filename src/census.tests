@@ -129,11 +129,13 @@ fn outline(state: State) -> List<Text> {
 test "a new pest is found in a village that had one earlier call, or none" {
   state = kiptere(Farms { blight: each(1, 0) }, Farms { locusts: 30 })
   expect outline(state) == ["30 locusts in v0"]
+  expect findings(state).clusters[0].expected == 15.0  // 30 × 30 / (30 + 30)
 }
 
 test "a common pest is found in a village that had two earlier calls" {
   state = kiptere(Farms { caterpillars: 1, blight: 1 }, Farms { caterpillars: 30 })
   expect outline(state) == ["30 caterpillars in v0"]
+  expect findings(state).clusters[0].expected == 22.5  // 30 × (30 + 15) / (30 + 30)
 }
 
 test "an outbreak is found in a quiet village whose neighbors are quiet too" {

@@ -82,7 +82,7 @@ fn scores_outward(survey: Survey, around: Nearest, weeks: Weeks) -> List<(Size, 
       has_rise(survey.histories, around[..last], weeks)
     }
 
-    added = survey.evidence(village, survey.histories[village], weeks)
+    added = survey.histories[village].evidence(survey.borrowed(village, survey.histories), weeks)
     if added.recent.calls == 0 { continue }  // A smaller circle has the same score.
     total = total.plus(added)
     if total.score() is some(score) { scores.push((last + 1, score)) }

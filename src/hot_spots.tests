@@ -12,7 +12,7 @@ fn steady(cases: Size) -> History {
 
 fn spots_in(histories: List<History>, seed: Int = 1) -> List<HotSpot> {
   nearest = samples.line(histories.size)
-  find(Survey(histories, nearest), nearest, seed)
+  find(samples.survey_of(histories, nearest), nearest, seed)
 }
 
 test "outbreaks are found where and when they are, strongest first" {

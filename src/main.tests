@@ -248,6 +248,20 @@ test "a scan reports an outbreak, and not a busy village or a worried farm" {
   })
 }
 
+test "a quiet village's cluster shows its own calls, and what was expected with its neighbors'" {
+  with_server(() => {
+    admin = set_up_history([1, 2])
+    post_calls(admin, 1, 0, "blight", "2026-12-20")
+    post_calls(admin, 30, 0, "armyworm", "2027-02-27")
+    report = scan(admin, "2027-03-01")
+    expect report.json_at("items.0.villages")
+      == `[{"id":"v0","name":"v0","cases":30,"calls":30,"earlier_cases":0,"earlier_calls":1,"confirmed":0,"not_found":0}]`
+
+    // It borrows 20 calls with 2 cases, and 9 with 1. So this is 30 × (30 + 3) / (30 + 30).
+    expect report.json_at("items.0.expected") == "16.5"
+  })
+}
+
 test "scans go forward in time" {
   with_server(() => {
     admin = log_in("root")

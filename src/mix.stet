@@ -17,6 +17,14 @@ pub fn Tally.plus(self, other: Tally) -> Tally {
   Tally { cases: @cases + other.cases, calls: @calls + other.calls }
 }
 
+// Returns `calls` calls with this share of cases, rounded up.
+pub fn Tally.scaled_to(self, calls: Size) -> Tally {
+  require @calls > 0
+  claim result.calls == calls and result.cases * @calls >= @cases * calls
+
+  Tally { cases: (@cases * calls + @calls - 1) / @calls, calls }
+}
+
 pub spec fn has_larger_share(part: Tally, whole: Tally) -> Bool {
   part.cases * whole.calls > whole.cases * part.calls
 }
@@ -29,6 +37,21 @@ pub fn expected_cases(calls: Size, whole: Tally) -> Size {
 
   if calls == 0 { return 0 }
   Int((i128(calls) * whole.cases * unit + whole.calls - 1) / whole.calls)
+}
+
+// Returns the calls that a village's `recent` ones are compared with, which are its `own`
+// (including the recent ones) and those that it has `borrowed`. If its own past has the higher
+// share, the borrowed calls count at that share, so they can't make its usual mix look like a rise.
+pub fn compared_with(recent: Tally, own: Tally, borrowed: Tally) -> Tally {
+  require recent.cases <= own.cases and recent.calls - recent.cases <= own.calls - own.cases
+  claim result.calls == own.calls + borrowed.calls and result.cases >= own.cases + borrowed.cases
+  claim if recent.calls < own.calls and has_larger_share(recent, result) {
+    has_larger_share(recent, own)
+  }
+
+  past = Tally { cases: own.cases - recent.cases, calls: own.calls - recent.calls }
+  is_past_higher = past.cases * borrowed.calls > borrowed.cases * past.calls
+  own.plus(if is_past_higher { past.scaled_to(borrowed.calls) } else { borrowed })
 }
 
 // The sums over some villages of their recent calls, of the calls that those are compared with

@@ -1,13 +1,18 @@
 // Made-up districts, for the tests of the search.
 import random { Rng }
+import ./lending { Lending }
 import ./mix { Tally }
 import ./places { Nearest, Place }
-import ./survey { History }
+import ./survey { History, Survey }
 
 // Villages 4.4 km apart on a line, with up to five in a circle.
 pub fn line(size: Size) -> List<Nearest> {
   villages = List.filled_by(size, at => Place { latitude: F64(at) * 0.04, longitude: 35.0 })
   places.nearest(villages, 25.0, 5)
+}
+
+pub fn survey_of(histories: List<History>, nearest: [Nearest]) -> Survey {
+  Survey(histories, Frozen.of(Lending(histories.map(history => history.earlier.calls), nearest)))
 }
 
 fn draw(edit rng: Rng, calls: Size, share: F64) -> Tally {

@@ -28,12 +28,14 @@ pub fn p_value(matches: Size) -> F64 { F64(matches + 1) / F64(count + 1) }
 // a few dozen shuffles.
 pub fn run(survey: Survey, nearest: [Nearest], seed: Int) -> Chance? {
   search = Search(survey, nearest)
-  strongest = search.strongest(survey, search.villages.map(village => survey.histories[village]))
+  strongest = search.strongest(survey, survey.histories)
   if strongest == 0.0 { return none }
 
-  var rng = random.new(seed), scores = List<F64>(), matches = 0
+  villages = survey.shuffled_villages()
+  var dealt = copy survey.histories, rng = random.new(seed), scores = List<F64>(), matches = 0
   for _ in 0..count {
-    score = search.strongest(survey, survey.shuffle(search.villages, edit rng))
+    survey.shuffle(villages, edit dealt, edit rng)
+    score = search.strongest(survey, dealt)
     if score >= strongest { matches += 1 }
     if matches > max_matches { return none }
     scores.push(score)
@@ -58,13 +60,14 @@ fn Search.new(survey: Survey, nearest: [Nearest]) -> Search {
 }
 
 // Returns the highest score of any circle over any period, or 0 if none has a score. `histories`
-// has one for each of `villages`. A scan spends nearly all of its time here, so it skips each
-// circle whose `spread` shows that it can't be the best.
+// is the real ones or a shuffle of them. A scan spends nearly all of its time here, so it skips
+// each circle whose `spread` shows that it can't be the best.
 fn Search.strongest(self, survey: Survey, histories: [History]) -> F64 {
+  borrowed = @villages.map(village => survey.borrowed(village, histories))
   var best = 0.0
   for weeks in 1..=recent_weeks {
     evidence =
-      List.filled_by(histories.size, at => survey.evidence(@villages[at], histories[at], weeks))
+      List.filled_by(@villages.size, at => histories[@villages[at]].evidence(borrowed[at], weeks))
     gauges = evidence.map(it => (it.excess(), it.spread()))
     for circle in @circles {
       var excess = 0.0, spread = 0.0, total = Evidence {}, in_total = 0

@@ -8,7 +8,7 @@ fn plain_strongest(survey: Survey, nearest: [Nearest], histories: [History]) -> 
     for weeks in 1..=recent_weeks {
       var total = Evidence {}
       for village in around {
-        total = total.plus(survey.evidence(village, histories[village], weeks))
+        total = total.plus(histories[village].evidence(survey.borrowed(village, histories), weeks))
         best = max(best, total.score() else 0.0)
       }
     }
@@ -20,23 +20,22 @@ fn plain_strongest(survey: Survey, nearest: [Nearest], histories: [History]) -> 
 test "the fast search finds the same highest score as the plain one" (seed: u32) {
   var rng = random.new(seed)
   nearest = samples.line(12)
-  survey = Survey(samples.random_district(edit rng, 12), nearest)
+  survey = samples.survey_of(samples.random_district(edit rng, 12), nearest)
   search = Search(survey, nearest)
-  expect search.strongest(survey, search.villages.map(village => survey.histories[village]))
+  expect search.strongest(survey, survey.histories)
     == plain_strongest(survey, nearest, survey.histories)
 
-  dealt = survey.shuffle(search.villages, edit rng)
-  var shuffled = copy survey.histories
-  for at, village in search.villages { shuffled[village] = dealt[at] }
-  expect search.strongest(survey, dealt) == plain_strongest(survey, nearest, shuffled)
+  var dealt = copy survey.histories
+  survey.shuffle(survey.shuffled_villages(), edit dealt, edit rng)
+  expect search.strongest(survey, dealt) == plain_strongest(survey, nearest, dealt)
 }
 
 test "the shuffles give the chance that can be worked out exactly" {
   // All 3 cases fall in the 3 recent calls of 10 in one of 120 shuffles, or 8.3 in 999.
   var history = History { earlier: Tally { calls: 7 } }, unusual = 0
   history.weeks[0] = Tally { cases: 3, calls: 3 }
-  survey = Survey([history], [[0]])
-  score = survey.evidence(0, history, 1).score() else panic("the share has risen")
+  survey = samples.survey_of([history], [[0]])
+  score = history.evidence(Tally {}, 1).score() else panic("the share has risen")
   for seed in 0..200 {
     chance = run(survey, [[0]], seed) else continue
     expect chance.matches(score) <= 9 and chance.threshold() < score
@@ -51,10 +50,10 @@ test "where no share has changed, about one scan in 100 finds something unusual"
   nearest = samples.line(12)
   var rng = random.new(7), alarms = 0
   for seed in 0..2_000 {
-    // Villages with no earlier calls are taken to be like their neighbors, so here all are alike.
+    // Quiet villages are taken to be like their neighbors, so here all are alike.
     var histories = List<History>()
     for _ in 0..12 { histories.push(samples.random_village(edit rng, 0.2, 0.2)) }
-    if run(Survey(histories, nearest), nearest, seed) is not none { alarms += 1 }
+    if run(samples.survey_of(histories, nearest), nearest, seed) is not none { alarms += 1 }
   }
 
   expect 8 <= alarms <= 32

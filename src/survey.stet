@@ -1,8 +1,8 @@
 // One problem's calls in every village, what each village is compared with, and how they're
 // shuffled.
 import random { Rng }
+import ./lending { Lending }
 import ./mix { Evidence, Tally }
-import ./places { Nearest }
 
 // A cluster covers the last 1 to 4 weeks, and the 12 before those show what's usual.
 pub const recent_weeks = 4
@@ -47,79 +47,90 @@ pub spec fn has_risen(history: History, weeks: Weeks) -> Bool {
   cases * history.all_calls() > history.all_cases() * calls
 }
 
-// Calls are shuffled only within a pool. A village with earlier calls hosts a pool of its own, and
-// one without joins that of its nearest neighbor that has some. `pools` is indexed by the host.
-pub type Survey { pub readonly histories: List<History>, host_of: List<Size>, pools: List<Tally> }
+// `pools` has the sum of each pool's calls, and is indexed by the pool's founder.
+pub type Survey {
+  pub readonly histories: List<History>,
+  lending: Frozen<Lending>,
+  pools: List<Tally>,
+}
 
-pub fn Survey.new(take histories: List<History>, nearest: [Nearest]) -> Survey {
-  require nearest.size == histories.size
+pub fn Survey.new(take histories: List<History>, lending: Frozen<Lending>) -> Survey {
   claim result.histories == histories
 
-  var host_of = List<Size>(), pools = List.filled(histories.size, Tally {})
+  var pools = List.filled(histories.size, Tally {})
   for village, history in histories {
-    var host = village
-    if history.earlier.calls == 0 and history.whole().calls > 0 {
-      host = nearest[village].first_where(other => histories[other].earlier.calls > 0) else village
-    }
-
-    host_of.push(host)
-    pools[host] = pools[host].plus(history.whole())
+    edit pool = pools[lending.pool_of[village]]
+    pool = pool.plus(history.whole())
   }
 
-  Survey { histories, host_of, pools }
+  Survey { histories, lending, pools }
 }
 
-// Returns the calls that a village's recent ones are compared with, which include them. `history`
-// is its real one or a shuffled one. A host isn't compared with its guests, or their calls could
-// make its own mix seem to have changed.
-pub fn Survey.compared_with(self, village: Size, history: History) -> Tally {
-  if history.earlier.calls > 0 { history.whole() } else { @pools[@host_of[village]] }
+// Returns the sum of the earlier calls that a village borrows. `histories` is the real ones or a
+// shuffle of them.
+pub fn Survey.borrowed(self, village: Size, histories: [History]) -> Tally {
+  var total = Tally {}
+  for loan in @lending.loans[village] {
+    total = total.plus(histories[loan.lender].earlier.scaled_to(loan.calls))
+  }
+
+  total
 }
 
-pub fn Survey.evidence(self, village: Size, history: History, weeks: Weeks) -> Evidence {
-  claim if result.recent.cases * mix.unit > result.expected { has_risen(history, weeks) }
-
-  mix.evidence(history.recent(weeks), @compared_with(village, history))
+// Returns the calls that a village's last `weeks` are compared with, which include them.
+pub fn History.compared_with(self, borrowed: Tally, weeks: Weeks) -> Tally {
+  mix.compared_with(@recent(weeks), @whole(), borrowed)
 }
 
-// Returns the villages that can have any evidence, a pool at a time, with each pool's host last.
+pub fn History.evidence(self, borrowed: Tally, weeks: Weeks) -> Evidence {
+  claim if result.recent.cases * mix.unit > result.expected { has_risen(self, weeks) }
+
+  mix.evidence(@recent(weeks), @compared_with(borrowed, weeks))
+}
+
+fn Survey.pool(self, village: Size) -> Tally { @pools[@lending.pool_of[village]] }
+
+// Returns the villages that can have any evidence, in the real calls or in a shuffle.
 pub fn Survey.informative_villages(self) -> List<Size> {
   var villages = List<Size>()
   for village, history in @histories {
-    pool = @pools[@host_of[village]]
-    if 0 < pool.cases < pool.calls and history.recent(recent_weeks).calls > 0 {
+    if history.recent(recent_weeks).calls == 0 { continue }
+    if @pool(village).cases > 0
+        or @lending.loans[village].any(loan => @pool(loan.lender).cases > 0) {
       villages.push(village)
     }
   }
 
-  villages.sorted_by(village => (@host_of[village], village == @host_of[village]))
+  villages
 }
 
-// Deals each pool's cases out again among its calls, and returns the histories that `villages` then
-// have. Every village keeps its number of calls in each week. `villages` is
-// `informative_villages()`.
-pub fn Survey.shuffle(self, villages: [Size], edit rng: Rng) -> List<History> {
-  var dealt = villages.map(village => @histories[village]), cases_left = 0, calls_left = 0
-  for at, village in villages {
-    host = @host_of[village]
-    if at == 0 or host != @host_of[villages[at - 1]] {
-      cases_left = @pools[host].cases
-      calls_left = @pools[host].calls
+// Returns the villages whose cases a shuffle can change, a pool at a time.
+pub fn Survey.shuffled_villages(self) -> List<Size> {
+  @lending.by_pool.filter(village => 0 < @pool(village).cases < @pool(village).calls)
+}
+
+// Deals each pool's cases out again among its calls in `dealt`, which began as a copy of the
+// histories. Every village keeps its number of calls in each week. `villages` is
+// `shuffled_villages()`.
+pub fn Survey.shuffle(self, villages: [Size], edit dealt: [History], edit rng: Rng) {
+  var left = Tally {}
+  for village in villages {
+    if left.calls == 0 { left = @pool(village) }
+    for week in 0..=recent_weeks { deal(edit dealt[village].in_week(week), edit left, edit rng) }
+  }
+}
+
+// Replaces the calls in `hand` with as many that are drawn from `left`.
+fn deal(edit hand: Tally, edit left: Tally, edit rng: Rng) {
+  var cases = 0
+  if hand.calls == left.calls {
+    cases = left.cases
+  } else {
+    for drawn in 0..hand.calls {
+      if rng.below(left.calls - drawn) < left.cases - cases { cases += 1 }
     }
-
-    for edit week in dealt[at].weeks {
-      var cases = 0
-      for _ in 0..week.calls {
-        if rng.below(calls_left) < cases_left - cases { cases += 1 }
-        calls_left -= 1
-      }
-
-      week.cases = cases
-      cases_left -= cases
-    }
-
-    if village == host { dealt[at].earlier.cases = cases_left }
   }
 
-  dealt
+  hand.cases = cases
+  left = Tally { cases: left.cases - cases, calls: left.calls - hand.calls }
 }

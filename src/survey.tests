@@ -1,3 +1,5 @@
+import ./samples
+
 // A village whose recent calls were all in the latest week.
 fn village(cases: Size, calls: Size, earlier_cases: Size, earlier_calls: Size) -> History {
   var history = History { earlier: Tally { cases: earlier_cases, calls: earlier_calls } }
@@ -7,34 +9,46 @@ fn village(cases: Size, calls: Size, earlier_cases: Size, earlier_calls: Size) -
 
 // Villages 0 and 3 have no earlier calls and are next to village 1. Village 4 has no neighbor.
 fn sample() -> Survey {
-  Survey(
+  samples.survey_of(
     [
       village(2, 2, 0, 0),
       village(1, 5, 1, 15),
-      village(0, 4, 0, 9),
+      village(0, 4, 0, 10),
       village(1, 3, 0, 0),
       village(3, 4, 0, 0),
     ],
-    [[0, 3, 1, 2], [1, 0], [2, 1], [3, 1], [4]],
+    [[0, 3, 1], [1, 0], [2, 1], [3, 1], [4]],
   )
 }
 
-test "villages with no earlier calls are compared with their nearest neighbor, but not it with them" {
+fn Survey.compared_in_last_week(self, village: Size) -> Tally {
+  @histories[village].compared_with(@borrowed(village, @histories), 1)
+}
+
+test "quiet villages are compared with their neighbor's earlier calls, but not it with theirs" {
   survey = sample()
-  compared = List.filled_by(5, at => survey.compared_with(at, survey.histories[at]))
-  expect compared[each(0, 3)] == Tally { cases: 5, calls: 25 }
-  expect compared[1] == Tally { cases: 2, calls: 20 }
-  expect compared[4] == Tally { cases: 3, calls: 4 }
-  expect survey.informative_villages() == [0, 3, 1, 4]
+  expect survey.compared_in_last_week(0) == Tally { cases: 3, calls: 17 }
+  expect survey.compared_in_last_week(3) == Tally { cases: 2, calls: 18 }
+  expect survey.compared_in_last_week(1) == Tally { cases: 2, calls: 20 }
+  expect survey.compared_in_last_week(4) == Tally { cases: 3, calls: 4 }
+  expect survey.informative_villages() == [0, 1, 3, 4]
+}
+
+test "borrowed calls count at the lender's share or the borrower's, whichever is higher" {
+  (own, lent, cases) = each((0, 0, 0), (0, 1, 1), (0, 500, 14), (1, 0, 15), (1, 750, 22))
+  histories: List<History> = [village(0, 5, own, 2), village(0, 0, lent, 1_000)]
+  survey = samples.survey_of(histories, samples.line(2))
+  expect survey.compared_in_last_week(0) == Tally { cases, calls: 35 }
 }
 
 test "a shuffle keeps each pool's cases, and gives each village its share of them on average" {
   survey = sample()
-  var rng = random.new(1), totals = [0; 4]
+  expect survey.shuffled_villages() == [0, 3, 1, 4]
+  var rng = random.new(1), totals = [0; 4], dealt = copy survey.histories
   for _ in 0..10_000 {
-    dealt = survey.shuffle([0, 3, 1, 4], edit rng)
-    expect dealt[..3].sum(history => history.whole().cases) == 5 and dealt[3] == survey.histories[4]
-    for at, history in dealt { totals[at] += history.weeks[0].cases }
+    survey.shuffle([0, 3, 1, 4], edit dealt, edit rng)
+    expect dealt[..4].sum(history => history.whole().cases) == 5 and dealt[4] == survey.histories[4]
+    for at, village in [0, 3, 1, 4] { totals[at] += dealt[village].weeks[0].cases }
   }
 
   for at, expected in [4_000, 6_000, 10_000, 30_000] { expect (totals[at] - expected).abs() < 200 }
