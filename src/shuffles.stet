@@ -11,6 +11,11 @@ pub const count = 999
 // 0.05 would give a false alarm in most scans of a few dozen problems.
 pub const max_matches = 9
 
+// Even a circle that's tested alone needs this score for a p-value of 0.01. The shuffles may ask
+// for less, when they scatter a rare problem's cases so thinly that no circle has enough for a
+// score.
+const min_score = 2.7
+
 // The highest scores of all the shuffles, from lowest to highest.
 pub type Chance { scores: List<F64> }
 
@@ -20,7 +25,7 @@ pub fn Chance.matches(self, score: F64) -> Size {
 }
 
 // Returns the highest score that isn't unusual.
-pub fn Chance.threshold(self) -> F64 { @scores[count - 1 - max_matches] }
+pub fn Chance.threshold(self) -> F64 { max(@scores[count - 1 - max_matches], min_score) }
 
 pub fn p_value(matches: Size) -> F64 { F64(matches + 1) / F64(count + 1) }
 
@@ -29,7 +34,7 @@ pub fn p_value(matches: Size) -> F64 { F64(matches + 1) / F64(count + 1) }
 pub fn run(survey: Survey, nearest: [Nearest], seed: Int) -> Chance? {
   search = Search(survey, nearest)
   strongest = search.strongest(survey, survey.histories)
-  if strongest == 0.0 { return none }
+  if strongest <= min_score { return none }
 
   villages = survey.shuffled_villages()
   var dealt = copy survey.histories, rng = random.new(seed), scores = List<F64>(), matches = 0
