@@ -73,3 +73,19 @@ test "hot spots are ranked and unusual, and a seed repeats them" (seed: u32) {
   expect spots.all(spot => spot.matches <= 9)
   for at in 1..spots.size { expect spots[at - 1].score >= spots[at].score }
 }
+
+test "many new villages that borrow the same calls don't hide an outbreak somewhere else" {
+  // All 21 are in each other's circles, and only the first has called before.
+  var histories = List.filled(21, History {}), nearest = List<Nearest>()
+  histories[0].earlier = Tally { cases: 9, calls: 30 }
+  for village, edit history in histories {
+    history.weeks[0] = Tally { cases: 6, calls: 20 }
+    nearest.push(List.filled_by(21, step => (village + step) % 21))
+  }
+
+  histories.push(steady(1))
+  histories[21].weeks[0].cases = 8
+  nearest.push([21])
+  expect find(samples.survey_of(histories, nearest), nearest, 1).map(spot => spot.villages)
+    == [[21]]
+}

@@ -55,19 +55,27 @@ pub fn compared_with(recent: Tally, own: Tally, borrowed: Tally) -> Tally {
 }
 
 // The sums over some villages of their recent calls, of the calls that those are compared with
-// (which include the recent ones), and of their expected cases.
-pub data Evidence { recent: Tally = Tally {}, whole: Tally = Tally {}, expected: Size = 0 }
+// (which include the recent ones), and of their expected cases. `borrowed` is how many of the
+// compared calls they borrowed, and `most_borrowed` the most that any one of them did.
+pub data Evidence {
+  recent: Tally = Tally {},
+  whole: Tally = Tally {},
+  expected: Size = 0,
+  borrowed: Size = 0,
+  most_borrowed: Size = 0,
+}
 
 // Returns one village's evidence. Each village is expected to keep its own share, so it makes no
 // difference which of a circle's villages call more often.
-pub fn evidence(recent: Tally, whole: Tally) -> Evidence {
+pub fn evidence(recent: Tally, whole: Tally, borrowed: Size = 0) -> Evidence {
   require recent.calls <= whole.calls
   claim if result.recent.cases * unit > result.expected { has_larger_share(recent, whole) }
 
   // If every shuffle would give the same count, the village would only blur the others' evidence.
   is_informative = 0 < recent.calls < whole.calls and 0 < whole.cases < whole.calls
   if not is_informative { return Evidence {} }
-  Evidence { recent, whole, expected: expected_cases(recent.calls, whole) }
+  expected = expected_cases(recent.calls, whole)
+  Evidence { recent, whole, expected, borrowed, most_borrowed: borrowed }
 }
 
 pub fn Evidence.plus(self, other: Evidence) -> Evidence {
@@ -75,6 +83,8 @@ pub fn Evidence.plus(self, other: Evidence) -> Evidence {
     recent: @recent.plus(other.recent),
     whole: @whole.plus(other.whole),
     expected: @expected + other.expected,
+    borrowed: @borrowed + other.borrowed,
+    most_borrowed: max(@most_borrowed, other.most_borrowed),
   }
 }
 
@@ -95,8 +105,17 @@ fn Evidence.cells(self, cases: Int) -> [F64; 4] {
   ]
 }
 
-// Returns the log-likelihood ratio of the four cells, or none unless there are more cases than
-// expected.
+// Neighbors borrow much the same calls, which the sums count again for each of them. Returns how
+// many times too large that makes a score, which is 1 unless two or more villages borrowed. A score
+// is about proportional to the part of the compared calls that isn't recent.
+fn Evidence.overcount(self) -> F64 {
+  if @borrowed == @most_borrowed { return 1.0 }
+  distinct = @whole.calls - @borrowed + @most_borrowed
+  (1.0 - F64(@recent.calls) / F64(@whole.calls)) / (1.0 - F64(@recent.calls) / F64(distinct))
+}
+
+// Returns the log-likelihood ratio of the four cells, with borrowed calls counted once, or none
+// unless there are more cases than expected.
 pub fn Evidence.score(self) -> F64? {
   claim (result is not none) == (@recent.cases >= 3 and @recent.cases * unit > @expected)
 
@@ -107,7 +126,7 @@ pub fn Evidence.score(self) -> F64? {
     if count > 0.0 { total += count * (count / expected[at]).ln() }
   }
 
-  total
+  total / @overcount()
 }
 
 // No circle scores more than its excess squared, divided by the sum of its villages' spreads.

@@ -25,3 +25,13 @@ test "a village with no recent calls, or no earlier ones, leaves a circle's scor
   hot = village(10, 20, 10, 100)
   expect hot.plus(each(village(0, 0, 30, 90), village(30, 90, 0, 0))).score() == hot.score()
 }
+
+test "villages that borrow the same calls score about as one village would with those calls" {
+  one = evidence(Tally { cases: 5, calls: 10 }, Tally { cases: 14, calls: 40 }, borrowed: 30)
+  var total = Evidence {}
+  for _ in 0..10 { total = total.plus(one) }
+
+  // Counted ten times over, the borrowed calls would give 6.4.
+  expect total.score() is some(score) and score.to_fixed(1) == "2.0"
+  expect village(50, 100, 9, 30).score() is some(merged) and merged.to_fixed(1) == "1.9"
+}

@@ -85,7 +85,7 @@ pub fn History.compared_with(self, borrowed: Tally, weeks: Weeks) -> Tally {
 pub fn History.evidence(self, borrowed: Tally, weeks: Weeks) -> Evidence {
   claim if result.recent.cases * mix.unit > result.expected { has_risen(self, weeks) }
 
-  mix.evidence(@recent(weeks), @compared_with(borrowed, weeks))
+  mix.evidence(@recent(weeks), @compared_with(borrowed, weeks), borrowed.calls)
 }
 
 fn Survey.pool(self, village: Size) -> Tally { @pools[@lending.pool_of[village]] }
