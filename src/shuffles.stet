@@ -1,7 +1,7 @@
 // How often chance alone gives a score. Each shuffle is searched as the real calls are, and only
 // its highest score is kept, which allows for how many circles and periods were tried.
 import random
-import ./mix { Evidence }
+import ./mix { Evidence, Tally }
 import ./places { Nearest }
 import ./survey { recent_weeks, History, Survey }
 
@@ -50,7 +50,8 @@ pub fn run(survey: Survey, nearest: [Nearest], seed: Int) -> Chance? {
 }
 
 // The circles without the villages that can't have any evidence, as positions in `villages`.
-type Search { villages: List<Size>, circles: List<List<u32>> }
+// `circles_of` lists the circles that each of those is in.
+type Search { villages: List<Size>, circles: List<List<u32>>, circles_of: List<List<u32>> }
 
 fn Search.new(survey: Survey, nearest: [Nearest]) -> Search {
   villages = survey.informative_villages()
@@ -61,32 +62,75 @@ fn Search.new(survey: Survey, nearest: [Nearest]) -> Search {
     if not circle.is_empty() { circles.push(circle) }
   }
 
-  Search { villages, circles }
+  var circles_of = List.filled(villages.size, List<u32>())
+  for number, circle in circles {
+    for at in circle { circles_of[at].push(u32(number)) }
+  }
+
+  Search { villages, circles, circles_of }
+}
+
+// Returns the numbers of the circles that have enough recent cases for a score. For a rare problem,
+// few do.
+fn Search.circles_with_cases(self, histories: [History]) -> List<Size> {
+  var cases = List.filled(@circles.size, 0), found = List<Size>()
+  for at, village in @villages {
+    added = histories[village].recent(recent_weeks).cases
+    if added == 0 { continue }
+    for circle in @circles_of[at] {
+      if cases[circle] < mix.min_cases <= cases[circle] + added { found.push(circle) }
+      cases[circle] += added
+    }
+  }
+
+  found
 }
 
 // Returns the highest score of any circle over any period, or 0 if none has a score. `histories`
 // is the real ones or a shuffle of them. A scan spends nearly all of its time here, so it skips
 // each circle whose `spread` shows that it can't be the best.
 fn Search.strongest(self, survey: Survey, histories: [History]) -> F64 {
-  borrowed = @villages.map(village => survey.borrowed(village, histories))
+  circles = @circles_with_cases(histories)
+  var is_searched = List.filled(@villages.size, false), borrowed = List<(Size, Tally)>()
+  for circle in circles {
+    for at in @circles[circle] { is_searched[at] = true }
+  }
+
+  for at, village in @villages {
+    if is_searched[at] { borrowed.push((at, survey.borrowed(village, histories))) }
+  }
+
+  var evidence = List.filled(@villages.size, Evidence {})
+  var gauges = List.filled(@villages.size, (0.0, 0.0))
   var best = 0.0
   for weeks in 1..=recent_weeks {
-    evidence =
-      List.filled_by(@villages.size, at => histories[@villages[at]].evidence(borrowed[at], weeks))
-    gauges = evidence.map(it => (it.excess(), it.spread()))
-    for circle in @circles {
-      var excess = 0.0, spread = 0.0, total = Evidence {}, in_total = 0
-      for last, at in circle {
-        excess += gauges[at].0
-        spread += gauges[at].1
-        if excess * excess.abs() <= best * spread { continue }
+    for (at, loan) in borrowed {
+      evidence[at] = histories[@villages[at]].evidence(loan, weeks)
+      gauges[at] = (evidence[at].excess(), evidence[at].spread())
+    }
 
-        for inside in circle[in_total..last + 1] { total = total.plus(evidence[inside]) }
-        in_total = last + 1
+    for number in circles {
+      circle = @circles[number]
+      var total = Evidence {}
+      for at in circle[..promising_size(circle, gauges, best)] {
+        total = total.plus(evidence[at])
         if total.score() is some(score) { best = max(best, score) }
       }
     }
   }
 
   best
+}
+
+// Returns the size of the largest of `circle`'s prefixes that might score more than `best`, or 0.
+// `gauges` has each village's excess and spread.
+fn promising_size(circle: [u32], gauges: [(F64, F64)], best: F64) -> Size {
+  var excess = 0.0, spread = 0.0, size = 0
+  for last, at in circle {
+    excess += gauges[at].0
+    spread += gauges[at].1
+    if excess * excess.abs() > best * spread { size = last + 1 }
+  }
+
+  size
 }

@@ -20,7 +20,12 @@ fn plain_strongest(survey: Survey, nearest: [Nearest], histories: [History]) -> 
 test "the fast search finds the same highest score as the plain one" (seed: u32) {
   var rng = random.new(seed)
   nearest = samples.line(12)
-  survey = samples.survey_of(samples.random_district(edit rng, 12), nearest)
+  var histories = samples.random_district(edit rng, 12)
+  if rng.chance(0.5) {  // With a rare problem, many villages and circles are left out.
+    for edit history in histories { history = samples.random_village(edit rng, 0.01, 0.04) }
+  }
+
+  survey = samples.survey_of(histories, nearest)
   search = Search(survey, nearest)
   expect search.strongest(survey, survey.histories)
     == plain_strongest(survey, nearest, survey.histories)
