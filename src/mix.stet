@@ -51,7 +51,23 @@ pub fn compared_with(recent: Tally, own: Tally, borrowed: Tally) -> Tally {
 
   past = Tally { cases: own.cases - recent.cases, calls: own.calls - recent.calls }
   is_past_higher = past.cases * borrowed.calls > borrowed.cases * past.calls
-  own.plus(if is_past_higher { past.scaled_to(borrowed.calls) } else { borrowed })
+  added = if is_past_higher { past.scaled_to(borrowed.calls) } else { borrowed }
+  proof adding_a_higher_share(recent, past, added)
+  own.plus(added)
+}
+
+// A share that's above `past` and `added` together is above `past`, the lower of the two.
+proof fn adding_a_higher_share(recent: Tally, past: Tally, added: Tally) {
+  require not has_larger_share(past, added)
+
+  spec cases = past.cases + added.cases
+  spec calls = past.calls + added.calls
+  claim if past.calls > 0 and recent.cases * calls > cases * recent.calls {
+    has_larger_share(recent, past)
+  }
+
+  prove cases * past.calls >= past.cases * calls
+  prove cases * past.calls * recent.calls >= past.cases * calls * recent.calls
 }
 
 // The sums over some villages of their recent calls, of the calls that those are compared with

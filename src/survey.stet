@@ -38,12 +38,12 @@ pub fn History.whole(self) -> Tally {
   @recent(recent_weeks).plus(@earlier)
 }
 
-// Whether the problem has become more common in a village. One that had no earlier calls has no
-// usual mix, so there any case is a rise.
+// Whether the problem has become more common in a village. One that had no calls before those weeks
+// has no usual mix, so there any case is a rise.
 pub spec fn has_risen(history: History, weeks: Weeks) -> Bool {
   cases = history.weeks[..weeks].sum(week => week.cases)
   calls = history.weeks[..weeks].sum(week => week.calls)
-  if history.earlier.calls == 0 { return cases > 0 }
+  if calls == history.all_calls() { return cases > 0 }
   cases * history.all_calls() > history.all_cases() * calls
 }
 
