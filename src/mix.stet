@@ -65,9 +65,6 @@ proof fn adding_a_higher_share(recent: Tally, past: Tally, added: Tally) {
   claim if past.calls > 0 and recent.cases * calls > cases * recent.calls {
     has_larger_share(recent, past)
   }
-
-  prove cases * past.calls >= past.cases * calls
-  prove cases * past.calls * recent.calls >= past.cases * calls * recent.calls
 }
 
 // The sums over some villages of their recent calls, of the calls that those are compared with
