@@ -1,32 +1,36 @@
 # Notes
 
 ## Open questions about the spec
-- **What is "the same mix of problems"?** Here it's the mix that each village had before, so a
-  village is compared with its own past and never with the rest of the country. A village that
-  always has caterpillars is then no hot spot, and a rise across the whole country shows as many
-  clusters. If a problem's share *has* risen, more calls make that easier to see, as they should.
-- **How long is an episode?** Here it lasts until the farm has gone more than 21 days without
-  calling about that problem.
-- **Should a confirmation change a cluster's rank?** Here it doesn't, and is only shown beside the
-  cluster. Officers go where clusters are, so counting their visits would let a cluster feed itself.
-- **Who may do what?** The spec names advisers, field officers and coordinators. Here each of those
-  can also do what the ones before it can, and an admin makes their accounts.
+None.
 
 ## Rules that must always hold
 1. A farm that calls again and again about one problem counts once in that episode, and no episode
    goes uncounted.
-2. More calls from an area, with its usual mix of problems, never make it a cluster.
+2. More calls from villages that each keep their own mix never make a cluster, however few calls they
+   had before. The mix is that of the calls that count. When the same farms ring much more often, a
+   common problem loses more calls as repeats than a rare one, and the rare one can become a cluster.
 3. Clusters that are reported together for one pest share no village.
 4. A cluster keeps its number as it grows or moves, and no two clusters in a report have one number.
 5. The same calls and the same seed give the same clusters.
 6. A call that was acknowledged is never lost, and what a finished scan found never changes.
 7. Only the advice line's staff can see or post anything, and only as their role allows.
+8. An outbreak far beyond anything that a quiet village and its neighbors have seen is reported.
+9. Where nothing has changed, about one problem in 100 has a false cluster, also when regions have
+   different usual mixes.
 
 ## Other rules that a user would notice
-- A village with no calls in the first 12 of a scan's 16 weeks has no usual mix. It's compared and
-  shuffled with the nearest village in its circle that has one, or else only with its own weeks.
+- **A village with fewer than 10 earlier calls is quiet, and borrows the nearest earlier calls in its
+  circle until it has 30. They count at their own share of the problem, or at the village's past share
+  if that's higher.** Earlier calls are those that count in the first 12 of a scan's 16 weeks, and a
+  village's past is all of its calls before the cluster's weeks. A lender that has more than are needed
+  lends at its share, and cases are rounded up.
+- Any other village is compared only with its own past. So one that always has caterpillars is no hot
+  spot, and a rise across the whole country shows as many clusters.
+- A cluster's `expected` includes what its villages borrowed. Its `earlier_cases` and `earlier_calls`
+  are only their own.
 - A share also rises when calls about other problems fall off, and that can make a cluster.
 - An outbreak slowly becomes part of a village's usual mix, so one that stays level for months fades.
+- An episode lasts until the farm has gone more than 21 days without calling about that problem.
 - An episode counts on the day, and for the village and crop, of its first call.
 - Case and outer spaces don't matter in a farm or a crop, and 0712 345678 and +254712345678 are one farm.
 - A day can't be in the future or before 2000.
@@ -37,6 +41,7 @@
 - When a cluster splits, the part that shares the most villages with it keeps its number. When clusters
   merge, the one that shares the most keeps its number, and the others end and say where they went. A
   cluster from a later scan comes before one that had faded.
+- A confirmation never changes a cluster's rank.
 - A cluster shows the confirmations for its villages and problem from 28 days before its scan's day to
   28 days after, including those posted since the scan.
 - A scan is for today, or for a day from the last scan's on. So to replay past weeks, do it in order,

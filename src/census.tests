@@ -216,3 +216,19 @@ test "a slight rise in a quiet village is no cluster, even of a pest that's know
   add_history(edit state, add_village(edit state, 35.12), Farms { blight: 200 }, Farms {})
   expect outline(state).is_empty()
 }
+
+// The owner accepts this, and README.md warns of it.
+test "when the same farms ring more often, repeats can make a rare problem a cluster" {
+  var state = State {}
+  village = add_village(edit state, 35.11)
+
+  // In each round, 20 farms call, and two of them about rust.
+  for round, days_ago in [100, 75, 50, 6, 6, 5, 5, 4, 4, 3, 3, 2, 2] {
+    for farm in 0..20 {
+      problem = if farm / 2 == round % 10 { "rust" } else { "blight" }
+      add_call(edit state, "f{farm}", village, problem, days_ago)
+    }
+  }
+
+  expect outline(state) == ["20 rust in v0"]
+}
