@@ -77,10 +77,11 @@ fn Search.circles_with_cases(self, histories: [History]) -> List<Size> {
   for at, village in @villages {
     added = histories[village].recent(recent_weeks).cases
     if added == 0 { continue }
-    for circle in @circles_of[at] {
-      if cases[circle] < mix.min_cases <= cases[circle] + added { found.push(circle) }
-      cases[circle] += added
-    }
+    for circle in @circles_of[at] { cases[circle] += added }
+  }
+
+  for circle, total in cases {
+    if total >= mix.min_cases { found.push(circle) }
   }
 
   found
