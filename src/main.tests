@@ -1,6 +1,7 @@
 // These tests run the real server on a simulated network, disk and clock, which starts on
 // 2027-03-01.
 import json
+import sim
 import tasks
 import server/access_test { Customer }
 import server/request_search
@@ -273,23 +274,50 @@ test "scans go forward in time" {
   })
 }
 
-test "whatever fails, scans that are asked for together each finish once, with the same clusters" {
-  with_server(() => {
-    admin = set_up_history([0])
-    post_calls(admin, 10, 0, "armyworm", "2027-02-27")
-    replies = simulate(() => {
-      asked = tasks.map_index(2, _ => admin.post("/scans", `{}`))
-      wait(2s)
-      asked
-    })
+// The least that gives a cluster, since a simulation tries fewer faults if each run is long.
+fn set_up_small_outbreak() -> TestClient {
+  admin = log_in("root")
+  expect put_village(admin, "v0", 0.0).status() == 201
+  for (problem, count, day) in [("blight", 10, "2026-12-20"), ("armyworm", 4, "2027-02-27")] {
+    expect admin.put("/problems/{problem}", `{"name":"A problem"}`).status() == 201
+    post_calls(admin, count, 0, problem, day)
+  }
 
-    last = scan(admin, "2027-03-01")
-    expect last.int_at("scan.id") > replies.count(reply => reply.end is :status(202))
-    expect last.int_at("items.size") == 1
-    for id in 1..last.int_at("scan.id") {
-      expect admin.get("/clusters?scan={id}").json_at("items")
-        == last.json_at("items").replace(`"scan":` + last.json_at("scan.id"), `"scan":` + "{id}")
-    }
+  admin
+}
+
+// Asks for two scans at once, and gives them time to run.
+fn ask_together(client: TestClient) -> List<Reply> {
+  asked = tasks.map_index(2, _ => client.post("/scans", `{}`))
+  wait(2s)
+  asked
+}
+
+fn check_each_finished_once(client: TestClient, asked: [Reply]) {
+  last = scan(client, "2027-03-01")
+  expect last.int_at("scan.id") > asked.count(reply => reply.end is :status(202))
+  expect outline(last) == ["1 armyworm v0"]
+  expect client.get("/clusters/1").int_at("items.size") == last.int_at("scan.id")
+  for id in 1..last.int_at("scan.id") {
+    expect client.get("/clusters?scan={id}").json_at("items")
+      == last.json_at("items").replace(`"scan":` + last.json_at("scan.id"), `"scan":` + "{id}")
+  }
+}
+
+// The next two tests share out the kinds of fault, so that each can try all of its own.
+const crashes: List<sim.FaultKind> = [:crash, :power_loss]
+
+test "whenever the server dies, scans each finish once, with the same clusters" {
+  with_server(() => {
+    admin = set_up_small_outbreak()
+    check_each_finished_once(admin, simulate(only: crashes, () => ask_together(admin)))
+  })
+}
+
+test "whatever else fails, scans each finish once, with the same clusters" {
+  with_server(() => {
+    admin = set_up_small_outbreak()
+    check_each_finished_once(admin, simulate(except: crashes, () => ask_together(admin)))
   })
 }
 
