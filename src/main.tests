@@ -6,14 +6,15 @@ import tasks
 import server/access_test { Customer }
 import server/request_search
 import server/scenarios {
-  Reply, TestClient, anonymous, as_user, becomes_true, kill, move_clock, power_loss, start, wait,
+  Reply, TestClient, anonymous, as_user, becomes_true, kill, move_clock, power_loss, send_sigterm,
+  start, wait,
 }
 
 with scenarios
 
-fn with_server(scene: fn()) {
-  scenarios.run(main, settings: ["ADMIN_NAME=root", "ADMIN_PASSWORD=root password"], scene)
-}
+const admin_settings = ["ADMIN_NAME=root", "ADMIN_PASSWORD=root password"]
+
+fn with_server(scene: fn()) { scenarios.run(main, settings: admin_settings, scene) }
 
 fn log_in(name: Str) -> TestClient {
   as_user(name)
@@ -318,6 +319,72 @@ test "whatever else fails, scans each finish once, with the same clusters" {
   with_server(() => {
     admin = set_up_small_outbreak()
     check_each_finished_once(admin, simulate(except: crashes, () => ask_together(admin)))
+  })
+}
+
+// The server with the routes that a scan needs, and a scanner that runs into trouble.
+fn troubled_server(trouble: scanner.Trouble, bad_tries: Int) {
+  with saved_state.Store = database.open() {
+    members.add_admin_from_env("ADMIN_NAME", "ADMIN_PASSWORD", database, role: Role.admin.level)
+    http.serve(
+      "127.0.0.1",
+      scenarios.port,
+      http.Config { staff_role: Role.admin.level },
+      sign_in,
+      http.coded_errors,
+      router => {
+        accounts.add_routes(edit router)
+        catalog.add_routes(edit router)
+        calls.add_routes(edit router)
+        scans.add_routes(edit router)
+        clusters.add_routes(edit router)
+        router.background(() => scanner.run_with_trouble(trouble, bad_tries))
+      },
+      store: database.upkeep(),
+    )
+  }
+}
+
+fn with_troubled_server(trouble: scanner.Trouble, bad_tries: Int, scene: fn()) {
+  scenarios.run(() => {
+    troubled_server(trouble, bad_tries) catch e { panic("{e}") }
+    0
+  }, settings: admin_settings, scene)
+}
+
+test "a scan that fails five times is given up, changes no cluster, and doesn't hold up the next" {
+  trouble = each(scanner.Trouble.failure, :panic, :refused_save)
+  bad_tries = each(4, 5, 1_000)
+  if trouble is :panic { sim.allow_panics(min(bad_tries, 5)) }
+  with_troubled_server(trouble, bad_tries, () => {
+    admin = set_up_small_outbreak()
+    _ = ask_together(admin)
+    expect admin.get("/scans/2").text_at("status") == "waiting"
+    expect admin.get("/clusters?scan=1").status() == 409
+
+    wait(5m)
+    is_given_up = bad_tries >= 5
+    expect admin.get("/scans/1").text_at("status") == if is_given_up { "failed" } else { "done" }
+    expect admin.get("/clusters?scan=1").status() == if is_given_up { 409 } else { 200 }
+    expect outline(admin.get("/clusters?scan=2")) == ["1 armyworm v0"]
+    expect admin.get("/clusters/1").int_at("items.size") == if is_given_up { 1 } else { 2 }
+  })
+}
+
+test "restarts don't use up a scan's tries" {
+  is_sudden = each(true, false)
+  with_troubled_server(:long_work, 1_000, () => {
+    admin = set_up_small_outbreak()
+    _ = ask_together(admin)
+    for _ in 0..6 {
+      if is_sudden { kill() } else { send_sigterm() }
+      wait(1m)
+      start([])
+      wait(1m)
+    }
+
+    wait(1h)
+    expect outline(admin.get("/clusters?scan=1")) == ["1 armyworm v0"]
   })
 }
 

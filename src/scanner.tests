@@ -11,3 +11,28 @@ test "a scan gets its job only when the one before it has ended, so it has all o
     expect Scans {}.count_for(saving, "") == jobs_added
   }
 }
+
+pub type Trouble = failure | panic | refused_save | long_work
+
+// Runs the real queue, with trouble in the first scan's first `bad_tries` tries.
+pub fn run_with_trouble(trouble: Trouble, bad_tries: Int) {
+  Scans {}.run(
+    database,
+    :exact,
+    job => {
+      outcome = run_next(job)
+      is_bad = outcome.number == 1 and outcome.result is not none and job.earlier_tries < bad_tries
+      if is_bad and trouble is :failure { fail interrupted() }
+      if is_bad and trouble is :panic { panic("the scan has a bug") }
+
+      // A shutdown ends this as it does `cores.compute`.
+      if is_bad and trouble is :long_work and tasks.sleep(1h) is :canceled { fail interrupted() }
+      (outcome, is_bad and trouble is :refused_save)
+    },
+    (state, tx, job, (outcome, breaks_a_rule)) => {
+      save(edit state, edit tx, job, outcome)
+      if breaks_a_rule { state.villages.remove("v0") }
+    },
+    job_options,
+  )
+}
