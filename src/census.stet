@@ -105,8 +105,7 @@ fn Census.describe(self, problem: Size, spot: HotSpot, survey: Survey, cases: [H
   for village in spot.villages {
     history = survey.histories[village]
     (recent, whole) = (history.recent(spot.weeks), history.whole())
-    compared = history.compared_with(survey.borrowed(village, survey.histories), spot.weeks)
-    expected += mix.expected_cases(recent.calls, compared)
+    expected += survey.expected(village, spot.weeks)
     villages.push(VillageCount {
       id: @villages[village],
       cases: recent.cases,

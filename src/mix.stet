@@ -17,10 +17,16 @@ pub fn Tally.plus(self, other: Tally) -> Tally {
   Tally { cases: @cases + other.cases, calls: @calls + other.calls }
 }
 
+// The cases that `calls` calls would have if `cases` in every `out_of` were cases, rounded up.
+pub spec fn at_share(calls: Int, cases: Int, out_of: Int) -> Int {
+  if out_of <= 0 { 0 } else { (cases * calls + out_of - 1) / out_of }
+}
+
 // Returns `calls` calls with this share of cases, rounded up.
 pub fn Tally.scaled_to(self, calls: Size) -> Tally {
   require @calls > 0
   claim result.calls == calls and result.cases * @calls >= @cases * calls
+  claim result.cases == at_share(calls, @cases, @calls)
 
   Tally { cases: (@cases * calls + @calls - 1) / @calls, calls }
 }
@@ -34,6 +40,7 @@ pub spec fn has_larger_share(part: Tally, whole: Tally) -> Bool {
 pub fn expected_cases(calls: Size, whole: Tally) -> Size {
   require calls <= whole.calls
   claim result * whole.calls >= calls * whole.cases * unit
+  claim result == at_share(calls * unit, whole.cases, whole.calls)
 
   if calls == 0 { return 0 }
   Int((i128(calls) * whole.cases * unit + whole.calls - 1) / whole.calls)
@@ -45,6 +52,11 @@ pub fn expected_cases(calls: Size, whole: Tally) -> Size {
 pub fn compared_with(recent: Tally, own: Tally, borrowed: Tally) -> Tally {
   require recent.cases <= own.cases and recent.calls - recent.cases <= own.calls - own.cases
   claim result.calls == own.calls + borrowed.calls and result.cases >= own.cases + borrowed.cases
+  claim result.cases - own.cases == max(
+    borrowed.cases,
+    at_share(borrowed.calls, own.cases - recent.cases, own.calls - recent.calls),
+  )
+
   claim if recent.calls < own.calls and has_larger_share(recent, result) {
     has_larger_share(recent, own)
   }
@@ -83,6 +95,14 @@ pub data Evidence {
 pub fn evidence(recent: Tally, whole: Tally, borrowed: Size = 0) -> Evidence {
   require recent.calls <= whole.calls
   claim if result.recent.cases * unit > result.expected { has_larger_share(recent, whole) }
+
+  // A village that's left out has just the cases that are expected.
+  claim result.recent.cases <= recent.cases
+  claim if recent.cases <= whole.cases
+      and recent.calls - recent.cases <= whole.calls - whole.cases {
+    result.recent.cases * unit - result.expected
+      == recent.cases * unit - at_share(recent.calls * unit, whole.cases, whole.calls)
+  }
 
   // If every shuffle would give the same count, the village would only blur the others' evidence.
   is_informative = 0 < recent.calls < whole.calls and 0 < whole.cases < whole.calls

@@ -18,16 +18,27 @@ const min_score = 2.7
 
 // The highest scores of all the shuffles, from lowest to highest.
 pub type Chance { scores: List<F64> }
+  claim @scores.size == count
+  claim every later in 0..count {
+    every earlier in 0..=later { @scores[earlier] <= @scores[later] }
+  }
 
 // Returns how many shuffles scored at least as much.
 pub fn Chance.matches(self, score: F64) -> Size {
+  claim if score > 0.0 { result == @scores.count(other => other >= score) }
+  claim if score > @threshold() { result <= 9 and score > 2.7 }
+
   @scores.size - @scores.partition_point(other => other < score)
 }
 
 // Returns the highest score that isn't unusual.
 pub fn Chance.threshold(self) -> F64 { max(@scores[count - 1 - max_matches], min_score) }
 
-pub fn p_value(matches: Size) -> F64 { F64(matches + 1) / F64(count + 1) }
+pub fn p_value(matches: Size) -> F64 {
+  claim if matches <= 9 { result <= 0.01 }
+
+  F64(matches + 1) / F64(count + 1)
+}
 
 // Returns none as soon as it's clear that no circle is unusual, which for most problems takes only
 // a few dozen shuffles.
@@ -91,6 +102,8 @@ fn Search.circles_with_cases(self, histories: [History]) -> List<Size> {
 // is the real ones or a shuffle of them. A scan spends nearly all of its time here, so it skips
 // each circle whose `spread` shows that it can't be the best.
 fn Search.strongest(self, survey: Survey, histories: [History]) -> F64 {
+  claim result >= 0.0  // So it isn't NaN, which would upset the order of the scores.
+
   circles = @circles_with_cases(histories)
   var is_searched = List.filled(@villages.size, false), borrowed = List<(Size, Tally)>()
   for circle in circles {
@@ -115,7 +128,7 @@ fn Search.strongest(self, survey: Survey, histories: [History]) -> F64 {
       var total = Evidence {}
       for at in circle[..promising_size(circle, gauges, best)] {
         total = total.plus(evidence[at])
-        if total.score() is some(score) { best = max(best, score) }
+        if total.score() is some(score) and score > best { best = score }
       }
     }
   }

@@ -1,7 +1,7 @@
 // One problem's calls in every village, what each village is compared with, and how they're
 // shuffled.
 import random { Rng }
-import ./lending { Lending }
+import ./lending { Lending, Loan }
 import ./mix { Evidence, Tally }
 
 // A cluster covers the last 1 to 4 weeks, and the 12 before those show what's usual.
@@ -21,16 +21,23 @@ pub fn History.in_week(self, week: Size) -> edit Tally {
 }
 
 pub fn History.recent(self, weeks: Weeks) -> Tally {
-  claim result.cases == @weeks[..weeks].sum(week => week.cases)
-  claim result.calls == @weeks[..weeks].sum(week => week.calls)
+  claim result.cases == @recent_cases(weeks) and result.calls == @recent_calls(weeks)
 
   var total = Tally {}
   for week in @weeks[..weeks] { total = total.plus(week) }
   total
 }
 
-spec fn History.all_cases(self) -> Int { @weeks.sum(week => week.cases) + @earlier.cases }
-spec fn History.all_calls(self) -> Int { @weeks.sum(week => week.calls) + @earlier.calls }
+pub spec fn History.recent_cases(self, weeks: Weeks) -> Int {
+  @weeks[..weeks].sum(week => week.cases)
+}
+
+pub spec fn History.recent_calls(self, weeks: Weeks) -> Int {
+  @weeks[..weeks].sum(week => week.calls)
+}
+
+pub spec fn History.all_cases(self) -> Int { @weeks.sum(week => week.cases) + @earlier.cases }
+pub spec fn History.all_calls(self) -> Int { @weeks.sum(week => week.calls) + @earlier.calls }
 
 pub fn History.whole(self) -> Tally {
   claim result.cases == @all_cases() and result.calls == @all_calls()
@@ -45,6 +52,14 @@ pub spec fn has_risen(history: History, weeks: Weeks) -> Bool {
   calls = history.weeks[..weeks].sum(week => week.calls)
   if calls == history.all_calls() { return cases > 0 }
   cases * history.all_calls() > history.all_cases() * calls
+}
+
+// The cases that are expected in a village's last `weeks`, in millionths, as NOTES.md has the rule.
+spec fn History.expected(self, borrowed_cases: Int, borrowed_calls: Int, weeks: Weeks) -> Int {
+  (cases, calls) = (@recent_cases(weeks), @recent_calls(weeks))
+  at_past_share = mix.at_share(borrowed_calls, @all_cases() - cases, @all_calls() - calls)
+  compared_cases = @all_cases() + max(borrowed_cases, at_past_share)
+  mix.at_share(calls * mix.unit, compared_cases, @all_calls() + borrowed_calls)
 }
 
 // `pools` has the sum of each pool's calls, and is indexed by the pool's founder.
@@ -69,12 +84,61 @@ pub fn Survey.new(take histories: List<History>, lending: Frozen<Lending>) -> Su
 // Returns the sum of the earlier calls that a village borrows. `histories` is the real ones or a
 // shuffle of them.
 pub fn Survey.borrowed(self, village: Size, histories: [History]) -> Tally {
+  claim village < @lending.loans.size
+  claim result.cases == lent_cases(@lending.loans[village], histories)
+  claim result.calls == @lending.loans[village].sum(loan => loan.calls)
+
   var total = Tally {}
-  for loan in @lending.loans[village] {
+  for done, loan in @lending.loans[village] {
+    invariant total.cases == lent_cases(@lending.loans[village][..done], histories)
+    invariant total.calls == @lending.loans[village][..done].sum(each => each.calls)
+
     total = total.plus(histories[loan.lender].earlier.scaled_to(loan.calls))
   }
 
   total
+}
+
+spec fn lent_cases(loans: [Loan], histories: [History]) -> Int {
+  loans.sum(loan => {
+    earlier = histories.get(loan.lender)?.earlier else Tally {}
+    mix.at_share(loan.calls, earlier.cases, earlier.calls)
+  })
+}
+
+pub spec fn Survey.cases_in(self, village: Size, weeks: Weeks) -> Int {
+  if village < @histories.size { @histories[village].recent_cases(weeks) } else { 0 }
+}
+
+pub spec fn Survey.expected_in(self, village: Size, weeks: Weeks) -> Int {
+  opaque
+  if village >= @histories.size or village >= @lending.loans.size { return 0 }
+  loans = @lending.loans[village]
+  @histories[village].expected(lent_cases(loans, @histories), loans.sum(loan => loan.calls), weeks)
+}
+
+// Returns the cases that are expected in a village's last `weeks`, in millionths.
+pub fn Survey.expected(self, village: Size, weeks: Weeks) -> Size {
+  claim result == @expected_in(village, weeks)
+
+  history = @histories[village]
+  compared = history.compared_with(@borrowed(village, @histories), weeks)
+  mix.expected_cases(history.recent(weeks).calls, compared)
+}
+
+// Returns a village's evidence in the real calls.
+pub fn Survey.evidence(self, village: Size, weeks: Weeks) -> Evidence {
+  claim village < @histories.size
+  claim if result.recent.cases * mix.unit > result.expected {
+    has_risen(@histories[village], weeks)
+  }
+
+  claim result.recent.cases <= @cases_in(village, weeks)
+  claim result.recent.cases * mix.unit - result.expected
+    == @cases_in(village, weeks) * mix.unit - @expected_in(village, weeks)
+  claim if result.recent.calls == 0 { result.expected == 0 }
+
+  @histories[village].evidence(@borrowed(village, @histories), weeks)
 }
 
 // Returns the calls that a village's last `weeks` are compared with, which include them.
@@ -84,6 +148,9 @@ pub fn History.compared_with(self, borrowed: Tally, weeks: Weeks) -> Tally {
 
 pub fn History.evidence(self, borrowed: Tally, weeks: Weeks) -> Evidence {
   claim if result.recent.cases * mix.unit > result.expected { has_risen(self, weeks) }
+  claim result.recent.cases <= @recent_cases(weeks)
+  claim result.recent.cases * mix.unit - result.expected
+    == @recent_cases(weeks) * mix.unit - @expected(borrowed.cases, borrowed.calls, weeks)
 
   mix.evidence(@recent(weeks), @compared_with(borrowed, weeks), borrowed.calls)
 }
