@@ -4,8 +4,9 @@ import ./episodes { Heard }
 import ./hot_spots { HotSpot }
 import ./lending { Lending }
 import ./mix
+import ./numbering { are_distinct, Numbering }
 import ./places { Place }
-import ./state { Cluster, CropCount, State, VillageCount }
+import ./state { Call, Cluster, CropCount, State, VillageCount }
 import ./survey { earlier_weeks, recent_weeks, History, Survey }
 
 // A circle has a village at its center, and stops at whichever of these it reaches first.
@@ -15,7 +16,7 @@ const max_villages = 50
 const studied_days = 7 * (recent_weeks + earlier_weeks)
 
 // A compact copy of what a scan needs, so that its long work can run away from the store. A call's
-// numbers are positions in these lists.
+// numbers are positions in these lists. `stored` has the calls as they were read, with their ids.
 pub type Census {
   through: DayNumber,
   villages: List<Text>,
@@ -23,43 +24,129 @@ pub type Census {
   problems: List<Text>,
   crops: List<Text>,
   calls: List<Heard>,
+  farms: ProofOnly<List<Text>>,
+  stored: ProofOnly<List<(Text, Call)>>,
 }
+  claim are_distinct(@villages) and are_distinct(@problems) and are_distinct(@farms)
+  claim are_numbered(@calls, @stored, @farms, @problems, @villages)
 
-// Gives each name the next number when it's first seen.
-fn number_of(edit numbers: Map<Text, Size>, name: Str) -> Size {
-  numbers.get_or_insert(name, numbers.size)
+spec fn are_numbered(
+  calls: [Heard],
+  stored: [(Text, Call)],
+  farms: [Text],
+  problems: [Text],
+  villages: [Text],
+) -> Bool {
+  calls.size == stored.size and every at, heard in calls {
+    call = stored[at].1
+    heard.day == call.day.day_number()
+      and heard.farm < farms.size
+      and farms[heard.farm] == call.farm
+      and heard.problem < problems.size
+      and problems[heard.problem] == call.problem
+      and heard.village < villages.size
+      and villages[heard.village] == call.village
+  }
 }
 
 pub fn Census.new(state: State, through: Date) -> Census {
-  var villages = Map<Text, Size>(), problems = Map<Text, Size>(), village_places = List<Place>()
+  claim result.through == through.day_number()
+
+  // It reads the calls of the 16 weeks, and of the 21 days before, which can make those repeats.
+  claim are_calls_between(result.stored, state, result.through - 111 - 21, result.through)
+
+  var villages = Numbering(), village_places = List<Place>()
   for row in state.villages.all() {
-    _ = number_of(edit villages, row.key())
+    _ = villages.add(row.key())
     village_places.push(row.value().place)
   }
 
-  // A call from just before the studied weeks can make one inside them a repeat.
   last_day = through.day_number()
   first_day = last_day + 1 - studied_days - episodes.gap_days
-  var farms = Map<Text, Size>(), crops = Map<Text, Size>(), calls = List<Heard>()
-  for row in state.calls.all_by(it => it.day).from(first_day).through(last_day) {
-    call = row.value()
-    calls.push(Heard {
-      farm: number_of(edit farms, call.farm),
-      problem: number_of(edit problems, call.problem),
-      crop: number_of(edit crops, call.crop),
-      village: villages.get(call.village) else panic("a call's village is listed"),
-      day: call.day.day_number(),
-    })
+  var farms = Numbering(), problems = Numbering(), crops = Numbering(), calls = List<Heard>()
+  spec var stored = List<(Text, Call)>()
+  for day in first_day..last_day + 1 {
+    invariant are_calls_between(stored, state, first_day, day - 1)
+    invariant are_numbered(calls, stored, farms.listed(), problems.listed(), villages.listed())
+
+    rows = calls_on(state, day)
+    for done, (_, call) in rows {
+      invariant are_numbered(
+        calls,
+        stored + rows[..done],
+        farms.listed(),
+        problems.listed(),
+        villages.listed(),
+      )
+
+      calls.push(Heard {
+        farm: farms.add(call.farm),
+        problem: problems.add(call.problem),
+        crop: crops.add(call.crop),
+        village: villages.get(call.village) else panic("a call's village is listed"),
+        day: call.day.day_number(),
+      })
+    }
+
+    proof join_days(stored, rows, state, first_day, day)
+    spec stored = stored + rows
   }
 
+  proof farms.has_no_name_twice()
   Census {
     through: last_day,
-    villages: villages.keys(),
+    villages: villages.names(),
     places: village_places,
-    problems: problems.keys(),
-    crops: crops.keys(),
+    problems: problems.names(),
+    crops: crops.names(),
     calls,
+    farms: proof_only(farms.listed()),
+    stored: proof_only(stored),
   }
+}
+
+// Whether `rows` is just the stored calls of those days, each once, by day and then as posted.
+spec fn are_calls_between(rows: [(Text, Call)], state: State, first: Int, last: Int) -> Bool {
+  are_stored = every (id, call) in rows {
+    state.calls.row(id) == call and first <= call.day.day_number() <= last
+  }
+
+  has_all = every id: Text {
+    if state.calls.row(id) is some(call) and first <= call.day.day_number() <= last {
+      rows.any(row => row.0 == id)
+    }
+  }
+
+  is_in_order = every later in 0..rows.size {
+    every earlier in 0..later { comes_before(rows[earlier], rows[later]) }
+  }
+
+  are_stored and has_all and is_in_order
+}
+
+spec fn comes_before(a: (Text, Call), b: (Text, Call)) -> Bool {
+  (a_day, b_day) = (a.1.day.day_number(), b.1.day.day_number())
+  a_day < b_day or (a_day == b_day and a.0 < b.0)
+}
+
+// A proof knows the order of this list, but not of a loop over the index.
+fn calls_on(state: State, day: Int) -> List<(Text, Call)> {
+  claim are_calls_between(result, state, day, day)
+
+  state.calls.all_with_key(it => it.day, day).to_list()
+}
+
+proof fn join_days(
+  earlier: [(Text, Call)],
+  added: [(Text, Call)],
+  state: State,
+  first: Int,
+  day: Int,
+) {
+  require first <= day
+  require are_calls_between(earlier, state, first, day - 1),
+    are_calls_between(added, state, day, day)
+  claim are_calls_between(earlier + added, state, first, day)
 }
 
 // `calls` is how many there were in the studied weeks, and `episodes` how many of those counted.

@@ -1,5 +1,5 @@
 import random
-import ./state { Call, Village }
+import ./state { Village }
 
 const scan_day = Date { year: 2027, month: 3, day: 1 }
 
