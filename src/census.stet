@@ -7,7 +7,8 @@ import ./mix
 import ./numbering { are_distinct, Numbering }
 import ./places { Place }
 import ./state { Call, Cluster, CropCount, State, VillageCount }
-import ./survey { earlier_weeks, recent_weeks, History, Survey }
+import ./survey { earlier_weeks, recent_weeks, Survey }
+import ./weekly
 
 // A circle has a village at its center, and stops at whichever of these it reaches first.
 const max_radius_km = 25.0
@@ -29,6 +30,7 @@ pub type Census {
 }
   claim are_distinct(@villages) and are_distinct(@problems) and are_distinct(@farms)
   claim are_numbered(@calls, @stored, @farms, @problems, @villages)
+  claim every call in @calls { call.day <= @through }
 
 spec fn are_numbered(
   calls: [Heard],
@@ -149,32 +151,81 @@ proof fn join_days(
   claim are_calls_between(earlier + added, state, first, day)
 }
 
+// Whether a stored call is the first of an episode, and is in the `weeks` that end on the scan's
+// day.
+spec fn Census.counts(self, at: Int, weeks: Int) -> Bool {
+  if not (0 <= at < @stored.size) { return false }
+  call = @stored[at].1
+  is_repeat = @stored[..at].any(((_, earlier)) => {
+    earlier.farm == call.farm
+      and earlier.problem == call.problem
+      and call.day.day_number() - earlier.day.day_number() <= 21
+  })
+
+  not is_repeat and @through - call.day.day_number() < 7 * weeks
+}
+
+// How many of a village's stored calls count in the last `weeks`.
+pub spec fn Census.calls_from(self, village: Str, weeks: Int) -> Int {
+  range_list(0, @stored.size).count(at => @counts(at, weeks) and @stored[at].1.village == village)
+}
+
+// How many of those are about `problem`.
+pub spec fn Census.cases_from(self, village: Str, problem: Str, weeks: Int) -> Int {
+  range_list(0, @stored.size).count(at => {
+    @counts(at, weeks) and @stored[at].1.village == village and @stored[at].1.problem == problem
+  })
+}
+
+// Returns the calls that count in the studied weeks.
+pub fn Census.episodes(self) -> List<Heard> {
+  claim weekly.are_studied(result, @through)
+  claim result == @counted()
+
+  var counted = List<Heard>()
+  beginnings = episodes.beginnings(@calls)
+  for at, begins in beginnings {
+    invariant counted
+      == range_list(0, at).filter(each => @counts(each, 16)).map(each => @calls[each])
+    invariant weekly.are_studied(counted, @through)
+
+    prove (begins and @through - @calls[at].day < studied_days) == @counts(at, 16)
+    if begins and @is_studied(@calls[at]) { counted.push(@calls[at]) }
+  }
+
+  counted
+}
+
+fn Census.is_studied(self, call: Heard) -> Bool { @through - call.day < studied_days }
+
+pub spec fn Census.counted(self) -> [Heard] {
+  range_list(0, @stored.size).filter(at => @counts(at, 16)).map(at => @calls[at])
+}
+
+// Counting by numbers gives what counting by names would.
+pub proof fn Census.counts_agree(self, village: Size, problem: Size, weeks: Int) {
+  require village < @villages.size, problem < @problems.size, weeks <= 16
+  claim weekly.count(@counted(), village, weeks, @through) == @calls_from(@villages[village], weeks)
+  claim weekly.count(@counted().filter(call => call.problem == problem), village, weeks, @through)
+    == @cases_from(@villages[village], @problems[problem], weeks)
+}
+
 // `calls` is how many there were in the studied weeks, and `episodes` how many of those counted.
 pub data Findings { calls: Int, episodes: Int, clusters: List<Cluster> }
 
 // Returns the clusters of every problem, ranked.
 pub fn Census.findings(self, seed: Int) -> Findings {
-  var calls = 0, by_problem = List.filled(@problems.size, List<Heard>())
-  var all_calls = List.filled(@villages.size, History {})
-  for at, begins in episodes.beginnings(@calls) {
-    call = @calls[at]
-    if @through - call.day >= studied_days { continue }
-    calls += 1
-    if begins {
-      by_problem[call.problem].push(call)
-      all_calls[call.village].in_week(@week_of(call)).calls += 1
-    }
-  }
+  calls = @calls.count(call => @is_studied(call))
+  counted = @episodes()
+  all_calls = weekly.of_calls(counted, @villages.size, @through)
+  by_problem = weekly.by_problem(counted, @problems.size)
 
   nearest = places.nearest(@places, max_radius_km, max_villages)
   lending = Frozen.of(Lending(all_calls.map(history => history.earlier.calls), nearest))
   var clusters = List<Cluster>()
   for problem, cases in by_problem {
     if cases.count(case => @week_of(case) < recent_weeks) < mix.min_cases { continue }
-    var histories = copy all_calls
-    for case in cases { histories[case.village].in_week(@week_of(case)).cases += 1 }
-
-    survey = Survey(histories, lending)
+    survey = Survey(weekly.with_cases(all_calls, cases, @through), lending)
     for spot in hot_spots.find(survey, nearest, seed) {
       clusters.push(@describe(problem, spot, survey, cases))
     }
@@ -184,8 +235,7 @@ pub fn Census.findings(self, seed: Int) -> Findings {
   Findings { calls, episodes: by_problem.sum(cases => cases.size), clusters }
 }
 
-// The seven days that end on the scan's day are week 0.
-fn Census.week_of(self, call: Heard) -> Size { (@through - call.day) / 7 }
+fn Census.week_of(self, call: Heard) -> Size { weekly.week_of(call, @through) }
 
 fn Census.describe(self, problem: Size, spot: HotSpot, survey: Survey, cases: [Heard]) -> Cluster {
   var villages = List<VillageCount>(), expected = 0

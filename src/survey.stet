@@ -20,6 +20,26 @@ pub fn History.in_week(self, week: Size) -> edit Tally {
   if week < recent_weeks { @weeks[week] } else { @earlier }
 }
 
+pub fn History.add_call(edit self, week: Size) {
+  claim @all_calls() == (old self).all_calls() + 1 and @all_cases() == (old self).all_cases()
+  claim every weeks: Weeks {
+    @recent_calls(weeks) == (old self).recent_calls(weeks) + Int(week < weeks)
+  }
+
+  @in_week(week).calls += 1
+}
+
+// Marks one of a week's calls as a case.
+pub fn History.add_case(edit self, week: Size) {
+  claim @all_cases() == (old self).all_cases() + 1 and @all_calls() == (old self).all_calls()
+  claim every weeks: Weeks {
+    @recent_cases(weeks) == (old self).recent_cases(weeks) + Int(week < weeks)
+      and @recent_calls(weeks) == (old self).recent_calls(weeks)
+  }
+
+  @in_week(week).cases += 1
+}
+
 pub fn History.recent(self, weeks: Weeks) -> Tally {
   claim result.cases == @recent_cases(weeks) and result.calls == @recent_calls(weeks)
 
