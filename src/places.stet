@@ -34,6 +34,8 @@ pub type Nearest = List<Size>
 // that are equally far, the one that's listed first comes first.
 pub fn nearest(places: [Place], max_km: F64, max_size: Size) -> List<Nearest> {
   require max_size >= 1
+  claim result.size == places.size
+  claim every around in result { around.size <= max_size and around.all_distinct(at => at) }
 
   reach = 2.0 * (max_km / earth_radius_km / 2.0).sin()
   var northward = List.filled_by(places.size, at => (at, places[at].point()))
@@ -43,17 +45,35 @@ pub fn nearest(places: [Place], max_km: F64, max_size: Size) -> List<Nearest> {
     middle = places[center].point()
     start = northward.partition_point(((_, point)) => point.z < middle.z - reach)
     end = northward.partition_point(((_, point)) => point.z <= middle.z + reach)
+    closest(northward[start..end], center, middle, reach, max_size)
+  })
+}
 
-    // The center has a negative distance, so that it's first even if others are at the same spot.
-    var found: List<(F64, Size)> = [(-1.0, center)], limit = reach * reach
-    for (at, point) in northward[start..end] {
-      distance = squared_chord(middle, point)
-      if distance > limit or at == center { continue }
-      found.insert(found.partition_point(closer => closer < (distance, at)), (distance, at))
-      found.truncate(max_size)
-      if found.size == max_size { limit = found[max_size - 1].0 }
+// Returns the Nearest of `center`, which is at `middle`, from among the `candidates`.
+fn closest(
+  candidates: [(Int, Point)],
+  center: Size,
+  middle: Point,
+  reach: F64,
+  max_size: Size,
+) -> Nearest {
+  proved require max_size >= 1 and candidates.all_distinct(((at, _)) => at)
+  claim result.size <= max_size and result.all_distinct(at => at)
+
+  // The center has a negative distance, so that it's first even if others are at the same spot.
+  var found: List<(F64, Size)> = [(-1.0, center)], limit = reach * reach
+  for done, (at, point) in candidates {
+    invariant found.size <= max_size and found.all_distinct(((_, place)) => place)
+    invariant every (_, place) in found {
+      place == center or candidates[..done].any(((other, _)) => other == place)
     }
 
-    found.map(((_, at)) => at)
-  })
+    distance = squared_chord(middle, point)
+    if distance > limit or at == center { continue }
+    found.insert(found.partition_point(closer => closer < (distance, at)), (distance, at))
+    found.truncate(max_size)
+    if found.size == max_size { limit = found[max_size - 1].0 }
+  }
+
+  found.map(((_, at)) => at)
 }
