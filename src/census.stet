@@ -1,29 +1,22 @@
-// What a scan reads from the stored calls, and the clusters that it finds in them.
+// What a scan reads from the stored calls, and which of those count.
 import time { Date, DayNumber }
 import ./episodes { Heard }
-import ./hot_spots { HotSpot }
-import ./lending { Lending }
-import ./mix
 import ./numbering { are_distinct, Numbering }
 import ./places { Place }
-import ./state { Call, Cluster, CropCount, State, VillageCount }
-import ./survey { earlier_weeks, recent_weeks, Survey }
+import ./state { Call, State }
+import ./survey { earlier_weeks, recent_weeks }
 import ./weekly
-
-// A circle has a village at its center, and stops at whichever of these it reaches first.
-const max_radius_km = 25.0
-const max_villages = 50
 
 const studied_days = 7 * (recent_weeks + earlier_weeks)
 
 // A compact copy of what a scan needs, so that its long work can run away from the store. A call's
 // numbers are positions in these lists. `stored` has the calls as they were read, with their ids.
 pub type Census {
-  through: DayNumber,
-  villages: List<Text>,
-  places: List<Place>,
-  problems: List<Text>,
-  crops: List<Text>,
+  pub readonly through: DayNumber,
+  pub readonly villages: List<Text>,
+  pub readonly places: List<Place>,
+  pub readonly problems: List<Text>,
+  pub readonly crops: List<Text>,
   calls: List<Heard>,
   farms: ProofOnly<List<Text>>,
   stored: ProofOnly<List<(Text, Call)>>,
@@ -196,6 +189,9 @@ pub fn Census.episodes(self) -> List<Heard> {
   counted
 }
 
+// Returns how many calls there were in the studied weeks, including repeats.
+pub fn Census.studied_calls(self) -> Int { @calls.count(call => @is_studied(call)) }
+
 fn Census.is_studied(self, call: Heard) -> Bool { @through - call.day < studied_days }
 
 pub spec fn Census.counted(self) -> [Heard] {
@@ -208,67 +204,4 @@ pub proof fn Census.counts_agree(self, village: Size, problem: Size, weeks: Int)
   claim weekly.count(@counted(), village, weeks, @through) == @calls_from(@villages[village], weeks)
   claim weekly.count(@counted().filter(call => call.problem == problem), village, weeks, @through)
     == @cases_from(@villages[village], @problems[problem], weeks)
-}
-
-// `calls` is how many there were in the studied weeks, and `episodes` how many of those counted.
-pub data Findings { calls: Int, episodes: Int, clusters: List<Cluster> }
-
-// Returns the clusters of every problem, ranked.
-pub fn Census.findings(self, seed: Int) -> Findings {
-  calls = @calls.count(call => @is_studied(call))
-  counted = @episodes()
-  all_calls = weekly.of_calls(counted, @villages.size, @through)
-  by_problem = weekly.by_problem(counted, @problems.size)
-
-  nearest = places.nearest(@places, max_radius_km, max_villages)
-  lending = Frozen.of(Lending(all_calls.map(history => history.earlier.calls), nearest))
-  var clusters = List<Cluster>()
-  for problem, cases in by_problem {
-    if cases.count(case => @week_of(case) < recent_weeks) < mix.min_cases { continue }
-    survey = Survey(weekly.with_cases(all_calls, cases, @through), lending)
-    for spot in hot_spots.find(survey, nearest, seed) {
-      clusters.push(@describe(problem, spot, survey, cases))
-    }
-  }
-
-  clusters.sort_by(cluster => (cluster.matches, -cluster.score, cluster.problem[..]))
-  Findings { calls, episodes: by_problem.sum(cases => cases.size), clusters }
-}
-
-fn Census.week_of(self, call: Heard) -> Size { weekly.week_of(call, @through) }
-
-fn Census.describe(self, problem: Size, spot: HotSpot, survey: Survey, cases: [Heard]) -> Cluster {
-  var villages = List<VillageCount>(), expected = 0
-  for village in spot.villages {
-    history = survey.histories[village]
-    (recent, whole) = (history.recent(spot.weeks), history.whole())
-    expected += survey.expected(village, spot.weeks)
-    villages.push(VillageCount {
-      id: @villages[village],
-      cases: recent.cases,
-      calls: recent.calls,
-      earlier_cases: whole.cases - recent.cases,
-      earlier_calls: whole.calls - recent.calls,
-    })
-  }
-
-  var crops = Map<Text, Int>()
-  for case in cases {
-    if @week_of(case) < spot.weeks and spot.villages.has(case.village) {
-      crops.increment(@crops[case.crop])
-    }
-  }
-
-  center = @places[spot.villages[0]]
-  Cluster {
-    problem: @problems[problem],
-    center,
-    radius_km: center.km_to(@places[spot.villages[spot.villages.size - 1]]),
-    weeks: spot.weeks,
-    expected: mix.to_float(expected),
-    score: spot.score,
-    matches: spot.matches,
-    villages,
-    crops: crops.map((crop, count) => CropCount { crop, cases: count }).sorted_by(it => -it.cases),
-  }
 }

@@ -7,8 +7,9 @@ import time { Date }
 import server/http
 import server/jobs
 import server/saved_state { Tx }
-import ./census { Census, Findings }
+import ./census { Census }
 import ./days
+import ./findings { Findings }
 import ./identities { Memory, Report }
 import ./state { database, Scan, State, Summary }
 
@@ -65,7 +66,7 @@ fn run_next(job: jobs.Job<Text>) -> Outcome {
   memory = cores.compute(() => Memory(state, scan.through)) else fail interrupted()
   census = cores.compute(() => Frozen.of(Census(state, scan.through))) else fail interrupted()
   result = cores.compute(() => {
-    Findings { calls, episodes, clusters } = census.findings(scan.seed)
+    Findings { calls, episodes, clusters } = Findings(census, scan.seed)
     (Summary { calls, episodes, clusters: clusters.size }, memory.identify(clusters))
   }) else fail interrupted()
 

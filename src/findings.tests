@@ -1,5 +1,7 @@
 import random
-import ./state { Village }
+import time { Date }
+import ./places { Place }
+import ./state { Call, State, Village }
 
 const scan_day = Date { year: 2027, month: 3, day: 1 }
 
@@ -34,7 +36,7 @@ fn quiet_district() -> State {
   state
 }
 
-fn findings(state: State) -> Findings { Census(state, scan_day).findings(1) }
+fn findings(state: State) -> Findings { Findings(Census(state, scan_day), 1) }
 
 test "with no calls, or the usual ones, there are no clusters" {
   expect findings(State {}) == Findings { calls: 0, episodes: 0, clusters: [] }
