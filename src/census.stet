@@ -199,9 +199,15 @@ pub spec fn Census.counted(self) -> [Heard] {
 }
 
 // Counting by numbers gives what counting by names would.
-pub proof fn Census.counts_agree(self, village: Size, problem: Size, weeks: Int) {
-  require village < @villages.size, problem < @problems.size, weeks <= 16
-  claim weekly.count(@counted(), village, weeks, @through) == @calls_from(@villages[village], weeks)
-  claim weekly.count(@counted().filter(call => call.problem == problem), village, weeks, @through)
-    == @cases_from(@villages[village], @problems[problem], weeks)
+pub proof fn Census.counts_agree(self, problem: Size) {
+  require problem < @problems.size
+
+  spec cases = @counted().filter(call => call.problem == problem)
+  claim every village, id in @villages {
+    every weeks in 1..=16 {
+      weekly.count(@counted(), village, weeks, @through) == @calls_from(id, weeks)
+        and weekly.count(cases, village, weeks, @through)
+          == @cases_from(id, @problems[problem], weeks)
+    }
+  }
 }

@@ -4,10 +4,13 @@ import ./episodes { Heard }
 import ./hot_spots { HotSpot }
 import ./lending { Lending }
 import ./mix
-import ./places
+import ./places { Nearest }
+import ./soundness { are_all_apart, has_true_counts, is_ranked, is_warranted, shows_a_rise }
 import ./state { Cluster, CropCount, VillageCount }
-import ./survey { recent_weeks, Survey }
+import ./survey { recent_weeks, History, Survey, Weeks }
 import ./weekly { week_of }
+
+part proofs/findings
 
 // A circle has a village at its center, and stops at whichever of these it reaches first.
 const max_radius_km = 25.0
@@ -18,6 +21,13 @@ pub data Findings { calls: Int, episodes: Int, clusters: List<Cluster> }
 
 // Returns the clusters of every problem, ranked.
 pub fn Findings.new(census: Census, seed: Int) -> Findings {
+  claim every cluster in result.clusters {
+    has_true_counts(cluster, census) and is_warranted(cluster)
+  }
+
+  claim are_all_apart(result.clusters)
+  claim is_ranked(result.clusters)
+
   counted = census.episodes()
   all_calls = weekly.of_calls(counted, census.villages.size, census.through)
   by_problem = weekly.by_problem(counted, census.problems.size)
@@ -26,18 +36,73 @@ pub fn Findings.new(census: Census, seed: Int) -> Findings {
   lending = Frozen.of(Lending(all_calls.map(history => history.earlier.calls), nearest))
   var clusters = List<Cluster>()
   for problem, cases in by_problem {
-    if cases.count(case => week_of(case, census.through) < recent_weeks) < mix.min_cases {
-      continue
+    invariant every cluster in clusters {
+      has_true_counts(cluster, census) and is_warranted(cluster)
     }
+
+    invariant every cluster in clusters { census.problems[..problem].has(cluster.problem) }
+    invariant are_all_apart(clusters)
+
+    recent_cases = cases.count(case => week_of(case, census.through) < recent_weeks)
+    if recent_cases < mix.min_cases { continue }
 
     survey = Survey(weekly.with_cases(all_calls, cases, census.through), lending)
-    for spot in hot_spots.find(survey, nearest, seed) {
-      clusters.push(describe(census, problem, spot, survey, cases))
+    prove are_histories_of(survey.histories, census, problem) by {
+      counted_by_name(census, problem, all_calls, survey.histories)
     }
+
+    clusters.append(clusters_of(census, problem, cases, survey, nearest, seed))
   }
 
-  clusters.sort_by(cluster => (cluster.matches, -cluster.score, cluster.problem[..]))
-  Findings { calls: census.studied_calls(), episodes: counted.size, clusters }
+  Findings { calls: census.studied_calls(), episodes: counted.size, clusters: ranked(clusters) }
+}
+
+// Returns one problem's clusters.
+fn clusters_of(
+  census: Census,
+  problem: Size,
+  cases: [Heard],
+  survey: Survey,
+  nearest: [Nearest],
+  seed: Int,
+) -> List<Cluster> {
+  proved require are_histories_of(survey.histories, census, problem)
+  proved require every around in nearest { around.size <= 50 and around.all_distinct(at => at) }
+  claim every cluster in result {
+    cluster.problem == census.problems[problem]
+      and has_true_counts(cluster, census)
+      and is_warranted(cluster)
+  }
+
+  claim are_all_apart(result)
+
+  spots = hot_spots.find(survey, nearest, seed)
+  var clusters = List<Cluster>()
+  for done, spot in spots {
+    invariant clusters.size == done
+    invariant every at, cluster in clusters {
+      cluster.problem == census.problems[problem]
+        and has_true_counts(cluster, census)
+        and is_warranted(cluster)
+        and has_villages(cluster, spots[at], census)
+    }
+
+    clusters.push(describe(census, problem, spot, survey, cases))
+  }
+
+  clusters
+}
+
+fn count_of(census: Census, village: Size, weeks: Weeks, survey: Survey) -> VillageCount {
+  history = survey.histories[village]
+  (recent, whole) = (history.recent(weeks), history.whole())
+  VillageCount {
+    id: census.villages[village],
+    cases: recent.cases,
+    calls: recent.calls,
+    earlier_cases: whole.cases - recent.cases,
+    earlier_calls: whole.calls - recent.calls,
+  }
 }
 
 fn describe(
@@ -47,19 +112,27 @@ fn describe(
   survey: Survey,
   cases: [Heard],
 ) -> Cluster {
-  var villages = List<VillageCount>(), expected = 0
-  for village in spot.villages {
-    history = survey.histories[village]
-    (recent, whole) = (history.recent(spot.weeks), history.whole())
-    expected += survey.expected(village, spot.weeks)
-    villages.push(VillageCount {
-      id: census.villages[village],
-      cases: recent.cases,
-      calls: recent.calls,
-      earlier_cases: whole.cases - recent.cases,
-      earlier_calls: whole.calls - recent.calls,
-    })
+  proved require are_histories_of(survey.histories, census, problem)
+  proved require spot.villages.size <= 50 and spot.villages.all_distinct(at => at)
+  proved require hot_spots.has_rise(survey.histories, spot.villages, spot.weeks)
+  proved require hot_spots.has_excess(survey, spot.villages, spot.weeks)
+  proved require spot.matches <= 9 and spot.score > 2.7
+  claim result.problem == census.problems[problem] and has_villages(result, spot, census)
+  claim result.matches == spot.matches and result.score == spot.score
+  claim has_true_counts(result, census)
+  claim is_warranted(result)
+
+  villages = spot.villages.map(village => count_of(census, village, spot.weeks, survey))
+  expected = spot.villages.sum(village => survey.expected(village, spot.weeks))
+  prove villages.sum(village => village.cases)
+    == spot.villages.sum(village => survey.cases_in(village, spot.weeks))
+  prove expected == spot.villages.sum(village => survey.expected_in(village, spot.weeks))
+  spec total = villages.sum(village => village.cases)
+  prove if total <= 1_000_000_000 { mix.to_float(expected) < F64(total) } by {
+    mix.float_stays_below(expected, total)
   }
+
+  prove villages.any(village => shows_a_rise(village))
 
   var crops = Map<Text, Int>()
   for case in cases {
@@ -80,4 +153,14 @@ fn describe(
     villages,
     crops: crops.map((crop, count) => CropCount { crop, cases: count }).sorted_by(it => -it.cases),
   }
+}
+
+fn ranked(take clusters: List<Cluster>) -> List<Cluster> {
+  proved require clusters.all(cluster => cluster.score > 2.7) and are_all_apart(clusters)
+  claim is_permutation(result, old clusters)
+  claim is_ranked(result)
+  claim are_all_apart(result)
+
+  clusters.sort_by(cluster => (cluster.matches, -cluster.score, cluster.problem[..]))
+  clusters
 }

@@ -48,7 +48,7 @@ pub fn find(survey: Survey, nearest: [Nearest], seed: Int) -> List<HotSpot> {
   spots
 }
 
-spec fn has_rise(histories: [History], villages: [Size], weeks: Weeks) -> Bool {
+pub spec fn has_rise(histories: [History], villages: [Size], weeks: Weeks) -> Bool {
   any village in villages {
     village < histories.size and has_risen(histories[village], weeks)
   }

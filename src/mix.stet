@@ -10,6 +10,12 @@ pub const unit = 1_000_000
 
 pub fn to_float(millionths: Int) -> F64 { F64(millionths) / F64(unit) }
 
+// Up to a billion cases, a float doesn't round a shortfall away.
+pub proof fn float_stays_below(millionths: Size, cases: Size) {
+  require millionths < cases * unit, cases <= 1_000_000_000
+  claim to_float(millionths) < F64(cases)
+}
+
 // `cases` is how many of the calls were about the problem.
 pub data Tally { cases: Size = 0, calls: Size = 0 } where cases <= calls
 
