@@ -1,22 +1,20 @@
-// Which of one problem's earlier clusters each new one continues.
-import ./places { Place }
+// Which of the earlier clusters each new one continues.
+import ./state { Cluster }
 
 // A cluster that shares no village with an earlier one may still be that one, if the edges of their
 // circles are this close.
 pub const max_move_km = 15.0
 
-pub data Area { villages: List<Text>, center: Place, radius_km: F64 }
-
 // An earlier cluster, as it was in the last scan that reported it.
-pub data Known { number: Int, last_scan: Int, area: Area }
+pub data Known { number: Int, last_scan: Int, cluster: Cluster }
 
 // `continues` has each new cluster's position among the known ones, if it has one. `merged_into`
 // has each known cluster's position among the new ones, if it was swallowed by one that isn't its
 // own.
 pub data Succession { continues: List<Size?>, merged_into: List<Size?> }
 
-// `found` is ranked, and its areas share no village.
-pub fn follow(known: [Known], found: [Area]) -> Succession {
+// `found` is ranked, and those of one problem share no village.
+pub fn follow(known: [Known], found: [Cluster]) -> Succession {
   // A cluster goes to one that it overlaps before one that's merely near. One that was just
   // reported has a better right than one that had faded.
   ranked = links(known, found).sorted_by(link => {
@@ -39,27 +37,43 @@ pub fn follow(known: [Known], found: [Area]) -> Succession {
 // A known cluster and a new one that could be the same. `km` is between their centers.
 data Link { known: Size, found: Size, shared: Int, km: F64 }
 
-fn links(known: [Known], found: [Area]) -> List<Link> {
-  var holders = Map<Text, Int>(), result = List<Link>()
-  for at, area in found {
-    for village in area.villages { holders[village] = at }
-  }
-
-  for known_at, earlier in known {
-    var shared = List.filled(found.size, 0)
-    for village in earlier.area.villages {
-      if holders.get(village) is some(at) { shared[at] += 1 }
-    }
-
-    for at, area in found {
-      km = area.center.km_to(earlier.area.center)
-      if shared[at] > 0 or km - area.radius_km - earlier.area.radius_km <= max_move_km {
+fn links(known: [Known], found: [Cluster]) -> List<Link> {
+  holders = holders_of(found)
+  var result = List<Link>()
+  for known_at, Known { cluster: earlier, .. } in known {
+    shared = shared_with(earlier, holders, found.size)
+    for at, cluster in found {
+      if cluster.problem != earlier.problem { continue }
+      km = cluster.center.km_to(earlier.center)
+      if shared[at] > 0 or km - cluster.radius_km - earlier.radius_km <= max_move_km {
         result.push(Link { known: known_at, found: at, shared: shared[at], km })
       }
     }
   }
 
   result
+}
+
+// The position of the new cluster that has each problem and village.
+type Holders = Map<(Text, Text), Size>
+
+fn holders_of(found: [Cluster]) -> Holders {
+  var holders = Holders()
+  for at, cluster in found {
+    for village in cluster.villages { holders[(cluster.problem, village.id)] = at }
+  }
+
+  holders
+}
+
+// Returns how many of an earlier cluster's villages each new one has.
+fn shared_with(earlier: Cluster, holders: Holders, found_count: Size) -> List<Int> {
+  var shared = List.filled(found_count, 0)
+  for village in earlier.villages {
+    if holders.get((earlier.problem, village.id)) is some(at) { shared[at] += 1 }
+  }
+
+  shared
 }
 
 // Takes each link in turn, unless one of its ends is already taken.

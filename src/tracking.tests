@@ -1,15 +1,26 @@
-// The villages from `first` to `last` on a line, where they're 4.4 km apart.
-fn area(first: Int, last: Int) -> Area {
-  Area {
-    villages: List.filled_by(last - first + 1, at => "v{first + at}"),
+import ./places { Place }
+import ./state { VillageCount }
+
+// A cluster of the villages from `first` to `last` on a line, where they're 4.4 km apart.
+fn area(first: Int, last: Int) -> Cluster {
+  Cluster {
+    problem: "armyworm",
     center: Place { latitude: F64(first + last) * 0.02, longitude: 35.0 },
     radius_km: F64(last - first) * 2.224,
+    weeks: 1,
+    expected: 1.0,
+    score: 9.0,
+    matches: 0,
+    villages: List.filled_by(last - first + 1, at => {
+      VillageCount { id: "v{first + at}", cases: 5, calls: 5, earlier_cases: 0, earlier_calls: 20 }
+    }),
+    crops: [],
   }
 }
 
 // Clusters that were all in the last scan.
-fn reported(areas: [Area]) -> List<Known> {
-  List.filled_by(areas.size, at => Known { number: at + 1, last_scan: 9, area: areas[at] })
+fn reported(areas: [Cluster]) -> List<Known> {
+  List.filled_by(areas.size, at => Known { number: at + 1, last_scan: 9, cluster: areas[at] })
 }
 
 test "a cluster is the same when it stays, grows, shrinks or moves up to 15 km" {
@@ -23,7 +34,7 @@ test "a cluster that's further off is new" {
 }
 
 test "a cluster is the same after its village's place is corrected" {
-  moved = Area { ..area(10, 10), center: Place { latitude: -4.0, longitude: 39.0 } }
+  moved = Cluster { ..area(10, 10), center: Place { latitude: -4.0, longitude: 39.0 } }
   expect follow(reported([area(10, 10)]), [moved]).continues == [some(0)]
 }
 
@@ -39,7 +50,12 @@ test "in a split or a merge, the larger overlap keeps the identity" {
 }
 
 test "a faded cluster comes back, but doesn't take the place of a current one" {
-  known = [Known { number: 1, last_scan: 3, area: area(0, 3) }] + reported([area(5, 6)])
+  known = [Known { number: 1, last_scan: 3, cluster: area(0, 3) }] + reported([area(5, 6)])
   expect follow(known, [area(2, 3)]).continues == [some(0)]
   expect follow(known, [area(0, 5)]).continues == [some(1)]
+}
+
+test "a cluster of another problem is new, even in the same villages" {
+  expect follow(reported([area(0, 2)]), [Cluster { ..area(0, 2), problem: "rust" }])
+    == Succession { continues: [none], merged_into: [none] }
 }
