@@ -1,5 +1,6 @@
 // Gives each cluster its number, which it keeps from one scan to the next.
 import time { Date }
+import ./soundness
 import ./state { Cluster, Sighting, State, Track }
 import ./tracking { Known }
 
@@ -26,6 +27,8 @@ pub data Merge { number: Int, into: Int }
 pub data Report { sightings: List<Sighting>, merges: List<Merge> }
 
 pub fn Memory.identify(self, ranked: [Cluster]) -> Report {
+  proved require soundness.are_all_apart(ranked)
+
   succession = tracking.follow(@known, ranked)
   var sightings = List<Sighting>(), numbers_used = @numbers_used
   for at, cluster in ranked {
