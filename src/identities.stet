@@ -2,23 +2,57 @@
 import time { Date }
 import ./soundness
 import ./state { Cluster, Sighting, State, Track }
-import ./tracking { Known }
+import ./tracking { may_continue, overlap, Known }
 
 // A cluster that drops out of the reports keeps its number if it's back within this many days.
 const remembered_days = 28
 
-// The clusters that a new one could continue, and how many numbers have been given out.
-pub type Memory { known: List<Known>, numbers_used: Int }
+// The clusters that a new one could continue, and the highest number that has been given out.
+pub type Memory { known: List<Known>, last_number: Int }
+  claim @known.all_distinct(earlier => earlier.number)
+  claim every earlier in @known { earlier.number <= @last_number }
+
+spec fn is_remembered(track: Track, through: Date) -> Bool {
+  track.merged_into is none and through.day_number() - track.last_seen.day_number() <= 28
+}
+
+// Whether `earlier` is a remembered cluster, as its last scan found it.
+spec fn is_recalled(earlier: Known, state: State, through: Date) -> Bool {
+  state.tracks.row(earlier.number) is some(track)
+    and is_remembered(track, through)
+    and earlier.last_scan == track.last_sighting.0
+    and state.sightings.row(track.last_sighting) is some(sighting)
+    and identical(earlier.cluster, sighting.cluster)
+}
 
 pub fn Memory.new(state: State, through: Date) -> Memory {
-  var known = List<Known>()
-  for row in state.tracks.all_by(it => it.last_seen).from(through.day_number() - remembered_days) {
-    key = row.value().last_sighting
-    Sighting { number, cluster } = state.sightings.get(key) else panic("sightings aren't removed")
-    known.push(Known { number, last_scan: key.0, cluster })
+  // It has just the clusters of the last 28 days that haven't merged.
+  claim every earlier in result.known { is_recalled(earlier, state, through) }
+  claim every number: Int {
+    if state.tracks.row(number) is some(track) and is_remembered(track, through) {
+      result.known.any(earlier => earlier.number == number)
+    }
   }
 
-  Memory { known, numbers_used: state.tracks.size() }
+  // So a higher number is one that no cluster has ever had.
+  claim every number: Int {
+    state.tracks.row(number) is none or number <= result.last_number
+  }
+
+  first_day = through.day_number() - remembered_days
+  tracks = state.tracks.all_by(it => it.last_seen).from(first_day).to_map()
+  known = tracks.map((number, track) => {
+    sighting = state.sightings.get(track.last_sighting) else panic("sightings aren't removed")
+    Known { number, last_scan: track.last_sighting.0, cluster: sighting.cluster }
+  })
+
+  Memory { known, last_number: last_number(state) }
+}
+
+fn last_number(state: State) -> Int {
+  claim every number: Int { state.tracks.row(number) is none or number <= result }
+
+  state.tracks.all().keys().last() else 0
 }
 
 pub data Merge { number: Int, into: Int }
@@ -26,25 +60,107 @@ pub data Merge { number: Int, into: Int }
 // `sightings` is ranked.
 pub data Report { sightings: List<Sighting>, merges: List<Merge> }
 
+spec fn Report.has(self, number: Int) -> Bool {
+  @sightings.any(sighting => sighting.number == number)
+}
+
 pub fn Memory.identify(self, ranked: [Cluster]) -> Report {
   proved require soundness.are_all_apart(ranked)
 
+  // The report has the same clusters in the same order, and no number twice.
+  claim result.sightings.size == ranked.size
+  claim every at, sighting in result.sightings { identical(sighting.cluster, ranked[at]) }
+  claim result.sightings.all_distinct(sighting => sighting.number)
+
+  // A cluster has a new number, or that of an earlier one that it may continue.
+  claim every sighting in result.sightings {
+    sighting.number > @last_number or any earlier in @known {
+      earlier.number == sighting.number and may_continue(earlier.cluster, sighting.cluster)
+    }
+  }
+
+  // It has a new one only if others have the numbers of all that it may continue.
+  claim every sighting in result.sightings {
+    every earlier in @known {
+      if sighting.number > @last_number and may_continue(earlier.cluster, sighting.cluster) {
+        result.has(earlier.number)
+      }
+    }
+  }
+
+  // Two clusters that overlap each other and no others have the same number, whatever is nearby.
+  claim every at in 0..ranked.size {
+    every earlier in 0..@known.size {
+      if overlap_only_each_other(@known, earlier, ranked, at) {
+        result.sightings[at].number == @known[earlier].number
+      }
+    }
+  }
+
+  // One that's overlapped doesn't just vanish, and one that has merged isn't in the report.
+  claim every earlier in @known {
+    if ranked.any(cluster => overlap(earlier.cluster, cluster) > 0) {
+      result.has(earlier.number) or result.merges.any(merge => merge.number == earlier.number)
+    }
+  }
+
+  claim every merge in result.merges {
+    not result.has(merge.number) and is_true_merge(merge, @known, result.sightings)
+  }
+
   succession = tracking.follow(@known, ranked)
-  var sightings = List<Sighting>(), numbers_used = @numbers_used
-  for at, cluster in ranked {
-    kept = succession.continues[at].map(earlier => @known[earlier].number)
-    if kept is none { numbers_used += 1 }
-    sightings.push(Sighting { number: kept else numbers_used, cluster })
+  var sightings = List<Sighting>(), last = @last_number
+  for done, cluster in ranked {
+    invariant sightings.size == done and last >= @last_number
+    invariant sightings.all_distinct(sighting => sighting.number)
+    invariant every at, sighting in sightings {
+      identical(sighting.cluster, ranked[at])
+        and if succession.continues[at] is some(earlier) {
+          sighting.number == @known[earlier].number
+        } else {
+          @last_number < sighting.number <= last
+        }
+    }
+
+    kept = succession.continues[done].map(earlier => @known[earlier].number)
+    if kept is none { last += 1 }
+    sightings.push(Sighting { number: kept else last, cluster })
   }
 
   var merges = List<Merge>()
   for at, swallower in succession.merged_into {
+    invariant every earlier in 0..at {
+      succession.merged_into[earlier] is none
+        or merges.any(merge => merge.number == @known[earlier].number)
+    }
+
+    invariant every merge in merges {
+      sightings.all(sighting => sighting.number != merge.number)
+        and is_true_merge(merge, @known, sightings)
+    }
+
     if swallower is some(found) {
       merges.push(Merge { number: @known[at].number, into: sightings[found].number })
     }
   }
 
   Report { sightings, merges }
+}
+
+spec fn overlap_only_each_other(known: [Known], earlier: Int, found: [Cluster], at: Int) -> Bool {
+  require 0 <= earlier < known.size, 0 <= at < found.size
+
+  every other, cluster in found {
+    (overlap(known[earlier].cluster, cluster) > 0) == (other == at)
+  } and every other, each in known { (overlap(each.cluster, found[at]) > 0) == (other == earlier) }
+}
+
+spec fn is_true_merge(merge: Merge, known: [Known], sightings: [Sighting]) -> Bool {
+  any earlier in known {
+    earlier.number == merge.number and any sighting in sightings {
+      sighting.number == merge.into and overlap(earlier.cluster, sighting.cluster) > 0
+    }
+  }
 }
 
 pub fn Report.save(self, edit state: State, scan: Int, through: Date) {
