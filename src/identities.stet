@@ -1,6 +1,6 @@
 // Gives each cluster its number, which it keeps from one scan to the next.
 import time { Date }
-import ./soundness
+import ./soundness { are_all_apart, is_warranted }
 import ./state { Cluster, Sighting, State, Track }
 import ./tracking { may_continue, overlap, Known }
 
@@ -58,19 +58,22 @@ fn last_number(state: State) -> Int {
 pub data Merge { number: Int, into: Int }
 
 // `sightings` is ranked.
-pub data Report { sightings: List<Sighting>, merges: List<Merge> }
+pub type Report { sightings: List<Sighting>, merges: List<Merge> }
+  // It has no number twice, and none that has merged.
+  claim @sightings.all_distinct(sighting => sighting.number)
+  claim every merge in @merges { @sightings.all(sighting => sighting.number != merge.number) }
+  claim every sighting in @sightings { is_warranted(sighting.cluster) }
 
 spec fn Report.has(self, number: Int) -> Bool {
   @sightings.any(sighting => sighting.number == number)
 }
 
 pub fn Memory.identify(self, ranked: [Cluster]) -> Report {
-  proved require soundness.are_all_apart(ranked)
+  proved require are_all_apart(ranked) and ranked.all(cluster => is_warranted(cluster))
 
-  // The report has the same clusters in the same order, and no number twice.
+  // The report has the same clusters in the same order.
   claim result.sightings.size == ranked.size
   claim every at, sighting in result.sightings { identical(sighting.cluster, ranked[at]) }
-  claim result.sightings.all_distinct(sighting => sighting.number)
 
   // A cluster has a new number, or that of an earlier one that it may continue.
   claim every sighting in result.sightings {
@@ -164,16 +167,52 @@ spec fn is_true_merge(merge: Merge, known: [Known], sightings: [Sighting]) -> Bo
 }
 
 pub fn Report.save(self, edit state: State, scan: Int, through: Date) {
+  // Each cluster is saved under its rank, and is what the next scan will remember by its number.
+  claim every at, sighting in @sightings { is_saved(state, sighting, (scan, at + 1), through) }
+
+  // No other is saved or changed.
+  claim every key: (Int, Int) {
+    identical(state.sightings.row(key), (old state).sightings.row(key))
+      or (key.0 == scan and 1 <= key.1 <= @sightings.size)
+  }
+
+  claim every merge in @merges { state.tracks.row(merge.number)?.merged_into is not none }
+
   for at, sighting in @sightings {
+    invariant every done, earlier in @sightings[..at] {
+      is_saved(state, earlier, (scan, done + 1), through)
+    }
+
+    invariant every key: (Int, Int) {
+      identical(state.sightings.row(key), (old state).sightings.row(key))
+        or (key.0 == scan and 1 <= key.1 <= at)
+    }
+
     key = (scan, at + 1)
     first_seen = state.tracks.get(sighting.number)?.first_seen else through
     state.sightings.insert(key, sighting)
     state.tracks.put(sighting.number, Track { first_seen, last_seen: through, last_sighting: key })
   }
 
-  for Merge { number, into } in @merges {
+  for done, Merge { number, into } in @merges {
+    invariant every at, sighting in @sightings {
+      is_saved(state, sighting, (scan, at + 1), through)
+    }
+
+    invariant every merge in @merges[..done] {
+      state.tracks.row(merge.number)?.merged_into is not none
+    }
+
     if not state.tracks.update(number, track => { track.merged_into = into }) {
       panic("tracks aren't removed")
     }
   }
+}
+
+spec fn is_saved(state: State, sighting: Sighting, key: (Int, Int), through: Date) -> Bool {
+  identical(state.sightings.row(key), some(sighting))
+    and state.tracks.row(sighting.number) is some(track)
+    and track.last_sighting == key
+    and track.last_seen == through
+    and track.merged_into is none
 }
