@@ -77,6 +77,7 @@ fn interrupted() -> error.Error { error.unavailable("the scan was interrupted") 
 
 fn save(edit state: State, edit tx: Tx, _job: Text, outcome: Outcome) {
   var scan = state.scans.get(outcome.number) else panic("scans aren't removed")
+  if scan.status is not :waiting { panic("a scan's job is saved once") }
   scan.status = :failed
   if outcome.result is some((summary, report)) {
     scan.status = :done(summary)

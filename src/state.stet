@@ -6,6 +6,7 @@ import server/saved_state { Tx }
 import server/store
 import ./access { Role }
 import ./places { Place }
+import ./soundness { is_warranted }
 
 const slug_bytes = ascii_set_where(c => c is 'a'..='z' | '0'..='9' | '-' | '_')
 
@@ -152,17 +153,29 @@ pub State is saved_state.Stored {
     State { villages, problems, calls, confirmations, scans, sightings, tracks } = after
     is_coordinator = tx.role >= Role.coordinator.level
 
+    // A proof doesn't know that a change has the role that its route asked for, so the rules about
+    // roles are only checked.
     tx.guard_rule(
-      "only a coordinator changes a village, and nobody removes one",
-      villages.all_changes(before.villages, (id, _, _) => is_coordinator and villages.has(id)),
+      "only a coordinator changes a village or a problem",
+      villages.all_changes(before.villages, (_, _, _) => is_coordinator)
+        and problems.all_changes(before.problems, (_, _, _) => is_coordinator),
     )
 
     tx.guard_rule(
-      "only a coordinator changes a problem, and nobody removes one",
-      problems.all_changes(before.problems, (id, _, _) => is_coordinator and problems.has(id)),
+      "only an officer confirms",
+      confirmations.all_changes(before.confirmations, (_, old_visit, _) => {
+        old_visit is not none or tx.role >= Role.officer.level
+      }),
     )
 
-    tx.guard_rule(
+    kept_lists = tx.keeps_rule(
+      "nobody removes a village or a problem",
+      villages.all_changes(before.villages, (id, _, _) => villages.has(id))
+        and problems.all_changes(before.problems, (id, _, _) => problems.has(id)),
+    )
+    proved require kept_lists
+
+    kept_calls = tx.keeps_rule(
       "a call names a listed village and problem, is never edited, and is withdrawn only by right",
       calls.all_changes(before.calls, (_, old_call, new_call) => match (old_call, new_call) {
         (none, some(call)) => villages.has(call.village) and problems.has(call.problem)
@@ -170,44 +183,59 @@ pub State is saved_state.Stored {
         else => old_call == new_call
       }),
     )
+    proved require kept_calls
 
-    tx.guard_rule(
-      "only an officer confirms, and a confirmation is never edited, and is withdrawn only by right",
+    kept_confirmations = tx.keeps_rule(
+      "a confirmation is never edited, and is withdrawn only by right",
       confirmations.all_changes(
         before.confirmations,
         (_, old_visit, new_visit) => match (old_visit, new_visit) {
-          (none, some(_)) => tx.role >= Role.officer.level
+          (none, some(_)) => true
           (some(visit), none) => access.may_withdraw(tx, visit.posted_by)
           else => old_visit == new_visit
         },
       ),
     )
+    proved require kept_confirmations
 
-    tx.guard_rule(
+    kept_scans = tx.keeps_rule(
       "a scan that has ended never changes",
       scans.all_old_rows(before.scans, scan => scan.status is :waiting),
     )
+    proved require kept_scans
 
-    tx.guard_rule(
+    kept_sightings = tx.keeps_rule(
       "a scan's clusters are saved as it ends, and never change",
       sightings.all_changes(before.sightings, ((number, _), _, _) => {
         before.scans.get(number)?.status is some(:waiting)
           and scans.get(number)?.status is some(:done(_))
       }),
     )
+    proved require kept_sightings
 
+    // Whichever route or job saves a cluster has to prove that it's one. Tests skip this proof.
+    if not tx.skips_proof {
+      proved require every key: (Int, Int) {
+        if before.sightings.row(key) is none and sightings.row(key) is some(sighting) {
+          is_warranted(sighting.cluster)
+        }
+      }
+    }
+
+    // A scan relies on this, since it reads the tracks long before it saves them.
+    waiting = scans.count_by(it => it.status, "waiting")
+    ends_a_scan = waiting < before.scans.count_by(it => it.status, "waiting")
     tx.guard_rule(
-      "a cluster's number is never freed, and one that has merged stays so",
-      tracks.all_changes(before.tracks, (number, old_track, _) => {
-        tracks.has(number) and old_track?.merged_into is none
-      }),
+      "a cluster's track changes only as a scan ends, and its number is never freed",
+      tracks.all_changes(before.tracks, (number, _, _) => ends_a_scan and tracks.has(number)),
     )
 
     tx.guard_rule(
-      "at most 100 scans wait",
-      scans.count_by(it => it.status, "waiting") <= 100,
-      message: "Too many scans are waiting.",
+      "a cluster that has merged stays so",
+      tracks.all_old_rows(before.tracks, track => track.merged_into is none),
     )
+
+    tx.guard_rule("at most 100 scans wait", waiting <= 100, message: "Too many scans are waiting.")
 
     // These two bound the work of a scan.
     tx.guard_rule(

@@ -91,6 +91,19 @@ test "there are at most 1,000 problems" {
   ) == (count == 999)
 }
 
+test "there are at most 100,000 villages" {
+  count = each(99_999, 100_000)
+  village = Village { name: "V", place: here }
+  expect is_allowed(:admin, it => for n in 0..count { it.villages.put("{n}", village) })
+    == (count == 99_999)
+}
+
+test "at most 100 scans wait" {
+  count = each(99, 100)
+  scan = Scan { through: day, seed: 1 }
+  expect is_allowed(:admin, it => for n in 0..count { it.scans.put(3 + n, scan) }) == (count == 99)
+}
+
 test "calls and confirmations aren't edited, or withdrawn by another adviser or officer" {
   expect is_allowed(:adviser, it => it.calls.put("2", call))
   expect not is_allowed(:admin, it => it.calls.put("2", Call { ..call, village: "b" }))
@@ -115,8 +128,21 @@ test "what a finished scan found never changes" {
   expect not is_allowed(:admin, it => it.scans.put(1, Scan { ..done, seed: 2 }))
   expect not is_allowed(:admin, it => it.sightings.remove((1, 1)))
   expect not is_allowed(:admin, it => it.sightings.put((each(1, 2), 2), sighting(3, "rust", ["c"])))
-  expect not is_allowed(:admin, it => it.tracks.remove(1))
-  expect not is_allowed(:admin, it => it.tracks.put(2, track))
+}
+
+fn is_allowed_as_a_scan_ends(make_edit: fn(edit State)) -> Bool {
+  is_allowed(:admin, it => {
+    it.scans.put(2, done)
+    make_edit(edit it)
+  })
+}
+
+test "only a scan changes a track, and it neither frees a number nor undoes a merge" {
+  seen_again = Track { ..track, last_sighting: (2, 1) }
+  expect is_allowed_as_a_scan_ends(it => it.tracks.put(each(1, 3), seen_again))
+  expect not is_allowed(:admin, it => it.tracks.put(each(1, 3), seen_again))
+  expect not is_allowed_as_a_scan_ends(it => it.tracks.remove(1))
+  expect not is_allowed_as_a_scan_ends(it => it.tracks.put(2, track))
 }
 
 test "a report can't have a number twice, or a village twice for one problem" {
