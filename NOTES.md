@@ -31,13 +31,15 @@ None.
 - A share also rises when calls about other problems fall off, and that can make a cluster.
 - An outbreak slowly becomes part of a village's usual mix, so one that stays level for months fades.
 - An episode lasts until the farm has gone more than 21 days without calling about that problem.
-- An episode counts on the day, and for the village and crop, of its first call.
+- An episode counts on the day, and for the village and crop, of its first call. Of calls on one day,
+  that's the one that was posted first.
 - Case and outer spaces don't matter in a farm or a crop, and 0712 345678 and +254712345678 are one farm.
 - A day can't be in the future or before 2000.
 - Calls and confirmations can't be edited. Whoever posted one, or a coordinator, can withdraw it, and
   later scans leave it out. Villages and problems can be corrected, but not removed.
 - Clusters of all problems are ranked together, by p-value and then by score. Of villages that are
   equally far from a center, a circle may hold only some.
+- A cluster's crops are listed by their cases, and then by name.
 - When a cluster splits, the part that shares the most villages with it keeps its number. When clusters
   merge, the one that shares the most keeps its number, and the others end and say where they went. A
   cluster from a later scan comes before one that had faded.

@@ -151,7 +151,9 @@ fn describe(
     score: spot.score,
     matches: spot.matches,
     villages,
-    crops: crops.map((crop, count) => CropCount { crop, cases: count }).sorted_by(it => -it.cases),
+    crops: crops
+      .map((crop, count) => CropCount { crop, cases: count })
+      .sorted_by(it => (-it.cases, it.crop[..])),
   }
 }
 

@@ -234,3 +234,37 @@ test "when the same farms ring more often, repeats can make a rare problem a clu
 
   expect outline(state) == ["20 rust in v0"]
 }
+
+// Returns how many villages each cluster has, when each of `count` villages on a line has the same
+// outbreak.
+fn sizes_on_a_line(count: Size, km_apart: F64) -> List<Int> {
+  var state = State {}
+  for at in 0..count {
+    village = add_village(edit state, 35.0 + F64(at) * km_apart / 111.19)
+    add_history(edit state, village, Farms { blight: 20 }, Farms { locusts: 6 })
+  }
+
+  findings(state).clusters.map(cluster => cluster.villages.size)
+}
+
+test "a circle reaches 25 km and 50 villages, and no further" {
+  expect sizes_on_a_line(2, 24.9) == [2]
+  expect sizes_on_a_line(2, 25.1) == [1, 1]
+  expect sizes_on_a_line(51, 0.1) == [50, 1]
+}
+
+test "the order in which farms' calls were posted makes no difference" (seed: u32) {
+  var rng = random.new(seed), state = kiptere(Farms { blight: 1 }, Farms { caterpillars: 25 })
+  for crop in ["beans", "maize", "sorghum"] {
+    for _ in 0..4 {
+      farm = "f{state.calls.size()}"
+      call = Call { farm, village: "v3", crop, problem: "rust", day: scan_day, posted_by: "amina" }
+      state.calls.insert(farm, call)
+    }
+  }
+
+  var calls = state.calls.all().values(), reordered = copy state
+  rng.shuffle(edit calls)
+  for at, id in state.calls.all().keys() { reordered.calls.put(id, calls[at]) }
+  expect findings(state).clusters.size == 2 and findings(reordered) == findings(state)
+}
