@@ -65,6 +65,16 @@ test "an admin gives people their roles, and can take them away" {
   })
 }
 
+test "an admin can't change another admin's account" {
+  change = each(`{"role":"adviser"}`, `{"disabled":true}`, `{"password":"a stolen account"}`)
+  with_server(() => {
+    admin = log_in("root")
+    path = "/staff/{add_account(admin, "dalia", "admin").text_at("id")}"
+    expect admin.patch(path, change).status() == 403
+    expect log_in("dalia").get("/staff").status() == 200
+  })
+}
+
 test "people can change their password, and an admin can replace a forgotten one" {
   with_server(() => {
     admin = log_in("root")
@@ -261,6 +271,65 @@ test "a quiet village's cluster shows its own calls, and what was expected with 
 
     // It borrows 20 calls with 2 cases, and 9 with 1. So this is 30 × (30 + 3) / (30 + 30).
     expect report.json_at("items.0.expected") == "16.5"
+  })
+}
+
+test "a cluster is sent with all of its figures" {
+  with_server(() => {
+    admin = set_up_history([0, 1])
+    post_calls(admin, 12, 0, "armyworm", "2027-02-20")
+    post_calls(admin, 8, 1, "armyworm", "2027-02-27")
+    post_calls(admin, 2, 1, "blight", "2027-02-27")
+    cluster = json.parse(scan(admin, "2027-03-01").json_at("items.0"))
+
+    // By hand, 12 × 14 / 32 + 10 × 10 / 30 are expected, and the score is from 20, 2, 4 and 36.
+    figures = [
+      ("rank", "1"),
+      ("since", `"2027-02-16"`),
+      ("through", `"2027-03-01"`),
+      ("cases", "20"),
+      ("calls", "22"),
+      ("earlier_cases", "4"),
+      ("earlier_calls", "40"),
+      ("expected", "8.58"),
+      ("score", "21.45"),
+      ("latitude", "0"),
+      ("longitude", "35"),
+      ("radius_km", "4.45"),
+      ("crops", `[{"crop":"maize","cases":20}]`),
+    ]
+
+    for (name, value) in figures { expect cluster.at(name).json() == value }
+  })
+}
+
+test "later scans leave out a withdrawn call, and a finished scan stays as it was" {
+  with_server(() => {
+    admin = set_up_history([0])
+    post_calls(admin, 10, 0, "armyworm", "2027-02-27")
+    first = scan(admin, "2027-03-01")
+    mistake = admin.get("/calls?day=2027-02-27").text_at("items.0.id")
+    expect admin.delete("/calls/{mistake}").status() == 204
+    expect put_village(admin, "v0", 1.0).status() == 200
+
+    expect scan(admin, "2027-03-01").int_at("items.0.cases") == 9
+    expect admin.get("/clusters?scan=1").body == first.body
+  })
+}
+
+test "a scan's seed decides its shuffles" {
+  with_server(() => {
+    // All four cases fall in the recent calls in one shuffle of 210, so about 5 of the 999 match.
+    admin = set_up_lists()
+    post_calls(admin, 6, 0, "blight", "2026-12-20")
+    post_calls(admin, 4, 0, "armyworm", "2027-02-27")
+    p_values = [1, 2, 3, 4, 1].map(seed => {
+      id = admin.post("/scans", json.object().put("seed", seed).finish()).int_at("id")
+      wait(1m)
+      admin.get("/clusters?scan={id}").json_at("items.0.p_value")
+    })
+
+    expect p_values[4] == p_values[0] and p_values.any(p_value => p_value != p_values[0])
   })
 }
 
