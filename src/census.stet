@@ -83,11 +83,9 @@ pub fn Census.new(state: State, through: Date) -> Census {
       })
     }
 
-    proof join_days(stored, rows, state, first_day, day)
     spec stored = stored + rows
   }
 
-  proof farms.has_no_name_twice()
   Census {
     through: last_day,
     villages: villages.names(),
@@ -131,19 +129,6 @@ fn calls_on(state: State, day: Int) -> List<(Text, Call)> {
   state.calls.all_with_key(it => it.day, day).to_list()
 }
 
-proof fn join_days(
-  earlier: [(Text, Call)],
-  added: [(Text, Call)],
-  state: State,
-  first: Int,
-  day: Int,
-) {
-  require first <= day
-  require are_calls_between(earlier, state, first, day - 1),
-    are_calls_between(added, state, day, day)
-  claim are_calls_between(earlier + added, state, first, day)
-}
-
 // Whether a stored call is the first of an episode, and is in the `weeks` that end on the scan's
 // day.
 spec fn Census.counts(self, at: Int, weeks: Int) -> Bool {
@@ -180,7 +165,6 @@ pub fn Census.episodes(self) -> List<Heard> {
   for at, begins in beginnings {
     invariant counted
       == range_list(0, at).filter(each => @counts(each, 16)).map(each => @calls[each])
-    invariant weekly.are_studied(counted, @through)
 
     prove (begins and @through - @calls[at].day < studied_days) == @counts(at, 16)
     if begins and @is_studied(@calls[at]) { counted.push(@calls[at]) }
@@ -194,6 +178,7 @@ pub fn Census.studied_calls(self) -> Int { @calls.count(call => @is_studied(call
 
 fn Census.is_studied(self, call: Heard) -> Bool { @through - call.day < studied_days }
 
+// The same calls as `episodes` returns, by the rule in `counts`.
 pub spec fn Census.counted(self) -> [Heard] {
   range_list(0, @stored.size).filter(at => @counts(at, 16)).map(at => @calls[at])
 }

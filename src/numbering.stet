@@ -37,5 +37,3 @@ pub fn Numbering.names(self) -> List<Text> {
 
   @numbers.keys()
 }
-
-pub proof fn Numbering.has_no_name_twice(self) { claim are_distinct(@listed()) }

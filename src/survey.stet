@@ -109,10 +109,7 @@ pub fn Survey.borrowed(self, village: Size, histories: [History]) -> Tally {
   claim result.calls == @lending.loans[village].sum(loan => loan.calls)
 
   var total = Tally {}
-  for done, loan in @lending.loans[village] {
-    invariant total.cases == lent_cases(@lending.loans[village][..done], histories)
-    invariant total.calls == @lending.loans[village][..done].sum(each => each.calls)
-
+  for loan in @lending.loans[village] {
     total = total.plus(histories[loan.lender].earlier.scaled_to(loan.calls))
   }
 

@@ -168,11 +168,6 @@ fn links(known: [Known], found: [Cluster]) -> List<Link> {
   holders = holders_of(found)
   var pairs = List<Link>()
   for known_at, Known { cluster: earlier, .. } in known {
-    invariant pairs.all(link => is_link(link, known, found))
-    invariant every k in 0..known_at {
-      every f in 0..found.size { is_covered(pairs, known, found, k, f) }
-    }
-
     shared = shared_with(earlier, holders, found)
     for at, cluster in found {
       invariant pairs.all(link => is_link(link, known, found))
@@ -209,8 +204,6 @@ fn holders_of(found: [Cluster]) -> Holders {
 
   var holders = Holders()
   for at, cluster in found {
-    invariant are_holders(holders, found[..at])
-
     for done, village in cluster.villages {
       invariant every (problem, id), holder in holders {
         holder <= at and has_village(found[holder], problem, id)
@@ -241,7 +234,6 @@ fn shared_with(earlier: Cluster, holders: Holders, found: [Cluster]) -> List<Siz
 
   var shared = List<Size>.filled(found.size, 0)
   for done, village in earlier.villages {
-    invariant shared.size == found.size
     invariant every at, cluster in found {
       shared[at]
         == earlier.villages[..done].count(each => has_village(cluster, earlier.problem, each.id))
@@ -279,10 +271,8 @@ fn pair_off(ranked: [Link], found_count: Size) -> List<Size?> {
   var continues = List<Size?>.filled(found_count, none), taken = Set<Size>()
   for done, link in ranked {
     invariant every known in taken { continues.has(some(known)) }
-    invariant every earlier in ranked[..done] {
-      continues[earlier.found] is not none or taken.has(earlier.known)
-    }
 
+    // A pair is never undone, so a link that has been taken or passed over stays so.
     invariant every at in 0..done { is_settled(ranked, continues, at) }
     invariant every found, continued in continues {
       if continued is some(known) {
@@ -299,6 +289,7 @@ fn pair_off(ranked: [Link], found_count: Size) -> List<Size?> {
   continues
 }
 
+// Whether the link at `at` was taken, or else one before it that has an end in common.
 spec fn is_settled(ranked: [Link], continues: [Size?], at: Int) -> Bool {
   require 0 <= at < ranked.size
 

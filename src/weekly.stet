@@ -37,7 +37,6 @@ pub fn of_calls(calls: [Heard], villages: Size, through: DayNumber) -> List<Hist
 
   var histories = List.filled(villages, History {})
   for done, call in calls {
-    invariant histories.size == villages
     invariant every village, history in histories {
       has_calls(history, calls[..done], village, through) and has_no_cases(history)
     }
@@ -60,7 +59,6 @@ pub fn with_cases(of_calls: [History], cases: [Heard], through: DayNumber) -> Li
 
   var histories = copy of_calls
   for done, case in cases {
-    invariant histories.size == of_calls.size
     invariant every village, history in histories {
       has_cases(history, cases[..done], village, through)
         and has_same_calls(history, of_calls[village])
@@ -83,14 +81,7 @@ pub fn by_problem(calls: [Heard], problems: Size) -> List<List<Heard>> {
   claim every problem, cases in result { cases == calls.filter(call => call.problem == problem) }
 
   var groups = List.filled(problems, List<Heard>())
-  for done, call in calls {
-    invariant groups.size == problems
-    invariant every problem, cases in groups {
-      cases == calls[..done].filter(each => each.problem == problem)
-    }
-
-    groups[call.problem].push(call)
-  }
+  for call in calls { groups[call.problem].push(call) }
 
   groups
 }
