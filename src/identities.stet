@@ -2,7 +2,7 @@
 import time { Date }
 import ./soundness { are_all_apart, is_warranted }
 import ./state { Cluster, Sighting, State, Track }
-import ./tracking { may_continue, overlap, Known }
+import ./tracking { has_precedence, may_continue, overlap, Known }
 
 // A cluster that drops out of the reports keeps its number if it's back within this many days.
 const remembered_days = 28
@@ -87,6 +87,21 @@ pub fn Memory.identify(self, ranked: [Cluster]) -> Report {
     every earlier in @known {
       if sighting.number > @last_number and may_continue(earlier.cluster, sighting.cluster) {
         result.has(earlier.number)
+      }
+    }
+  }
+
+  // A cluster misses a number that it could have kept only for a pair with as good a right.
+  claim every earlier in @known {
+    every sighting in result.sightings {
+      if may_continue(earlier.cluster, sighting.cluster) {
+        any taker in result.sightings {
+          any taken in @known {
+            taker.number == taken.number
+              and (taker.number == sighting.number or taken.number == earlier.number)
+              and has_precedence(taken, taker.cluster, earlier, sighting.cluster)
+          }
+        }
       }
     }
   }
