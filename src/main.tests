@@ -188,6 +188,18 @@ test "a call is withdrawn once, by its adviser or a coordinator" {
   })
 }
 
+// The simulation above is too long to be run in all of its orders.
+test "a call that's withdrawn twice at once is withdrawn once" {
+  with_server(() => {
+    admin = log_in("root")
+    expect put_village(admin, "v0", 0.0).status() == 201
+    expect admin.put("/problems/blight", `{"name":"Blight"}`).status() == 201
+    path = "/calls/{admin.post("/calls", call("f", "v0", "blight", "2027-03-01")).text_at("id")}"
+    statuses = simulate(only: [], () => tasks.map_index(2, _ => admin.delete(path).status()))
+    expect statuses.sorted() == [204, 404]
+  })
+}
+
 fn post_once(client: TestClient, n: Int) -> Reply {
   body = call("farm {n}", "v0", "blight", "2027-03-01")
   client.with_header("idempotency-key", "key-{n}").post("/calls", body)
