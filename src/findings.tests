@@ -152,6 +152,12 @@ test "an outbreak is found in a quiet village whose neighbors are quiet too" {
   expect outline(state) == ["8 locusts in v0"]
 }
 
+test "an outbreak is found in a quiet village whose 49 nearest villages have never called" {
+  var state = kiptere(Farms { blight: 1 }, Farms { locusts: 30 })
+  for step in 1..=49 { _ = add_village(edit state, 35.11 - 0.0001 * F64(step)) }
+  expect outline(state) == ["30 locusts in v0"]
+}
+
 test "a quiet village that keeps about its own mix is no cluster, however unlike its neighbors" {
   recent = each(Farms { locusts: 15, blight: 15 }, Farms { locusts: 16, blight: 14 })
   expect outline(kiptere(Farms { locusts: 1, blight: 1 }, recent)).is_empty()
