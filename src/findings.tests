@@ -179,7 +179,7 @@ test "one farm that calls 30 times from a quiet village is no cluster" {
 }
 
 // The villages are within 20 km, and have 30 or more earlier calls between them. Most are quiet,
-// and none has had more than one call in five about caterpillars.
+// hundreds may never have called, and none has had more than one call in five about caterpillars.
 test "an outbreak far beyond what a village and its neighbors have seen is reported" (seed: u32) {
   var rng = random.new(seed), state = State {}, earlier_calls = 0
   while earlier_calls < 30 or rng.chance(0.8) {
@@ -190,6 +190,9 @@ test "an outbreak far beyond what a village and its neighbors have seen is repor
     add_history(edit state, village, earlier, Farms { blight: rng.below(3).pow(2) })
     earlier_calls += calls
   }
+
+  silent = if rng.chance(0.5) { rng.below(1_000) } else { 0 }
+  for _ in 0..silent { _ = add_village(edit state, 35.0 + 0.18 * rng.float()) }
 
   (village, farms) = (rng.below(state.villages.size()), 30 + rng.below(30))
   problem = if rng.chance(0.5) { "locusts" } else { "caterpillars" }
