@@ -19,8 +19,8 @@ None.
    different usual mixes.
 
 ## Other rules that a user would notice
-- **A village with fewer than 10 earlier calls is quiet, and borrows the nearest earlier calls in its
-  circle until it has 30. They count at their own share of the problem, or at the village's past share
+- **A village with fewer than 10 earlier calls is quiet, and borrows the nearest earlier calls within
+  25 km until it has 30. They count at their own share of the problem, or at the village's past share
   if that's higher.** Earlier calls are those that count in the first 12 of a scan's 16 weeks, and a
   village's past is all of its calls before the cluster's weeks. A lender that has more than are needed
   lends at its share, and cases are rounded up.

@@ -4,7 +4,7 @@ import ./episodes { Heard }
 import ./hot_spots { HotSpot }
 import ./lending { Lending }
 import ./mix
-import ./places { Nearest }
+import ./places { Nearest, Place }
 import ./soundness { are_all_apart, has_true_counts, is_ranked, is_warranted, shows_a_rise }
 import ./state { Cluster, CropCount, VillageCount }
 import ./survey { recent_weeks, History, Survey, Weeks }
@@ -33,7 +33,7 @@ pub fn Findings.new(census: Census, seed: Int) -> Findings {
   by_problem = weekly.by_problem(counted, census.problems.size)
 
   nearest = places.nearest(census.places, max_radius_km, max_villages)
-  lending = Frozen.of(Lending(all_calls.map(history => history.earlier.calls), nearest))
+  lending = Frozen.of(lending_of(census.places, all_calls))
   var clusters = List<Cluster>()
   for problem, cases in by_problem {
     invariant every cluster in clusters {
@@ -55,6 +55,16 @@ pub fn Findings.new(census: Census, seed: Int) -> Findings {
   }
 
   Findings { calls: census.studied_calls(), episodes: counted.size, clusters: ranked(clusters) }
+}
+
+// Villages with no calls to lend are passed over, or they could crowd out those that have some.
+fn lending_of(village_places: [Place], all_calls: [History]) -> Lending {
+  earlier_calls = all_calls.map(history => history.earlier.calls)
+  can_lend = earlier_calls.map(calls => calls > 0)
+  Lending(
+    earlier_calls,
+    places.nearest_among(village_places, can_lend, max_radius_km, max_villages),
+  )
 }
 
 // Returns one problem's clusters.

@@ -37,8 +37,23 @@ pub fn nearest(places: [Place], max_km: F64, max_size: Size) -> List<Nearest> {
   claim result.size == places.size
   claim every around in result { around.size <= max_size and around.all_distinct(at => at) }
 
+  nearest_among(places, List.filled(places.size, true), max_km, max_size)
+}
+
+// The same, but a place is followed only by those that are `eligible`.
+pub fn nearest_among(
+  places: [Place],
+  eligible: [Bool],
+  max_km: F64,
+  max_size: Size,
+) -> List<Nearest> {
+  require max_size >= 1 and eligible.size == places.size
+  claim result.size == places.size
+  claim every around in result { around.size <= max_size and around.all_distinct(at => at) }
+
   reach = 2.0 * (max_km / earth_radius_km / 2.0).sin()
-  var northward = List.filled_by(places.size, at => (at, places[at].point()))
+  var northward =
+    List.filled_by(places.size, at => (at, places[at].point())).filter(((at, _)) => eligible[at])
   northward.sort_by(((_, point)) => point.z)
 
   List.filled_by(places.size, center => {

@@ -16,12 +16,18 @@ test "a place comes first in its own list, even where others share its spot" {
 }
 
 test "the nearest places are those that sorting them all would give" (seed: u16, size: u8) {
-  var rng = random.new(seed), places = List<Place>()
-  for _ in 0..size % 40 { places.push(at(rng.float() - 0.5, 35.0 + rng.float())) }
+  var rng = random.new(seed), places = List<Place>(), eligible = List<Bool>()
+  for _ in 0..size % 40 {
+    places.push(at(rng.float() - 0.5, 35.0 + rng.float()))
+    eligible.push(rng.chance(0.5))
+  }
 
+  among = nearest_among(places, eligible, 25.0, 3)
   for center, found in nearest(places, 25.0, 6) {
     by_distance =
       List.filled_by(places.size, n => n).sorted_by(n => places[center].km_to(places[n]))
-    expect found == by_distance.filter(n => places[center].km_to(places[n]) <= 25.0).first_items(6)
+    in_reach = by_distance.filter(n => places[center].km_to(places[n]) <= 25.0)
+    expect found == in_reach.first_items(6)
+    expect among[center] == in_reach.filter(n => n == center or eligible[n]).first_items(3)
   }
 }
