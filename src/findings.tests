@@ -158,6 +158,40 @@ test "an outbreak is found in a quiet village whose 49 nearest villages have nev
   expect outline(state) == ["30 locusts in v0"]
 }
 
+test "an outbreak is still found when a village 200 km away begins to call with its neighbors' mix" {
+  var state = kiptere(Farms { caterpillars: 1, blight: 1 }, Farms { caterpillars: 30 })
+  district = [
+    (37.0, Farms { caterpillars: 160, blight: 40 }, Farms {}),
+    (37.02, Farms {}, Farms {}),
+    (37.025, Farms { blight: 1 }, Farms {}),
+    (37.05, Farms {}, Farms { blight: 30 }),
+    (37.076, Farms { blight: 30 }, Farms {}),
+  ]
+
+  for (longitude, earlier, recent) in district {
+    add_history(edit state, add_village(edit state, longitude), earlier, recent)
+  }
+
+  expect outline(state) == ["30 caterpillars in v0"]
+}
+
+test "an outbreak is still found when there's a larger one 200 km away" {
+  var state = kiptere(Farms { blight: 1 }, Farms { locusts: 8 })
+  district = [
+    (37.0, Farms { blight: 30 }, Farms {}),
+    (37.02, Farms {}, Farms { locusts: 200 }),
+    (37.025, Farms { blight: 1 }, Farms {}),
+    (37.05, Farms {}, Farms { blight: 30 }),
+    (37.076, Farms { blight: 30 }, Farms {}),
+  ]
+
+  for (longitude, earlier, recent) in district {
+    add_history(edit state, add_village(edit state, longitude), earlier, recent)
+  }
+
+  expect outline(state) == ["200 locusts in v6", "8 locusts in v0"]
+}
+
 test "a quiet village that keeps about its own mix is no cluster, however unlike its neighbors" {
   recent = each(Farms { locusts: 15, blight: 15 }, Farms { locusts: 16, blight: 14 })
   expect outline(kiptere(Farms { locusts: 1, blight: 1 }, recent)).is_empty()
