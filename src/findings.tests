@@ -236,6 +236,23 @@ test "an outbreak far beyond what a village and its neighbors have seen is repor
   })
 }
 
+// Returns calls that are all about locusts, or all about blight.
+fn either(edit rng: random.Rng, calls: Size) -> Farms {
+  if rng.chance(0.3) { Farms { locusts: calls } } else { Farms { blight: calls } }
+}
+
+test "an outbreak is reported whatever is heard in a district that's far away" (seed: u32) {
+  var rng = random.new(seed), state = kiptere(Farms { blight: 1 }, Farms { locusts: 8 })
+  for _ in 0..=rng.below(30) {
+    earlier_calls = if rng.chance(0.2) { rng.below(200) } else { rng.below(3) }
+    recent_calls = if rng.chance(0.3) { rng.below(100) } else { 0 }
+    (earlier, recent) = (either(edit rng, earlier_calls), either(edit rng, recent_calls))
+    add_history(edit state, add_village(edit state, 37.0 + rng.float()), earlier, recent)
+  }
+
+  expect outline(state).has("8 locusts in v0")
+}
+
 test "villages that each keep their own mix are no cluster, however quiet they were" (seed: u32) {
   var rng = random.new(seed), state = State {}
   for _ in 0..=rng.below(12) {
