@@ -24,6 +24,9 @@ None.
   if that's higher.** Earlier calls are those that count in the first 12 of a scan's 16 weeks, and a
   village's past is all of its calls before the cluster's weeks. A lender that has more than are needed
   lends at its share, and cases are rounded up.
+- A quiet village and its lenders are shuffled as one pool, and other quiet villages that borrow from
+  them join it. What a village borrows from outside its pool counts at no less than the problem's share
+  in the earlier calls of the villages that the pool began with.
 - Any other village is compared only with its own past. So one that always has caterpillars is no hot
   spot, and a rise across the whole country shows as many clusters.
 - A cluster's `expected` includes what its villages borrowed. Its `earlier_cases` and `earlier_calls`

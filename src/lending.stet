@@ -10,11 +10,13 @@ const wanted_calls = 30
 pub data Loan { lender: Size, calls: Size }
 
 // Each village has its loans, nearest first, and is in one pool, which is named by its founder.
-// `by_pool` lists the villages a pool at a time.
+// `by_pool` lists the villages a pool at a time. `cores` has the villages that each pool began
+// with: its founder and the founder's lenders.
 pub type Lending {
   pub readonly loans: List<List<Loan>>,
   pub readonly pool_of: List<Size>,
   pub readonly by_pool: List<Size>,
+  pub readonly cores: List<List<Size>>,
 }
 
 // `earlier_calls` is how many each village had.
@@ -28,7 +30,15 @@ pub fn Lending.new(earlier_calls: [Size], nearest: [Nearest]) -> Lending {
   by_pool =
     every_village(loans.size).sorted_by(village => (pool_of[village], earlier_calls[village]))
 
-  Lending { loans, pool_of, by_pool }
+  cores = List.filled_by(loans.size, village => {
+    if pool_of[village] == village {
+      loans[village].map(loan => loan.lender) + [village]
+    } else {
+      []
+    }
+  })
+
+  Lending { loans, pool_of, by_pool, cores }
 }
 
 fn every_village(count: Size) -> List<Size> { List.filled_by(count, village => village) }

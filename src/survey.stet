@@ -103,24 +103,78 @@ pub fn Survey.new(take histories: List<History>, lending: Frozen<Lending>) -> Su
 
 // Returns the sum of the earlier calls that a village borrows. `histories` is the real ones or a
 // shuffle of them.
+//
+// A shuffle gives a village its pool's share, so calls from outside the pool count at no less than
+// its core's share. Otherwise a pool with more of a problem than the next would show a rise in
+// every shuffle, and that would hide real outbreaks all over the country.
 pub fn Survey.borrowed(self, village: Size, histories: [History]) -> Tally {
   claim village < @lending.loans.size
-  claim result.cases == lent_cases(@lending.loans[village], histories)
+  claim result.cases == @borrowed_cases(village, histories)
   claim result.calls == @lending.loans[village].sum(loan => loan.calls)
 
-  var total = Tally {}
-  for loan in @lending.loans[village] {
-    total = total.plus(histories[loan.lender].earlier.scaled_to(loan.calls))
+  (loans, pool) = (@lending.loans[village], @lending.pool_of[village])
+  var inside = Tally {}, outside = Tally {}
+  for done, loan in loans {
+    invariant inside.cases == lent_cases(@from_pool(loans[..done], pool), histories)
+    invariant outside.cases == lent_cases(@from_outside(loans[..done], pool), histories)
+    invariant outside.calls == @from_outside(loans[..done], pool).sum(each => each.calls)
+
+    lent = histories[loan.lender].earlier.scaled_to(loan.calls)
+    if @lending.pool_of[loan.lender] == pool {
+      inside = inside.plus(lent)
+    } else {
+      outside = outside.plus(lent)
+    }
   }
 
+  if outside.calls > 0 {
+    core = earlier_total(@lending.cores[pool], histories)
+    outside.cases = max(outside.cases, core.scaled_to(outside.calls).cases)
+  }
+
+  inside.plus(outside)
+}
+
+fn earlier_total(villages: [Size], histories: [History]) -> Tally {
+  claim result.cases == villages.sum(village => earlier_in(village, histories).cases)
+  claim result.calls == villages.sum(village => earlier_in(village, histories).calls)
+
+  var total = Tally {}
+  for village in villages { total = total.plus(histories[village].earlier) }
   total
+}
+
+spec fn earlier_in(village: Size, histories: [History]) -> Tally {
+  histories.get(village)?.earlier else Tally {}
 }
 
 spec fn lent_cases(loans: [Loan], histories: [History]) -> Int {
   loans.sum(loan => {
-    earlier = histories.get(loan.lender)?.earlier else Tally {}
+    earlier = earlier_in(loan.lender, histories)
     mix.at_share(loan.calls, earlier.cases, earlier.calls)
   })
+}
+
+spec fn Survey.from_pool(self, loans: [Loan], pool: Size) -> [Loan] {
+  loans.filter(loan => @lending.pool_of.get(loan.lender) == pool)
+}
+
+spec fn Survey.from_outside(self, loans: [Loan], pool: Size) -> [Loan] {
+  loans.filter(loan => @lending.pool_of.get(loan.lender) != pool)
+}
+
+spec fn Survey.borrowed_cases(self, village: Size, histories: [History]) -> Int {
+  loans = @lending.loans.get(village) else return 0
+  pool = @lending.pool_of.get(village) else return 0
+  core = @lending.cores.get(pool) else []
+  (inside, outside) = (@from_pool(loans, pool), @from_outside(loans, pool))
+  at_core_share = mix.at_share(
+    outside.sum(loan => loan.calls),
+    core.sum(member => earlier_in(member, histories).cases),
+    core.sum(member => earlier_in(member, histories).calls),
+  )
+
+  lent_cases(inside, histories) + max(lent_cases(outside, histories), at_core_share)
 }
 
 pub spec fn Survey.cases_in(self, village: Size, weeks: Weeks) -> Int {
@@ -130,8 +184,8 @@ pub spec fn Survey.cases_in(self, village: Size, weeks: Weeks) -> Int {
 pub spec fn Survey.expected_in(self, village: Size, weeks: Weeks) -> Int {
   opaque
   if village >= @histories.size or village >= @lending.loans.size { return 0 }
-  loans = @lending.loans[village]
-  @histories[village].expected(lent_cases(loans, @histories), loans.sum(loan => loan.calls), weeks)
+  calls = @lending.loans[village].sum(loan => loan.calls)
+  @histories[village].expected(@borrowed_cases(village, @histories), calls, weeks)
 }
 
 // Returns the cases that are expected in a village's last `weeks`, in millionths.

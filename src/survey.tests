@@ -41,6 +41,25 @@ test "borrowed calls count at the lender's share or the borrower's, whichever is
   expect survey.compared_in_last_week(0) == Tally { cases, calls: 35 }
 }
 
+test "calls from outside a village's pool count at no less than the share of the pool's core" {
+  (core_cases, outside_cases, cases) = each((0, 0, 0), (50, 0, 10), (50, 16, 16))
+
+  // Village 0 founds a pool with 1 and 2. Village 3 joins it, and borrows 10 calls from 1 and 20
+  // from 4.
+  survey = samples.survey_of(
+    [
+      village(0, 0, 0, 0),
+      village(0, 0, 0, 10),
+      village(0, 0, core_cases, 90),
+      village(0, 5, 0, 0),
+      village(0, 0, outside_cases, 20),
+    ],
+    [[0, 1, 2], [1], [2], [3, 1, 4], [4]],
+  )
+
+  expect survey.compared_in_last_week(3) == Tally { cases, calls: 35 }
+}
+
 test "a shuffle keeps each pool's cases, and gives each village its share of them on average" {
   survey = sample()
   expect survey.shuffled_villages() == [0, 3, 1, 4]
