@@ -1,4 +1,5 @@
 import random
+import tasks
 import ./mix { Tally }
 import ./samples
 
@@ -88,4 +89,21 @@ test "many new villages that borrow the same calls don't hide an outbreak somewh
   nearest.push([21])
   expect find(samples.survey_of(histories, nearest), nearest, 1).map(spot => spot.villages)
     == [[21]]
+}
+
+// Searches `histories` on a line with 50 villages to a circle, within 2 KB for each village.
+fn spots_in_little_memory(histories: List<History>) -> List<HotSpot> {
+  nearest = samples.dense_line(histories.size)
+  survey = samples.survey_of(histories, nearest)
+  limits = tasks.Limits { memory: 2_000 * histories.size }
+  tasks.isolated(limits, f: () => find(survey, nearest, 1))
+}
+
+test "a rise across the whole country takes no more memory to search than one outbreak" {
+  var histories = List.filled(300, steady(1))
+  histories[0].weeks[0].cases = 10
+  expect spots_in_little_memory(histories).size == 1
+
+  for edit history in histories { history.weeks[0].cases = 10 }
+  expect spots_in_little_memory(histories).sum(spot => spot.villages.size) == 300
 }

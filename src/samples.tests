@@ -11,6 +11,12 @@ pub fn line(size: Size) -> List<Nearest> {
   places.nearest(villages, 25.0, 5)
 }
 
+// Villages 440 m apart on a line, with 50 in a circle.
+pub fn dense_line(size: Size) -> List<Nearest> {
+  villages = List.filled_by(size, at => Place { latitude: F64(at) * 0.004, longitude: 35.0 })
+  places.nearest(villages, 25.0, 50)
+}
+
 pub fn survey_of(histories: List<History>, nearest: [Nearest]) -> Survey {
   Survey(histories, Frozen.of(Lending(histories.map(history => history.earlier.calls), nearest)))
 }
