@@ -107,3 +107,54 @@ test "a rise across the whole country takes no more memory to search than one ou
   for edit history in histories { history.weeks[0].cases = 10 }
   expect spots_in_little_memory(histories).sum(spot => spot.villages.size) == 300
 }
+
+test "a search takes little memory, wherever and whenever the shares have risen" (seed: u32) {
+  var rng = random.new(seed), histories = List<History>()
+  risen = rng.float()
+  for _ in 0..200 {
+    histories.push(samples.random_village(edit rng, 0.1, if rng.chance(risen) { 0.9 } else { 0.1 }))
+  }
+
+  expect spots_in_little_memory(histories) == plain_spots(histories, samples.dense_line(200))
+}
+
+// Ranks every circle over every period, and takes each unusual one that overlaps none before it.
+fn plain_spots(histories: List<History>, nearest: [Nearest]) -> List<HotSpot> {
+  survey = samples.survey_of(histories, nearest)
+  chance = shuffles.run(survey, nearest, 1) else return []
+  var circles = List<HotSpot>()
+  for around in nearest {
+    for weeks in 1..=recent_weeks {
+      var total = Evidence {}
+      for last, village in around {
+        total = total.plus(survey.evidence(village, weeks))
+        score = total.score() else continue
+        circles.push(HotSpot {
+          villages: around[..=last],
+          weeks,
+          score,
+          matches: chance.matches(score),
+        })
+      }
+    }
+  }
+
+  var spots = List<HotSpot>()
+  for circle in circles.sorted_by(it => (-it.score, it.villages.size)) {
+    overlaps = spots.any(spot => spot.villages.any(village => circle.villages.has(village)))
+    if circle.matches <= 9 and circle.score > 2.7 and not overlaps { spots.push(circle) }
+  }
+
+  spots
+}
+
+test "the hot spots are those that ranking every circle would give" (seed: u32) {
+  var rng = random.new(seed), histories = samples.random_district(edit rng, 12)
+
+  // Villages that are alike give circles with the same score.
+  for at in 1..12 {
+    if rng.chance(0.3) { histories[at] = histories[at - 1] }
+  }
+
+  expect spots_in(histories) == plain_spots(histories, samples.line(12))
+}
