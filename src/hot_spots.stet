@@ -26,13 +26,20 @@ pub fn find(survey: Survey, nearest: [Nearest], seed: Int) -> List<HotSpot> {
   claim are_all_apart(result)
 
   chance = shuffles.run(survey, nearest, seed) else return []
+  threshold = chance.threshold()
 
-  // Of circles with the same score, the smallest says best where the problem is.
-  ranked = circles_above(survey, nearest, chance.threshold())
-    .sorted_by(circle => (-circle.score, circle.size, circle.center, circle.weeks))
+  // Only each center's best circle waits, since in a wide outbreak nearly all of them are unusual.
+  var waiting = Heap<Circle>(), spots = List<HotSpot>(), taken = Set<Size>()
+  for center in 0..nearest.size {
+    invariant every circle in waiting.items() { circle.is_unusual(survey, nearest, threshold) }
 
-  var spots = List<HotSpot>(), taken = Set<Size>()
-  for Circle { center, size, weeks, score } in ranked {
+    if best_circle(survey, nearest, center, taken, threshold) is some(best) {
+      waiting.push(best, is_better)
+    }
+  }
+
+  while waiting.pop(is_better) is some(Circle { center, size, weeks, score }) {
+    invariant every circle in waiting.items() { circle.is_unusual(survey, nearest, threshold) }
     invariant every spot in spots {
       every village in spot.villages { taken.has(village) }
     }
@@ -40,7 +47,14 @@ pub fn find(survey: Survey, nearest: [Nearest], seed: Int) -> List<HotSpot> {
     invariant are_all_apart(spots)
 
     villages = nearest[center][..size]
-    if villages.any(village => taken.has(village)) { continue }
+    if villages.any(village => taken.has(village)) {
+      if best_circle(survey, nearest, center, taken, threshold) is some(smaller) {
+        waiting.push(smaller, is_better)
+      }
+
+      continue
+    }
+
     taken.extend(villages)
     spots.push(HotSpot { villages, weeks, score, matches: chance.matches(score) })
   }
@@ -76,26 +90,38 @@ spec fn are_all_apart(spots: [HotSpot]) -> Bool {
 // The first `size` of the villages that are nearest to `center`, over the last `weeks`.
 data Circle { center: Size, size: Size, weeks: Weeks, score: F64 }
 
-fn circles_above(survey: Survey, nearest: [Nearest], threshold: F64) -> List<Circle> {
-  claim every circle in result { circle.has_rise(survey.histories, nearest) }
-  claim every circle in result {
-    circle.has_excess(survey, nearest) and circle.score > threshold
-  }
+// Of circles with the same score, the smallest says best where the problem is.
+fn is_better(a: Circle, b: Circle) -> Bool {
+  (-a.score, a.size, a.center, a.weeks) < (-b.score, b.size, b.center, b.weeks)
+}
 
-  var circles = List<Circle>()
-  for center in 0..nearest.size {
-    for weeks in 1..=recent_weeks {
-      for (size, score) in scores_outward(survey, nearest[center], weeks) {
-        if score > threshold { circles.push(Circle { center, size, weeks, score }) }
-      }
+// Returns the best circle around `center` that's above the threshold and has no village that's
+// taken.
+fn best_circle(
+  survey: Survey,
+  nearest: [Nearest],
+  center: Size,
+  taken: Set<Size>,
+  threshold: F64,
+) -> Circle? {
+  claim if result is some(circle) { circle.is_unusual(survey, nearest, threshold) }
+
+  around = nearest[center]
+  free = around[..around.find_where(village => taken.has(village)) else around.size]
+  var best: Circle? = none
+  for weeks in 1..=recent_weeks {
+    for (size, score) in scores_outward(survey, free, weeks) {
+      circle = Circle { center, size, weeks, score }
+      if best is some(other) and is_better(other, circle) { continue }
+      if score > threshold { best = circle }
     }
   }
 
-  circles
+  best
 }
 
 // Returns the size and the score of each circle around one village that has a score.
-fn scores_outward(survey: Survey, around: Nearest, weeks: Weeks) -> List<(Size, F64)> {
+fn scores_outward(survey: Survey, around: [Size], weeks: Weeks) -> List<(Size, F64)> {
   claim every found in result {
     found.0 <= around.size and has_rise(survey.histories, around[..found.0], weeks)
   }
@@ -123,14 +149,10 @@ fn scores_outward(survey: Survey, around: Nearest, weeks: Weeks) -> List<(Size, 
   scores
 }
 
-spec fn Circle.has_excess(self, survey: Survey, nearest: [Nearest]) -> Bool {
+spec fn Circle.is_unusual(self, survey: Survey, nearest: [Nearest], threshold: F64) -> Bool {
   @center < nearest.size
     and @size <= nearest[@center].size
+    and has_rise(survey.histories, nearest[@center][..@size], @weeks)
     and has_excess(survey, nearest[@center][..@size], @weeks)
-}
-
-spec fn Circle.has_rise(self, histories: [History], nearest: [Nearest]) -> Bool {
-  @center < nearest.size
-    and @size <= nearest[@center].size
-    and has_rise(histories, nearest[@center][..@size], @weeks)
+    and @score > threshold
 }
