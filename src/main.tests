@@ -517,6 +517,27 @@ test "a cluster that merges says into which" {
   })
 }
 
+test "a new outbreak doesn't take the number of a cluster that merges nearby" {
+  with_server(() => {
+    admin = set_up_history([0, 1, 2, 3, 4, 5])
+    post_calls(admin, 14, 0, "armyworm", "2027-02-20")
+    post_calls(admin, 12, 2, "armyworm", "2027-02-20")
+    for village in [1, 3, 4] {
+      post_calls(admin, 4, village, "armyworm", "2027-02-20")
+      post_calls(admin, 36, village, "blight", "2027-02-20")
+    }
+
+    expect outline(scan(admin, "2027-02-21")) == ["1 armyworm v0", "2 armyworm v2"]
+
+    post_calls(admin, 60, 1, "armyworm", "2027-02-23")
+    post_calls(admin, 8, 5, "armyworm", "2027-02-23")
+    report = scan(admin, "2027-02-23")
+    expect outline(report) == ["1 armyworm v0 v1 v2", "3 armyworm v5"]
+    expect report.text_at("items.1.first_seen") == "2027-02-23"
+    expect admin.get("/clusters/2").int_at("merged_into") == 1
+  })
+}
+
 test "a cluster that fades keeps its number for 28 days, and only for its own problem" {
   (problem, day, number) =
     each(("armyworm", "2027-02-18", 1), ("armyworm", "2027-02-19", 2), ("rust", "2027-02-18", 2))
