@@ -115,6 +115,15 @@ pub fn Memory.identify(self, ranked: [Cluster]) -> Report {
     }
   }
 
+  // While any of a cluster's villages is in the report, its number goes to no other place.
+  claim every earlier in @known {
+    every sighting in result.sightings {
+      if sighting.number == earlier.number and overlap(earlier.cluster, sighting.cluster) == 0 {
+        ranked.all(cluster => overlap(earlier.cluster, cluster) == 0)
+      }
+    }
+  }
+
   // One that's overlapped doesn't just vanish, and one that has merged isn't in the report.
   claim every earlier in @known {
     if ranked.any(cluster => overlap(earlier.cluster, cluster) > 0) {
