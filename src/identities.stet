@@ -78,14 +78,15 @@ pub fn Memory.identify(self, ranked: [Cluster]) -> Report {
   // A cluster has a new number, or that of an earlier one that it may continue.
   claim every sighting in result.sightings {
     sighting.number > @last_number or any earlier in @known {
-      earlier.number == sighting.number and may_continue(earlier.cluster, sighting.cluster)
+      earlier.number == sighting.number and may_continue(earlier.cluster, sighting.cluster, ranked)
     }
   }
 
   // It has a new one only if others have the numbers of all that it may continue.
   claim every sighting in result.sightings {
     every earlier in @known {
-      if sighting.number > @last_number and may_continue(earlier.cluster, sighting.cluster) {
+      if sighting.number > @last_number
+          and may_continue(earlier.cluster, sighting.cluster, ranked) {
         result.has(earlier.number)
       }
     }
@@ -94,7 +95,7 @@ pub fn Memory.identify(self, ranked: [Cluster]) -> Report {
   // A cluster misses a number that it could have kept only for a pair with as good a right.
   claim every earlier in @known {
     every sighting in result.sightings {
-      if may_continue(earlier.cluster, sighting.cluster) {
+      if may_continue(earlier.cluster, sighting.cluster, ranked) {
         any taker in result.sightings {
           any taken in @known {
             taker.number == taken.number

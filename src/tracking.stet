@@ -23,9 +23,11 @@ spec fn has_village(cluster: Cluster, problem: Str, id: Str) -> Bool {
   cluster.problem == problem and cluster.villages.any(village => village.id == id)
 }
 
-pub spec fn may_continue(earlier: Cluster, cluster: Cluster) -> Bool {
+// A cluster has moved only if none of those that were `found` has any of its villages.
+pub spec fn may_continue(earlier: Cluster, cluster: Cluster, found: [Cluster]) -> Bool {
   gap_km = cluster.center.km_to(earlier.center) - cluster.radius_km - earlier.radius_km
-  cluster.problem == earlier.problem and (overlap(earlier, cluster) > 0 or gap_km <= 15.0)
+  has_moved = gap_km <= 15.0 and found.all(other => overlap(earlier, other) == 0)
+  cluster.problem == earlier.problem and (overlap(earlier, cluster) > 0 or has_moved)
 }
 
 // Whether one pair has at least as good a right to be the same cluster as another. An overlap comes
@@ -55,7 +57,7 @@ pub fn follow(known: [Known], found: [Cluster]) -> Succession {
   claim every at, continued in result.continues {
     if continued is some(earlier) {
       earlier < known.size
-        and may_continue(known[earlier].cluster, found[at])
+        and may_continue(known[earlier].cluster, found[at], found)
         and every other in 0..found.size { other == at or result.continues[other] != continued }
     }
   }
@@ -63,7 +65,7 @@ pub fn follow(known: [Known], found: [Cluster]) -> Succession {
   // Two that may be the same are parted only if one is in a pair with at least as good a right.
   claim every earlier in 0..known.size {
     every at in 0..found.size {
-      if may_continue(known[earlier].cluster, found[at]) {
+      if may_continue(known[earlier].cluster, found[at], found) {
         any taker in 0..found.size {
           result.continues[taker] is some(taken)
             and taken < known.size
@@ -150,14 +152,14 @@ spec fn are_links(links: [Link], known: [Known], found: [Cluster]) -> Bool {
 spec fn is_link(link: Link, known: [Known], found: [Cluster]) -> Bool {
   link.known < known.size
     and link.found < found.size
-    and may_continue(known[link.known].cluster, found[link.found])
+    and may_continue(known[link.known].cluster, found[link.found], found)
     and link.shared == overlap(known[link.known].cluster, found[link.found])
 }
 
 spec fn is_covered(links: [Link], known: [Known], found: [Cluster], earlier: Int, at: Int) -> Bool {
   require 0 <= earlier < known.size, 0 <= at < found.size
 
-  not may_continue(known[earlier].cluster, found[at])
+  not may_continue(known[earlier].cluster, found[at], found)
     or links.any(link => link.known == earlier and link.found == at)
 }
 
@@ -169,6 +171,7 @@ fn links(known: [Known], found: [Cluster]) -> List<Link> {
   var pairs = List<Link>()
   for known_at, Known { cluster: earlier, .. } in known {
     shared = shared_with(earlier, holders, found)
+    has_left = shared.all(count => count == 0)
     for at, cluster in found {
       invariant pairs.all(link => is_link(link, known, found))
       invariant every k in 0..known_at {
@@ -179,7 +182,8 @@ fn links(known: [Known], found: [Cluster]) -> List<Link> {
 
       if cluster.problem != earlier.problem { continue }
       km = cluster.center.km_to(earlier.center)
-      if shared[at] > 0 or km - cluster.radius_km - earlier.radius_km <= max_move_km {
+      is_near = km - cluster.radius_km - earlier.radius_km <= max_move_km
+      if shared[at] > 0 or (has_left and is_near) {
         pairs.push(Link { known: known_at, found: at, shared: shared[at], km })
       }
     }

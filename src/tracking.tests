@@ -49,6 +49,11 @@ test "in a split or a merge, the larger overlap keeps the identity" {
     == Succession { continues: [some(1)], merged_into: [some(0), none] }
 }
 
+test "a cluster that's swallowed merges, even if a new one is near" {
+  expect follow(reported([area(0, 3), area(5, 6)]), [area(0, 6), area(8, 8)])
+    == Succession { continues: [some(0), none], merged_into: [none, some(0)] }
+}
+
 test "a faded cluster comes back, but doesn't take the place of a current one" {
   known = [Known { number: 1, last_scan: 3, cluster: area(0, 3) }] + reported([area(5, 6)])
   expect follow(known, [area(2, 3)]).continues == [some(0)]
