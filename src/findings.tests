@@ -192,6 +192,23 @@ test "an outbreak is still found when there's a larger one 200 km away" {
   expect outline(state) == ["200 locusts in v6", "8 locusts in v0"]
 }
 
+test "an outbreak is still found when a radio show brings the usual calls from near a far town" {
+  var state = kiptere(Farms { caterpillars: 1, blight: 1 }, Farms { caterpillars: 30 })
+  usual = Farms { caterpillars: 9, blight: 21 }
+  add_history(edit state, add_village(edit state, 37.0), usual, Farms {})
+  add_history(
+    edit state,
+    add_village(edit state, 37.1),
+    Farms { caterpillars: 300, blight: 700 },
+    usual,
+  )
+  for step in 1..=20 {
+    add_history(edit state, add_village(edit state, 37.0 + 0.001 * F64(step)), Farms {}, usual)
+  }
+
+  expect outline(state) == ["30 caterpillars in v0"]
+}
+
 test "a quiet village that keeps about its own mix is no cluster, however unlike its neighbors" {
   recent = each(Farms { locusts: 15, blight: 15 }, Farms { locusts: 16, blight: 14 })
   expect outline(kiptere(Farms { locusts: 1, blight: 1 }, recent)).is_empty()
