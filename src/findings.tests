@@ -270,6 +270,28 @@ test "an outbreak is reported whatever is heard in a district that's far away" (
   expect outline(state).has("8 locusts in v0")
 }
 
+test "an outbreak is reported however many usual calls a faraway area makes" (seed: u32) {
+  var rng = random.new(seed), state = kiptere(Farms { blight: 1 }, Farms { locusts: 8 })
+  (surge, is_new) = (1 + rng.below(40), rng.chance(0.7))
+  for at in 0..3 + rng.below(48) {
+    // Three villages have a history, which may be long, and the rest are quiet.
+    var earlier = if is_new { 0 } else { rng.below(4) }
+    if at < 3 {
+      earlier = if rng.chance(0.5) { 10 } else { rng.below(500) }
+    }
+
+    (recent, spread) = (rng.below(surge), if at < 3 { 0.08 * F64(at) } else { 0.02 })
+    add_history(
+      edit state,
+      add_village(edit state, 37.0 + spread * rng.float()),
+      Farms { locusts: earlier, blight: 2 * earlier },
+      Farms { locusts: recent, blight: 2 * recent },
+    )
+  }
+
+  expect outline(state) == ["8 locusts in v0"]
+}
+
 test "villages that each keep their own mix are no cluster, however quiet they were" (seed: u32) {
   var rng = random.new(seed), state = State {}
   for _ in 0..=rng.below(12) {
