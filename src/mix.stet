@@ -86,14 +86,25 @@ proof fn adding_a_higher_share(recent: Tally, past: Tally, added: Tally) {
 }
 
 // The sums over some villages of their recent calls, of the calls that those are compared with
-// (which include the recent ones), and of their expected cases. `borrowed` is how many of the
-// compared calls they borrowed, and `most_borrowed` the most that any one of them did.
+// (which include the recent ones), and of their expected cases.
 pub data Evidence {
   recent: Tally = Tally {},
   whole: Tally = Tally {},
   expected: Size = 0,
-  borrowed: Size = 0,
-  most_borrowed: Size = 0,
+  borrowers: Borrowers = Borrowers {},
+}
+
+// The recent and the compared calls of just the villages that borrowed. `borrowed` is how many of
+// the compared calls they borrowed, and `most_borrowed` the most that any one of them did.
+pub data Borrowers { recent: Size = 0, whole: Size = 0, borrowed: Size = 0, most_borrowed: Size = 0 }
+
+fn Borrowers.plus(self, other: Borrowers) -> Borrowers {
+  Borrowers {
+    recent: @recent + other.recent,
+    whole: @whole + other.whole,
+    borrowed: @borrowed + other.borrowed,
+    most_borrowed: max(@most_borrowed, other.most_borrowed),
+  }
 }
 
 // Returns one village's evidence. Each village is expected to keep its own share, so it makes no
@@ -114,7 +125,9 @@ pub fn evidence(recent: Tally, whole: Tally, borrowed: Size = 0) -> Evidence {
   is_informative = 0 < recent.calls < whole.calls and 0 < whole.cases < whole.calls
   if not is_informative { return Evidence {} }
   expected = expected_cases(recent.calls, whole)
-  Evidence { recent, whole, expected, borrowed, most_borrowed: borrowed }
+  if borrowed == 0 { return Evidence { recent, whole, expected } }
+  borrowers = Borrowers { recent: recent.calls, whole: whole.calls, borrowed, most_borrowed: borrowed }
+  Evidence { recent, whole, expected, borrowers }
 }
 
 pub fn Evidence.plus(self, other: Evidence) -> Evidence {
@@ -122,8 +135,7 @@ pub fn Evidence.plus(self, other: Evidence) -> Evidence {
     recent: @recent.plus(other.recent),
     whole: @whole.plus(other.whole),
     expected: @expected + other.expected,
-    borrowed: @borrowed + other.borrowed,
-    most_borrowed: max(@most_borrowed, other.most_borrowed),
+    borrowers: @borrowers.plus(other.borrowers),
   }
 }
 
@@ -144,13 +156,17 @@ fn Evidence.cells(self, cases: Int) -> [F64; 4] {
   ]
 }
 
+// How much the cases among `recent` calls vary by chance, when those are some of `whole` calls.
+fn variance(recent: Int, whole: Int) -> F64 { F64(recent) * (1.0 - F64(recent) / F64(whole)) }
+
 // Neighbors borrow much the same calls, which the sums count again for each of them. Returns how
-// many times too large that makes a score, which is 1 unless two or more villages borrowed. A score
-// is about proportional to the part of the compared calls that isn't recent.
+// many times too large that makes a score, which is 1 unless two or more villages borrowed. The
+// borrowers' part is worked out alone, since another village's long history does nothing for them.
 fn Evidence.overcount(self) -> F64 {
-  if @borrowed == @most_borrowed { return 1.0 }
-  distinct = @whole.calls - @borrowed + @most_borrowed
-  (1.0 - F64(@recent.calls) / F64(@whole.calls)) / (1.0 - F64(@recent.calls) / F64(distinct))
+  Borrowers { recent, whole, borrowed, most_borrowed } = @borrowers
+  if borrowed == most_borrowed { return 1.0 }
+  times = variance(recent, whole) / variance(recent, whole - borrowed + most_borrowed)
+  1.0 + (times - 1.0) * variance(recent, whole) / variance(@recent.calls, @whole.calls)
 }
 
 // Returns the log-likelihood ratio of the four cells, with borrowed calls counted once, or none
