@@ -96,7 +96,12 @@ pub data Evidence {
 
 // The recent and the compared calls of just the villages that borrowed. `borrowed` is how many of
 // the compared calls they borrowed, and `most_borrowed` the most that any one of them did.
-pub data Borrowers { recent: Size = 0, whole: Size = 0, borrowed: Size = 0, most_borrowed: Size = 0 }
+pub data Borrowers {
+  recent: Size = 0,
+  whole: Size = 0,
+  borrowed: Size = 0,
+  most_borrowed: Size = 0,
+}
 
 fn Borrowers.plus(self, other: Borrowers) -> Borrowers {
   Borrowers {
@@ -126,7 +131,13 @@ pub fn evidence(recent: Tally, whole: Tally, borrowed: Size = 0) -> Evidence {
   if not is_informative { return Evidence {} }
   expected = expected_cases(recent.calls, whole)
   if borrowed == 0 { return Evidence { recent, whole, expected } }
-  borrowers = Borrowers { recent: recent.calls, whole: whole.calls, borrowed, most_borrowed: borrowed }
+  borrowers = Borrowers {
+    recent: recent.calls,
+    whole: whole.calls,
+    borrowed,
+    most_borrowed: borrowed,
+  }
+
   Evidence { recent, whole, expected, borrowers }
 }
 

@@ -35,7 +35,7 @@ pub fn Chance.matches(self, score: F64) -> Size {
 pub fn Chance.threshold(self) -> F64 { max(@scores[count - 1 - max_matches], min_score) }
 
 pub fn p_value(matches: Size) -> F64 {
-  claim if matches <= 9 { result <= 0.01 }
+  claim if matches <= 9 { 0.001 <= result <= 0.01 }
 
   F64(matches + 1) / F64(count + 1)
 }
