@@ -1,7 +1,27 @@
 # Notes
 
 ## Open questions about the spec
-None.
+- **How is an admin who leaves shut out?** Today nobody can disable or demote an admin, not even one made
+  by restarting with a new `ADMIN_NAME`. So they keep every farmer's phone number. Admins could be allowed
+  to change each other, but then one stolen account could lock out the rest. Or the account that's made at
+  startup could outrank the others.
+- **Should there be a limit on what one account posts, and should old calls and reports expire?** Today
+  there's none, and all of them stay in memory. An adviser who posts 340,000 calls with different long
+  crop names, which takes seconds, makes the report too large to save. Every scan then fails for four
+  weeks, unless those calls are withdrawn one by one. A daily limit would also slow the loading of a history.
+- **When do a village's calls become its usual mix?** Today it's once they're four weeks old, however few
+  they are, and rules 2 and 8 pull against each other there. After one call about locusts 29 days ago, 300
+  more are no cluster. After one about locusts and one about blight 27 days ago, 15 more of each are a
+  cluster. Asking for several earlier calls would find the first, but break rule 2 more often.
+- **May a quiet village borrow from beyond 25 km?** Today it doesn't, so thirty locust farms are missed
+  where the village and all within 25 km have only one earlier call. Going further would compare it with
+  areas that have other mixes.
+- **Is one bar for the whole country right?** Today a problem's circles are all tested against the same
+  shuffles, which is what keeps its false alarms at one in 100. So a faraway area can, rarely, hide a small
+  outbreak (README.md). A bar for each region would prevent that, and give more false alarms.
+- **Which other ways of writing a phone number are the same farm?** Today 712345678, 00254712345678,
+  0712.345.678 and a number that's pasted with invisible marks each count as another farm than 0712345678.
+  They could be read as that number, at the risk of joining it with a plot that has the same digits.
 
 ## Rules that must always hold
 1. A farm that calls again and again about one problem counts once in that episode, and no episode
@@ -44,8 +64,8 @@ None.
   equally far from a center, a circle may hold only some.
 - A cluster's crops are listed by their cases, and then by name.
 - When a cluster splits, the part that shares the most villages with it keeps its number. When clusters
-  merge, the one that shares the most keeps its number, and the others end and say where they went. A
-  cluster from a later scan comes before one that had faded.
+  merge, the one that shares the most keeps its number, and the others end and say where they went. Of
+  those that it overlaps, a cluster from a later scan comes before one that had faded.
 - A confirmation never changes a cluster's rank.
 - A cluster shows the confirmations for its villages and problem from 28 days before its scan's day to
   28 days after, including those posted since the scan.

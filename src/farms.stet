@@ -22,7 +22,7 @@ fn phone_number(typed: Str) -> Text? {
   none
 }
 
-test "a phone number is one farm, however it's written" {
+test "a phone number is one farm in its local and international forms" {
   typed = each("0712345678", " 0712 345-678", "+254712345678", "254712345678", "+254 (0)712 345678")
   expect farm_key(typed) == "+254712345678"
 }
