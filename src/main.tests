@@ -6,8 +6,8 @@ import tasks
 import server/access_test { Customer }
 import server/request_search
 import server/scenarios {
-  Reply, TestClient, anonymous, as_user, becomes_true, kill, move_clock, power_loss, send_sigterm,
-  start, wait,
+  Reply, TestClient, anonymous, as_user, becomes_true, kill, move_clock, power_loss, run_command,
+  send_sigterm, start, wait,
 }
 
 with scenarios
@@ -16,10 +16,11 @@ const admin_settings = ["ADMIN_NAME=root", "ADMIN_PASSWORD=root password"]
 
 fn with_server(scene: fn()) { scenarios.run(main, settings: admin_settings, scene) }
 
-fn log_in(name: Str) -> TestClient {
-  as_user(name)
-    .with_login(anonymous().post("/login", "name={name}&password={name}+password", :form))
+fn try_log_in(name: Str) -> Reply {
+  anonymous().post("/login", "name={name}&password={name}+password", :form)
 }
+
+fn log_in(name: Str) -> TestClient { as_user(name).with_login(try_log_in(name)) }
 
 fn put_village(client: TestClient, id: Str, latitude: F64) -> Reply {
   body = json.object().put("name", id).put("latitude", latitude).put("longitude", 35.0).finish()
@@ -91,6 +92,75 @@ test "people can change their password, and an admin can replace a forgotten one
 fn hire(admin: TestClient, name: Str, role: Str) -> TestClient {
   expect add_account(admin, name, role).status() == 201
   log_in(name)
+}
+
+fn restart_as(name: Str) {
+  start(["ADMIN_NAME={name}", "ADMIN_PASSWORD={name} password"])
+}
+
+fn path_of(name: Str) -> Text { "/staff/{try_log_in(name).text_at("id")}" }
+
+const disable = `{"disabled":true}`
+
+test "a founding admin shuts out another admin, and is shut out by a later one" {
+  with_server(() => {
+    root = log_in("root")
+    (second, third) = (hire(root, "second", "admin"), hire(root, "third", "admin"))
+    (root_path, second_path) = (path_of("root"), path_of("second"))
+    expect second.patch(path_of("third"), disable).status() == 403
+    expect second.patch(root_path, disable).status() == 403
+    expect root.patch(root_path, disable).status() == 403
+    expect root.patch(second_path, disable).status() == 200
+    expect second.get("/calls").status() == 401 and try_log_in("second").status() == 403
+
+    restart_as("chief")
+    staff = json.parse(root.get("/staff").body).at("items").items()
+    expect staff.map(it => it.at("role").text()) == ["admin", "admin", "admin", "admin"]
+    expect root.patch(path_of("chief"), `{"password":"a stolen account"}`).status() == 403
+    expect log_in("chief").patch(root_path, disable).status() == 200
+
+    restart_as("root")
+    expect root.get("/calls").status() == 401 and try_log_in("root").status() == 403
+    restart_as("third")
+    expect third.patch(second_path, `{"disabled":false}`).status() == 403
+  })
+}
+
+// Saves what a release from before there were founding admins would have.
+fn save_old_data() {
+  with saved_state.Store = database.open() {
+    members.add_admin_from_env("ADMIN_NAME", "ADMIN_PASSWORD", database, role: 3)
+    database.close()
+  }
+}
+
+fn with_old_data(scene: fn()) {
+  scenarios.run(
+    () => {
+      if Env.args().is_empty() { return main() }
+      save_old_data() catch e { panic("{e}") }
+      0
+    },
+    autostart: false,
+    settings: admin_settings,
+    () => {
+      expect run_command("old").exit_code == 0
+      start([])
+      scene()
+    },
+  )
+}
+
+test "an admin in older data is no founding admin, and can be shut out by one" {
+  with_old_data(() => {
+    root = log_in("root")
+    _ = hire(root, "second", "admin")
+    expect root.patch(path_of("second"), disable).status() == 403
+
+    restart_as("chief")
+    expect log_in("chief").patch(path_of("root"), `{"role":"adviser"}`).status() == 200
+    expect root.get("/staff").status() == 403
+  })
 }
 
 test "advisers page through the villages and problems that a coordinator lists" {
