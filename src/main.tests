@@ -1,6 +1,7 @@
 // These tests run the real server on a simulated network, disk and clock, which starts on
 // 2027-03-01.
 import json
+import random
 import sim
 import tasks
 import server/access_test { Customer }
@@ -160,6 +161,84 @@ test "an admin in older data is no founding admin, and can be shut out by one" {
     restart_as("chief")
     expect log_in("chief").patch(path_of("root"), `{"role":"adviser"}`).status() == 200
     expect root.get("/staff").status() == 403
+  })
+}
+
+type AccountChange = role(Role) | disabled(Bool) | password
+
+fn AccountChange.body(self, new_password: Str) -> Text {
+  match self {
+    :role(role) => json.object().put("role", role.name).finish()
+    :disabled(disabled) => json.object().put("disabled", disabled).finish()
+    :password => json.object().put("password", new_password).finish()
+  }
+}
+
+// A plain model of an account. `founded` is the step that made it a founding admin.
+data Account {
+  name: Text,
+  path: Text,
+  client: TestClient,
+  role: Role,
+  founded: Int?,
+  disabled: Bool = false,
+}
+
+fn new_account(name: Str, role: Role, founded: Int?) -> Account {
+  Account { name, path: path_of(name), client: log_in(name), role, founded }
+}
+
+fn Account.may_change(self, other: Account) -> Bool {
+  if @role is not :admin or @name == other.name { return false }
+  founded = @founded else return other.role is not :admin
+  not (other.founded is some(later) and later > founded)
+}
+
+// Has `by` try a change, and checks the answer and what the account can do afterward.
+fn try_change(by: Account, edit account: Account, change: AccountChange) {
+  status = by.client.patch(account.path, change.body("{account.name} password")).status()
+  expect status == if by.disabled { 401 } else if by.may_change(account) { 200 } else { 403 }
+  if status == 200 {
+    match change {
+      :role(role) => account = Account { ..account, role, founded: none }
+      :disabled(disabled) => account.disabled = disabled
+      :password => expect account.client.get("/calls").status() == 401
+    }
+
+    if not account.disabled { account.client = log_in(account.name) }
+  }
+
+  expect account.client.get("/staff").status()
+    == if account.disabled { 401 } else if account.role is :admin { 200 } else { 403 }
+}
+
+test "whoever runs the server can shut out any account, whatever the staff have done" (seed: u32) {
+  with_server(() => {
+    var rng = random.new(seed), accounts: List<Account> = [new_account("root", :admin, founded: 0)]
+    for step in 1..=20 {
+      (by, at) = (accounts[rng.below(accounts.size)], rng.below(accounts.size))
+      role: Role = if rng.chance(0.7) { :admin } else { Role.all[rng.below(Role.all.size)] }
+      changes: List<AccountChange> = [:role(role), :disabled(rng.chance(0.5)), :password]
+      match rng.below(8) {
+        0 => restart_as(by.name)
+        1 => {
+          restart_as("founder{step}")
+          accounts.push(new_account("founder{step}", :admin, founded: step))
+        }
+        2 | 3 => if add_account(by.client, "hired{step}", role.name).status() == 201 {
+          accounts.push(new_account("hired{step}", role, founded: none))
+        }
+        else => try_change(by, edit accounts[at], changes[rng.below(changes.size)])
+      }
+    }
+
+    restart_as("last")
+    last = log_in("last")
+    for account in accounts {
+      expect last.patch(account.path, disable).status() == 200
+      expect account.client.get("/calls").status() == 401
+      expect try_log_in(account.name).status() == 403
+    }
   })
 }
 
