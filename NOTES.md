@@ -1,10 +1,6 @@
 # Notes
 
 ## Open questions about the spec
-- **How is an admin who leaves shut out?** Today nobody can disable or demote an admin, not even one made
-  by restarting with a new `ADMIN_NAME`. So they keep every farmer's phone number. Admins could be allowed
-  to change each other, but then one stolen account could lock out the rest. Or the account that's made at
-  startup could outrank the others.
 - **Should there be a limit on what one account posts, and should old calls and reports expire?** Today
   there's none, and all of them stay in memory. An adviser who posts 340,000 calls with different long
   crop names, which takes seconds, makes the report too large to save. Every scan then fails for four
@@ -37,6 +33,7 @@
 8. An outbreak far beyond anything that a quiet village and its neighbors have seen is reported.
 9. Where nothing has changed, about one problem in 100 has a false cluster, also when regions have
    different usual mixes.
+10. Whoever runs the server can shut out any account, and that account can then see and change nothing.
 
 ## Other rules that a user would notice
 - **A village with fewer than 10 earlier calls is quiet, and borrows the nearest earlier calls within
@@ -76,4 +73,5 @@
   empty list.
 - An id for a village or a problem is up to 64 lower-case letters, digits, `-` or `_`, and a name, farm
   or crop is up to 200 bytes. There can be 100,000 villages, 1,000 problems and 100 waiting scans.
-- An admin can't change another admin's account.
+- A founding admin whose role is set through `/staff`, even to `admin`, is no longer a founding admin.
+  One who's disabled and then enabled still is.

@@ -15,6 +15,18 @@ pub table Role | level: Int {
 
 pub Role is Json
 
+// A founding admin's level is above the table's, and above that of every earlier founding admin.
+// That's all that sets them apart, since an account can only be changed from a higher level.
+pub fn new_founding_level(levels: [Int]) -> Int {
+  claim result > Role.admin.level and every level in levels { result > level }
+
+  max(levels.max() else Role.admin.level, Role.admin.level) + 1
+}
+
+pub fn Role.of_level(level: Int) -> Role {
+  Role.all.last_where(role => role.level <= level) else panic("no level is below an adviser's")
+}
+
 pub type Adviser = http.SignedIn<Text>
 pub type Officer = verbs.HasRole<Text, 1>
 pub type Coordinator = verbs.HasRole<Text, 2>

@@ -22,9 +22,21 @@ pub fn add_routes(edit router: http.Router<Text>) {
   })
 }
 
+// Adds the founding admin whom ADMIN_NAME names, unless that name is already used.
+pub fn add_founding_admin() {
+  level = access.new_founding_level(database.members().list().items.map(member => member.role))
+  members.add_admin_from_env("ADMIN_NAME", "ADMIN_PASSWORD", database, role: level)
+}
+
 // server/members limits guessing by itself.
 fn log_in(_: Anyone<NoLimit>, request: Request) -> Response {
-  members.log_in_by_name(request, database)
+  login = members.login_in(request, "name")
+  members.log_in(request, login, database, (_, member) => logged_in(member))
+}
+
+// This reply gives the role as its level, which is to be the same for both kinds of admin.
+fn logged_in(member: members.Member) -> Response {
+  members.Member { ..member, role: Role.of_level(member.role).level }.to_response()
 }
 
 fn log_out(caller: SignedIn<Text>, request: Request) -> Response {
@@ -35,14 +47,14 @@ data Passwords is Json { password: account.Password, new_password: account.Passw
 
 fn change_password(caller: SignedIn<Text>, request: Request, sent: Passwords) -> Response {
   members.new_password(request, caller, sent.password, sent.new_password, database, (_, member) => {
-    member.to_response()
+    logged_in(member)
   })
 }
 
 data AccountView is Json { id: Text, name: Text, role: Role, disabled: Bool }
 
 fn view(member: members.Member) -> AccountView {
-  role = Role.all.first_where(it => it.level == member.role) else panic("levels come from Role")
+  role = Role.of_level(member.role)
   AccountView { id: member.id, name: member.name, role, disabled: member.disabled }
 }
 
@@ -76,7 +88,7 @@ fn change(admin: Admin, request: Request, id: Str, changes: Changes) -> Response
     if changes.disabled == true { members.disable(edit tx, id, permission, database) }
     if changes.disabled == false { members.enable(edit tx, id, permission, database) }
 
-    // This comes last, since an admin can't edit another admin.
+    // This comes last, since only a founding admin can edit an account that's become an admin.
     if changes.role is some(role) {
       members.set_role(edit tx, id, role.level, permission, database)
     }

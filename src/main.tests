@@ -67,13 +67,13 @@ test "an admin gives people their roles, and can take them away" {
   })
 }
 
-test "an admin can't change another admin's account" {
+test "an admin who isn't a founding one can't change an admin's account, and nobody their own" {
+  (by, name) = each(("dalia", "esther"), ("dalia", "root"), ("dalia", "dalia"), ("root", "root"))
   change = each(`{"role":"adviser"}`, `{"disabled":true}`, `{"password":"a stolen account"}`)
   with_server(() => {
-    admin = log_in("root")
-    path = "/staff/{add_account(admin, "dalia", "admin").text_at("id")}"
-    expect admin.patch(path, change).status() == 403
-    expect log_in("dalia").get("/staff").status() == 200
+    for hired in ["dalia", "esther"] { _ = hire(log_in("root"), hired, "admin") }
+    expect log_in(by).patch(path_of(name), change).status() == 403
+    expect log_in(name).get("/staff").status() == 200
   })
 }
 
@@ -124,6 +124,33 @@ test "a founding admin shuts out another admin, and is shut out by a later one" 
     expect root.get("/calls").status() == 401 and try_log_in("root").status() == 403
     restart_as("third")
     expect third.patch(second_path, `{"disabled":false}`).status() == 403
+  })
+}
+
+test "both kinds of admin are told the same role as they log in" {
+  with_server(() => {
+    _ = hire(log_in("root"), "second", "admin")
+    for name in ["root", "second"] {
+      expect try_log_in(name).int_at("role") == 3
+      change = json.object().put("password", "{name} password").put("new_password", "a new secret")
+      expect log_in(name).post("/password", change.finish()).int_at("role") == 3
+    }
+  })
+}
+
+test "an admin's change is saved before they're shut out, or not at all" {
+  change = each(disable, `{"role":"adviser"}`)
+  with_server(() => {
+    root = log_in("root")
+    (leaver, path) = (hire(root, "leaver", "admin"), path_of("leaver"))
+    replies = simulate(only: [], () => tasks.map_index(2, n => {
+      if n == 1 { return add_account(leaver, "friend", "admin") }
+      expect root.patch(path, change).status() == 200
+      root.get("/staff")
+    }))
+
+    expect replies[0].contains("friend") == (replies[1].status() == 201)
+    expect root.get("/staff").body == replies[0].body
   })
 }
 
@@ -555,7 +582,7 @@ test "whatever else fails, scans each finish once, with the same clusters" {
 // The server with the routes that a scan needs, and a scanner that runs into trouble.
 fn troubled_server(trouble: scanner.Trouble, bad_tries: Int) {
   with saved_state.Store = database.open() {
-    members.add_admin_from_env("ADMIN_NAME", "ADMIN_PASSWORD", database, role: Role.admin.level)
+    accounts.add_founding_admin()
     http.serve(
       "127.0.0.1",
       scenarios.port,
