@@ -27,8 +27,16 @@ test "a phone number is one farm in its local and international forms" {
   expect farm_key(typed) == "+254712345678"
 }
 
+test "a phone number is one farm without its first zero, and with any dash" {
+  expect farm_key("112345678") == farm_key("0112345678")
+  expect farm_key("0712–345678") == farm_key("0712345678")
+}
+
 test "any other reference only loses its case and outer spaces" {
   expect farm_key(" KE-Plot 17 ") == "ke-plot 17"
   expect farm_key("12-3") != farm_key("1-23")
+  expect farm_key("12.3") != farm_key("1.23")
+  expect farm_key("512345678") != farm_key("0512345678")
+  expect farm_key("A712345678") != farm_key("712345678")
   expect farm_key("A0712345678") != farm_key("B0712345678")
 }

@@ -4,11 +4,18 @@ import json
 import random
 import sim
 import tasks
+import time { Date }
 import server/access_test { Customer }
 import server/request_search
+import server/rules
+import server/saved_state { Tx }
 import server/scenarios {
   Reply, TestClient, anonymous, as_user, becomes_true, kill, move_clock, power_loss, run_command,
   send_sigterm, start, wait,
+}
+import ./places { Place }
+import ./state {
+  Call, Cluster, CropCount, Problem, Scan, Sighting, State, Summary, Track, Village, VillageCount,
 }
 
 with scenarios
@@ -154,10 +161,14 @@ test "an admin's change is saved before they're shut out, or not at all" {
   })
 }
 
-// Saves what a release from before there were founding admins would have.
+// Saves an admin, some calls and a scan, as a release from before there were founding admins did.
 fn save_old_data() {
   with saved_state.Store = database.open() {
-    members.add_admin_from_env("ADMIN_NAME", "ADMIN_PASSWORD", database, role: 3)
+    members.add_admin_from_env_with("ADMIN_NAME", "ADMIN_PASSWORD", database, 3, (draft, _) => {
+      add_old_calls(edit draft.state, edit draft.tx)
+    })
+
+    database.change(rules.no_caller(), (state, _) => finish_old_scan(edit state))
     database.close()
   }
 }
@@ -445,6 +456,85 @@ test "a scan reports an outbreak, and not a busy village or a worried farm" {
     expect admin.get("/clusters?problem=blight").int_at("items.size") == 0
     expect admin.get("/clusters?problem=army-worm").status() == 400
     expect admin.get("/clusters?scan=2").status() == 404
+  })
+}
+
+// One farm's number, as it was entered in six calls.
+const six_spellings: List<Text> = [
+  "0712345678",
+  "712345678",
+  "00254712345678",
+  "000254712345678",
+  "0712.345.678",
+  "\u{202a}+254 712 345678\u{202c}",
+]
+
+test "a farm whose number is written in six ways counts once" {
+  with_server(() => {
+    admin = set_up_lists()
+    post_calls(admin, 20, 0, "blight", "2026-03-10")
+    repeats = six_spellings.map(farm => call(farm, "v0", "armyworm", "2026-04-29"))
+    expect post_batch(admin, repeats).status() == 201
+    expect scan(admin, "2026-05-01").json_at("scan")
+      == `{"id":1,"through":"2026-05-01","seed":1,"status":"done","calls":26,"episodes":21,"clusters":0}`
+  })
+}
+
+const old_place = Place { latitude: 0.0, longitude: 35.0 }
+const old_scan = Scan { through: Date { year: 2026, month: 5, day: 1 }, seed: 1 }
+
+// Adds the calls of the test above, as an older release stored them. It knew only the first
+// spelling.
+fn add_old_calls(edit state: State, edit tx: Tx) {
+  state.villages.put("v0", Village { name: "Kiptere", place: old_place })
+  for (problem, farms, day) in [
+    ("blight", List.filled_by(20, n => "farm {n}"), Date { year: 2026, month: 3, day: 10 }),
+    ("armyworm", ["+254712345678"] + six_spellings[1..], Date { year: 2026, month: 4, day: 29 }),
+  ] {
+    state.problems.put(problem, Problem { name: problem })
+    for farm in farms {
+      stored = Call { farm, village: "v0", crop: "maize", problem, day, posted_by: tx.user_id }
+      state.calls.insert(tx.new_id(), stored)
+    }
+  }
+
+  state.scans.insert(1, old_scan)
+}
+
+// Saves what that release found in them.
+fn finish_old_scan(edit state: State) {
+  cluster = Cluster {
+    problem: "armyworm",
+    center: old_place,
+    radius_km: 0.0,
+    weeks: 1,
+    expected: 1.38,
+    score: 14.05,
+    matches: 0,
+    villages: [VillageCount { id: "v0", cases: 6, calls: 6, earlier_cases: 0, earlier_calls: 20 }],
+    crops: [CropCount { crop: "maize", cases: 6 }],
+  }
+
+  day = old_scan.through
+  state.scans.put(1, Scan {
+    ..old_scan,
+    status: :done(Summary { calls: 26, episodes: 26, clusters: 1 }),
+  })
+
+  state.sightings.insert((1, 1), Sighting { number: 1, cluster })
+  state.tracks.insert(1, Track { first_seen: day, last_seen: day, last_sighting: (1, 1) })
+}
+
+test "later scans match a farm's calls in older data, and a finished one stays as it was" {
+  with_old_data(() => {
+    admin = log_in("root")
+    first = admin.get("/clusters?scan=1")
+    expect first.int_at("scan.episodes") == 26 and first.int_at("items.0.cases") == 6
+
+    expect admin.post("/calls", call("712345678", "v0", "armyworm", "2026-04-30")).status() == 201
+    expect scan(admin, "2026-05-01").json_at("scan")
+      == `{"id":2,"through":"2026-05-01","seed":1,"status":"done","calls":27,"episodes":21,"clusters":0}`
+    expect admin.get("/clusters?scan=1").body == first.body
   })
 }
 
