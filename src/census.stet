@@ -1,6 +1,7 @@
 // What a scan reads from the stored calls, and which of those count.
 import time { Date, DayNumber }
 import ./episodes { Heard }
+import ./farms { farm_key }
 import ./numbering { are_distinct, Numbering }
 import ./places { Place }
 import ./state { Call, State }
@@ -135,7 +136,7 @@ spec fn Census.counts(self, at: Int, weeks: Int) -> Bool {
   if not (0 <= at < @stored.size) { return false }
   call = @stored[at].1
   is_repeat = @stored[..at].any(((_, earlier)) => {
-    earlier.farm == call.farm
+    farm_key(earlier.farm) == farm_key(call.farm)
       and earlier.problem == call.problem
       and call.day.day_number() - earlier.day.day_number() <= 21
   })

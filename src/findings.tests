@@ -1,5 +1,7 @@
 import random
 import time { Date }
+import unicode
+import ./farms { farm_key }
 import ./places { Place }
 import ./state { Call, State, Village }
 
@@ -62,6 +64,48 @@ test "one farm that calls 50 times counts once" {
   var state = quiet_district()
   for n in 0..50 { add_call(edit state, "worried", 2, "armyworm", n % 7) }
   expect findings(state) == Findings { calls: 530, episodes: 481, clusters: [] }
+}
+
+const phone_prefixes: List<Text> = ["0", "254", "2540", "00254", "002540", "000254", "0002540"]
+
+// Spaces, signs, dashes and invisible marks.
+const phone_marks = " \u{a0}+().-\u{2010}\u{2013}\u{2014}\u{2212}\u{ff0d}"
+const invisible_marks = "\u{ad}\u{200b}\u{200e}\u{202a}\u{202c}\u{2060}\u{2066}\u{fe0f}\u{feff}"
+
+// Returns any of the ways to write the phone number that ends in these nine digits.
+fn any_spelling(edit rng: random.Rng, nine_digits: Str) -> Text {
+  is_bare = nine_digits[0] is '7' | '1' and rng.chance(0.3)
+  prefix = if is_bare { "" } else { phone_prefixes[rng.below(phone_prefixes.size)][..] }
+  marks = (phone_marks + invisible_marks).char_list()
+  var typed = (prefix + nine_digits).char_list()
+  for _ in 0..rng.below(4) {
+    typed.insert(rng.below(typed.size + 1), marks[rng.below(marks.size)])
+  }
+
+  typed.map(c => "{c}").join("")
+}
+
+test "a farm counts once, however its number was written and whenever it was stored" (seed: u32) {
+  var rng = random.new(seed), state = State {}, phones = Set<Text>(), plots = Set<Text>()
+  village = add_village(edit state, 35.11)
+  for _ in 0..30 {
+    // There are few numbers, and the plots' references look like them.
+    digits = "{[1, 5, 7][rng.below(3)]}1234567{rng.below(2)}"
+    lookalikes = ["a{digits}", "0{digits}/", "9{digits}", digits[1..], "1.{digits}", "1-{digits}"]
+    var typed = any_spelling(edit rng, digits)
+    if rng.chance(0.3) {
+      typed = lookalikes[rng.below(lookalikes.size)]
+      plots.add(typed)
+    } else {
+      phones.add(digits)
+    }
+
+    // An older release stored a spelling that it didn't know just as it did a plot's.
+    stored = if rng.chance(0.5) { unicode.name_key(typed) } else { farm_key(typed) }
+    add_call(edit state, stored, village, "armyworm", rng.below(22))
+  }
+
+  expect findings(state).episodes == phones.size + plots.size
 }
 
 test "a scan studies the 112 days that end on its day, and sees episodes that began before" {
