@@ -15,13 +15,10 @@
 - **Is one bar for the whole country right?** Today a problem's circles are all tested against the same
   shuffles, which is what keeps its false alarms at one in 100. So a faraway area can, rarely, hide a small
   outbreak (README.md). A bar for each region would prevent that, and give more false alarms.
-- **Which other ways of writing a phone number are the same farm?** Today 712345678, 00254712345678,
-  0712.345.678 and a number that's pasted with invisible marks each count as another farm than 0712345678.
-  They could be read as that number, at the risk of joining it with a plot that has the same digits.
 
 ## Rules that must always hold
-1. A farm that calls again and again about one problem counts once in that episode, and no episode
-   goes uncounted.
+1. A farm that calls again and again about one problem counts once in that episode, in whichever of
+   README.md's ways its number was written, and whenever its calls were stored. No episode goes uncounted.
 2. More calls from villages that each keep their own mix never make a cluster, however few calls they
    had before. The mix is that of the calls that count. When the same farms ring much more often, a
    common problem loses more calls as repeats than a rare one, and the rare one can become a cluster.
@@ -53,7 +50,11 @@
 - An episode lasts until the farm has gone more than 21 days without calling about that problem.
 - An episode counts on the day, and for the village and crop, of its first call. Of calls on one day,
   that's the one that was posted first.
-- Case and outer spaces don't matter in a farm or a crop, and 0712 345678 and +254712345678 are one farm.
+- Case and outer spaces don't matter in a farm or a crop.
+- In a phone number, a dot is a full stop, a dash is whatever Unicode calls one, and an invisible mark is
+  any of its format or default-ignorable characters. The first zero may also follow 254, 00254 or 000254.
+- A call shows its farm as it was stored. That's +254712345678 for a phone number, unless an older release
+  stored it and didn't know that spelling.
 - A day can't be in the future or before 2000.
 - Calls and confirmations can't be edited. Whoever posted one, or a coordinator, can withdraw it, and
   later scans leave it out. Villages and problems can be corrected, but not removed.

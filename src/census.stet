@@ -37,7 +37,7 @@ spec fn are_numbered(
     call = stored[at].1
     heard.day == call.day.day_number()
       and heard.farm < farms.size
-      and farms[heard.farm] == call.farm
+      and farms[heard.farm] == farm_key(call.farm)
       and heard.problem < problems.size
       and problems[heard.problem] == call.problem
       and heard.village < villages.size
@@ -76,7 +76,7 @@ pub fn Census.new(state: State, through: Date) -> Census {
       )
 
       calls.push(Heard {
-        farm: farms.add(call.farm),
+        farm: farms.add(farm_key(call.farm)),  // An older release may have stored another spelling.
         problem: problems.add(call.problem),
         crop: crops.add(call.crop),
         village: villages.get(call.village) else panic("a call's village is listed"),
