@@ -312,11 +312,11 @@ fn set_up_lists() -> TestClient {
   admin
 }
 
-fn call(farm: Str, village: Str, problem: Str, day: Str) -> Text {
+fn call(farm: Str, village: Str, problem: Str, day: Str, crop: Str = "Maize") -> Text {
   json.object()
     .put("farm", farm)
     .put("village", village)
-    .put("crop", "Maize")
+    .put("crop", crop)
     .put("problem", problem)
     .put("day", day)
     .finish()
@@ -578,6 +578,23 @@ test "a cluster is sent with all of its figures" {
     ]
 
     for (name, value) in figures { expect cluster.at(name).json() == value }
+  })
+}
+
+test "a cluster lists its first 20 crops, and counts its cases on the others" {
+  with_server(() => {
+    admin = set_up_lists()
+    post_calls(admin, 20, 0, "blight", "2026-03-10")
+    post_calls(admin, 5, 0, "armyworm", "2026-04-29")
+    crops = List.filled_by(25, n => "crop {(n + 1).zero_pad(2)}")
+    others = crops.map(crop => call("of {crop}", "v0", "armyworm", "2026-04-29", crop))
+    expect post_batch(admin, others.reversed()).status() == 201
+
+    report = scan(admin, "2026-05-01")
+    listed = json.parse(report.json_at("items.0")).at("crops").items()
+    expect listed.map(it => "{it.at("cases").int()} on {it.at("crop").text()}")
+      == ["5 on maize"] + crops[..19].map(crop => "1 on {crop}")
+    expect report.int_at("items.0.cases") == 30 and report.int_at("items.0.other_crop_cases") == 6
   })
 }
 
