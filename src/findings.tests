@@ -7,9 +7,15 @@ import ./state { Call, State, Village }
 
 const scan_day = Date { year: 2027, month: 3, day: 1 }
 
-fn add_call(edit state: State, farm: Str, village: Int, problem: Str, days_ago: Int) {
+fn add_call(
+  edit state: State,
+  farm: Str,
+  village: Int,
+  problem: Str,
+  days_ago: Int,
+  crop: Str = "maize",
+) {
   day = scan_day.plus_days(-days_ago) else panic("it's a real day")
-  crop = if farm.ends_with("0") { "sorghum" } else { "maize" }
   call = Call { farm, village: "v{village}", crop, problem, day, posted_by: "amina" }
   state.calls.insert(state.calls.size().zero_pad(6), call)
 }
@@ -17,7 +23,8 @@ fn add_call(edit state: State, farm: Str, village: Int, problem: Str, days_ago: 
 // Adds calls from farms that haven't called before.
 fn add_calls(edit state: State, count: Int, village: Int, problem: Str, days_ago: Int) {
   for _ in 0..count {
-    add_call(edit state, "f{state.calls.size()}", village, problem, days_ago)
+    crop = if state.calls.size() % 10 == 0 { "sorghum" } else { "maize" }
+    add_call(edit state, "f{state.calls.size()}", village, problem, days_ago, crop)
   }
 }
 
@@ -402,6 +409,44 @@ test "a circle reaches 25 km and 50 villages, and no further" {
   expect sizes_on_a_line(2, 24.9) == [2]
   expect sizes_on_a_line(2, 25.1) == [1, 1]
   expect sizes_on_a_line(51, 0.1) == [50, 1]
+}
+
+test "a cluster lists the 20 crops that have most of its cases, however many there are" (
+  seed: u32,
+) {
+  var rng = random.new(seed), state = State {}, of_cases = List<Text>()
+  for longitude in [35.11, 35.12, 37.0] {
+    add_history(
+      edit state,
+      add_village(edit state, longitude),
+      Farms { blight: 200 },
+      Farms { blight: 200 },
+    )
+  }
+
+  kinds = 1 + rng.below(if rng.chance(0.5) { 25 } else { 300 })
+  for farm in 0..60 + rng.below(200) {
+    (crop, village) = ("crop {rng.below(kinds)}", farm % 2)
+    add_call(edit state, "case {farm}", village, "locusts", 2, crop)
+    of_cases.push(crop)
+
+    // These aren't the cluster's cases: a repeat, and calls from another problem, time and place.
+    add_call(edit state, "case {farm}", village, "locusts", 1, "beans")
+    add_call(edit state, "case {farm}", village, "rust", 2, "beans")
+    if farm < 3 {
+      add_call(edit state, "earlier {farm}", village, "locusts", 52, "beans")
+    }
+
+    if farm < 3 { add_call(edit state, "far {farm}", 2, "locusts", 2, "beans") }
+  }
+
+  cluster =
+    findings(state).clusters.first_where(it => it.problem == "locusts") else panic("it's found")
+  expect cluster.villages.sum(it => it.cases) == of_cases.size
+
+  all = Set.of(of_cases).map(crop => (-of_cases.count(it => it == crop), copy crop)).sorted()
+  expect cluster.crops
+    == all.first_items(20).map(((less, crop)) => CropCount { crop, cases: -less })
 }
 
 test "the order in which farms' calls were posted makes no difference" (seed: u32) {

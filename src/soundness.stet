@@ -21,6 +21,7 @@ pub spec fn is_warranted(cluster: Cluster) -> Bool {
   cases = cluster.villages.sum(village => village.cases)
   1 <= cluster.weeks <= 4
     and cluster.villages.size <= 50
+    and cluster.crops.size <= 20
     and cluster.villages.all_distinct(village => village.id)
     and cluster.villages.any(village => shows_a_rise(village))
     and cases >= 3
