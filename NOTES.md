@@ -31,6 +31,7 @@
 9. Where nothing has changed, about one problem in 100 has a false cluster, also when regions have
    different usual mixes.
 10. Whoever runs the server can shut out any account, and that account can then see and change nothing.
+11. However many crops a cluster's calls name, the scan reports it, and accounts for all of its cases.
 
 ## Other rules that a user would notice
 - **A village with fewer than 10 earlier calls is quiet, and borrows the nearest earlier calls within
@@ -60,7 +61,6 @@
   later scans leave it out. Villages and problems can be corrected, but not removed.
 - Clusters of all problems are ranked together, by p-value and then by score. Of villages that are
   equally far from a center, a circle may hold only some.
-- A cluster's crops are listed by their cases, and then by name.
 - When a cluster splits, the part that shares the most villages with it keeps its number. When clusters
   merge, the one that shares the most keeps its number, and the others end and say where they went. Of
   those that it overlaps, a cluster from a later scan comes before one that had faded.

@@ -52,6 +52,7 @@ data ClusterView {
   radius_km: F64,
   villages: List<VillageView>,
   crops: List<CropView>,
+  other_crop_cases: Int,
 }
 
 fn to_hundredths(number: F64) -> F64 { (number * 100.0).round() / 100.0 }
@@ -83,6 +84,7 @@ fn view(state: State, key: (Int, Int), sighting: Sighting) -> ClusterView {
     ),
   })
 
+  cases = villages.sum(it => it.cases)
   ClusterView {
     id: number,
     scan: key.0,
@@ -91,7 +93,7 @@ fn view(state: State, key: (Int, Int), sighting: Sighting) -> ClusterView {
     first_seen: track.first_seen,
     since: scan.through.plus_days(1 - 7 * cluster.weeks) else panic("a scan's day is after year 0"),
     through: scan.through,
-    cases: villages.sum(it => it.cases),
+    cases,
     calls: villages.sum(it => it.calls),
     earlier_cases: villages.sum(it => it.earlier_cases),
     earlier_calls: villages.sum(it => it.earlier_calls),
@@ -105,6 +107,7 @@ fn view(state: State, key: (Int, Int), sighting: Sighting) -> ClusterView {
     radius_km: to_hundredths(cluster.radius_km),
     villages,
     crops: cluster.crops.map(it => CropView { crop: it.crop, cases: it.cases }),
+    other_crop_cases: cases - cluster.crops.sum(it => it.cases),
   }
 }
 

@@ -16,6 +16,9 @@ part proofs/findings
 const max_radius_km = 25.0
 const max_villages = 50
 
+// Advisers can type any crop, so a whole list could make a report too large to save.
+const max_crops = 20
+
 // `calls` is how many there were in the studied weeks, and `episodes` how many of those counted.
 pub data Findings { calls: Int, episodes: Int, clusters: List<Cluster> }
 
@@ -144,13 +147,6 @@ fn describe(
 
   prove villages.any(village => shows_a_rise(village))
 
-  var crops = Map<Text, Int>()
-  for case in cases {
-    if week_of(case, census.through) < spot.weeks and spot.villages.has(case.village) {
-      crops.increment(census.crops[case.crop])
-    }
-  }
-
   center = census.places[spot.villages[0]]
   Cluster {
     problem: census.problems[problem],
@@ -161,10 +157,25 @@ fn describe(
     score: spot.score,
     matches: spot.matches,
     villages,
-    crops: crops
-      .map((crop, count) => CropCount { crop, cases: count })
-      .sorted_by(it => (-it.cases, it.crop[..])),
+    crops: main_crops(census, spot, cases),
   }
+}
+
+// Returns the crops that have most of a hot spot's cases.
+fn main_crops(census: Census, spot: HotSpot, cases: [Heard]) -> List<CropCount> {
+  claim result.size <= 20
+
+  var counts = Map<Size, Int>()
+  for case in cases {
+    if week_of(case, census.through) < spot.weeks and spot.villages.has(case.village) {
+      counts.increment(case.crop)
+    }
+  }
+
+  counts.entry_list()
+    .sorted_by(it => (-it.value, census.crops[it.key][..]))
+    .first_items(max_crops)
+    .map(it => CropCount { crop: census.crops[it.key], cases: it.value })
 }
 
 fn ranked(take clusters: List<Cluster>) -> List<Cluster> {

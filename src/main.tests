@@ -530,6 +530,7 @@ test "later scans match a farm's calls in older data, and a finished one stays a
     admin = log_in("root")
     first = admin.get("/clusters?scan=1")
     expect first.int_at("scan.episodes") == 26 and first.int_at("items.0.cases") == 6
+    expect first.int_at("items.0.other_crop_cases") == 0
 
     expect admin.post("/calls", call("712345678", "v0", "armyworm", "2026-04-30")).status() == 201
     expect scan(admin, "2026-05-01").json_at("scan")
@@ -575,6 +576,7 @@ test "a cluster is sent with all of its figures" {
       ("longitude", "35"),
       ("radius_km", "4.45"),
       ("crops", `[{"crop":"maize","cases":20}]`),
+      ("other_crop_cases", "0"),
     ]
 
     for (name, value) in figures { expect cluster.at(name).json() == value }

@@ -52,7 +52,8 @@ pub data VillageCount { id: Text, cases: Int, calls: Int, earlier_cases: Int, ea
 pub data CropCount { crop: Text, cases: Int }
 
 // A cluster as one scan found it. `villages` goes outward from the center, and `matches` is how
-// many shuffles scored as much.
+// many shuffles scored as much. `crops` has the 20 with the most cases, or all of them if an older
+// release saved it.
 pub data Cluster {
   problem: Text,
   center: Place,
