@@ -1,20 +1,7 @@
 # Notes
 
 ## Open questions about the spec
-- **Should there be a limit on what one account posts, and should old calls and reports expire?** Today
-  there's none, and all of them stay in memory. An adviser who posts 340,000 calls with different long
-  crop names, which takes seconds, makes the report too large to save. Every scan then fails for four
-  weeks, unless those calls are withdrawn one by one. A daily limit would also slow the loading of a history.
-- **When do a village's calls become its usual mix?** Today it's once they're four weeks old, however few
-  they are, and rules 2 and 8 pull against each other there. After one call about locusts 29 days ago, 300
-  more are no cluster. After one about locusts and one about blight 27 days ago, 15 more of each are a
-  cluster. Asking for several earlier calls would find the first, but break rule 2 more often.
-- **May a quiet village borrow from beyond 25 km?** Today it doesn't, so thirty locust farms are missed
-  where the village and all within 25 km have only one earlier call. Going further would compare it with
-  areas that have other mixes.
-- **Is one bar for the whole country right?** Today a problem's circles are all tested against the same
-  shuffles, which is what keeps its false alarms at one in 100. So a faraway area can, rarely, hide a small
-  outbreak (README.md). A bar for each region would prevent that, and give more false alarms.
+None.
 
 ## Rules that must always hold
 1. A farm that calls again and again about one problem counts once in that episode, in whichever of

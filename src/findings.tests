@@ -369,7 +369,7 @@ test "a slight rise in a quiet village is no cluster, even of a pest that's know
   expect outline(state).is_empty()
 }
 
-// NOTES.md asks the owner about this.
+// The owner accepts this, and README.md warns of it.
 test "a village's first calls are its usual mix only once they're four weeks old" {
   (days_ago, clusters) = each((27, ["16 locusts in v0"]), (28, List<Text>()))
   var state = kiptere(Farms {}, Farms { locusts: 15, blight: 15 })
