@@ -6,19 +6,25 @@ None.
 ## Rules that must always hold
 1. A farm that calls again and again about one problem counts once in that episode, in whichever of
    README.md's ways its number was written, and whenever its calls were stored. No episode goes uncounted.
-2. More calls from villages that each keep their own mix never make a cluster, however few calls they
-   had before. The mix is that of the calls that count. When the same farms ring much more often, a
+2. More calls from villages that each keep their own mix never make a rise or a cluster, however few calls
+   they had before. The mix is that of the calls that count. When the same farms ring much more often, a
    common problem loses more calls as repeats than a rare one, and the rare one can become a cluster.
 3. Clusters that are reported together for one pest share no village.
-4. A cluster keeps its number as it grows or moves, and no two clusters in a report have one number.
+4. A cluster keeps its number as it grows or moves, and as a season begins or ends. No two clusters in a
+   report have one number.
 5. The same calls and the same seed give the same clusters.
-6. A call that was acknowledged is never lost, and what a finished scan found never changes.
+6. A call that was acknowledged is never lost, and a finished scan's rises and clusters never change.
 7. Only the advice line's staff can see or post anything, and only as their role allows.
-8. An outbreak far beyond anything that a quiet village and its neighbors have seen is reported.
+8. An outbreak far beyond anything that a quiet village and its neighbors have seen is reported, unless a
+   season that's allowed for explains it.
 9. Where nothing has changed, about one problem in 100 has a false cluster, also when regions have
    different usual mixes.
 10. Whoever runs the server can shut out any account, and that account can then see and change nothing.
 11. However many crops a cluster's calls name, the scan reports it, and accounts for all of its cases.
+12. A scan never allows for a season without listing that rise. A problem that isn't allowed for has the
+    clusters and figures that it would have if there were no seasons, apart from ranks and numbers.
+13. Allowing for a season never lowers the cases that are expected of a village.
+14. A huge outbreak in one square never sets a season's allowance.
 
 ## Other rules that a user would notice
 - **A village with fewer than 10 earlier calls is quiet, and borrows the nearest earlier calls within
@@ -30,11 +36,15 @@ None.
   them join it. What a village borrows from outside its pool counts at no less than the problem's share
   in the earlier calls of the villages that the pool began with.
 - Any other village is compared only with its own past. So one that always has caterpillars is no hot
-  spot, and a rise across the whole country shows as many clusters.
+  spot, and a rise across the whole country shows as many clusters, unless it's allowed for.
 - A cluster's `expected` includes what its villages borrowed. Its `earlier_cases` and `earlier_calls`
   are only their own.
 - A share also rises when calls about other problems fall off, and that can make a cluster.
 - An outbreak slowly becomes part of a village's usual mix, so one that stays level for months fades.
+- A problem's rise is allowed for if the problem is `seasonal` as the scan begins to run, and not as it's
+  asked for. `"seasonal": null` gets 400.
+- Asking for the rises of a scan from before there were any gets 409, with the code `not_looked_for`. That
+  includes the latest scan, until there's a new one.
 - An episode lasts until the farm has gone more than 21 days without calling about that problem.
 - An episode counts on the day, and for the village and crop, of its first call. Of calls on one day,
   that's the one that was posted first.
