@@ -55,13 +55,18 @@ fn put_village(by: Coordinator, request: Request, id: Slug, new: NewVillage) -> 
   })
 }
 
-data NewProblem is Json { name: Name }
-data ProblemView is Json { id: Text, name: Text }
+data NewProblem { name: Name, seasonal: Bool? }
+NewProblem is Json { null_is_none = false }
+
+data ProblemView is Json { id: Text, name: Text, seasonal: Bool }
+
+fn problem_view(id: Str, problem: Problem) -> ProblemView {
+  ProblemView { id, name: problem.name, seasonal: problem.seasonal }
+}
 
 fn list_problems(_: Adviser, request: Request, wanted: Wanted) -> Page<ProblemView> {
   database.read(request, state => {
-    rows = state.problems.all()
-    page = rows.page(wanted.from, wanted.limit, (id, row) => ProblemView { id, name: row.name })
+    page = state.problems.all().page(wanted.from, wanted.limit, (id, row) => problem_view(id, row))
     Page { items: page.items, next: page.next }
   })
 }
@@ -69,7 +74,9 @@ fn list_problems(_: Adviser, request: Request, wanted: Wanted) -> Page<ProblemVi
 fn put_problem(by: Coordinator, request: Request, id: Slug, new: NewProblem) -> Response {
   database.write(request, by.caller, (state, _) => {
     status: u16 = if state.problems.has(id) { 200 } else { 201 }
-    state.problems.put(id, Problem { name: new.name })
-    http.json_of(status, ProblemView { id, name: new.name })
+    seasonal = new.seasonal else state.problems.get(id)?.seasonal else false
+    problem = Problem { name: new.name, seasonal }
+    state.problems.put(id, problem)
+    http.json_of(status, problem_view(id, problem))
   })
 }

@@ -290,10 +290,43 @@ test "advisers page through the villages and problems that a coordinator lists" 
     expect coordinator.put("/problems/aphids", `{"name":" "}`).status() == 400
     expect adviser.put("/problems/aphids", `{"name":"Aphids"}`).status() == 403
 
-    expect adviser.get("/problems").json_at("items") == `[{"id":"armyworm","name":"Fall armyworm"}]`
+    expect adviser.get("/problems").json_at("items")
+      == `[{"id":"armyworm","name":"Fall armyworm","seasonal":false}]`
     next = adviser.get("/villages?limit=2").text_at("next")
     expect adviser.get("/villages?from={next}").json_at("items")
       == `[{"id":"c","name":"c","latitude":0.5,"longitude":35}]`
+  })
+}
+
+test "a problem is seasonal from when a coordinator says so until one says that it isn't" {
+  with_server(() => {
+    admin = log_in("root")
+    steps = [
+      (`{"name":"Rust"}`, "false"),
+      (`{"name":"Rust","seasonal":true}`, "true"),
+      (`{"name":"Stem rust"}`, "true"),
+      (`{"name":"Stem rust","seasonal":false}`, "false"),
+    ]
+
+    for (body, seasonal) in steps {
+      expect admin.put("/problems/rust", body).json_at("seasonal") == seasonal
+      expect admin.get("/problems").json_at("items.0.seasonal") == seasonal
+    }
+
+    for body in [`{"name":"Rust","seasonal":"yes"}`, `{"name":"Rust","seasonal":null}`] {
+      expect admin.put("/problems/rust", body).status() == 400
+    }
+  })
+}
+
+test "a new name that's put at the same time doesn't undo a problem's being made seasonal" {
+  with_server(() => {
+    admin = log_in("root")
+    bodies = [`{"name":"Rust","seasonal":true}`, `{"name":"Stem rust"}`]
+    replies =
+      simulate(only: [], () => tasks.map_index(2, n => admin.put("/problems/rust", bodies[n])))
+    expect replies.map(reply => reply.status()).sorted() == [200, 201]
+    expect admin.get("/problems").json_at("items.0.seasonal") == "true"
   })
 }
 

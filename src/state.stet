@@ -19,7 +19,9 @@ pub type Name = Text
   where it.size <= 200 and not unicode.trim(it).is_empty(), "must be 1 to 200 bytes of text"
 
 pub data Village { name: Name, place: Place }
-pub data Problem { name: Name }
+
+// A scan allows for a widespread rise in a problem that's `seasonal`.
+pub data Problem { name: Name, seasonal: Bool = false }
 
 pub data Call { farm: Text, village: Text, crop: Text, problem: Text, day: Date, posted_by: Text }
 pub data CallIndexes { day: store.Index<Int> }
