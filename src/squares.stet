@@ -1,0 +1,81 @@
+// Looks for a problem that has risen nearly everywhere, a square of the map at a time.
+import ./places { Place }
+import ./survey { recent_weeks, History, Weeks }
+
+// A square is watched if it had this many earlier calls.
+const min_calls = 30
+
+// With fewer watched squares, no rise is widespread.
+const min_squares = 8
+
+// Usual cases are counted in such small parts, and rounded up. So a square that's just at a limit
+// is never over it, and the rounding of 100,000 villages doesn't show in their total.
+const unit: i128 = 1_000_000_000_000_000_000
+
+// The villages in a quarter of a degree of latitude and of longitude.
+pub type Square = List<Size>
+
+pub fn watched(places: [Place], all_calls: [History]) -> List<Square> {
+  var squares = Map<(Int, Int), Square>()
+  for village, place in places {
+    squares.get_or_insert((quarter(place.latitude), quarter(place.longitude)), []).push(village)
+  }
+
+  squares.values().filter(square => square.sum(at => all_calls[at].earlier.calls) >= min_calls)
+}
+
+fn quarter(degrees: F64) -> Int {
+  (4.0 * degrees).floor().to_int() else panic("it's on the map")
+}
+
+// A problem's last `weeks` in all of the watched squares, of which `risen` have risen.
+pub data Period { weeks: Weeks, risen: Size, cases: Size, usual: F64 }
+
+// Returns the period of a problem's widespread rise, if it has one.
+pub fn find_rise(watched: [Square], histories: [History]) -> Period? {
+  if watched.size < min_squares { return none }
+  var best: Period? = none
+  for weeks in 1..=recent_weeks {
+    period = period_of(watched, histories, weeks)
+    if 3 * period.risen < 2 * watched.size { continue }
+    if best is some(other) and (other.risen, other.cases) >= (period.risen, period.cases) {
+      continue
+    }
+
+    best = period
+  }
+
+  best
+}
+
+fn period_of(watched: [Square], histories: [History], weeks: Weeks) -> Period {
+  var risen = 0, cases = 0, usual: i128 = 0
+  for square in watched {
+    count = count_in(square, histories, weeks)
+    if count.has_risen() { risen += 1 }
+    cases += count.cases
+    usual += count.usual
+  }
+
+  Period { weeks, risen, cases, usual: F64(usual) / F64(unit) }
+}
+
+data Count { cases: Size = 0, usual: i128 = 0 }
+
+fn Count.has_risen(self) -> Bool {
+  cases = @cases * unit
+  4 * cases > 5 * @usual and cases > @usual + 2 * unit
+}
+
+fn count_in(square: Square, histories: [History], weeks: Weeks) -> Count {
+  var count = Count {}
+  for village in square {
+    (recent, whole) = (histories[village].recent(weeks), histories[village].whole())
+    (past_cases, past_calls) = (whole.cases - recent.cases, whole.calls - recent.calls)
+    if past_calls == 0 { continue }
+    count.cases += recent.cases
+    count.usual += (unit * recent.calls * past_cases + past_calls - 1) / past_calls
+  }
+
+  count
+}
