@@ -5,12 +5,12 @@ import time { Date }
 import server/http { Request }
 import server/verbs { Verbs }
 import ./access { Coordinator }
-import ./catalog
 import ./confirmations
-import ./paging { PageSize }
-import ./scans { ScanView }
+import ./paging
+import ./reports { to_hundredths, Report, Wanted }
+import ./scans
 import ./shuffles
-import ./state { database, Sighting, Slug, State, Track }
+import ./state { database, Sighting, State, Track }
 
 pub fn add_routes(edit router: http.Router<Text>) {
   router.read("GET /clusters", list)
@@ -30,7 +30,7 @@ data VillageView {
 
 data CropView { crop: Text, cases: Int }
 
-data ClusterView {
+data ClusterView is Json {
   id: Int,
   scan: Int,
   rank: Int,
@@ -54,8 +54,6 @@ data ClusterView {
   crops: List<CropView>,
   other_crop_cases: Int,
 }
-
-fn to_hundredths(number: F64) -> F64 { (number * 100.0).round() / 100.0 }
 
 fn view(state: State, key: (Int, Int), sighting: Sighting) -> ClusterView {
   Sighting { number, cluster } = sighting
@@ -91,7 +89,7 @@ fn view(state: State, key: (Int, Int), sighting: Sighting) -> ClusterView {
     rank: key.1,
     problem: cluster.problem,
     first_seen: track.first_seen,
-    since: scan.through.plus_days(1 - 7 * cluster.weeks) else panic("a scan's day is after year 0"),
+    since: reports.since(scan, cluster.weeks),
     through: scan.through,
     cases,
     calls: villages.sum(it => it.calls),
@@ -111,31 +109,17 @@ fn view(state: State, key: (Int, Int), sighting: Sighting) -> ClusterView {
   }
 }
 
-data Wanted is http.Query { scan: Int?, problem: Slug?, from: Text = "", limit: PageSize = 50 }
-
-data Report { scan: ScanView, items: List<ClusterView>, next: Text? }
-Report is Json { writes_null = true }
-
-// A scan that isn't done gets an error and not an empty list, which would read as an all-clear.
-fn list(_: Coordinator, request: Request, wanted: Wanted) -> Report {
+fn list(_: Coordinator, request: Request, wanted: Wanted) -> Report<ClusterView> {
   database.read(request, state => {
-    number = wanted.scan else state.latest_done_scan() else fail not_done()
-    scan = error.found(state.scans.get(number))
-    if scan.status is not :done(_) { fail not_done() }
-    if wanted.problem is some(problem) { catalog.check_problem(state, problem) }
-
+    (number, scan) = wanted.done_scan(state)
     rows = state.sightings.all().under(number)
     page = rows.page(wanted.from, wanted.limit, (key, sighting) => {
-      if wanted.problem is some(problem) and sighting.cluster.problem != problem { return none }
+      if not wanted.includes(sighting.cluster.problem) { return none }
       view(state, key, sighting)
     })
 
     Report { scan: scans.view(number, scan), items: page.items, next: page.next }
   })
-}
-
-fn not_done() -> error.Error {
-  error.conflict("there's no finished scan to show", code: "not_done")
 }
 
 type Activity = active | faded | merged
