@@ -1,4 +1,4 @@
-// The clusters that a scan finds in its census.
+// The clusters and the rises that a scan finds in its census.
 import ./census { Census }
 import ./episodes { Heard }
 import ./hot_spots { HotSpot }
@@ -6,7 +6,8 @@ import ./lending { Lending }
 import ./mix
 import ./places { Nearest, Place }
 import ./soundness { are_all_apart, has_true_counts, is_ranked, is_warranted, shows_a_rise }
-import ./state { Cluster, CropCount, VillageCount }
+import ./squares { Period }
+import ./state { Cluster, CropCount, Rise, VillageCount }
 import ./survey { recent_weeks, History, Survey, Weeks }
 import ./weekly { week_of }
 
@@ -20,9 +21,9 @@ const max_villages = 50
 const max_crops = 20
 
 // `calls` is how many there were in the studied weeks, and `episodes` how many of those counted.
-pub data Findings { calls: Int, episodes: Int, clusters: List<Cluster> }
+pub data Findings { calls: Int, episodes: Int, clusters: List<Cluster>, rises: List<Rise> }
 
-// Returns the clusters of every problem, ranked.
+// Returns the clusters and the rises of every problem, ranked.
 pub fn Findings.new(census: Census, seed: Int) -> Findings {
   claim every cluster in result.clusters {
     has_true_counts(cluster, census) and is_warranted(cluster)
@@ -37,7 +38,8 @@ pub fn Findings.new(census: Census, seed: Int) -> Findings {
 
   nearest = places.nearest(census.places, max_radius_km, max_villages)
   lending = Frozen.of(lending_of(census.places, all_calls))
-  var clusters = List<Cluster>()
+  watched = squares.watched(census.places, all_calls)
+  var clusters = List<Cluster>(), rises = List<Rise>()
   for problem, cases in by_problem {
     invariant every cluster in clusters {
       has_true_counts(cluster, census) and is_warranted(cluster)
@@ -54,10 +56,28 @@ pub fn Findings.new(census: Census, seed: Int) -> Findings {
       counted_by_name(census, problem, all_calls, survey.histories)
     }
 
+    if squares.find_rise(watched, survey.histories)
+        is some(Period { weeks, risen, cases: total, usual }) {
+      rises.push(Rise {
+        problem: census.problems[problem],
+        weeks,
+        squares: watched.size,
+        risen,
+        cases: total,
+        usual,
+      })
+    }
+
     clusters.append(clusters_of(census, problem, cases, survey, nearest, seed))
   }
 
-  Findings { calls: census.studied_calls(), episodes: counted.size, clusters: ranked(clusters) }
+  rises.sort_by(rise => (-rise.risen, rise.problem[..]))
+  Findings {
+    calls: census.studied_calls(),
+    episodes: counted.size,
+    clusters: ranked(clusters),
+    rises,
+  }
 }
 
 // Villages with no calls to lend are passed over, or they could crowd out those that have some.

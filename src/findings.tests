@@ -48,8 +48,9 @@ fn quiet_district() -> State {
 fn findings(state: State) -> Findings { Findings(Census(state, scan_day), 1) }
 
 test "with no calls, or the usual ones, there are no clusters" {
-  expect findings(State {}) == Findings { calls: 0, episodes: 0, clusters: [] }
-  expect findings(quiet_district()) == Findings { calls: 480, episodes: 480, clusters: [] }
+  expect findings(State {}) == Findings { calls: 0, episodes: 0, clusters: [], rises: [] }
+  expect findings(quiet_district())
+    == Findings { calls: 480, episodes: 480, clusters: [], rises: [] }
 }
 
 test "a cluster says where it is, and what was heard and expected there" {
@@ -70,7 +71,7 @@ test "a cluster says where it is, and what was heard and expected there" {
 test "one farm that calls 50 times counts once" {
   var state = quiet_district()
   for n in 0..50 { add_call(edit state, "worried", 2, "armyworm", n % 7) }
-  expect findings(state) == Findings { calls: 530, episodes: 481, clusters: [] }
+  expect findings(state) == Findings { calls: 530, episodes: 481, clusters: [], rises: [] }
 }
 
 const phone_prefixes: List<Text> = ["0", "254", "2540", "00254", "002540", "000254", "0002540"]
@@ -120,7 +121,7 @@ test "a scan studies the 112 days that end on its day, and sees episodes that be
   for days_ago in [-1, 0, 111, 112] { add_calls(edit state, 1, 0, "rust", days_ago) }
   for days_ago in [111, 132] { add_call(edit state, "continues", 0, "rust", days_ago) }
   for days_ago in [111, 133] { add_call(edit state, "begins again", 0, "rust", days_ago) }
-  expect findings(state) == Findings { calls: 484, episodes: 483, clusters: [] }
+  expect findings(state) == Findings { calls: 484, episodes: 483, clusters: [], rises: [] }
 }
 
 test "an outbreak is recent for 28 days" {

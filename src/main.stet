@@ -15,6 +15,7 @@ import ./calls
 import ./catalog
 import ./clusters
 import ./confirmations
+import ./rises
 import ./scanner
 import ./scans
 import ./state { database }
@@ -26,6 +27,7 @@ fn add_routes(edit router: http.Router<Text>) {
   confirmations.add_routes(edit router)
   scans.add_routes(edit router)
   clusters.add_routes(edit router)
+  rises.add_routes(edit router)
   scanner.start(edit router)
   router.health("/healthz", () => true)
 }

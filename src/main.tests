@@ -479,7 +479,7 @@ test "a scan reports an outbreak, and not a busy village or a worried farm" {
 
     report = scan(admin, "2027-03-01")
     expect report.json_at("scan")
-      == `{"id":1,"through":"2027-03-01","seed":1,"status":"done","calls":190,"episodes":171,"clusters":1}`
+      == `{"id":1,"through":"2027-03-01","seed":1,"status":"done","calls":190,"episodes":171,"clusters":1,"rises":0}`
     expect report.json_at("items.0.villages")
       == `[{"id":"v0","name":"v0","cases":10,"calls":10,"earlier_cases":2,"earlier_calls":20,"confirmed":0,"not_found":0}]`
     expect report.text_at("items.0.since") == "2027-02-23"
@@ -509,7 +509,7 @@ test "a farm whose number is written in six ways counts once" {
     repeats = six_spellings.map(farm => call(farm, "v0", "armyworm", "2026-04-29"))
     expect post_batch(admin, repeats).status() == 201
     expect scan(admin, "2026-05-01").json_at("scan")
-      == `{"id":1,"through":"2026-05-01","seed":1,"status":"done","calls":26,"episodes":21,"clusters":0}`
+      == `{"id":1,"through":"2026-05-01","seed":1,"status":"done","calls":26,"episodes":21,"clusters":0,"rises":0}`
   })
 }
 
@@ -567,7 +567,7 @@ test "later scans match a farm's calls in older data, and a finished one stays a
 
     expect admin.post("/calls", call("712345678", "v0", "armyworm", "2026-04-30")).status() == 201
     expect scan(admin, "2026-05-01").json_at("scan")
-      == `{"id":2,"through":"2026-05-01","seed":1,"status":"done","calls":27,"episodes":21,"clusters":0}`
+      == `{"id":2,"through":"2026-05-01","seed":1,"status":"done","calls":27,"episodes":21,"clusters":0,"rises":0}`
     expect admin.get("/clusters?scan=1").body == first.body
   })
 }
@@ -737,6 +737,7 @@ fn troubled_server(trouble: scanner.Trouble, bad_tries: Int) {
         calls.add_routes(edit router)
         scans.add_routes(edit router)
         clusters.add_routes(edit router)
+        rises.add_routes(edit router)
         router.background(() => scanner.run_with_trouble(trouble, bad_tries))
       },
       store: database.upkeep(),
@@ -764,7 +765,10 @@ test "a scan that fails five times is given up, changes no cluster, and doesn't 
     wait(5m)
     is_given_up = bad_tries >= 5
     expect admin.get("/scans/1").text_at("status") == if is_given_up { "failed" } else { "done" }
-    expect admin.get("/clusters?scan=1").status() == if is_given_up { 409 } else { 200 }
+    for path in ["/clusters?scan=1", "/rises?scan=1"] {
+      expect admin.get(path).status() == if is_given_up { 409 } else { 200 }
+    }
+
     expect outline(admin.get("/clusters?scan=2")) == ["1 armyworm v0"]
     expect admin.get("/clusters/1").int_at("items.size") == if is_given_up { 1 } else { 2 }
   })
@@ -935,6 +939,180 @@ test "scans go on after a clock that was far ahead is put right" {
   })
 }
 
+fn put_problem(client: TestClient, id: Str, seasonal: Bool) {
+  body = json.object().put("name", id).put("seasonal", seasonal).finish()
+  expect client.put("/problems/{id}", body).status() < 300
+}
+
+// Puts a village on the longitude of the `n`th square of the map.
+fn put_in_square(client: TestClient, id: Str, n: Int, latitude: F64 = 0.1) {
+  place = json.object().put("latitude", latitude).put("longitude", 33.6 + 0.5 * F64(n))
+  expect client.put("/villages/{id}", place.put("name", id).finish()).status() == 201
+}
+
+// Posts `calls` calls from new farms, of which `cases` are about caterpillars and the rest blight.
+fn post_mix(client: TestClient, village: Str, cases: Size, calls: Size, day: Str = "2026-04-29") {
+  all = List.filled_by(calls, n => {
+    call("{n} {village} {day}", village, if n < cases { "caterpillar" } else { "blight" }, day)
+  })
+
+  for batch in all.chunks(1_000) { expect post_batch(client, batch).status() == 201 }
+}
+
+// Posts that mix from each of the villages v`first` to v`last`.
+fn post_mixes(
+  client: TestClient,
+  first: Int,
+  last: Int,
+  cases: Size,
+  calls: Size,
+  day: Str = "2026-04-29",
+) {
+  for n in first..=last { post_mix(client, "v{n}", cases, calls, day) }
+}
+
+// Lists villages from v1 on, each in a square of its own and with 30 cases in 100 earlier calls.
+// Caterpillars are seasonal. Returns the admin.
+fn set_up_country(villages: Int = 12) -> TestClient {
+  admin = log_in("root")
+  put_problem(admin, "caterpillar", seasonal: true)
+  put_problem(admin, "blight", seasonal: false)
+  for n in 1..=villages { put_in_square(admin, "v{n}", n) }
+  post_mixes(admin, 1, villages, 30, 100, "2026-03-10")
+  admin
+}
+
+// Describes each rise that a request lists.
+fn rises_in(reply: Reply) -> List<Text> {
+  json.parse(reply.body).at("items").items().map(rise => {
+    (problem, since) = (rise.at("problem").text(), rise.at("since").text())
+    squares = "{rise.at("risen").int()} of {rise.at("squares").int()}"
+    "{problem} since {since} in {squares}: {rise.at("cases").int()} for {rise.at("usual").json()}"
+  })
+}
+
+// Scans through 2026-05-01, and describes the rises.
+fn scan_for_rises(client: TestClient) -> List<Text> {
+  count = scan(client, "2026-05-01").int_at("scan.rises")
+  found = rises_in(client.get("/rises"))
+  expect found.size == count
+  found
+}
+
+test "a rise needs two thirds of the watched squares" {
+  (last_risen, found) =
+    each((8, ["caterpillar since 2026-04-25 in 8 of 12: 600 for 360"]), (7, List<Text>()))
+
+  with_server(() => {
+    admin = set_up_country()
+    post_mixes(admin, 1, last_risen, 60, 100)
+    post_mixes(admin, last_risen + 1, 12, 30, 100)
+    expect scan_for_rises(admin) == found
+  })
+}
+
+test "a rise needs eight squares that had 30 earlier calls" {
+  (earlier_calls, found) =
+    each((30, ["caterpillar since 2026-04-25 in 8 of 8: 480 for 240"]), (29, List<Text>()))
+
+  with_server(() => {
+    admin = set_up_country(villages: 7)
+    put_in_square(admin, "v8", 8)
+    post_mix(admin, "v8", 9, earlier_calls, "2026-03-10")
+    post_mixes(admin, 1, 8, 60, 100)
+    expect scan_for_rises(admin) == found
+  })
+}
+
+test "a square has risen if it has more than 1.25 times its usual cases, and more than 2 extra" {
+  (cases, calls, found) = each(
+    (15, 40, List<Text>()),
+    (5, 10, List<Text>()),
+    (16, 40, ["caterpillar since 2026-04-25 in 12 of 12: 192 for 144"]),
+    (6, 10, ["caterpillar since 2026-04-25 in 12 of 12: 72 for 36"]),
+  )
+
+  with_server(() => {
+    admin = set_up_country()
+    post_mixes(admin, 1, 12, cases, calls)
+    expect scan_for_rises(admin) == found
+  })
+}
+
+test "more calls from villages that keep their own mix, or from worried farms, are no rise" {
+  has_twins = each(true, false)
+  with_server(() => {
+    admin = set_up_country()
+    post_mixes(admin, 1, 12, 30, 100)
+    for n in 1..=12 {
+      if has_twins {
+        put_in_square(admin, "twin{n}", n, latitude: 0.11)
+        post_mix(admin, "twin{n}", 80, 100, "2026-03-10")
+        post_mix(admin, "twin{n}", 400, 500)
+      } else {
+        repeats = List.filled(60, call("worried {n}", "v{n}", "caterpillar", "2026-04-29"))
+        expect post_batch(admin, repeats).status() == 201
+      }
+    }
+
+    expect scan_for_rises(admin).is_empty() and outline(admin.get("/clusters")).is_empty()
+  })
+}
+
+test "rises are ranked, and are asked for as clusters are" {
+  with_server(() => {
+    admin = set_up_country(villages: 9)
+    expect admin.get("/rises").status() == 409
+    post_mix(admin, "v9", 0, 1, "2026-03-11")
+    post_mixes(admin, 1, 9, 0, 1)
+    for (problem, last) in [("rust", 9), ("aphids", 8), ("locusts", 9), ("caterpillar", 8)] {
+      put_problem(admin, problem, seasonal: false)
+      farms = if problem == "caterpillar" { 12 } else { 3 }
+      for n in 1..=last { post_calls(admin, farms, n, problem, "2026-04-29") }
+    }
+
+    // Eight villages usually have 22 × 30 / 100 caterpillar cases, and v9 has 7 × 30 / 101.
+    all = scan_for_rises(admin)
+    expect all == [
+      "locusts since 2026-04-25 in 9 of 9: 27 for 0",
+      "rust since 2026-04-25 in 9 of 9: 27 for 0",
+      "aphids since 2026-04-25 in 8 of 9: 24 for 0",
+      "caterpillar since 2026-04-25 in 8 of 9: 96 for 54.88",
+    ]
+
+    first = admin.get("/rises?limit=3")
+    rest = admin.get("/rises?limit=3&from={first.text_at("next")}")
+    expect rises_in(first) == all[..3] and rises_in(rest) == all[3..]
+    expect rest.json_at("next") == "null" and rest.json_at("scan") == admin.get("/scans/1").body
+    expect admin.get("/scans").int_at("items.0.rises") == 4
+    expect rises_in(admin.get("/rises?problem=rust")) == [all[1]]
+    expect rises_in(admin.get("/rises?problem=blight")).is_empty()
+    for (query, status) in [
+      ("problem=mites", 400),
+      ("limit=0", 400),
+      ("from=x", 200),
+      ("scan=2", 404),
+    ] {
+      expect admin.get("/rises?{query}").status() == status
+      expect admin.get("/clusters?{query}").status() == status
+    }
+
+    expect scan(admin, "2026-06-01").int_at("scan.rises") == 0
+    power_loss()
+    start([])
+    expect rises_in(admin.get("/rises")).is_empty() and rises_in(admin.get("/rises?scan=1")) == all
+  })
+}
+
+test "a scan in older data never looked for rises, and says so" {
+  with_old_data(() => {
+    admin = log_in("root")
+    for path in ["/scans", "/scans/1", "/clusters"] { expect not admin.get(path).contains("rises") }
+    for path in ["/rises", "/rises?scan=1"] { expect admin.get(path).status() == 409 }
+    expect scan_for_rises(admin).is_empty() and admin.get("/rises?scan=1").status() == 409
+  })
+}
+
 // All staff share the line's data, so these two tests look only at roles and at people who've left.
 // They find each route by themselves.
 fn set_up_staff(name: Str) -> Customer {
@@ -960,9 +1138,11 @@ fn set_up_staff(name: Str) -> Customer {
       (officer, "PUT /*"),
       (officer, "/scans/*"),
       (officer, "/clusters/*"),
+      (officer, "/rises"),
       (adviser, "PUT /*"),
       (adviser, "/scans/*"),
       (adviser, "/clusters/*"),
+      (adviser, "/rises"),
       (adviser, "/confirmations/*"),
       (leaver, "/* except /login /healthz"),
     ],

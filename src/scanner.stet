@@ -11,7 +11,7 @@ import ./census { Census }
 import ./days
 import ./findings { Findings }
 import ./identities { Memory, Report }
-import ./state { database, Scan, State, Summary }
+import ./state { database, Rise, Scan, State, Summary }
 
 pub const usual_seed = 1
 
@@ -52,7 +52,7 @@ pub fn ask(edit state: State, edit tx: Tx, through: Date, seed: Int) -> Int {
 fn add_job(edit tx: Tx) { Scans {}.add(edit tx, "", "") }
 
 // `result` is none if the scan couldn't finish.
-data Outcome { number: Int, result: (Summary, Report)? }
+data Outcome { number: Int, result: (Summary, Report, List<Rise>)? }
 
 fn run_next(job: jobs.Job<Text>) -> Outcome {
   state = database.state()
@@ -66,8 +66,9 @@ fn run_next(job: jobs.Job<Text>) -> Outcome {
   memory = cores.compute(() => Memory(state, scan.through)) else fail interrupted()
   census = cores.compute(() => Frozen.of(Census(state, scan.through))) else fail interrupted()
   result = cores.compute(() => {
-    Findings { calls, episodes, clusters } = Findings(census, scan.seed)
-    (Summary { calls, episodes, clusters: clusters.size }, memory.identify(clusters))
+    Findings { calls, episodes, clusters, rises } = Findings(census, scan.seed)
+    summary = Summary { calls, episodes, clusters: clusters.size, rises: rises.size }
+    (summary, memory.identify(clusters), rises)
   }) else fail interrupted()
 
   Outcome { number, result }
@@ -79,8 +80,9 @@ fn save(edit state: State, edit tx: Tx, _job: Text, outcome: Outcome) {
   var scan = state.scans.get(outcome.number) else panic("scans aren't removed")
   if scan.status is not :waiting { panic("a scan's job is saved once") }
   scan.status = :failed
-  if outcome.result is some((summary, report)) {
+  if outcome.result is some((summary, report, rises)) {
     scan.status = :done(summary)
+    for at, rise in rises { state.rises.insert((outcome.number, at + 1), rise) }
     report.save(edit state, outcome.number, scan.through)
   }
 

@@ -16,7 +16,7 @@ pub fn add_routes(edit router: http.Router<Text>) {
   router.write("POST /scans", ask)
 }
 
-// The counts are left out until the scan is done.
+// The counts are left out until the scan is done, and `rises` also if it never looked for any.
 pub data ScanView {
   id: Int,
   through: Date,
@@ -25,6 +25,7 @@ pub data ScanView {
   calls: Int?,
   episodes: Int?,
   clusters: Int?,
+  rises: Int?,
 }
 
 pub ScanView is Json
@@ -39,6 +40,7 @@ pub fn view(id: Int, scan: Scan) -> ScanView {
     calls: summary?.calls,
     episodes: summary?.episodes,
     clusters: summary?.clusters,
+    rises: summary?.rises,
   }
 }
 

@@ -102,7 +102,12 @@ pub TrackIndexes is store.Indexes<Int, Track> {
   }
 }
 
-pub data Summary { calls: Int, episodes: Int, clusters: Int }
+// A problem's rise over the last `weeks` in `risen` of the watched `squares`. `cases` and `usual`
+// are totals over all of those that are watched.
+pub data Rise { problem: Text, weeks: Int, squares: Int, risen: Int, cases: Int, usual: F64 }
+
+// `rises` is none if an older release made the scan, and so never looked for any.
+pub data Summary { calls: Int, episodes: Int, clusters: Int, rises: Int? = none }
 pub type Status = waiting | done(Summary) | failed
 
 pub fn Status.word(self) -> Str {
@@ -127,10 +132,12 @@ pub type State {
   pub confirmations: store.Table<Text, Confirmation, store.InMemory, ConfirmationIndexes> =
     store.Table(),
 
-  // Scans and tracks are numbered from 1, and a sighting's key is its scan and its rank.
+  // Scans and tracks are numbered from 1, and a sighting's or a rise's key is its scan and its
+  // rank.
   pub scans: store.Table<Int, Scan, store.InMemory, ScanIndexes> = store.Table(),
   pub sightings: store.Table<(Int, Int), Sighting, store.InMemory, SightingIndexes> = store.Table(),
   pub tracks: store.Table<Int, Track, store.InMemory, TrackIndexes> = store.Table(),
+  pub rises: store.Table<(Int, Int), Rise> = store.Table(),
 }
 
 pub State is store.Tables
@@ -153,7 +160,7 @@ pub State is saved_state.Stored {
   // saved.
   fn rules(before: State, after: State, edit tx: Tx) {
     // A new table won't compile until it's listed here.
-    State { villages, problems, calls, confirmations, scans, sightings, tracks } = after
+    State { villages, problems, calls, confirmations, scans, sightings, tracks, rises } = after
     is_coordinator = tx.role >= Role.coordinator.level
 
     // A proof doesn't know that a change has the role that its route asked for, so the rules about
@@ -215,6 +222,15 @@ pub State is saved_state.Stored {
       }),
     )
     proved require kept_sightings
+
+    kept_rises = tx.keeps_rule(
+      "a scan's rises are saved as it ends, and never change",
+      rises.all_changes(before.rises, ((number, _), _, _) => {
+        before.scans.get(number)?.status is some(:waiting)
+          and scans.get(number)?.status is some(:done(_))
+      }),
+    )
+    proved require kept_rises
 
     // Whichever route or job saves a cluster has to prove that it's one. Tests skip this proof.
     if not tx.skips_proof {

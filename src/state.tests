@@ -21,6 +21,8 @@ const done = Scan {
 
 const track = Track { first_seen: day, last_seen: day, last_sighting: (1, 1) }
 
+const rise = Rise { problem: "rust", weeks: 1, squares: 8, risen: 8, cases: 80, usual: 8.0 }
+
 const visit = Confirmation {
   village: "a",
   crop: "maize",
@@ -61,6 +63,7 @@ fn sample() -> State {
   state.scans.put(1, done)
   state.scans.put(2, Scan { through: day, seed: 1 })
   state.sightings.put((1, 1), sighting(1, "rust", ["a", "b"]))
+  state.rises.put((1, 1), rise)
   state.tracks.put(1, track)
   state.tracks.put(2, Track { ..track, merged_into: 1 })
   state
@@ -135,6 +138,13 @@ fn is_allowed_as_a_scan_ends(make_edit: fn(edit State)) -> Bool {
     it.scans.put(2, done)
     make_edit(edit it)
   })
+}
+
+test "a scan's rises are saved as it ends, and never change" {
+  expect is_allowed_as_a_scan_ends(it => it.rises.put((2, 1), rise))
+  expect not is_allowed(:admin, it => it.rises.put((each(1, 2), 2), rise))
+  expect not is_allowed_as_a_scan_ends(it => it.rises.put((1, 1), Rise { ..rise, cases: 81 }))
+  expect not is_allowed_as_a_scan_ends(it => it.rises.remove((1, 1)))
 }
 
 test "only a scan changes a track, and it neither frees a number nor undoes a merge" {
