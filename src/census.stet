@@ -12,12 +12,14 @@ const studied_days = 7 * (recent_weeks + earlier_weeks)
 
 // A compact copy of what a scan needs, so that its long work can run away from the store. A call's
 // numbers are positions in these lists. `stored` has the calls as they were read, with their ids.
+// `seasonal` has the ids of the problems that are.
 pub type Census {
   pub readonly through: DayNumber,
   pub readonly villages: List<Text>,
   pub readonly places: List<Place>,
   pub readonly problems: List<Text>,
   pub readonly crops: List<Text>,
+  pub readonly seasonal: Set<Text>,
   calls: List<Heard>,
   farms: ProofOnly<List<Text>>,
   stored: ProofOnly<List<(Text, Call)>>,
@@ -93,10 +95,15 @@ pub fn Census.new(state: State, through: Date) -> Census {
     places: village_places,
     problems: problems.names(),
     crops: crops.names(),
+    seasonal: seasonal_problems(state),
     calls,
     farms: proof_only(farms.listed()),
     stored: proof_only(stored),
   }
+}
+
+fn seasonal_problems(state: State) -> Set<Text> {
+  Set.of(state.problems.all().keys().filter(id => state.problems.get(id)?.seasonal == true))
 }
 
 // Whether `rows` is just the stored calls of those days, each once, by day and then as posted.

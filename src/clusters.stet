@@ -45,6 +45,7 @@ data ClusterView is Json {
   expected: F64,
   score: F64,
   p_value: F64,
+  in_season: Bool,
   confirmed: Int,
   not_found: Int,
   latitude: F64,
@@ -98,6 +99,7 @@ fn view(state: State, key: (Int, Int), sighting: Sighting) -> ClusterView {
     expected: to_hundredths(cluster.expected),
     score: to_hundredths(cluster.score),
     p_value: shuffles.p_value(cluster.matches),
+    in_season: cluster.in_season,
     confirmed: villages.sum(it => it.confirmed),
     not_found: villages.sum(it => it.not_found),
     latitude: cluster.center.latitude,

@@ -5,8 +5,9 @@ import ./hot_spots { HotSpot }
 import ./lending { Lending }
 import ./mix
 import ./places { Nearest, Place }
+import ./season { Season }
 import ./soundness { are_all_apart, has_true_counts, is_ranked, is_warranted, shows_a_rise }
-import ./squares { Period }
+import ./squares { Square }
 import ./state { Cluster, CropCount, Rise, VillageCount }
 import ./survey { recent_weeks, History, Survey, Weeks }
 import ./weekly { week_of }
@@ -51,21 +52,14 @@ pub fn Findings.new(census: Census, seed: Int) -> Findings {
     recent_cases = cases.count(case => week_of(case, census.through) < recent_weeks)
     if recent_cases < mix.min_cases { continue }
 
-    survey = Survey(weekly.with_cases(all_calls, cases, census.through), lending)
+    var survey = Survey(weekly.with_cases(all_calls, cases, census.through), lending)
     prove are_histories_of(survey.histories, census, problem) by {
       counted_by_name(census, problem, all_calls, survey.histories)
     }
 
-    if squares.find_rise(watched, survey.histories)
-        is some(Period { weeks, risen, cases: total, usual }) {
-      rises.push(Rise {
-        problem: census.problems[problem],
-        weeks,
-        squares: watched.size,
-        risen,
-        cases: total,
-        usual,
-      })
+    if rise_of(census, problem, watched, survey.histories) is some(rise) {
+      if rise.allowed_for { survey.allow_for(Season.typical(watched, survey.histories)) }
+      rises.push(rise)
     }
 
     clusters.append(clusters_of(census, problem, cases, survey, nearest, seed))
@@ -88,6 +82,19 @@ fn lending_of(village_places: [Place], all_calls: [History]) -> Lending {
     earlier_calls,
     places.nearest_among(village_places, can_lend, max_radius_km, max_villages),
   )
+}
+
+fn rise_of(census: Census, problem: Size, watched: [Square], histories: [History]) -> Rise? {
+  period = try squares.find_rise(watched, histories)
+  Rise {
+    problem: census.problems[problem],
+    weeks: period.weeks,
+    squares: watched.size,
+    risen: period.risen,
+    cases: period.cases,
+    usual: period.usual,
+    allowed_for: census.seasonal.has(census.problems[problem]),
+  }
 }
 
 // Returns one problem's clusters.
@@ -178,6 +185,7 @@ fn describe(
     matches: spot.matches,
     villages,
     crops: main_crops(census, spot, cases),
+    in_season: survey.season is not none,
   }
 }
 

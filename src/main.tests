@@ -999,15 +999,21 @@ fn scan_for_rises(client: TestClient) -> List<Text> {
   found
 }
 
-test "a rise needs two thirds of the watched squares" {
-  (last_risen, found) =
-    each((8, ["caterpillar since 2026-04-25 in 8 of 12: 600 for 360"]), (7, List<Text>()))
+// Returns one field of each of the latest scan's clusters, as JSON.
+fn of_each_cluster(client: TestClient, field: Str) -> List<Text> {
+  json.parse(client.get("/clusters").body).at("items").items().map(it => Text(it.at(field).json()))
+}
+
+test "a rise needs two thirds of the watched squares, and without one nothing is allowed for" {
+  (last_risen, found, clusters) =
+    each((8, ["caterpillar since 2026-04-25 in 8 of 12: 600 for 360"], 0), (7, List<Text>(), 7))
 
   with_server(() => {
     admin = set_up_country()
     post_mixes(admin, 1, last_risen, 60, 100)
     post_mixes(admin, last_risen + 1, 12, 30, 100)
     expect scan_for_rises(admin) == found
+    expect of_each_cluster(admin, "in_season") == List.filled(clusters, "false")
   })
 }
 
@@ -1109,7 +1115,110 @@ test "a scan in older data never looked for rises, and says so" {
     admin = log_in("root")
     for path in ["/scans", "/scans/1", "/clusters"] { expect not admin.get(path).contains("rises") }
     for path in ["/rises", "/rises?scan=1"] { expect admin.get(path).status() == 409 }
+    expect admin.get("/clusters").json_at("items.0.in_season") == "false"
+    expect admin.get("/problems").json_at("items.0.seasonal") == "false"
     expect scan_for_rises(admin).is_empty() and admin.get("/rises?scan=1").status() == 409
+  })
+}
+
+test "a rise is allowed for once its problem is seasonal, and the clusters that it explains fade" {
+  with_server(() => {
+    admin = set_up_country()
+    put_problem(admin, "caterpillar", seasonal: false)
+    post_mixes(admin, 1, 12, 60, 100)
+    first = scan(admin, "2026-05-01")
+    listed = admin.get("/rises")
+    expect first.int_at("scan.rises") == 1
+      and listed.json_at("items")
+        == `[{"problem":"caterpillar","since":"2026-04-25","squares":12,"risen":12,"cases":720,"usual":360,"allowed_for":false}]`
+    expect of_each_cluster(admin, "expected") == List.filled(12, "45")
+    expect of_each_cluster(admin, "in_season") == List.filled(12, "false")
+
+    put_problem(admin, "caterpillar", seasonal: true)
+    expect admin.put("/problems/caterpillar", `{"name":"Caterpillars"}`).status() == 200
+    expect outline(scan(admin, "2026-05-01")).is_empty()
+    expect admin.get("/rises").json_at("items") == listed.json_at("items").replace("false", "true")
+    expect admin.get("/clusters/1").text_at("status") == "faded"
+    expect admin.get("/clusters?scan=1").body == first.body
+    expect admin.get("/rises?scan=1").body == listed.body
+    expect hire(admin, "baraka", "officer").get("/rises").status() == 403
+  })
+}
+
+test "outbreaks stand out from a season, and a huge one doesn't hide another" {
+  with_server(() => {
+    admin = set_up_country()
+    post_mix(admin, "v1", 190, 200)
+    post_mix(admin, "v2", 5_000, 5_040)
+    post_mixes(admin, 3, 12, 60, 100)
+    expect scan_for_rises(admin) == ["caterpillar since 2026-04-25 in 12 of 12: 5790 for 1872"]
+    expect outline(admin.get("/clusters")) == ["1 caterpillar v2", "2 caterpillar v1"]
+    expect of_each_cluster(admin, "in_season") == ["true", "true"]
+
+    // The season would have added 75 cases to its past. So this is 200 × (220 + 75) / (300 + 75).
+    expect of_each_cluster(admin, "expected")[1] == "157.33"
+  })
+}
+
+test "a season that began three weeks ago is allowed for in each of them" {
+  with_server(() => {
+    admin = set_up_country()
+    for day in ["2026-04-15", "2026-04-29"] { post_mixes(admin, 1, 12, 60, 100, day) }
+    expect scan_for_rises(admin) == ["caterpillar since 2026-04-11 in 12 of 12: 1440 for 720"]
+    expect outline(admin.get("/clusters")).is_empty()
+  })
+}
+
+test "a season is allowed for in a quiet village too" {
+  (cases, calls, found) = each((60, 100, List<Text>()), (200, 200, ["1 caterpillar q"]))
+  with_server(() => {
+    admin = set_up_country()
+    post_mixes(admin, 1, 12, 60, 100)
+    put_in_square(admin, "q", 1, latitude: 0.11)
+    post_mix(admin, "q", 0, 1, "2026-03-10")
+    post_mix(admin, "q", cases, calls)
+    expect outline(scan(admin, "2026-05-01")) == found
+    expect of_each_cluster(admin, "in_season") == List.filled(found.size, "true")
+  })
+}
+
+test "a cluster keeps its number as a season begins and ends" {
+  with_server(() => {
+    admin = set_up_country()
+    post_mix(admin, "v1", 90, 100, "2026-04-22")
+    first = scan(admin, "2026-04-24")
+    expect first.int_at("scan.rises") == 0 and outline(first) == ["1 caterpillar v1"]
+    expect of_each_cluster(admin, "in_season") == ["false"]
+
+    post_mix(admin, "v1", 190, 200)
+    post_mixes(admin, 2, 12, 60, 100)
+    second = scan(admin, "2026-05-01")
+    expect second.int_at("scan.rises") == 1 and outline(second) == ["1 caterpillar v1"]
+    expect of_each_cluster(admin, "in_season") == ["true"]
+
+    post_mix(admin, "v1", 190, 200, "2026-05-28")
+    post_mixes(admin, 2, 12, 30, 100, "2026-05-28")
+    expect outline(scan(admin, "2026-05-29")) == ["1 caterpillar v1"]
+    expect rises_in(admin.get("/rises?problem=caterpillar")).is_empty()
+    story = json.parse(admin.get("/clusters/1").body).at("items").items()
+    expect story.map(it => it.at("in_season").bool()) == [false, true, false]
+  })
+}
+
+test "a cluster in older data keeps its number as a season begins" {
+  with_old_data(() => {
+    admin = set_up_country()
+    first = admin.get("/clusters?scan=1")
+    put_problem(admin, "armyworm", seasonal: true)
+    post_calls(admin, 190, 0, "armyworm", "2026-04-29")
+    for n in 1..=12 { post_calls(admin, 20, n, "armyworm", "2026-04-29") }
+    post_mixes(admin, 1, 12, 24, 80)
+
+    second = scan(admin, "2026-05-01")
+    expect second.int_at("scan.rises") == 1 and outline(second) == ["1 armyworm v0"]
+    expect of_each_cluster(admin, "in_season") == ["true"]
+    expect admin.get("/clusters?scan=1").body == first.body
+    expect admin.get("/rises?scan=1").status() == 409
   })
 }
 

@@ -23,6 +23,8 @@ pub fn Tally.plus(self, other: Tally) -> Tally {
   Tally { cases: @cases + other.cases, calls: @calls + other.calls }
 }
 
+pub fn Tally.others(self) -> Size { @calls - @cases }
+
 // The cases that `calls` calls would have if `cases` in every `out_of` were cases, rounded up.
 pub spec fn at_share(calls: Int, cases: Int, out_of: Int) -> Int {
   if out_of <= 0 { 0 } else { (cases * calls + out_of - 1) / out_of }

@@ -18,6 +18,7 @@ data RiseView is Json {
   risen: Int,
   cases: Int,
   usual: F64,
+  allowed_for: Bool,
 }
 
 fn view(scan: Scan, rise: Rise) -> RiseView {
@@ -28,6 +29,7 @@ fn view(scan: Scan, rise: Rise) -> RiseView {
     risen: rise.risen,
     cases: rise.cases,
     usual: to_hundredths(rise.usual),
+    allowed_for: rise.allowed_for,
   }
 }
 

@@ -119,7 +119,8 @@ fn Search.strongest(self, survey: Survey, histories: [History]) -> F64 {
   var best = 0.0
   for weeks in 1..=recent_weeks {
     for (at, loan) in borrowed {
-      evidence[at] = histories[@villages[at]].evidence(loan, weeks)
+      village = @villages[at]
+      evidence[at] = histories[village].evidence(loan, weeks, survey.allowance(village, weeks))
       gauges[at] = (evidence[at].excess(), evidence[at].spread())
     }
 

@@ -8,7 +8,13 @@ fn plain_strongest(survey: Survey, nearest: [Nearest], histories: [History]) -> 
     for weeks in 1..=recent_weeks {
       var total = Evidence {}
       for village in around {
-        total = total.plus(histories[village].evidence(survey.borrowed(village, histories), weeks))
+        total = total.plus(
+          histories[village].evidence(
+            survey.borrowed(village, histories),
+            weeks,
+            survey.allowance(village, weeks),
+          )
+        )
         best = max(best, total.score() else 0.0)
       }
     }
@@ -40,7 +46,7 @@ test "the shuffles give the chance that can be worked out exactly" {
   var history = History { earlier: Tally { calls: 7 } }, unusual = 0
   history.weeks[0] = Tally { cases: 3, calls: 3 }
   survey = samples.survey_of([history], [[0]])
-  score = history.evidence(Tally {}, 1).score() else panic("the share has risen")
+  score = history.evidence(Tally {}, 1, 0).score() else panic("the share has risen")
   for seed in 0..200 {
     chance = run(survey, [[0]], seed) else continue
     expect chance.matches(score) <= 9 and chance.threshold() < score

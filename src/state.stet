@@ -55,7 +55,7 @@ pub data CropCount { crop: Text, cases: Int }
 
 // A cluster as one scan found it. `villages` goes outward from the center, and `matches` is how
 // many shuffles scored as much. `crops` has the 20 with the most cases, or all of them if an older
-// release saved it.
+// release saved it. If it's `in_season`, its figures allow for its problem's rise.
 pub data Cluster {
   problem: Text,
   center: Place,
@@ -66,6 +66,7 @@ pub data Cluster {
   matches: Size,
   villages: List<VillageCount>,
   crops: List<CropCount>,
+  in_season: Bool = false,
 }
 
 pub data Sighting { number: Int, cluster: Cluster }
@@ -104,7 +105,15 @@ pub TrackIndexes is store.Indexes<Int, Track> {
 
 // A problem's rise over the last `weeks` in `risen` of the watched `squares`. `cases` and `usual`
 // are totals over all of those that are watched.
-pub data Rise { problem: Text, weeks: Int, squares: Int, risen: Int, cases: Int, usual: F64 }
+pub data Rise {
+  problem: Text,
+  weeks: Int,
+  squares: Int,
+  risen: Int,
+  cases: Int,
+  usual: F64,
+  allowed_for: Bool,
+}
 
 // `rises` is none if an older release made the scan, and so never looked for any.
 pub data Summary { calls: Int, episodes: Int, clusters: Int, rises: Int? = none }

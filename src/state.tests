@@ -21,7 +21,15 @@ const done = Scan {
 
 const track = Track { first_seen: day, last_seen: day, last_sighting: (1, 1) }
 
-const rise = Rise { problem: "rust", weeks: 1, squares: 8, risen: 8, cases: 80, usual: 8.0 }
+const rise = Rise {
+  problem: "rust",
+  weeks: 1,
+  squares: 8,
+  risen: 8,
+  cases: 80,
+  usual: 8.0,
+  allowed_for: false,
+}
 
 const visit = Confirmation {
   village: "a",

@@ -3,6 +3,7 @@
 import random { Rng }
 import ./lending { Lending, Loan }
 import ./mix { Evidence, Tally }
+import ./season { Season }
 
 // A cluster covers the last 1 to 4 weeks, and the 12 before those show what's usual.
 pub const recent_weeks = 4
@@ -65,6 +66,11 @@ pub fn History.whole(self) -> Tally {
   @recent(recent_weeks).plus(@earlier)
 }
 
+fn History.add_all(edit self, other: History) {
+  for at, edit week in @weeks { week = week.plus(other.weeks[at]) }
+  @earlier = @earlier.plus(other.earlier)
+}
+
 // Whether the problem has become more common in a village. One that had no calls before those weeks
 // has no usual mix, so there any case is a rise.
 pub spec fn has_risen(history: History, weeks: Weeks) -> Bool {
@@ -74,23 +80,37 @@ pub spec fn has_risen(history: History, weeks: Weeks) -> Bool {
   cases * history.all_calls() > history.all_cases() * calls
 }
 
-// The cases that are expected in a village's last `weeks`, in millionths, as NOTES.md has the rule.
-spec fn History.expected(self, borrowed_cases: Int, borrowed_calls: Int, weeks: Weeks) -> Int {
+// The cases that are expected in a village's last `weeks`, in millionths, as NOTES.md and README.md
+// have the rule.
+spec fn History.expected(
+  self,
+  borrowed_cases: Int,
+  borrowed_calls: Int,
+  weeks: Weeks,
+  allowance: Int,
+) -> Int {
   (cases, calls) = (@recent_cases(weeks), @recent_calls(weeks))
   at_past_share = mix.at_share(borrowed_calls, @all_cases() - cases, @all_calls() - calls)
   compared_cases = @all_cases() + max(borrowed_cases, at_past_share)
-  mix.at_share(calls * mix.unit, compared_cases, @all_calls() + borrowed_calls)
+  mix.at_share(
+    calls * mix.unit,
+    compared_cases + allowance,
+    @all_calls() + borrowed_calls + allowance,
+  )
 }
 
-// `pools` has the sum of each pool's calls, and is indexed by the pool's founder.
+// `pools` has the sum of each pool's calls as they'd be without the season, and is indexed by the
+// pool's founder. `allowances` has each village's for the last 1 to 4 weeks.
 pub type Survey {
   pub readonly histories: List<History>,
   lending: Frozen<Lending>,
+  pub readonly season: Season?,
   pools: List<Tally>,
+  allowances: List<[Size; recent_weeks]>,
 }
 
 pub fn Survey.new(take histories: List<History>, lending: Frozen<Lending>) -> Survey {
-  claim result.histories == histories
+  claim result.histories == histories and result.season is none
 
   var pools = List.filled(histories.size, Tally {})
   for village, history in histories {
@@ -98,7 +118,31 @@ pub fn Survey.new(take histories: List<History>, lending: Frozen<Lending>) -> Su
     pool = pool.plus(history.whole())
   }
 
-  Survey { histories, lending, pools }
+  allowances = List<[Size; recent_weeks]>.filled(histories.size, [0; recent_weeks])
+  Survey { histories, lending, season: none, pools, allowances }
+}
+
+// Makes the expected cases, the evidence and the shuffles allow for a season.
+pub fn Survey.allow_for(edit self, season: Season) {
+  claim @histories == old @histories and @season is not none
+
+  @season = season
+  var pooled = List.filled(@histories.size, History {})
+  for village, history in @histories {
+    pooled[@lending.pool_of[village]].add_all(history)
+    borrowed = @lending.loans[village].sum(loan => loan.calls)
+    for weeks in 1..=recent_weeks {
+      @allowances[village][weeks - 1] = season.allowance(history, borrowed, weeks)
+    }
+  }
+
+  @pools = pooled.map(pool => season.taken_from(pool))
+}
+
+// Returns the cases that the season adds to a village's past. That depends on its calls and not on
+// their problems, so it's the same in every shuffle.
+pub fn Survey.allowance(self, village: Size, weeks: Weeks) -> Size {
+  @allowances[village][weeks - 1]
 }
 
 // Returns the sum of the earlier calls that a village borrows. `histories` is the real ones or a
@@ -183,9 +227,17 @@ pub spec fn Survey.cases_in(self, village: Size, weeks: Weeks) -> Int {
 
 pub spec fn Survey.expected_in(self, village: Size, weeks: Weeks) -> Int {
   opaque
-  if village >= @histories.size or village >= @lending.loans.size { return 0 }
+  if village >= @histories.size or village >= @lending.loans.size or village >= @allowances.size {
+    return 0
+  }
+
   calls = @lending.loans[village].sum(loan => loan.calls)
-  @histories[village].expected(@borrowed_cases(village, @histories), calls, weeks)
+  @histories[village].expected(
+    @borrowed_cases(village, @histories),
+    calls,
+    weeks,
+    @allowances[village][weeks - 1],
+  )
 }
 
 // Returns the cases that are expected in a village's last `weeks`, in millionths.
@@ -193,7 +245,8 @@ pub fn Survey.expected(self, village: Size, weeks: Weeks) -> Size {
   claim result == @expected_in(village, weeks)
 
   history = @histories[village]
-  compared = history.compared_with(@borrowed(village, @histories), weeks)
+  compared =
+    history.compared_with(@borrowed(village, @histories), weeks, @allowance(village, weeks))
   mix.expected_cases(history.recent(weeks).calls, compared)
 }
 
@@ -209,21 +262,30 @@ pub fn Survey.evidence(self, village: Size, weeks: Weeks) -> Evidence {
     == @cases_in(village, weeks) * mix.unit - @expected_in(village, weeks)
   claim if result.recent.calls == 0 { result.expected == 0 }
 
-  @histories[village].evidence(@borrowed(village, @histories), weeks)
+  @histories[village].evidence(@borrowed(village, @histories), weeks, @allowance(village, weeks))
 }
 
-// Returns the calls that a village's last `weeks` are compared with, which include them.
-pub fn History.compared_with(self, borrowed: Tally, weeks: Weeks) -> Tally {
-  mix.compared_with(@recent(weeks), @whole(), borrowed)
+// Returns the calls that a village's last `weeks` are compared with, which include them, and the
+// `allowance` of cases that the season would have added to its past.
+pub fn History.compared_with(self, borrowed: Tally, weeks: Weeks, allowance: Size) -> Tally {
+  seasonal = Tally { cases: allowance, calls: allowance }
+  mix.compared_with(@recent(weeks), @whole(), borrowed).plus(seasonal)
 }
 
-pub fn History.evidence(self, borrowed: Tally, weeks: Weeks) -> Evidence {
+pub fn History.evidence(self, borrowed: Tally, weeks: Weeks, allowance: Size) -> Evidence {
   claim if result.recent.cases * mix.unit > result.expected { has_risen(self, weeks) }
   claim result.recent.cases <= @recent_cases(weeks)
   claim result.recent.cases * mix.unit - result.expected
-    == @recent_cases(weeks) * mix.unit - @expected(borrowed.cases, borrowed.calls, weeks)
+    == @recent_cases(weeks) * mix.unit - @expected(borrowed.cases, borrowed.calls, weeks, allowance)
 
-  mix.evidence(@recent(weeks), @compared_with(borrowed, weeks), borrowed.calls)
+  // The cases that the season adds to borrowed calls count as borrowed too.
+  recent = @recent(weeks)
+  var all_borrowed = borrowed.calls
+  if allowance > 0 and borrowed.calls > 0 {
+    all_borrowed += allowance * borrowed.calls / (@whole().calls - recent.calls + borrowed.calls)
+  }
+
+  mix.evidence(recent, @compared_with(borrowed, weeks, allowance), all_borrowed)
 }
 
 fn Survey.pool(self, village: Size) -> Tally { @pools[@lending.pool_of[village]] }
@@ -233,7 +295,8 @@ pub fn Survey.informative_villages(self) -> List<Size> {
   var villages = List<Size>()
   for village, history in @histories {
     if history.recent(recent_weeks).calls == 0 { continue }
-    if @pool(village).cases > 0
+    if @season is not none
+        or @pool(village).cases > 0
         or @lending.loans[village].any(loan => @pool(loan.lender).cases > 0) {
       villages.push(village)
     }
@@ -244,17 +307,19 @@ pub fn Survey.informative_villages(self) -> List<Size> {
 
 // Returns the villages whose cases a shuffle can change, a pool at a time.
 pub fn Survey.shuffled_villages(self) -> List<Size> {
+  if @season is not none { return @lending.by_pool }
   @lending.by_pool.filter(village => 0 < @pool(village).cases < @pool(village).calls)
 }
 
 // Deals each pool's cases out again among its calls in `dealt`, which began as a copy of the
-// histories. Every village keeps its number of calls in each week. `villages` is
-// `shuffled_villages()`.
+// histories, and then adds the season's. Every village keeps its number of calls in each week.
+// `villages` is `shuffled_villages()`.
 pub fn Survey.shuffle(self, villages: [Size], edit dealt: [History], edit rng: Rng) {
   var left = Tally {}
   for village in villages {
     if left.calls == 0 { left = @pool(village) }
     for week in 0..=recent_weeks { deal(edit dealt[village].in_week(week), edit left, edit rng) }
+    if @season is some(season) { season.add_to(edit dealt[village], edit rng) }
   }
 }
 

@@ -1,0 +1,58 @@
+import random
+
+fn of(cases: Size, calls: Size) -> Tally { Tally { cases, calls } }
+
+const silent = Tally {}
+
+// A village that had 30 cases in 100 earlier calls.
+fn village(weeks: [Tally; recent_weeks]) -> History { History { weeks, earlier: of(30, 100) } }
+
+// Each village is a square. Returns what other problems keep, in percent.
+fn typical_of(histories: [History]) -> List<Text> {
+  watched: List<Square> = List.filled_by(histories.size, at => [at])
+  Season.typical(watched, histories).kept.map(kept => (100.0 * kept).to_fixed(0))
+}
+
+test "each week has its own figure, and one with fewer cases than usual has no season" {
+  histories = List.filled(8, village([of(65, 100), of(44, 100), of(30, 100), of(10, 100)]))
+  expect typical_of(histories) == ["50", "80", "100", "100"]
+}
+
+test "of two middle squares, the one with the stronger season is typical" {
+  histories = [30, 37, 44, 51, 58, 65, 72, 79].map(cases => village([of(cases, 100); 4]))
+  expect typical_of(histories) == ["60", "60", "60", "60"]
+}
+
+test "a square's silent week is like its nearest other, so a lone outbreak then isn't typical" {
+  var histories = List.filled(8, village([of(65, 100), silent, silent, of(44, 100)]))
+  histories[0].weeks[1] = of(5_000, 5_000)
+  expect typical_of(histories) == ["50", "50", "80", "80"]
+}
+
+test "villages that keep their own mix, or have none yet, show no season" {
+  var histories = [village([of(30, 100); 4]), History { weeks: [of(400, 500); 4] }]
+  expect season_in([0, 1], histories) == Season {}
+  histories[1].earlier = of(80, 100)
+  expect season_in([0, 1], histories) == Season {}
+}
+
+test "a village's allowance goes by the weeks in which it called" {
+  season = Season { kept: [0.5, 0.8, 1.0, 1.0] }
+  history = village([of(0, 10), of(0, 50), silent, silent])
+
+  // Of its past 150 calls, 140 were ordinary, and in the last week those would have come to 280.
+  expect season.allowance(history, 0, 1) == 130
+  expect season.allowance(history, 20, 1) == 150
+  expect season.allowance(history, 0, 2) == 33  // 45 of 60 recent calls were ordinary.
+  expect Season { kept: [1.0, 0.5, 1.0, 1.0] }.allowance(history, 0, 1) == 0
+}
+
+test "taking a season out of some calls and adding it again gives about as many cases" {
+  season = Season { kept: [0.5, 1.0, 1.0, 1.0] }
+  expect season.taken_from(village([of(65, 100), silent, silent, silent])) == of(60, 200)
+  expect season.taken_from(History { weeks: [of(0, 10); 4] }) == of(0, 40)
+
+  var rng = random.new(1), history = village([of(3_000, 10_000); 4])
+  season.add_to(edit history, edit rng)
+  expect (history.weeks[0].cases - 6_500).abs() < 150 and history.weeks[1] == of(3_000, 10_000)
+}
