@@ -3,7 +3,7 @@ import time { Date }
 import unicode
 import ./farms { farm_key }
 import ./places { Place }
-import ./state { Call, State, Village }
+import ./state { Call, Problem, State, Village }
 
 const scan_day = Date { year: 2027, month: 3, day: 1 }
 
@@ -464,4 +464,130 @@ test "the order in which farms' calls were posted makes no difference" (seed: u3
   rng.shuffle(edit calls)
   for at, id in state.calls.all().keys() { reordered.calls.put(id, calls[at]) }
   expect findings(state).clusters.size == 2 and findings(reordered) == findings(state)
+}
+
+fn make_seasonal(edit state: State, problem: Str) {
+  state.problems.put(problem, Problem { name: "A problem", seasonal: true })
+}
+
+// Adds nine villages that are alike, each in a square of its own, far from Kiptere.
+fn add_country(edit state: State, earlier: Farms, recent: Farms) {
+  for n in 0..9 {
+    add_history(edit state, add_village(edit state, 37.1 + 0.5 * F64(n)), earlier, recent)
+  }
+}
+
+fn caterpillars(cases: Size, calls: Size) -> Farms {
+  Farms { caterpillars: cases, blight: calls - cases }
+}
+
+test "a season is no cluster, even of a pest that's new or that's all that anyone calls about" {
+  (before, now) = each((0, 300), (0, 1_000), (30, 1_000), (70, 990))
+  var state = State {}
+  make_seasonal(edit state, "caterpillars")
+  add_country(edit state, caterpillars(before, 100), caterpillars(now, 1_000))
+  expect findings(state).rises.size == 1 and outline(state).is_empty()
+}
+
+test "an outbreak stands out from the season of a pest that was never heard of before" {
+  var state = State {}
+  make_seasonal(edit state, "caterpillars")
+  add_history(
+    edit state,
+    add_village(edit state, 35.11),
+    Farms { blight: 30 },
+    caterpillars(28, 30),
+  )
+  add_country(edit state, Farms { blight: 100 }, caterpillars(30, 100))
+  expect outline(state) == ["28 caterpillars in v0"]
+}
+
+test "a radio show in a season's first week is no cluster, though the rise's period is longer" {
+  var state = State {}
+  make_seasonal(edit state, "caterpillars")
+  add_country(edit state, caterpillars(300, 1_000), caterpillars(60, 100))
+  for village in 0..9 {
+    add_calls(edit state, 30, village, "caterpillars", 9)
+    add_calls(edit state, 70, village, "blight", 9)
+  }
+
+  add_history(edit state, 0, Farms {}, caterpillars(1_200, 2_000))
+  expect findings(state).rises.map(rise => rise.weeks) == [2] and outline(state).is_empty()
+}
+
+test "an outbreak far beyond the season is reported in a quiet village, whether or not it's come there" (
+  seed: u32,
+) {
+  var rng = random.new(seed), state = State {}
+  make_seasonal(edit state, "caterpillars")
+  (quiet, farms) = (Farms { blight: rng.below(10) }, 30 + rng.below(30))
+  add_history(edit state, add_village(edit state, 35.11), quiet, Farms { caterpillars: farms })
+  for step in 1..=4 {
+    (earlier, recent) = (caterpillars(rng.below(5), 20), caterpillars(rng.below(4), 5))
+    add_history(edit state, add_village(edit state, 35.11 + 0.01 * F64(step)), earlier, recent)
+  }
+
+  usual = rng.below(13)
+  add_country(edit state, caterpillars(usual, 40), caterpillars(usual + 12, 40))
+  expect findings(state).clusters
+    .any(it => it.in_season and it.villages.any(village => village.id == "v0"))
+}
+
+// Villages have their own usual mixes. Caterpillars and locusts may each have risen nearly
+// everywhere.
+fn random_country(edit rng: random.Rng) -> State {
+  var state = State {}
+  (more_caterpillars, more_locusts) = (rng.below(3) * 15, rng.below(3) * 10)
+  for square in 0..8 + rng.below(4) {
+    for at in 0..=rng.below(3) {
+      village = add_village(edit state, 34.1 + 0.25 * F64(square) + 0.02 * F64(at))
+      usual = Farms { locusts: rng.below(3), caterpillars: rng.below(9), blight: 30 }
+      add_history(edit state, village, if at == 0 { usual } else { either(edit rng, 3) }, usual)
+      for (problem, more) in [("caterpillars", more_caterpillars), ("locusts", more_locusts)] {
+        farms = more + if rng.chance(0.1) { 60 } else { 0 }
+        for _ in 0..farms { add_calls(edit state, 1, village, problem, rng.below(28)) }
+      }
+    }
+  }
+
+  state
+}
+
+test "making a problem seasonal changes only its own clusters, and only if its rise is listed" (
+  seed: u32,
+) {
+  var rng = random.new(seed), state = random_country(edit rng)
+  before = findings(state)
+  expect before.rises.all(it => not it.allowed_for) and before.clusters.all(it => not it.in_season)
+
+  make_seasonal(edit state, "caterpillars")
+  after = findings(state)
+  expect after.rises
+    == before.rises.map(it => Rise { ..it, allowed_for: it.problem == "caterpillars" })
+
+  allowed = after.rises.first_where(it => it.allowed_for)?.problem
+  expect after.clusters.all(it => it.in_season == (it.problem == allowed))
+  expect after.clusters.filter(it => it.problem != allowed)
+    == before.clusters.filter(it => it.problem != allowed)
+}
+
+test "villages that each keep their own mix are no rise, however much more they call" (seed: u32) {
+  var rng = random.new(seed), state = State {}
+  make_seasonal(edit state, "caterpillars")
+  for square in 0..9 {
+    for at in 0..3 {
+      // Those with the most caterpillars were the quietest, and are now the busiest.
+      (cases, calls) = (at + rng.below(2), 3 + rng.below(2) * 4)
+      (before, now) = (if at == 0 { 10 } else { 1 }, rng.below(1 + 10 * at))
+      village = add_village(edit state, 34.1 + 0.25 * F64(square) + 0.02 * F64(at))
+      add_history(
+        edit state,
+        village,
+        caterpillars(cases * before, calls * before),
+        caterpillars(cases * now, calls * now),
+      )
+    }
+  }
+
+  expect findings(state).rises.is_empty() and outline(state).is_empty()
 }

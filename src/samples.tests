@@ -3,6 +3,7 @@ import random { Rng }
 import ./lending { Lending }
 import ./mix { Tally }
 import ./places { Nearest, Place }
+import ./season { Season }
 import ./survey { History, Survey }
 
 // Villages 4.4 km apart on a line, with up to five in a circle.
@@ -47,4 +48,10 @@ pub fn random_district(edit rng: Rng, size: Size) -> List<History> {
   }
 
   histories
+}
+
+pub fn random_season(edit rng: Rng) -> Season {
+  var season = Season {}
+  for edit kept in season.kept { kept = [1.0, 0.0001, 0.1 + 0.8 * rng.float()][rng.below(3)] }
+  season
 }

@@ -1,4 +1,5 @@
 import random
+import ./samples
 
 fn of(cases: Size, calls: Size) -> Tally { Tally { cases, calls } }
 
@@ -55,4 +56,18 @@ test "taking a season out of some calls and adding it again gives about as many 
   var rng = random.new(1), history = village([of(3_000, 10_000); 4])
   season.add_to(edit history, edit rng)
   expect (history.weeks[0].cases - 6_500).abs() < 150 and history.weeks[1] == of(3_000, 10_000)
+}
+
+test "whatever is heard in one square, the season stays among the middle ones of the others" (
+  seed: u32,
+) {
+  var rng = random.new(seed), histories = samples.random_district(edit rng, 8 + rng.below(5))
+  calls = 1 + rng.below(100_000)
+  histories[0].weeks[rng.below(recent_weeks)] = of(calls, calls)
+  watched: List<Square> = List.filled_by(histories.size, at => [at])
+  others = watched[1..].map(square => season_in(square, histories))
+  for week, kept in Season.typical(watched, histories).kept {
+    expect others.count(it => it.kept[week] <= kept) >= others.size / 2
+    expect others.count(it => it.kept[week] >= kept) >= others.size / 2
+  }
 }

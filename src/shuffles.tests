@@ -1,5 +1,6 @@
 import ./mix { Tally }
 import ./samples
+import ./season { Season }
 
 // Scores every circle over every period, with nothing skipped.
 fn plain_strongest(survey: Survey, nearest: [Nearest], histories: [History]) -> F64 {
@@ -23,7 +24,10 @@ fn plain_strongest(survey: Survey, nearest: [Nearest], histories: [History]) -> 
   best
 }
 
-test "the fast search finds the same highest score as the plain one" (seed: u32) {
+test "the fast search finds the same highest score as the plain one" (
+  seed: u32,
+  is_in_season: Bool,
+) {
   var rng = random.new(seed)
   nearest = samples.line(12)
   var histories = samples.random_district(edit rng, 12)
@@ -31,7 +35,8 @@ test "the fast search finds the same highest score as the plain one" (seed: u32)
     for edit history in histories { history = samples.random_village(edit rng, 0.01, 0.04) }
   }
 
-  survey = samples.survey_of(histories, nearest)
+  var survey = samples.survey_of(histories, nearest)
+  if is_in_season { survey.allow_for(samples.random_season(edit rng)) }
   search = Search(survey, nearest)
   expect search.strongest(survey, survey.histories)
     == plain_strongest(survey, nearest, survey.histories)
@@ -68,4 +73,26 @@ test "where no share has changed, about one scan in 100 finds something unusual"
   }
 
   expect 8 <= alarms <= 32
+}
+
+test "where only the season has changed, about one scan in 100 finds something unusual" {
+  set_time_limit(120s)
+
+  // The last is a pest that's never heard of out of season.
+  (usual, kept) = each((0.3, 0.5), (0.0, 0.7))
+  (nearest, season) = (samples.line(12), Season { kept: [kept; recent_weeks] })
+  var rng = random.new(7), alarms = 0
+  for seed in 0..6_000 {
+    var histories = List<History>()
+    for _ in 0..12 {
+      histories.push(samples.random_village(edit rng, usual, 1.0 - kept * (1.0 - usual)))
+    }
+
+    var survey = samples.survey_of(histories, nearest)
+    survey.allow_for(season)
+    if run(survey, nearest, seed) is not none { alarms += 1 }
+  }
+
+  // This is 60 give or take 8.
+  expect 36 <= alarms <= 84
 }
