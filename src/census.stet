@@ -49,6 +49,7 @@ spec fn are_numbered(
 
 pub fn Census.new(state: State, through: Date) -> Census {
   claim result.through == through.day_number()
+  claim are_seasonal(result.seasonal, state)
 
   // It reads the calls of the 16 weeks, and of the 21 days before, which can make those repeats.
   claim are_calls_between(result.stored, state, result.through - 111 - 21, result.through)
@@ -102,7 +103,15 @@ pub fn Census.new(state: State, through: Date) -> Census {
   }
 }
 
+spec fn are_seasonal(ids: Set<Text>, state: State) -> Bool {
+  every id: Text {
+    ids.has(id) == (state.problems.row(id) is some(problem) and problem.seasonal)
+  }
+}
+
 fn seasonal_problems(state: State) -> Set<Text> {
+  claim are_seasonal(result, state)
+
   Set.of(state.problems.all().keys().filter(id => state.problems.get(id)?.seasonal == true))
 }
 

@@ -6,7 +6,10 @@ import ./lending { Lending }
 import ./mix
 import ./places { Nearest, Place }
 import ./season { Season }
-import ./soundness { are_all_apart, has_true_counts, is_ranked, is_warranted, shows_a_rise }
+import ./soundness {
+  are_all_apart, has_true_counts, is_allowed_for, is_ranked, is_true_rise, is_warranted,
+  shows_a_rise,
+}
 import ./squares { Square }
 import ./state { Cluster, CropCount, Rise, VillageCount }
 import ./survey { recent_weeks, History, Survey, Weeks }
@@ -32,6 +35,12 @@ pub fn Findings.new(census: Census, seed: Int) -> Findings {
 
   claim are_all_apart(result.clusters)
   claim is_ranked(result.clusters)
+  claim every rise in result.rises { is_true_rise(rise, census) }
+
+  // A cluster allows for a season just if that rise is listed, and says so.
+  claim every cluster in result.clusters {
+    cluster.in_season == is_allowed_for(cluster.problem, result.rises)
+  }
 
   counted = census.episodes()
   all_calls = weekly.of_calls(counted, census.villages.size, census.through)
@@ -48,6 +57,13 @@ pub fn Findings.new(census: Census, seed: Int) -> Findings {
 
     invariant every cluster in clusters { census.problems[..problem].has(cluster.problem) }
     invariant are_all_apart(clusters)
+    invariant every rise in rises {
+      is_true_rise(rise, census) and census.problems[..problem].has(rise.problem)
+    }
+
+    invariant every cluster in clusters {
+      cluster.in_season == is_allowed_for(cluster.problem, rises)
+    }
 
     recent_cases = cases.count(case => week_of(case, census.through) < recent_weeks)
     if recent_cases < mix.min_cases { continue }
@@ -85,6 +101,11 @@ fn lending_of(village_places: [Place], all_calls: [History]) -> Lending {
 }
 
 fn rise_of(census: Census, problem: Size, watched: [Square], histories: [History]) -> Rise? {
+  proved require are_histories_of(histories, census, problem)
+  claim if result is some(rise) {
+    rise.problem == census.problems[problem] and is_true_rise(rise, census)
+  }
+
   period = try squares.find_rise(watched, histories)
   Rise {
     problem: census.problems[problem],
@@ -114,6 +135,7 @@ fn clusters_of(
       and is_warranted(cluster)
   }
 
+  claim every cluster in result { cluster.in_season == (survey.season is not none) }
   claim are_all_apart(result)
 
   spots = hot_spots.find(survey, nearest, seed)
@@ -125,6 +147,7 @@ fn clusters_of(
         and has_true_counts(cluster, census)
         and is_warranted(cluster)
         and has_villages(cluster, spots[at], census)
+        and cluster.in_season == (survey.season is not none)
     }
 
     clusters.push(describe(census, problem, spot, survey, cases))
@@ -159,6 +182,7 @@ fn describe(
   proved require spot.matches <= 9 and spot.score > 2.7
   claim result.problem == census.problems[problem] and has_villages(result, spot, census)
   claim result.matches == spot.matches and result.score == spot.score
+  claim result.in_season == (survey.season is not none)
   claim has_true_counts(result, census)
   claim is_warranted(result)
 

@@ -30,6 +30,12 @@ pub spec fn at_share(calls: Int, cases: Int, out_of: Int) -> Int {
   if out_of <= 0 { 0 } else { (cases * calls + out_of - 1) / out_of }
 }
 
+// Adding calls that are all cases never lowers a share.
+pub proof fn more_cases_raise_a_share(calls: Int, cases: Int, out_of: Int, added: Int) {
+  require calls >= 0, 0 <= cases <= out_of, added >= 0
+  claim at_share(calls, cases + added, out_of + added) >= at_share(calls, cases, out_of)
+}
+
 // Returns `calls` calls with this share of cases, rounded up.
 pub fn Tally.scaled_to(self, calls: Size) -> Tally {
   require @calls > 0

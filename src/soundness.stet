@@ -1,6 +1,6 @@
 // What's proved of the clusters that a scan reports, in terms of what a coordinator sees.
 import ./census { Census }
-import ./state { Cluster, VillageCount }
+import ./state { Cluster, Rise, VillageCount }
 
 // Each village's figures are those of its stored calls that count.
 pub spec fn has_true_counts(cluster: Cluster, census: Census) -> Bool {
@@ -56,4 +56,21 @@ pub spec fn is_ranked(clusters: [Cluster]) -> Bool {
     higher.matches < lower.matches
       or (higher.matches == lower.matches and higher.score >= lower.score)
   }
+}
+
+// Whether a rise of `problem` is listed as allowed for.
+pub spec fn is_allowed_for(problem: Str, rises: [Rise]) -> Bool {
+  any rise in rises { rise.problem == problem and rise.allowed_for }
+}
+
+// A rise is in most of enough squares, and is allowed for just if its problem is seasonal. By the
+// stored calls that count, the problem's share is up in some village.
+pub spec fn is_true_rise(rise: Rise, census: Census) -> Bool {
+  rise.squares >= 8
+    and 3 * rise.risen >= 2 * rise.squares
+    and rise.allowed_for == census.seasonal.has(rise.problem)
+    and any id in census.villages {
+      census.cases_from(id, rise.problem, rise.weeks) * census.calls_from(id, 16)
+        > census.cases_from(id, rise.problem, 16) * census.calls_from(id, rise.weeks)
+    }
 }

@@ -1,4 +1,5 @@
 // Looks for a problem that has risen nearly everywhere, a square of the map at a time.
+import ./mix { Tally }
 import ./places { Place }
 import ./survey { recent_weeks, History, Weeks }
 
@@ -33,6 +34,11 @@ pub data Period { weeks: Weeks, risen: Size, cases: Size, usual: F64 }
 
 // Returns the period of a problem's widespread rise, if it has one.
 pub fn find_rise(watched: [Square], histories: [History]) -> Period? {
+  claim if result is some(period) { watched.size >= 8 and 3 * period.risen >= 2 * watched.size }
+
+  // However many calls the villages make, there's no rise unless the mix of one has changed.
+  claim if result is some(period) { has_changed_mix(histories, period.weeks) }
+
   if watched.size < min_squares { return none }
   var best: Period? = none
   for weeks in 1..=recent_weeks {
@@ -48,7 +54,17 @@ pub fn find_rise(watched: [Square], histories: [History]) -> Period? {
   best
 }
 
+pub spec fn has_changed_mix(histories: [History], weeks: Weeks) -> Bool {
+  any history in histories {
+    history.recent_cases(weeks) * history.all_calls()
+      > history.all_cases() * history.recent_calls(weeks)
+  }
+}
+
 fn period_of(watched: [Square], histories: [History], weeks: Weeks) -> Period {
+  claim result.weeks == weeks and result.risen <= watched.size
+  claim if result.risen > 0 { has_changed_mix(histories, weeks) }
+
   var risen = 0, cases = 0, usual: i128 = 0
   for square in watched {
     count = count_in(square, histories, weeks)
@@ -68,14 +84,27 @@ fn Count.has_risen(self) -> Bool {
 }
 
 fn count_in(square: Square, histories: [History], weeks: Weeks) -> Count {
+  claim if result.cases * unit > result.usual { has_changed_mix(histories, weeks) }
+
   var count = Count {}
   for village in square {
+    invariant if count.cases * unit > count.usual { has_changed_mix(histories, weeks) }
+
     (recent, whole) = (histories[village].recent(weeks), histories[village].whole())
-    (past_cases, past_calls) = (whole.cases - recent.cases, whole.calls - recent.calls)
-    if past_calls == 0 { continue }
+    if recent.calls == whole.calls { continue }
     count.cases += recent.cases
-    count.usual += (unit * recent.calls * past_cases + past_calls - 1) / past_calls
+    count.usual += usual_cases(recent, whole)
   }
 
   count
+}
+
+// Returns the cases that the `recent` calls would have at the share in the rest of `whole`.
+fn usual_cases(recent: Tally, whole: Tally) -> i128 {
+  require recent.cases <= whole.cases and recent.calls < whole.calls
+  claim result >= 0
+  claim if recent.cases * unit > result { mix.has_larger_share(recent, whole) }
+
+  (past_cases, past_calls) = (whole.cases - recent.cases, whole.calls - recent.calls)
+  (unit * recent.calls * past_cases + past_calls - 1) / past_calls
 }

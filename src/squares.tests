@@ -1,5 +1,4 @@
 import random
-import ./mix { Tally }
 
 fn of(cases: Size, calls: Size) -> Tally { Tally { cases, calls } }
 

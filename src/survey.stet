@@ -108,6 +108,7 @@ pub type Survey {
   pools: List<Tally>,
   allowances: List<[Size; recent_weeks]>,
 }
+  claim if @season is none { @allowances.all(each => each.all(cases => cases == 0)) }
 
 pub fn Survey.new(take histories: List<History>, lending: Frozen<Lending>) -> Survey {
   claim result.histories == histories and result.season is none
@@ -125,6 +126,7 @@ pub fn Survey.new(take histories: List<History>, lending: Frozen<Lending>) -> Su
 // Makes the expected cases, the evidence and the shuffles allow for a season.
 pub fn Survey.allow_for(edit self, season: Season) {
   claim @histories == old @histories and @season is not none
+  claim identical(@lending, old @lending)
 
   @season = season
   var pooled = List.filled(@histories.size, History {})
@@ -240,13 +242,31 @@ pub spec fn Survey.expected_in(self, village: Size, weeks: Weeks) -> Int {
   )
 }
 
+// The same if no season were allowed for.
+spec fn Survey.expected_out_of_season(self, village: Size, weeks: Weeks) -> Int {
+  if village >= @histories.size or village >= @lending.loans.size { return 0 }
+  calls = @lending.loans[village].sum(loan => loan.calls)
+  @histories[village].expected(@borrowed_cases(village, @histories), calls, weeks, 0)
+}
+
 // Returns the cases that are expected in a village's last `weeks`, in millionths.
 pub fn Survey.expected(self, village: Size, weeks: Weeks) -> Size {
   claim result == @expected_in(village, weeks)
 
+  // Allowing for a season never lowers them, and nothing else changes them.
+  claim result >= @expected_out_of_season(village, weeks)
+  claim if @season is none { result == @expected_out_of_season(village, weeks) }
+
   history = @histories[village]
   compared =
     history.compared_with(@borrowed(village, @histories), weeks, @allowance(village, weeks))
+  spec added = @allowances[village][weeks - 1]
+  proof mix.more_cases_raise_a_share(
+    history.recent_calls(weeks) * mix.unit,
+    compared.cases - added,
+    compared.calls - added,
+    added,
+  )
   mix.expected_cases(history.recent(weeks).calls, compared)
 }
 
