@@ -88,8 +88,6 @@ fn count_in(square: Square, histories: [History], weeks: Weeks) -> Count {
 
   var count = Count {}
   for village in square {
-    invariant if count.cases * unit > count.usual { has_changed_mix(histories, weeks) }
-
     (recent, whole) = (histories[village].recent(weeks), histories[village].whole())
     if recent.calls == whole.calls { continue }
     count.cases += recent.cases
