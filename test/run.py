@@ -55,6 +55,10 @@ for problem, villages in outbreaks.items():
         add_call(village, problem, 14)
 
 
+def post(new_calls):
+    send_all([("POST", "/calls/batch", {"calls": new_calls[n:n + 1000]}) for n in range(0, len(new_calls), 1000)], 2)
+
+
 def scan(seed):
     began = time.time()
     number = send("POST", "/scans", {"through": str(LAST_DAY), "seed": seed})["id"]
@@ -91,9 +95,10 @@ try:
     send_all([("PUT", f"/problems/{id}", {"name": id}) for id in problems], 32)
     villages = [{"name": f"Village {n}", "latitude": y, "longitude": x} for n, (y, x) in enumerate(places)]
     send_all([("PUT", f"/villages/v{n}", village) for n, village in enumerate(villages)], 32)
-    send_all([("POST", "/calls/batch", {"calls": calls[n:n + 1000]}) for n in range(0, len(calls), 1000)], 2)
+    post(calls)
     first = scan(seed=7)
     check(first)
+    assert first["scan"]["rises"] == 0
 
     # The largest batch there can be is accepted. It's too old to be scanned.
     longest = {**calls[0], "farm": "é" * 100, "crop": "é" * 100, "day": "2020-01-01"}
@@ -106,6 +111,17 @@ try:
     assert send("GET", f"/clusters?scan={first['scan']['id']}&limit=200") == first
     second = scan(seed=7)
     assert [{**it, "scan": 0} for it in second["items"]] == [{**it, "scan": 0} for it in first["items"]]
+
+    # The rains bring two more armyworm calls for every five usual ones, and the outbreaks still stand out.
+    posted = len(calls)
+    for village in rng.choices(range(VILLAGES), busyness, k=CALLS // 20):
+        add_call(village, "armyworm", 14)
+    post(calls[posted:])
+    send("PUT", "/problems/armyworm", {"name": "armyworm", "seasonal": True})
+    third = scan(seed=7)
+    check(third)
+    assert [(it["problem"], it["allowed_for"]) for it in send("GET", "/rises")["items"]] == [("armyworm", True)]
+    assert all(it["in_season"] == (it["problem"] == "armyworm") for it in third["items"])
 
     # A stop doesn't wait for a scan.
     send("POST", "/scans", {"through": str(LAST_DAY)})
