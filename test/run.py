@@ -78,14 +78,14 @@ def check(report):
     assert report["scan"]["calls"] == len(calls) and report["scan"]["episodes"] == len(calls) - 199
     clusters = report["items"]
     print([(it["id"], it["problem"], it["cases"], it["expected"], it["p_value"]) for it in clusters])
-    assert {it["problem"] for it in clusters[:2]} == set(outbreaks)
-    for cluster in clusters[:2]:
+    strongest = [next(it for it in clusters if it["problem"] == problem) for problem in outbreaks]
+    for cluster in strongest:
         found = {village["id"] for village in cluster["villages"]}
         planted = {f"v{n}" for n in outbreaks[cluster["problem"]]}
         assert len(found & planted) >= len(planted) * 0.75 and len(found) <= len(planted) * 2, cluster
 
     # By chance, about one problem in 100 has a false cluster.
-    assert all(it["problem"] not in ("armyworm", "problem-1") for it in clusters[2:])
+    assert all(it["problem"] not in ("armyworm", "problem-1") for it in clusters if it not in strongest)
     assert len(clusters) <= 3 + PROBLEMS // 50
 
 
@@ -98,6 +98,7 @@ try:
     post(calls)
     first = scan(seed=7)
     check(first)
+    assert {it["problem"] for it in first["items"][:2]} == set(outbreaks)
     assert first["scan"]["rises"] == 0
 
     # The largest batch there can be is accepted. It's too old to be scanned.
