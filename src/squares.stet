@@ -40,6 +40,10 @@ pub fn find_rise(watched: [Square], histories: [History]) -> Period? {
   claim if result is some(period) { has_changed_mix(histories, period.weeks) }
 
   if watched.size < min_squares { return none }
+
+  // Two squares in three need three cases each, so a rare problem is quickly passed over.
+  if histories.sum(history => history.recent(recent_weeks).cases) < 2 * watched.size { return none }
+
   var best: Period? = none
   for weeks in 1..=recent_weeks {
     period = period_of(watched, histories, weeks)

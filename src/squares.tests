@@ -54,6 +54,11 @@ test "a problem that was never heard of before can rise" {
     == Period { weeks: 1, risen: 8, cases: 24, usual: 0.0 }
 }
 
+test "three cases in each of two thirds of the squares can be a rise" {
+  histories = List.filled_by(12, at => village(of(0, 30), of(if at < 8 { 3 } else { 0 }, 10)))
+  expect rise_in(histories, 12)?.risen == 8
+}
+
 test "the usual cases of 100,000 villages are right to two decimals" {
   rise = rise_in(List.filled(100_000, village(of(1, 3), of(1, 1))), 8) else panic("it has risen")
   expect rise.usual.to_fixed(2) == "33333.33"
