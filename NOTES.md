@@ -1,7 +1,10 @@
 # Notes
 
 ## Open questions about the spec
-None.
+- **Should a list with `days` show a cluster that has since merged into another?** The ticket that added
+  `days` asks for all of those scans' clusters, but SPEC.md says that clusters reported together for one
+  pest share no village (rule 3). The rule is kept: a cluster is left out if it shares a village with one
+  of its problem that's listed before it. Any other villages that it had are left out with it.
 
 ## Rules that must always hold
 1. A farm that calls again and again about one problem counts once in that episode, in whichever of
@@ -9,7 +12,7 @@ None.
 2. More calls from villages that each keep their own mix never make a rise or a cluster, however few calls
    they had before. The mix is that of the calls that count. When the same farms ring much more often, a
    common problem loses more calls as repeats than a rare one, and the rare one can become a cluster.
-3. Clusters that are reported together for one pest share no village.
+3. Clusters that are reported together for one pest share no village, in one scan or in a list with `days`.
 4. A cluster keeps its number as it grows or moves, and as a season begins or ends. No two clusters in a
    report have one number.
 5. The same calls and the same seed give the same clusters.
@@ -25,6 +28,9 @@ None.
     clusters and figures that it would have if there were no seasons, apart from ranks and numbers.
 13. Allowing for a season never lowers the cases that are expected of a village.
 14. A huge outbreak in one square never sets a season's allowance.
+15. A list with `days` begins with all of the chosen scan's own clusters, as they're shown without `days`.
+16. It has no cluster twice, on one page or across pages.
+17. Later scans never change which clusters are listed for a given `scan` and `days`.
 
 ## Other rules that a user would notice
 - **A village with fewer than 10 earlier calls is quiet, and borrows the nearest earlier calls within
@@ -69,6 +75,8 @@ None.
 - A scan that fails five times is marked as failed, and changes no cluster. One that a restart
   interrupts begins again. Asking for the clusters of a scan that isn't done gets 409, and never an
   empty list.
+- With `days` and no `scan`, the later pages stay with the first page's scan, even if a newer one has
+  finished since. `days=` with no value gets 400.
 - An id for a village or a problem is up to 64 lower-case letters, digits, `-` or `_`, and a name, farm
   or crop is up to 200 bytes. There can be 100,000 villages, 1,000 problems and 100 waiting scans.
 - A founding admin whose role is set through `/staff`, even to `admin`, is no longer a founding admin.
