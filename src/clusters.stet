@@ -6,6 +6,7 @@ import server/http { Request }
 import server/verbs { Verbs }
 import ./access { Coordinator }
 import ./confirmations
+import ./lookback { Days }
 import ./paging
 import ./reports { to_hundredths, Report, Wanted }
 import ./scans
@@ -111,17 +112,42 @@ fn view(state: State, key: (Int, Int), sighting: Sighting) -> ClusterView {
   }
 }
 
-fn list(_: Coordinator, request: Request, wanted: Wanted) -> Report<ClusterView> {
-  database.read(request, state => {
-    (number, scan) = wanted.done_scan(state)
-    rows = state.sightings.all().under(number)
-    page = rows.page(wanted.from, wanted.limit, (key, sighting) => {
-      if not wanted.includes(sighting.cluster.problem) { return none }
-      view(state, key, sighting)
-    })
+data Period { days: Days? }
+Period is http.Query { null_is_none = false }
 
-    Report { scan: scans.view(number, scan), items: page.items, next: page.next }
+fn list(_: Coordinator, request: Request, wanted: Wanted, period: Period) -> Report<ClusterView> {
+  database.read(request, state => {
+    if period.days is some(days) {
+      list_days(state, wanted, days)
+    } else {
+      list_scan(state, wanted)
+    }
   })
+}
+
+fn list_scan(state: State, wanted: Wanted) -> Report<ClusterView> {
+  (number, scan) = wanted.done_scan(state)
+  rows = state.sightings.all().under(number)
+  page = rows.page(wanted.from, wanted.limit, (key, sighting) => {
+    if not wanted.includes(sighting.cluster.problem) { return none }
+    view(state, key, sighting)
+  })
+
+  Report { scan: scans.view(number, scan), items: page.items, next: page.next }
+}
+
+fn list_days(state: State, wanted: Wanted, days: Days) -> Report<ClusterView> {
+  (number, scan) = wanted.done_scan(state)
+  within = lookback.scans_within(state, number, days)
+  oldest = within.last() else panic("the chosen scan is one of them")
+  listed = lookback.listed(state, within)
+  rows = state.sightings.all_by(it => it.newest_first).from(-number).through(-oldest)
+  page = rows.page(wanted.from, wanted.limit, (key, sighting) => {
+    if not listed.has(key) or not wanted.includes(sighting.cluster.problem) { return none }
+    view(state, key, sighting)
+  })
+
+  Report { scan: scans.view(number, scan), items: page.items, next: page.next }
 }
 
 type Activity = active | faded | merged

@@ -951,9 +951,22 @@ fn put_in_square(client: TestClient, id: Str, n: Int, latitude: F64 = 0.1) {
 }
 
 // Posts `calls` calls from new farms, of which `cases` are about caterpillars and the rest blight.
-fn post_mix(client: TestClient, village: Str, cases: Size, calls: Size, day: Str = "2026-04-29") {
+// To post more for the same village and day, give the farms another name.
+fn post_mix(
+  client: TestClient,
+  village: Str,
+  cases: Size,
+  calls: Size,
+  day: Str = "2026-04-29",
+  farms: Str = "",
+) {
   all = List.filled_by(calls, n => {
-    call("{n} {village} {day}", village, if n < cases { "caterpillar" } else { "blight" }, day)
+    call(
+      "{farms}{n} {village} {day}",
+      village,
+      if n < cases { "caterpillar" } else { "blight" },
+      day,
+    )
   })
 
   for batch in all.chunks(1_000) { expect post_batch(client, batch).status() == 201 }
@@ -1219,6 +1232,131 @@ test "a cluster in older data keeps its number as a season begins" {
     expect of_each_cluster(admin, "in_season") == ["true"]
     expect admin.get("/clusters?scan=1").body == first.body
     expect admin.get("/rises?scan=1").status() == 409
+  })
+}
+
+// Lists the villages a, b and c, far apart and with 30 cases in 100 earlier calls. Returns the
+// admin.
+fn set_up_three_villages() -> TestClient {
+  admin = log_in("root")
+  for problem in ["caterpillar", "blight"] { put_problem(admin, problem, seasonal: false) }
+  for (village, square) in [("a", 1), ("b", 3), ("c", 5)] {
+    put_in_square(admin, village, square)
+    post_mix(admin, village, 30, 100, "2026-03-10")
+  }
+
+  admin
+}
+
+// Describes each of a list's clusters by its number, and the scan and rank that it's shown with.
+fn sightings_in(reply: Reply) -> List<Text> {
+  json.parse(reply.body).at("items").items().map(it => {
+    "{it.at("id").int()} as {it.at("scan").int()}.{it.at("rank").int()}"
+  })
+}
+
+fn listed(client: TestClient, query: Str) -> List<Text> {
+  sightings_in(client.get("/clusters?{query}"))
+}
+
+// Follows `next` to the end of a list.
+fn pages(client: TestClient, query: Str) -> List<List<Text>> {
+  var found = List<List<Text>>(), from = ""
+  loop {
+    page = client.get("/clusters?{query}&from={from}")
+    found.push(sightings_in(page))
+    if page.json_at("next") == "null" { return found }
+    from = page.text_at("next")
+  }
+}
+
+// Scans 1 and 2 report clusters 1 and 2, and scan 3 reports 2 and 3.
+fn run_three_scans(admin: TestClient) {
+  post_mix(admin, "a", 60, 100, "2026-04-20")
+  expect outline(scan(admin, "2026-04-20")) == ["1 caterpillar a"]
+  post_mix(admin, "a", 0, 100, "2026-04-20", farms: "further ")
+  post_mix(admin, "b", 90, 100, "2026-04-22")
+  expect outline(scan(admin, "2026-04-22")) == ["2 caterpillar b"]
+  expect listed(admin, "days=2") == ["2 as 2.1"]
+  both = admin.get("/clusters?days=3")
+  expect sightings_in(both) == ["2 as 2.1", "1 as 1.1"] and both.int_at("scan.id") == 2
+  expect ["through", "cases", "calls", "expected"].map(field => both.json_at("items.1.{field}"))
+    == [`"2026-04-20"`, "60", "100", "45"]
+
+  post_mix(admin, "b", 90, 100, "2026-04-23")
+  post_mix(admin, "c", 0, 100, "2026-04-23")
+  expect outline(scan(admin, "2026-04-23")) == ["2 caterpillar b", "3 blight c"]
+}
+
+test "a list of several days has each cluster as its last scan showed it" {
+  with_server(() => {
+    admin = set_up_three_villages()
+    expect admin.get("/clusters?days=7").status() == 409
+    run_three_scans(admin)
+    expect listed(admin, "days=7") == ["2 as 3.1", "3 as 3.2", "1 as 1.1"]
+    expect admin.get("/clusters?days=7").int_at("items.0.cases") == 180
+    expect listed(admin, "days=7&problem=caterpillar") == ["2 as 3.1", "1 as 1.1"]
+    expect listed(admin, "days=7&problem=blight") == ["3 as 3.2"]
+    expect pages(admin, "days=7&limit=1") == [["2 as 3.1"], ["3 as 3.2"], ["1 as 1.1"]]
+    expect pages(admin, "days=7&limit=2") == [["2 as 3.1", "3 as 3.2"], ["1 as 1.1"]]
+    expect listed(admin, "scan=2&days=7") == ["2 as 2.1", "1 as 1.1"]
+    expect admin.get("/clusters?scan=2&days=7").int_at("items.0.cases") == 90
+    expect listed(admin, "scan=1&days=28") == ["1 as 1.1"]
+
+    post_mix(admin, "b", 0, 400, "2026-04-22", farms: "further ")
+    expect outline(scan(admin, "2026-04-23")) == ["3 blight c"]
+    expect listed(admin, "") == ["3 as 4.1"]
+    expect listed(admin, "days=1") == ["3 as 4.1", "2 as 3.1"]
+    expect listed(admin, "days=7") == ["3 as 4.1", "2 as 3.1", "1 as 1.1"]
+    fourth = admin.get("/clusters?days=7")
+
+    post_mix(admin, "a", 100, 100, "2026-04-24")
+    expect outline(scan(admin, "2026-04-24")) == ["3 blight c", "1 caterpillar a"]
+    fifth = admin.get("/clusters?days=7")
+    expect sightings_in(fifth) == ["3 as 5.1", "1 as 5.2", "2 as 3.1"]
+    expect fifth.int_at("items.1.cases") == 160 and fifth.int_at("items.1.calls") == 300
+    expect admin.get("/clusters?scan=4&days=7").body == fourth.body
+    expect fourth.int_at("items.2.cases") == 60
+
+    kill()
+    start([])
+    expect admin.get("/clusters?days=7").body == fifth.body
+    expect admin.get("/clusters?scan=4&days=7").body == fourth.body
+  })
+}
+
+test "`days` is from 1 to 28, changes no other failure, and means nothing to other routes" {
+  with_server(() => {
+    admin = set_up_small_outbreak()
+    _ = scan(admin, "2027-03-01")
+    for days in ["0", "29", "x", "", "-1", "1.5", "99999999999999999999"] {
+      refused = admin.get("/clusters?days={days}")
+      expect refused.status() == 400 and refused.text_at("field") == "days"
+      for path in ["/rises", "/clusters/1"] {
+        expect admin.get("{path}?days={days}").body == admin.get(path).body
+      }
+    }
+
+    for (query, status) in [
+      ("scan=99", 404),
+      ("problem=mites", 400),
+      ("limit=0", 400),
+      ("scan=", 200),
+    ] {
+      expect admin.get("/clusters?days=7&{query}").status() == status
+    }
+
+    expect hire(admin, "baraka", "officer").get("/clusters?days=7").status() == 403
+  })
+}
+
+test "a list of several days takes in a scan from older data" {
+  with_old_data(() => {
+    admin = log_in("root")
+    first = admin.get("/clusters")
+    expect admin.get("/clusters?days=7").body == first.body
+    expect outline(scan(admin, "2026-05-07")).is_empty() and listed(admin, "days=6").is_empty()
+    expect admin.get("/clusters?days=7").json_at("items") == first.json_at("items")
   })
 }
 

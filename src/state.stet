@@ -74,15 +74,17 @@ pub data Sighting { number: Int, cluster: Cluster }
 pub data SightingIndexes {
   village: store.Index<(Int, Text, Text)>,
   number: store.Index<(Int, Int)>,
+  newest_first: store.Index<(Int, Int)>,
 }
 
-// These keys are unique, so no report can be saved in which two clusters of one problem share a
-// village, or two clusters have one number.
+// The first two keys are unique, so no report can be saved in which two clusters of one problem
+// share a village, or two clusters have one number.
 pub SightingIndexes is store.Indexes<(Int, Int), Sighting> {
   fn add_keys(edit self, key: (Int, Int), sighting: Sighting) {
     (scan, cluster) = (key.0, sighting.cluster)
     for village in cluster.villages { @village.add_unique((scan, cluster.problem, village.id)) }
     @number.add_unique((sighting.number, scan))
+    @newest_first.add((-scan, key.1))
   }
 }
 
