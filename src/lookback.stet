@@ -1,5 +1,5 @@
 // Which clusters are listed when a coordinator looks back over several days' scans.
-import ./state { State }
+import ./state { Sighting, State }
 
 pub type Days = Int where 1 <= it <= 28
 
@@ -22,15 +22,41 @@ pub fn scans_within(state: State, chosen: Int, days: Days) -> List<Int> {
   numbers
 }
 
-// Returns each cluster's last sighting in `scans`, which are newest first.
+// Returns each cluster's last sighting in `scans`, which are newest first. A cluster that has
+// merged may share a village with the one that it went into, and is then left out. Its track can't
+// decide that, since a later scan may be the one that merged it.
 pub fn listed(state: State, scans: [Int]) -> Set<Key> {
-  var numbers = Set<Int>(), keys = Set<Key>()
+  by_problem = last_sightings(state, scans).group_by(key => sighting_at(state, key).cluster.problem)
+  var keys = Set<Key>()
+  for _, rivals in by_problem { keys.extend(kept_apart(state, rivals)) }
+  keys
+}
+
+fn last_sightings(state: State, scans: [Int]) -> List<Key> {
+  var numbers = Set<Int>(), keys = List<Key>()
   for scan in scans {
     for key in state.sightings.all().under(scan).keys() {
       number = state.sightings.read(key, it => it.number) else panic("the walk found it")
-      if numbers.add(number) { keys.add(key) }
+      if numbers.add(number) { keys.push(key) }
     }
   }
 
   keys
+}
+
+// Takes each of one problem's sightings in turn, unless one of its villages is already taken.
+fn kept_apart(state: State, rivals: [Key]) -> List<Key> {
+  var taken = Set<Text>(), kept = List<Key>()
+  for key in rivals {
+    villages = sighting_at(state, key).cluster.villages.map(village => village.id)
+    if villages.any(id => taken.has(id)) { continue }
+    taken.extend(villages)
+    kept.push(key)
+  }
+
+  kept
+}
+
+fn sighting_at(state: State, key: Key) -> Sighting {
+  state.sightings.get(key) else panic("sightings aren't removed")
 }

@@ -1360,6 +1360,37 @@ test "a list of several days takes in a scan from older data" {
   })
 }
 
+test "a list of several days has no village twice for one problem, though clusters have merged" {
+  with_server(() => {
+    admin = set_up_history([0, 4, 9])
+    post_calls(admin, 12, 0, "armyworm", "2027-02-20")
+    post_calls(admin, 10, 9, "armyworm", "2027-02-20")
+    expect put_village(admin, "v9", 2.0).status() == 200
+    expect outline(scan(admin, "2027-02-21")) == ["1 armyworm v0", "2 armyworm v9"]
+
+    expect put_village(admin, "v9", 0.01).status() == 200
+    expect outline(scan(admin, "2027-02-22")) == ["1 armyworm v0 v9"]
+    expect pages(admin, "days=7&limit=1") == [["1 as 2.1"]]
+    expect listed(admin, "scan=1&days=7") == ["1 as 1.1", "2 as 1.2"]
+
+    // Once cluster 1 has left v9, nothing that's listed has cluster 2's village.
+    post_calls(admin, 200, 9, "blight", "2027-02-22")
+    expect outline(scan(admin, "2027-02-22")) == ["1 armyworm v0"]
+    expect listed(admin, "days=7") == ["1 as 3.1", "2 as 1.2"]
+  })
+}
+
+test "a list of several days may have one village for two problems" {
+  with_server(() => {
+    admin = set_up_three_villages()
+    post_mix(admin, "a", 60, 100, "2026-04-20")
+    expect outline(scan(admin, "2026-04-20")) == ["1 caterpillar a"]
+    post_mix(admin, "a", 0, 400, "2026-04-21")
+    expect outline(scan(admin, "2026-04-21")) == ["2 blight a"]
+    expect listed(admin, "days=2") == ["2 as 2.1", "1 as 1.1"]
+  })
+}
+
 // All staff share the line's data, so these two tests look only at roles and at people who've left.
 // They find each route by themselves.
 fn set_up_staff(name: Str) -> Customer {
