@@ -136,7 +136,8 @@ fn list_scan(state: State, wanted: Wanted) -> Report<ClusterView> {
   Report { scan: scans.view(number, scan), items: page.items, next: page.next }
 }
 
-fn list_days(state: State, wanted: Wanted, days: Days) -> Report<ClusterView> {
+fn list_days(state: State, asked: Wanted, days: Days) -> Report<ClusterView> {
+  wanted = resumed(state, asked)
   (number, scan) = wanted.done_scan(state)
   within = lookback.scans_within(state, number, days)
   oldest = within.last() else panic("the chosen scan is one of them")
@@ -147,7 +148,22 @@ fn list_days(state: State, wanted: Wanted, days: Days) -> Report<ClusterView> {
     view(state, key, sighting)
   })
 
-  Report { scan: scans.view(number, scan), items: page.items, next: page.next }
+  next = page.next.map(cursor => "{number}.{cursor}")
+  Report { scan: scans.view(number, scan), items: page.items, next }
+}
+
+// With `days`, a cursor begins with its list's scan, and later pages stay with that one. A newer
+// scan's list would repeat some clusters or skip others. Any other cursor gets the first page.
+fn resumed(state: State, asked: Wanted) -> Wanted {
+  (head, rest) = asked.from.cut('.')
+  if head.to_int() is some(number) and rest is some(from) {
+    is_done = state.scans.get(number)?.status is some(:done(_))
+    if is_done and (asked.scan is none or asked.scan == number) {
+      return Wanted { ..asked, scan: number, from }
+    }
+  }
+
+  Wanted { ..asked, from: "" }
 }
 
 type Activity = active | faded | merged

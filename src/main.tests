@@ -1350,6 +1350,51 @@ test "`days` is from 1 to 28, changes no other failure, and means nothing to oth
   })
 }
 
+test "later pages stay with the first page's scan, though another finishes as they're read" {
+  with_server(() => {
+    admin = set_up_small_outbreak()
+    expect put_village(admin, "v1", 2.0).status() == 201
+    post_calls(admin, 10, 1, "blight", "2026-12-20")
+    post_calls(admin, 5, 1, "armyworm", "2027-02-27")
+    expect outline(scan(admin, "2027-03-01")) == ["1 armyworm v1", "2 armyworm v0"]
+    next = admin.get("/clusters?days=7&limit=1").text_at("next")
+
+    // The next scan ranks them the other way round.
+    post_calls(admin, 4, 0, "armyworm", "2027-02-28")
+    simulate(only: [], () => {
+      _ = tasks.map_index(2, n => {
+        if n == 0 {
+          expect admin.post("/scans", `{}`).status() == 202
+        } else {
+          expect pages(admin, "days=7&limit=1") is [["1 as 1.1"], ["2 as 1.2"]]
+            | [["2 as 2.1"], ["1 as 2.2"]]
+        }
+      })
+    })
+
+    wait(1m)
+    expect listed(admin, "days=7") == ["2 as 2.1", "1 as 2.2"]
+    rest = admin.get("/clusters?days=7&from={next}")
+    expect sightings_in(rest) == ["2 as 1.2"] and rest.int_at("scan.id") == 1
+  })
+}
+
+test "a cursor that isn't from that list of days gets its first page" {
+  with_server(() => {
+    admin = set_up_three_villages()
+    run_three_scans(admin)
+    first = admin.get("/clusters?days=7")
+    for from in ["x", ".", "2", "3.x", "99.x", admin.get("/clusters?limit=1").text_at("next")] {
+      expect admin.get("/clusters?days=7&from={from}").body == first.body
+    }
+
+    next = admin.get("/clusters?days=7&limit=2").text_at("next")
+    expect listed(admin, "scan=3&days=7&from={next}") == ["1 as 1.1"]
+    expect listed(admin, "scan=2&days=7&from={next}") == ["2 as 2.1", "1 as 1.1"]
+    expect listed(admin, "from={next}") == ["2 as 3.1", "3 as 3.2"]
+  })
+}
+
 test "a list of several days takes in a scan from older data" {
   with_old_data(() => {
     admin = log_in("root")
