@@ -26,7 +26,8 @@ pub fn scans_within(state: State, chosen: Int, days: Days) -> List<Int> {
 // merged may share a village with the one that it went into, and is then left out. Its track can't
 // decide that, since a later scan may be the one that merged it.
 pub fn listed(state: State, scans: [Int]) -> Set<Key> {
-  by_problem = last_sightings(state, scans).group_by(key => sighting_at(state, key).cluster.problem)
+  by_problem =
+    last_sightings(state, scans).group_by(key => part_of(state, key, it => copy it.cluster.problem))
   var keys = Set<Key>()
   for _, rivals in by_problem { keys.extend(kept_apart(state, rivals)) }
   keys
@@ -36,8 +37,7 @@ fn last_sightings(state: State, scans: [Int]) -> List<Key> {
   var numbers = Set<Int>(), keys = List<Key>()
   for scan in scans {
     for key in state.sightings.all().under(scan).keys() {
-      number = state.sightings.read(key, it => it.number) else panic("the walk found it")
-      if numbers.add(number) { keys.push(key) }
+      if numbers.add(part_of(state, key, it => it.number)) { keys.push(key) }
     }
   }
 
@@ -48,7 +48,7 @@ fn last_sightings(state: State, scans: [Int]) -> List<Key> {
 fn kept_apart(state: State, rivals: [Key]) -> List<Key> {
   var taken = Set<Text>(), kept = List<Key>()
   for key in rivals {
-    villages = sighting_at(state, key).cluster.villages.map(village => village.id)
+    villages = part_of(state, key, it => it.cluster.villages.map(village => village.id))
     if villages.any(id => taken.has(id)) { continue }
     taken.extend(villages)
     kept.push(key)
@@ -57,6 +57,7 @@ fn kept_apart(state: State, rivals: [Key]) -> List<Key> {
   kept
 }
 
-fn sighting_at(state: State, key: Key) -> Sighting {
-  state.sightings.get(key) else panic("sightings aren't removed")
+// Reads part of a sighting without copying the rest.
+fn part_of<T: Owned>(state: State, key: Key, part: fn(Sighting) -> T) -> T {
+  state.sightings.read(key, part) else panic("sightings aren't removed")
 }
