@@ -36,7 +36,7 @@ pub spec fn shows_a_rise(village: VillageCount) -> Bool {
   village.cases * village.earlier_calls > village.earlier_cases * village.calls
 }
 
-spec fn are_apart(a: Cluster, b: Cluster) -> Bool {
+pub spec fn are_apart(a: Cluster, b: Cluster) -> Bool {
   a.problem != b.problem or every one in a.villages {
     every other in b.villages { one.id != other.id }
   }
