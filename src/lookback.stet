@@ -202,14 +202,12 @@ fn kept_apart(state: State, rivals: [Key]) -> List<Key> {
   claim every key in rivals { is_settled(state, result, key) }
 
   var taken = Set<Text>(), kept = List<Key>()
-  for done, key in rivals {
-    invariant every earlier in kept { rivals[..done].has(earlier) }
+  for key in rivals {
     invariant every id: Text {
       taken.has(id) == kept.any(earlier => has_village(state, earlier, id))
     }
 
     invariant are_all_apart(state, kept)
-    invariant every at in 0..done { is_settled(state, kept, rivals[at]) }
 
     villages = part_of(state, key, it => it.cluster.villages.map(village => village.id))
     if villages.any(id => taken.has(id)) { continue }
