@@ -1,10 +1,7 @@
 # Notes
 
 ## Open questions about the spec
-- **Should a list with `days` show a cluster that has since merged into another?** The ticket that added
-  `days` asks for all of those scans' clusters, but SPEC.md says that clusters reported together for one
-  pest share no village (rule 3). The rule is kept: a cluster is left out if it shares a village with one
-  of its problem that's listed before it. Any other villages that it had are left out with it.
+None.
 
 ## Rules that must always hold
 1. A farm that calls again and again about one problem counts once in that episode, in whichever of
