@@ -1173,6 +1173,54 @@ test "outbreaks stand out from a season, and a huge one doesn't hide another" {
   })
 }
 
+// Lists v1 to v8, whose season is 60 calls in 100. In the latest week, the first `single` of them
+// make just one call, about caterpillars. Returns the admin.
+fn set_up_season_with_single_calls(single: Int) -> TestClient {
+  admin = set_up_country(villages: 8)
+  post_mixes(admin, 1, 8, 60, 100, "2026-04-20")
+  post_mixes(admin, 1, single, 1, 1)
+  post_mixes(admin, single + 1, 8, 60, 100)
+  admin
+}
+
+test "a few single calls elsewhere don't hide an outbreak in a season" {
+  (village, cases, found) = each(
+    ("q", 500, ["1 caterpillar q"]),
+    ("q", 300, List<Text>()),
+    ("v8", 500, ["1 caterpillar v8"]),
+  )
+
+  with_server(() => {
+    admin = set_up_season_with_single_calls(4)
+    if village == "q" {
+      put_in_square(admin, "q", 8, latitude: 0.11)
+      post_mix(admin, "q", 0, 1, "2026-03-10")
+    }
+
+    post_mix(admin, village, cases, 500, farms: "more")
+    expect outline(scan(admin, "2026-05-01")) == found
+    expect admin.get("/rises").json_at("items.0.allowed_for") == "true"
+    expect of_each_cluster(admin, "in_season") == List.filled(found.size, "true")
+  })
+}
+
+test "a huge outbreak in a season hides neither itself nor another, beside a few single calls" {
+  with_server(() => {
+    admin = set_up_season_with_single_calls(3)
+    put_in_square(admin, "v9", 9)
+    post_mix(admin, "v9", 6, 20, "2026-03-10")
+    post_mix(admin, "v9", 190, 200)
+    first = scan(admin, "2026-05-01")
+    expect outline(first) == ["1 caterpillar v9"]
+
+    post_mix(admin, "v8", 5_000, 5_000, farms: "more")
+    second = scan(admin, "2026-05-01")
+    expect outline(second) == ["2 caterpillar v8", "1 caterpillar v9"]
+    before = json.parse(first.json_at("items.0")).at("expected").float()
+    expect (json.parse(second.json_at("items.1")).at("expected").float() - before).abs() <= 1.0
+  })
+}
+
 test "a season that began three weeks ago is allowed for in each of them" {
   with_server(() => {
     admin = set_up_country()
