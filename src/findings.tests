@@ -533,6 +533,30 @@ test "an outbreak far beyond the season is reported in a quiet village, whether 
     .any(it => it.in_season and it.villages.any(village => village.id == "v0"))
 }
 
+// Last week, every square had a season of 60 calls in 100. This week, most may be all but silent.
+test "outbreaks far beyond the season are reported, however few calls the other squares make" (
+  seed: u32,
+) {
+  var rng = random.new(seed), state = State {}
+  make_seasonal(edit state, "caterpillars")
+  calling = rng.float().powi(2)
+  for square in 0..8 + rng.below(4) {
+    village = add_village(edit state, 34.1 + 0.5 * F64(square))
+    recent = if rng.chance(calling) { caterpillars(30, 50) } else { caterpillars(1, 1) }
+    add_history(edit state, village, caterpillars(30, 100), recent)
+    add_calls(edit state, 30, village, "caterpillars", 9)
+    add_calls(edit state, 20, village, "blight", 9)
+  }
+
+  outbreaks = rng.sample([0, 1, 2, 3, 4, 5, 6, 7], 1 + rng.below(2))
+  for village in outbreaks {
+    add_calls(edit state, 200 + rng.below(1_000), village, "caterpillars", 2)
+  }
+
+  expect findings(state).clusters.map(it => (it.villages[0].id, it.in_season)).sorted()
+    == outbreaks.map(village => ("v{village}", true)).sorted()
+}
+
 // Villages have their own usual mixes. Caterpillars and locusts may each have risen nearly
 // everywhere.
 fn random_country(edit rng: random.Rng) -> State {

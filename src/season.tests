@@ -71,3 +71,29 @@ test "whatever is heard in one square, the season stays among the middle ones of
     expect others.count(it => it.kept[week] >= kept) >= others.size / 2
   }
 }
+
+// The season is 60 calls in 100, where other problems keep 4/7 of their share. Every square shows
+// it in one week. In each of the others, any number of squares are silent.
+test "neither a huge outbreak in one square nor a handful of calls sets the season" (seed: u32) {
+  var rng = random.new(seed), histories = List.filled(8 + rng.below(8), village([silent; 4]))
+  busy_week = rng.below(recent_weeks)
+  for week in 0..recent_weeks {
+    calling = if week == busy_week { 1.0 } else { rng.float().powi(3) }
+    for edit history in histories {
+      if rng.chance(calling) { history.weeks[week] = of(60, 100) }
+    }
+  }
+
+  (week, are_cases) = (rng.below(recent_weeks), rng.chance(0.7))
+  for _ in 0..rng.below(9) {
+    edit heard = histories[rng.below(histories.size)].weeks[week]
+    heard = heard.plus(of(Int(are_cases), 1))
+  }
+
+  farms = [0, 100, 5_000, 1_000_000][rng.below(4)]
+  edit heard = histories[rng.below(histories.size)].weeks[week]
+  heard = heard.plus(of(farms, farms))
+
+  watched: List<Square> = List.filled_by(histories.size, at => [at])
+  expect Season.typical(watched, histories).kept.all(kept => 0.52 < kept < 0.62)
+}
