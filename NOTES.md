@@ -24,7 +24,7 @@ None.
 12. A scan never allows for a season without listing that rise. A problem that isn't allowed for has the
     clusters and figures that it would have if there were no seasons, apart from ranks and numbers.
 13. Allowing for a season never lowers the cases that are expected of a village.
-14. A huge outbreak in one square never sets a season's allowance.
+14. Neither a huge outbreak in one square nor a handful of calls elsewhere sets a season's allowance.
 15. A list with `days` begins with all of the chosen scan's own clusters, as they're shown without `days`.
 16. It has no cluster twice, on one page or across pages.
 17. Later scans never change which clusters are listed for a given `scan` and `days`.

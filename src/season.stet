@@ -15,47 +15,75 @@ pub type Kept = F64 where least_kept <= it <= 1.0
 // A season can begin in any week, so each recent one has its own figure.
 pub data Season { kept: [Kept; recent_weeks] = [1.0; recent_weeks] }
 
-// Returns the season of a typical square. That's the median for each week, so an outbreak in one
-// square can't set it, however many calls it brings.
+// However many calls a square has, it pulls a week's figure by at most this many. So among busy
+// squares the figure is about their median, and among quiet ones about that of all their calls.
+const max_pull = 3.0
+
+// A week needs this many calls to show its own season, counting just a few from each square.
+const enough_calls = 30
+const most_from_a_square = 5
+
+// Returns the season of a typical square.
 pub fn Season.typical(watched: [Square], histories: [History]) -> Season {
-  require not watched.is_empty()
-
-  seasons = watched.map(square => season_in(square, histories))
-  var typical = Season {}
-  for week, edit kept in typical.kept {
-    kept = seasons.map(season => season.kept[week]).sorted_by(it => -it)[seasons.size / 2]
-  }
-
-  typical
-}
-
-// A week in which a square was silent is taken to be like the nearest one in which it wasn't.
-fn season_in(square: Square, histories: [History]) -> Season {
-  var known = List<(Int, Kept)>(), season = Season {}
-  for week in 0..recent_weeks {
-    if kept_in(square, histories, week) is some(kept) { known.push((week, kept)) }
-  }
-
+  var season = Season {}
   for week, edit kept in season.kept {
-    if known.min_by(it => (it.0 - week).abs()) is some(nearest) { kept = nearest.1 }
+    kept = balance(counts_for(week, watched, histories), least_kept, 1.0)
   }
 
   season
 }
 
-// Compares a square's calls about other problems in one week with what each village's earlier mix
-// would give. Returns none if that's no calls.
-fn kept_in(square: Square, histories: [History], week: Size) -> Kept? {
-  var others = 0, usual = 0.0
+// A square's calls in one week, how many were about other problems, and how many would usually be.
+data Count { calls: Size = 0, others: F64 = 0.0, usual: F64 = 0.0, weight: F64 = 1.0 }
+
+// Returns the counts that a week's figure comes from. If it has too few calls, the nearest weeks
+// make up the rest. A week's busiest square is left out, since a huge outbreak would be there.
+fn counts_for(week: Size, watched: [Square], histories: [History]) -> List<Count> {
+  var found = List<Count>(), lacking = enough_calls
+  for near in List.filled_by(recent_weeks, at => at).sorted_by(at => (at - week).abs()) {
+    var counts = watched.map(square => count_in(square, histories, near))
+    if counts.find_max_by(count => count.calls) is some(busiest) { _ = counts.remove(busiest) }
+    calls = counts.sum(count => min(count.calls, most_from_a_square))
+    weight = if calls > lacking { F64(lacking) / F64(calls) } else { 1.0 }
+    found.append(counts.map(count => Count { ..count, weight }))
+    lacking -= calls
+    if lacking <= 0 { break }
+  }
+
+  found
+}
+
+// A village with no earlier calls has no usual mix, and is left out.
+fn count_in(square: Square, histories: [History], week: Size) -> Count {
+  var count = Count {}
   for village in square {
     (heard, earlier) = (histories[village].weeks[week], histories[village].earlier)
     if earlier.calls == 0 { continue }
-    others += heard.others()
-    usual += F64(heard.calls) * F64(earlier.others()) / F64(earlier.calls)
+    count.calls += heard.calls
+    count.others += F64(heard.others())
+    count.usual += F64(heard.calls) * F64(earlier.others()) / F64(earlier.calls)
   }
 
-  if usual == 0.0 { return none }
-  (F64(others) / usual).clamp(least_kept, 1.0)
+  count
+}
+
+// Returns the fraction of their usual calls at which the squares that have more pull no harder than
+// those that have fewer. If there's a range of those it's the lowest, and with no usual calls it's
+// `most`.
+fn balance(counts: [Count], least: F64, most: F64) -> F64 {
+  if counts.all(count => count.usual == 0.0) { return most }
+  if pull(counts, least) <= 0.0 { return least }
+  var low = least, high = most
+  for _ in 0..40 {
+    middle = (low + high) / 2.0
+    if pull(counts, middle) > 0.0 { low = middle } else { high = middle }
+  }
+
+  high
+}
+
+fn pull(counts: [Count], fraction: F64) -> F64 {
+  counts.sum(it => it.weight * (it.others - fraction * it.usual).clamp(-max_pull, max_pull))
 }
 
 // Returns about how many of the calls in weeks `first..end` would have come without the season.

@@ -19,22 +19,39 @@ test "each week has its own figure, and one with fewer cases than usual has no s
   expect typical_of(histories) == ["50", "80", "100", "100"]
 }
 
-test "of two middle squares, the one with the stronger season is typical" {
-  histories = [30, 37, 44, 51, 58, 65, 72, 79].map(cases => village([of(cases, 100); 4]))
-  expect typical_of(histories) == ["60", "60", "60", "60"]
+test "busy squares give about their median, or the stronger season of the two in the middle" {
+  histories =
+    [30, 37, 44, 51, 58, 65, 72, 79, 86].map(cases => village([of(100 * cases, 10_000); 4]))
+
+  // The first is left out, as the busiest.
+  expect typical_of(histories[..8]) == ["60", "60", "60", "60"]
+  expect typical_of(histories) == ["50", "50", "50", "50"]
 }
 
-test "a square's silent week is like its nearest other, so a lone outbreak then isn't typical" {
+test "quiet squares give the season of all their calls, though most have only cases" {
+  // Of 60 calls, 12 are about other problems, where 42 would usually be.
+  var histories = List.filled(31, village([of(2, 2); 4]))
+  for edit history in histories[19..] { history = village([of(1, 2); 4]) }
+  expect typical_of(histories) == ["29", "29", "29", "29"]
+}
+
+test "a silent week is like the nearest other, so a lone outbreak then isn't typical" {
   var histories = List.filled(8, village([of(65, 100), silent, silent, of(44, 100)]))
   histories[0].weeks[1] = of(5_000, 5_000)
   expect typical_of(histories) == ["50", "50", "80", "80"]
 }
 
+test "a week with enough calls takes nothing from a far busier one" {
+  histories = List.filled(7, village([of(4, 5), of(300, 1_000), silent, silent]))
+  expect typical_of(histories)[0] == "29"
+}
+
 test "villages that keep their own mix, or have none yet, show no season" {
   var histories = [village([of(30, 100); 4]), History { weeks: [of(400, 500); 4] }]
-  expect season_in([0, 1], histories) == Season {}
+  expect Season.typical([[0, 1], [0, 1]], histories) == Season {}
+  expect Season.typical([[1], [1]], histories) == Season {}
   histories[1].earlier = of(80, 100)
-  expect season_in([0, 1], histories) == Season {}
+  expect Season.typical([[0, 1], [0, 1]], histories) == Season {}
 }
 
 test "a village's allowance goes by the weeks in which it called" {
@@ -58,18 +75,14 @@ test "taking a season out of some calls and adding it again gives about as many 
   expect (history.weeks[0].cases - 6_500).abs() < 150 and history.weeks[1] == of(3_000, 10_000)
 }
 
-test "whatever is heard in one square, the season stays among the middle ones of the others" (
-  seed: u32,
-) {
+test "a huge outbreak in one square gives the season that any other calls there would" (seed: u32) {
   var rng = random.new(seed), histories = samples.random_district(edit rng, 8 + rng.below(5))
-  calls = 1 + rng.below(100_000)
-  histories[0].weeks[rng.below(recent_weeks)] = of(calls, calls)
+  (week, calls) = (rng.below(recent_weeks), 10 + rng.below(100_000))
   watched: List<Square> = List.filled_by(histories.size, at => [at])
-  others = watched[1..].map(square => season_in(square, histories))
-  for week, kept in Season.typical(watched, histories).kept {
-    expect others.count(it => it.kept[week] <= kept) >= others.size / 2
-    expect others.count(it => it.kept[week] >= kept) >= others.size / 2
-  }
+  histories[0].weeks[week] = of(rng.below(11), 10)
+  before = Season.typical(watched, histories)
+  histories[0].weeks[week] = of(calls, calls)
+  expect Season.typical(watched, histories) == before
 }
 
 // The season is 60 calls in 100, where other problems keep 4/7 of their share. Every square shows
