@@ -533,6 +533,16 @@ test "an outbreak far beyond the season is reported in a quiet village, whether 
     .any(it => it.in_season and it.villages.any(village => village.id == "v0"))
 }
 
+test "a town is no cluster for a difference that the season's few calls can't show" {
+  (times, clusters) = each((1, List<Text>()), (100, ["800 caterpillars in v9"]))
+  var state = State {}
+  make_seasonal(edit state, "caterpillars")
+  add_country(edit state, caterpillars(30, 100), caterpillars(7 * times, 10 * times))
+  town = add_village(edit state, 35.11)
+  add_history(edit state, town, caterpillars(300, 1_000), caterpillars(800, 1_000))
+  expect findings(state).rises.size == 1 and outline(state) == clusters
+}
+
 // Last week, every square had a season of 60 calls in 100. This week, most may be all but silent.
 test "outbreaks far beyond the season are reported, however few calls the other squares make" (
   seed: u32,

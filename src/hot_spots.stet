@@ -143,7 +143,7 @@ fn scores_outward(survey: Survey, around: [Size], weeks: Weeks) -> List<(Size, F
     added = survey.evidence(village, weeks)
     if added.recent.calls == 0 { continue }  // A smaller circle has the same score.
     total = total.plus(added)
-    if total.score() is some(score) { scores.push((last + 1, score)) }
+    if survey.score(total) is some(score) { scores.push((last + 1, score)) }
   }
 
   scores

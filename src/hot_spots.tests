@@ -128,7 +128,7 @@ fn plain_spots(histories: List<History>, nearest: [Nearest]) -> List<HotSpot> {
       var total = Evidence {}
       for last, village in around {
         total = total.plus(survey.evidence(village, weeks))
-        score = total.score() else continue
+        score = survey.score(total) else continue
         circles.push(HotSpot {
           villages: around[..=last],
           weeks,

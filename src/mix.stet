@@ -190,7 +190,10 @@ fn Evidence.overcount(self) -> F64 {
 
 // Returns the log-likelihood ratio of the four cells, with borrowed calls counted once, or none
 // unless there are more cases than expected.
-pub fn Evidence.score(self) -> F64? {
+//
+// In a season, what's expected also has the error of the `season_calls` that the season was worked
+// out from. All of a circle's villages share that error, so it counts most against a busy circle.
+pub fn Evidence.score(self, season_calls: Size? = none) -> F64? {
   claim (result is not none) == (@recent.cases >= 3 and @recent.cases * unit > @expected)
 
   if @recent.cases < min_cases or @recent.cases * unit <= @expected { return none }
@@ -200,7 +203,8 @@ pub fn Evidence.score(self) -> F64? {
     if count > 0.0 { total += count * (count / expected[at]).ln() }
   }
 
-  total / @overcount()
+  doubt = season_calls.map(calls => variance(@recent.calls, @whole.calls) / F64(calls)) else 0.0
+  total / (@overcount() + doubt)
 }
 
 // No circle scores more than its excess squared, divided by the sum of its villages' spreads.

@@ -35,3 +35,9 @@ test "villages that borrow the same calls score about as one village would with 
   expect total.score() is some(score) and score.to_fixed(1) == "2.0"
   expect village(50, 100, 9, 30).score() is some(merged) and merged.to_fixed(1) == "1.9"
 }
+
+test "a season that's known from few calls scales down a busy circle's score" {
+  // The cases vary as those of 1,000 × 1,000 / 2,000 calls do, which is 4 times the season's 125.
+  town = village(800, 1_000, 700, 1_000)
+  expect town.score(season_calls: 125) == town.score().map(score => score / 5.0)
+}

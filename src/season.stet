@@ -12,8 +12,9 @@ import ./survey { recent_weeks, History, Weeks }
 const least_kept = 0.0001
 pub type Kept = F64 where least_kept <= it <= 1.0
 
-// A season can begin in any week, so each recent one has its own figure.
-pub data Season { kept: [Kept; recent_weeks] = [1.0; recent_weeks] }
+// A season can begin in any week, so each recent one has its own figure. `calls` is about how many
+// those were worked out from, or none if they're exact.
+pub data Season { kept: [Kept; recent_weeks] = [1.0; recent_weeks], calls: Size? = none }
 
 // However many calls a square has, it pulls a week's figure by at most this many. So among busy
 // squares the figure is about their median, and among quiet ones about that of all their calls.
@@ -25,7 +26,11 @@ const most_from_a_square = 5
 
 // Returns the season of a typical square.
 pub fn Season.typical(watched: [Square], histories: [History]) -> Season {
-  var season = Season {}
+  require not watched.is_empty()
+
+  // A few busy squares say little, since each has only so much pull.
+  calls = watched.map(square => square.sum(at => histories[at].recent(recent_weeks).calls)).sorted()
+  var season = Season { calls: calls[calls.size / 2] * calls.size }
   for week, edit kept in season.kept {
     kept = balance(counts_for(week, watched, histories), least_kept, 1.0)
   }

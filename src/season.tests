@@ -48,10 +48,10 @@ test "a week with enough calls takes nothing from a far busier one" {
 
 test "villages that keep their own mix, or have none yet, show no season" {
   var histories = [village([of(30, 100); 4]), History { weeks: [of(400, 500); 4] }]
-  expect Season.typical([[0, 1], [0, 1]], histories) == Season {}
-  expect Season.typical([[1], [1]], histories) == Season {}
+  expect Season.typical([[0, 1], [0, 1]], histories).kept == [1.0; 4]
+  expect Season.typical([[1], [1]], histories).kept == [1.0; 4]
   histories[1].earlier = of(80, 100)
-  expect Season.typical([[0, 1], [0, 1]], histories) == Season {}
+  expect Season.typical([[0, 1], [0, 1]], histories).kept == [1.0; 4]
 }
 
 test "a village's allowance goes by the weeks in which it called" {
@@ -80,9 +80,9 @@ test "a huge outbreak in one square gives the season that any other calls there 
   (week, calls) = (rng.below(recent_weeks), 10 + rng.below(100_000))
   watched: List<Square> = List.filled_by(histories.size, at => [at])
   histories[0].weeks[week] = of(rng.below(11), 10)
-  before = Season.typical(watched, histories)
+  before = Season.typical(watched, histories).kept
   histories[0].weeks[week] = of(calls, calls)
-  expect Season.typical(watched, histories) == before
+  expect Season.typical(watched, histories).kept == before
 }
 
 // The season is 60 calls in 100, where other problems keep 4/7 of their share. Every square shows

@@ -129,7 +129,7 @@ fn Search.strongest(self, survey: Survey, histories: [History]) -> F64 {
       var total = Evidence {}
       for at in circle[..promising_size(circle, gauges, best)] {
         total = total.plus(evidence[at])
-        if total.score() is some(score) and score > best { best = score }
+        if survey.score(total) is some(score) and score > best { best = score }
       }
     }
   }

@@ -16,7 +16,7 @@ fn plain_strongest(survey: Survey, nearest: [Nearest], histories: [History]) -> 
             survey.allowance(village, weeks),
           )
         )
-        best = max(best, total.score() else 0.0)
+        best = max(best, survey.score(total) else 0.0)
       }
     }
   }

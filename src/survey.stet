@@ -308,6 +308,9 @@ pub fn History.evidence(self, borrowed: Tally, weeks: Weeks, allowance: Size) ->
   mix.evidence(recent, @compared_with(borrowed, weeks, allowance), all_borrowed)
 }
 
+// Returns the score of the sum of some villages' evidence.
+pub fn Survey.score(self, total: Evidence) -> F64? { total.score(@season?.calls) }
+
 fn Survey.pool(self, village: Size) -> Tally { @pools[@lending.pool_of[village]] }
 
 // Returns the villages that can have any evidence, in the real calls or in a shuffle.
