@@ -459,8 +459,9 @@ fn set_up_history(villages: [Int]) -> TestClient {
 }
 
 // Runs a scan, and returns its report.
-fn scan(client: TestClient, through: Str) -> Reply {
-  id = client.post("/scans", json.object().put("through", through).finish()).int_at("id")
+fn scan(client: TestClient, through: Str, seed: Int = 1) -> Reply {
+  body = json.object().put("through", through).put("seed", seed).finish()
+  id = client.post("/scans", body).int_at("id")
   expect becomes_true(1m, () => client.get("/scans/{id}").text_at("status") == "done")
   client.get("/clusters?scan={id}")
 }
@@ -1281,6 +1282,75 @@ test "a cluster in older data keeps its number as a season begins" {
     expect of_each_cluster(admin, "in_season") == ["true"]
     expect admin.get("/clusters?scan=1").body == first.body
     expect admin.get("/rises?scan=1").status() == 409
+  })
+}
+
+// Lists Kiptere, which is v0, and four neighbors. Each of those has 30% caterpillars, in `earlier`
+// calls and in half as many recent ones. Returns the admin.
+fn set_up_kiptere(earlier: Size) -> TestClient {
+  admin = log_in("root")
+  for problem in ["caterpillar", "blight", "locust"] {
+    put_problem(admin, problem, seasonal: false)
+  }
+
+  for n, longitude in [35.11, 35.12, 35.13, 35.14, 35.15] {
+    place = json.object().put("latitude", -0.35).put("longitude", longitude)
+    expect admin.put("/villages/v{n}", place.put("name", "v{n}").finish()).status() == 201
+  }
+
+  post_mixes(admin, 1, 4, earlier * 3 / 10, earlier, "2026-03-10")
+  post_mixes(admin, 1, 4, earlier * 3 / 20, earlier / 2)
+  admin
+}
+
+test "a quiet village's outbreak is still reported after a radio show brings it 200 other calls" {
+  with_server(() => {
+    admin = set_up_kiptere(earlier: 20)
+    post_mix(admin, "v0", 0, 1, "2026-03-10")
+    post_calls(admin, 30, 0, "locust", "2026-04-29")
+    expect outline(scan(admin, "2026-05-01")) == ["1 locust v0"]
+
+    post_mix(admin, "v0", 60, 200)
+    for seed in 1..=5 {
+      report = scan(admin, "2026-05-01", seed)
+      expect outline(report) == ["1 locust v0"] and report.int_at("items.0.cases") == 30
+    }
+  })
+}
+
+test "a quiet village can have two outbreaks at once, and its radio show alone is none" {
+  (locusts, cases, calls, found) =
+    each((30, 210, 210, ["1 caterpillar v0", "2 locust v0"]), (0, 60, 200, List<Text>()))
+
+  with_server(() => {
+    admin = set_up_kiptere(earlier: 20)
+    post_mix(admin, "v0", 0, 1, "2026-03-10")
+    if locusts > 0 { post_calls(admin, locusts, 0, "locust", "2026-04-29") }
+    post_mix(admin, "v0", cases, calls)
+    expect outline(scan(admin, "2026-05-01")) == found
+  })
+}
+
+test "busy neighbors show a quiet village's outbreak among 1,000 other calls" {
+  with_server(() => {
+    admin = set_up_kiptere(earlier: 1_000)
+    post_mix(admin, "v0", 0, 1, "2026-03-10")
+    post_calls(admin, 30, 0, "locust", "2026-04-29")
+    post_mix(admin, "v0", 300, 1_000)
+    report = scan(admin, "2026-05-01")
+    expect outline(report) == ["1 locust v0"] and report.int_at("items.0.cases") == 30
+  })
+}
+
+test "busy neighbors don't make an outbreak of a quiet village's own mix" {
+  with_server(() => {
+    admin = set_up_kiptere(earlier: 1_000)
+    for (times, day) in [(1, "2026-03-10"), (30, "2026-04-29")] {
+      post_calls(admin, times, 0, "locust", day)
+      post_mix(admin, "v0", 0, 7 * times, day)
+    }
+
+    expect outline(scan(admin, "2026-05-01")).is_empty()
   })
 }
 
