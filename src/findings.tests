@@ -305,6 +305,46 @@ test "an outbreak far beyond what a village and its neighbors have seen is repor
   })
 }
 
+// Nobody has called about locusts before. The neighbors may be a few towns or hundreds of quiet
+// villages, and between them have had at least as many calls as the village now makes.
+test "an outbreak in a quiet village is reported, whatever else it calls about" (seed: u32) {
+  var rng = random.new(seed), state = State {}, earlier_calls = 0
+  (farms, others, most) = (20 + rng.below(30), rng.below(1_000), 2 + rng.below(4).pow(5))
+  village = add_village(edit state, 35.09)
+  add_history(edit state, village, Farms { blight: rng.below(10) }, Farms { locusts: farms })
+  (share, days_ago) = ([0.0, 0.3, 1.0][rng.below(3)], [2, 2, 9, 23][rng.below(4)])
+  for _ in 0..others {
+    problem = if rng.chance(share) { "caterpillars" } else { "blight" }
+    add_calls(edit state, 1, village, problem, days_ago)
+  }
+
+  while earlier_calls < max(farms + others, 30) {
+    calls = 1 + rng.below(most)
+    neighbor = add_village(edit state, 35.0 + 0.18 * rng.float())
+    add_history(edit state, neighbor, caterpillars(calls / 3, calls), Farms { blight: calls / 3 })
+    earlier_calls += calls
+  }
+
+  expect findings(state).clusters
+    .any(it => it.problem == "locusts" and it.villages.any(each => each.id == "v0"))
+}
+
+// The town has no caterpillars, and has calls enough to make any share look like an outbreak.
+test "a quiet village's radio show is no cluster if it has its own mix, or that of those nearest" (
+  seed: u32,
+) {
+  var rng = random.new(seed), state = State {}
+  (own, nearest) = if rng.chance(0.5) { (2, 0) } else { (0, 6) }
+
+  // A few calls show a mix only roughly, so the share is a little higher than in those.
+  times = 1 + rng.below(100)
+  village = add_village(edit state, 35.11)
+  add_history(edit state, village, caterpillars(own, 9), caterpillars(3 * times, 10 * times))
+  add_history(edit state, add_village(edit state, 35.12), caterpillars(nearest, 21), Farms {})
+  add_history(edit state, add_village(edit state, 35.2), Farms { blight: 2_000 }, Farms {})
+  expect outline(state).is_empty()
+}
+
 // Returns calls that are all about locusts, or all about blight.
 fn either(edit rng: random.Rng, calls: Size) -> Farms {
   if rng.chance(0.3) { Farms { locusts: calls } } else { Farms { blight: calls } }
