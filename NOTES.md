@@ -15,8 +15,9 @@ None.
 5. The same calls and the same seed give the same clusters.
 6. A call that was acknowledged is never lost, and a finished scan's rises and clusters never change.
 7. Only the advice line's staff can see or post anything, and only as their role allows.
-8. An outbreak far beyond anything that a quiet village and its neighbors have seen is reported, unless a
-   season that's allowed for explains it.
+8. An outbreak far beyond anything that a quiet village and its neighbors have seen is reported, whatever
+   else that village calls about, if their earlier calls are enough to show it and no season that's allowed
+   for explains it.
 9. Where nothing has changed, about one problem in 100 has a false cluster, also when regions have
    different usual mixes.
 10. Whoever runs the server can shut out any account, and that account can then see and change nothing.
@@ -35,8 +36,10 @@ None.
   if that's higher.** Earlier calls are those that count in the first 12 of a scan's 16 weeks, and a
   village's past is all of its calls before the cluster's weeks. A lender that has more than are needed
   lends at its share, and cases are rounded up.
-- A quiet village and its lenders are shuffled as one pool, and other quiet villages that borrow from
-  them join it. What a village borrows from outside its pool counts at no less than the problem's share
+- **For a problem that its own earlier calls don't have, it goes on borrowing until it has 5 cases,** or
+  twice as many calls as it made about other problems in the last four weeks.
+- A quiet village and all that it might borrow from, for any problem, are shuffled as one pool, and other
+  quiet villages that might borrow from them join it. What a village borrows from outside its pool counts at no less than the problem's share
   in the earlier calls of the villages that the pool began with.
 - Any other village is compared only with its own past. So one that always has caterpillars is no hot
   spot, and a rise across the whole country shows as many clusters, unless it's allowed for.

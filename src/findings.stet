@@ -47,7 +47,7 @@ pub fn Findings.new(census: Census, seed: Int) -> Findings {
   by_problem = weekly.by_problem(counted, census.problems.size)
 
   nearest = places.nearest(census.places, max_radius_km, max_villages)
-  lending = Frozen.of(lending_of(census.places, all_calls))
+  lenders = Frozen.of(lending_of(census.places, all_calls))
   watched = squares.watched(census.places, all_calls)
   var clusters = List<Cluster>(), rises = List<Rise>()
   for problem, cases in by_problem {
@@ -68,7 +68,7 @@ pub fn Findings.new(census: Census, seed: Int) -> Findings {
     recent_cases = cases.count(case => week_of(case, census.through) < recent_weeks)
     if recent_cases < mix.min_cases { continue }
 
-    var survey = Survey(weekly.with_cases(all_calls, cases, census.through), lending)
+    var survey = Survey(weekly.with_cases(all_calls, cases, census.through), lenders)
     prove are_histories_of(survey.histories, census, problem) by {
       counted_by_name(census, problem, all_calls, survey.histories)
     }
@@ -90,14 +90,12 @@ pub fn Findings.new(census: Census, seed: Int) -> Findings {
   }
 }
 
-// Villages with no calls to lend are passed over, or they could crowd out those that have some.
+// Villages with no calls to lend are passed over, so a borrower needs at most a lender for each
+// call.
 fn lending_of(village_places: [Place], all_calls: [History]) -> Lending {
-  earlier_calls = all_calls.map(history => history.earlier.calls)
-  can_lend = earlier_calls.map(calls => calls > 0)
-  Lending(
-    earlier_calls,
-    places.nearest_among(village_places, can_lend, max_radius_km, max_villages),
-  )
+  can_lend = all_calls.map(history => history.earlier.calls > 0)
+  sizes: List<Size> = all_calls.map(history => 1 + lending.limit(history))
+  Lending(all_calls, places.nearest_among(village_places, can_lend, max_radius_km, sizes))
 }
 
 fn rise_of(census: Census, problem: Size, watched: [Square], histories: [History]) -> Rise? {

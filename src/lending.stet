@@ -1,72 +1,114 @@
 // Which earlier calls each quiet village borrows from those around it, and which villages are
-// shuffled together. Both depend only on how many calls there were, and not on their problems.
+// shuffled together. The pools depend only on how many calls there were, and not on their problems.
+import ./mix { Tally }
 import ./places { Nearest }
+import ./survey { recent_weeks, History }
 
 // A village with fewer earlier calls than this is quiet, and borrows enough to have `wanted_calls`.
 // Borrowing more would find more outbreaks, but reach further into areas with another mix.
 const long_history = 10
 const wanted_calls = 30
 
+// So few calls can't show how rare a rare problem is, which matters once a village has many calls
+// about others. For such a problem it goes on borrowing, until it has this many cases.
+const wanted_cases = 5
+
 pub data Loan { lender: Size, calls: Size }
 
-// Each village has its loans, nearest first, and is in one pool, which is named by its founder.
-// `by_pool` lists the villages a pool at a time. `cores` has the villages that each pool began
-// with: its founder and the founder's lenders.
+// Each village has the most that it may borrow, nearest first, and is in one pool, which is named
+// by its founder. `by_pool` lists the villages a pool at a time. `cores` has the villages that each
+// pool began with: its founder and the founder's lenders.
 pub type Lending {
-  pub readonly loans: List<List<Loan>>,
+  offers: List<List<Loan>>,
   pub readonly pool_of: List<Size>,
   pub readonly by_pool: List<Size>,
   pub readonly cores: List<List<Size>>,
 }
 
-// `earlier_calls` is how many each village had.
-pub fn Lending.new(earlier_calls: [Size], nearest: [Nearest]) -> Lending {
-  require nearest.size == earlier_calls.size
+// Returns the most calls that a village borrows, for any problem.
+pub fn limit(history: History) -> Size {
+  if history.earlier.calls >= long_history { return 0 }
+  most_compared(history.recent(recent_weeks).calls) - history.earlier.calls
+}
 
-  loans = nearest.map(around => loans_of(around, earlier_calls))
-  pool_of = pools(loans, earlier_calls)
+// Returns the most earlier calls that a village has with its loans, if it has that many recent ones
+// about other problems.
+fn most_compared(others: Size) -> Size { max(wanted_calls, 2 * others) }
+
+pub fn Lending.new(all_calls: [History], nearest: [Nearest]) -> Lending {
+  require nearest.size == all_calls.size
+
+  earlier_calls = all_calls.map(history => history.earlier.calls)
+  offers = nearest.map(around => offers_of(around[1..], earlier_calls, limit(all_calls[around[0]])))
+  pool_of = pools(offers, earlier_calls)
 
   // A pool's last earlier calls needn't be drawn one by one, so it ends with its busiest village.
   by_pool =
-    every_village(loans.size).sorted_by(village => (pool_of[village], earlier_calls[village]))
+    every_village(offers.size).sorted_by(village => (pool_of[village], earlier_calls[village]))
 
-  cores = List.filled_by(loans.size, village => {
+  cores = List.filled_by(offers.size, village => {
     if pool_of[village] == village {
-      loans[village].map(loan => loan.lender) + [village]
+      offers[village].map(offer => offer.lender) + [village]
     } else {
       []
     }
   })
 
-  Lending { loans, pool_of, by_pool, cores }
+  Lending { offers, pool_of, by_pool, cores }
 }
 
-fn every_village(count: Size) -> List<Size> { List.filled_by(count, village => village) }
+// Returns what a village borrows for the problem in `histories`. If its own earlier calls have a
+// case, the problem isn't rare there.
+pub fn Lending.loans(self, village: Size, histories: [History]) -> List<Loan> {
+  own = histories[village].earlier
+  most = most_compared(histories[village].recent(recent_weeks).others())
+  var loans = List<Loan>(), total = own
+  for offer in @offers[village] {
+    earlier = histories[offer.lender].earlier
+    var wanted = wanted_calls - total.calls
+    if own.cases == 0 and total.cases < wanted_cases {
+      wanted = max(wanted, calls_with(wanted_cases - total.cases, earlier))
+    }
 
-// Returns the loans of the village at the center of `around`.
-fn loans_of(around: Nearest, earlier_calls: [Size]) -> List<Loan> {
-  var loans = List<Loan>(), total = earlier_calls[around[0]]
-  if total >= long_history { return loans }
-  for lender in around[1..] {
-    calls = min(earlier_calls[lender], wanted_calls - total)
-    if calls > 0 { loans.push(Loan { lender, calls }) }
-    total += calls
+    calls = min(min(wanted, offer.calls), most - total.calls)
+    if calls <= 0 { break }
+    loans.push(Loan { lender: offer.lender, calls })
+    total = total.plus(earlier.scaled_to(calls))
   }
 
   loans
 }
 
-// Returns each village's pool, which has at least as many earlier calls as the village is compared
-// with. Borrowers take turns, beginning with those that are compared with the most. Each founds a
-// pool with its lenders, unless one of them can't be spared, when it joins that one's pool.
-fn pools(loans: [List<Loan>], earlier_calls: [Size]) -> List<Size> {
-  totals = List.filled_by(loans.size, at => earlier_calls[at] + loans[at].sum(loan => loan.calls))
-  var pool_of = every_village(loans.size), has_founded = List.filled(loans.size, false)
-  for village in every_village(loans.size).sorted_by(village => -totals[village]) {
-    if has_founded[village] or loans[village].is_empty() { continue }
+// Returns how many of a lender's `earlier` calls it takes to have that many cases, or all of them.
+fn calls_with(cases: Size, earlier: Tally) -> Size {
+  if earlier.cases <= cases { earlier.calls } else { cases * earlier.calls / earlier.cases }
+}
+
+fn every_village(count: Size) -> List<Size> { List.filled_by(count, village => village) }
+
+fn offers_of(lenders: [Size], earlier_calls: [Size], most: Size) -> List<Loan> {
+  var offers = List<Loan>(), left = most
+  for lender in lenders {
+    calls = min(earlier_calls[lender], left)
+    if calls > 0 { offers.push(Loan { lender, calls }) }
+    left -= calls
+  }
+
+  offers
+}
+
+// Returns each village's pool, which has at least as many earlier calls as the village may be
+// compared with. Borrowers take turns, beginning with those that may be compared with the most.
+// Each founds a pool with its lenders, unless one of them can't be spared, when it joins that one's
+// pool.
+fn pools(offers: [List<Loan>], earlier_calls: [Size]) -> List<Size> {
+  totals = List.filled_by(offers.size, at => earlier_calls[at] + offers[at].sum(it => it.calls))
+  var pool_of = every_village(offers.size), has_founded = List.filled(offers.size, false)
+  for village in every_village(offers.size).sorted_by(village => -totals[village]) {
+    if has_founded[village] or offers[village].is_empty() { continue }
 
     // A lender that has only joined a pool can move, but not to one that's too small for it.
-    lenders = loans[village].map(loan => loan.lender)
+    lenders = offers[village].map(it => it.lender)
     settled = lenders.first_where(lender => {
       has_founded[lender] or (pool_of[lender] != lender and totals[lender] > totals[village])
     })

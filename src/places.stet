@@ -37,19 +37,23 @@ pub fn nearest(places: [Place], max_km: F64, max_size: Size) -> List<Nearest> {
   claim result.size == places.size
   claim every around in result { around.size <= max_size and around.all_distinct(at => at) }
 
-  nearest_among(places, List.filled(places.size, true), max_km, max_size)
+  nearest_among(places, List.filled(places.size, true), max_km, List.filled(places.size, max_size))
 }
 
-// The same, but a place is followed only by those that are `eligible`.
+// The same, but a place is followed only by those that are `eligible`, and each has its own
+// `max_sizes`.
 pub fn nearest_among(
   places: [Place],
   eligible: [Bool],
   max_km: F64,
-  max_size: Size,
+  max_sizes: [Size],
 ) -> List<Nearest> {
-  require max_size >= 1 and eligible.size == places.size
+  require eligible.size == places.size, max_sizes.size == places.size
+  require max_sizes.all(size => size >= 1)
   claim result.size == places.size
-  claim every around in result { around.size <= max_size and around.all_distinct(at => at) }
+  claim every center, around in result {
+    around.size <= max_sizes[center] and around.all_distinct(at => at)
+  }
 
   reach = 2.0 * (max_km / earth_radius_km / 2.0).sin()
   var northward =
@@ -60,7 +64,7 @@ pub fn nearest_among(
     middle = places[center].point()
     start = northward.partition_point(((_, point)) => point.z < middle.z - reach)
     end = northward.partition_point(((_, point)) => point.z <= middle.z + reach)
-    closest(northward[start..end], center, middle, reach, max_size)
+    closest(northward[start..end], center, middle, reach, max_sizes[center])
   })
 }
 

@@ -22,12 +22,14 @@ test "the nearest places are those that sorting them all would give" (seed: u16,
     eligible.push(rng.chance(0.5))
   }
 
-  among = nearest_among(places, eligible, 25.0, 3)
+  sizes: List<Size> = List.filled_by(places.size, n => 1 + n % 5)
+  among = nearest_among(places, eligible, 25.0, sizes)
   for center, found in nearest(places, 25.0, 6) {
     by_distance =
       List.filled_by(places.size, n => n).sorted_by(n => places[center].km_to(places[n]))
     in_reach = by_distance.filter(n => places[center].km_to(places[n]) <= 25.0)
     expect found == in_reach.first_items(6)
-    expect among[center] == in_reach.filter(n => n == center or eligible[n]).first_items(3)
+    expect among[center]
+      == in_reach.filter(n => n == center or eligible[n]).first_items(sizes[center])
   }
 }

@@ -19,7 +19,7 @@ pub fn dense_line(size: Size) -> List<Nearest> {
 }
 
 pub fn survey_of(histories: List<History>, nearest: [Nearest]) -> Survey {
-  Survey(histories, Frozen.of(Lending(histories.map(history => history.earlier.calls), nearest)))
+  Survey(histories, Frozen.of(Lending(histories, nearest)))
 }
 
 fn draw(edit rng: Rng, calls: Size, share: F64) -> Tally {

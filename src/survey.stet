@@ -100,10 +100,12 @@ spec fn History.expected(
 }
 
 // `pools` has the sum of each pool's calls as they'd be without the season, and is indexed by the
-// pool's founder. `allowances` has each village's for the last 1 to 4 weeks.
+// pool's founder. `loans` has each village's, and `allowances` each village's for the last 1 to 4
+// weeks. Both are the same in every shuffle.
 pub type Survey {
   pub readonly histories: List<History>,
   lending: Frozen<Lending>,
+  loans: List<List<Loan>>,
   pub readonly season: Season?,
   pools: List<Tally>,
   allowances: List<[Size; recent_weeks]>,
@@ -120,19 +122,20 @@ pub fn Survey.new(take histories: List<History>, lending: Frozen<Lending>) -> Su
   }
 
   allowances = List<[Size; recent_weeks]>.filled(histories.size, [0; recent_weeks])
-  Survey { histories, lending, season: none, pools, allowances }
+  loans = List.filled_by(histories.size, village => lending.loans(village, histories))
+  Survey { histories, lending, loans, season: none, pools, allowances }
 }
 
 // Makes the expected cases, the evidence and the shuffles allow for a season.
 pub fn Survey.allow_for(edit self, season: Season) {
   claim @histories == old @histories and @season is not none
-  claim identical(@lending, old @lending)
+  claim identical(@lending, old @lending) and @loans == old @loans
 
   @season = season
   var pooled = List.filled(@histories.size, History {})
   for village, history in @histories {
     pooled[@lending.pool_of[village]].add_all(history)
-    borrowed = @lending.loans[village].sum(loan => loan.calls)
+    borrowed = @loans[village].sum(loan => loan.calls)
     for weeks in 1..=recent_weeks {
       @allowances[village][weeks - 1] = season.allowance(history, borrowed, weeks)
     }
@@ -154,11 +157,11 @@ pub fn Survey.allowance(self, village: Size, weeks: Weeks) -> Size {
 // its core's share. Otherwise a pool with more of a problem than the next would show a rise in
 // every shuffle, and that would hide real outbreaks all over the country.
 pub fn Survey.borrowed(self, village: Size, histories: [History]) -> Tally {
-  claim village < @lending.loans.size
+  claim village < @loans.size
   claim result.cases == @borrowed_cases(village, histories)
-  claim result.calls == @lending.loans[village].sum(loan => loan.calls)
+  claim result.calls == @loans[village].sum(loan => loan.calls)
 
-  (loans, pool) = (@lending.loans[village], @lending.pool_of[village])
+  (loans, pool) = (@loans[village], @lending.pool_of[village])
   var inside = Tally {}, outside = Tally {}
   for done, loan in loans {
     invariant inside.cases == lent_cases(@from_pool(loans[..done], pool), histories)
@@ -210,7 +213,7 @@ spec fn Survey.from_outside(self, loans: [Loan], pool: Size) -> [Loan] {
 }
 
 spec fn Survey.borrowed_cases(self, village: Size, histories: [History]) -> Int {
-  loans = @lending.loans.get(village) else return 0
+  loans = @loans.get(village) else return 0
   pool = @lending.pool_of.get(village) else return 0
   core = @lending.cores.get(pool) else []
   (inside, outside) = (@from_pool(loans, pool), @from_outside(loans, pool))
@@ -229,11 +232,11 @@ pub spec fn Survey.cases_in(self, village: Size, weeks: Weeks) -> Int {
 
 pub spec fn Survey.expected_in(self, village: Size, weeks: Weeks) -> Int {
   opaque
-  if village >= @histories.size or village >= @lending.loans.size or village >= @allowances.size {
+  if village >= @histories.size or village >= @loans.size or village >= @allowances.size {
     return 0
   }
 
-  calls = @lending.loans[village].sum(loan => loan.calls)
+  calls = @loans[village].sum(loan => loan.calls)
   @histories[village].expected(
     @borrowed_cases(village, @histories),
     calls,
@@ -244,8 +247,8 @@ pub spec fn Survey.expected_in(self, village: Size, weeks: Weeks) -> Int {
 
 // The same if no season were allowed for.
 spec fn Survey.expected_out_of_season(self, village: Size, weeks: Weeks) -> Int {
-  if village >= @histories.size or village >= @lending.loans.size { return 0 }
-  calls = @lending.loans[village].sum(loan => loan.calls)
+  if village >= @histories.size or village >= @loans.size { return 0 }
+  calls = @loans[village].sum(loan => loan.calls)
   @histories[village].expected(@borrowed_cases(village, @histories), calls, weeks, 0)
 }
 
@@ -320,7 +323,7 @@ pub fn Survey.informative_villages(self) -> List<Size> {
     if history.recent(recent_weeks).calls == 0 { continue }
     if @season is not none
         or @pool(village).cases > 0
-        or @lending.loans[village].any(loan => @pool(loan.lender).cases > 0) {
+        or @loans[village].any(loan => @pool(loan.lender).cases > 0) {
       villages.push(village)
     }
   }
