@@ -1223,6 +1223,30 @@ test "a huge outbreak in a season hides neither itself nor another, beside a few
   })
 }
 
+test "two seasons at once are two rises and no cluster, and an outbreak stands out from them" {
+  outbreaks = each(List<Text>(), ["v1"], ["v7"])
+  with_server(() => {
+    admin = log_in("root")
+    for id in ["caterpillar", "aphid", "blight"] {
+      put_problem(admin, id, seasonal: id != "blight")
+    }
+
+    for n in 1..=8 {
+      put_in_square(admin, "v{n}", n)
+      usual: Size = if n <= 6 { 60 } else { 0 }
+      for (more, day) in [(0, "2026-03-10"), (200, "2026-04-29")] {
+        post_mix(admin, "v{n}", usual + more, 160 + more, day)
+        post_calls(admin, 40 + more, n, "aphid", day)
+      }
+    }
+
+    for village in outbreaks { post_mix(admin, village, 600, 600, farms: "more") }
+    expect outline(scan(admin, "2026-05-01")) == outbreaks.map(id => "1 caterpillar {id}")
+    rises = json.parse(admin.get("/rises").body).at("items").items()
+    expect rises.map(rise => rise.at("allowed_for").bool()) == [true, true]
+  })
+}
+
 test "a season that began three weeks ago is allowed for in each of them" {
   with_server(() => {
     admin = set_up_country()
