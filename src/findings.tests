@@ -607,6 +607,44 @@ test "outbreaks far beyond the season are reported, however few calls the other 
     == outbreaks.map(village => ("v{village}", true)).sorted()
 }
 
+// In any of the four weeks, each season adds the same cases everywhere for each usual
+// call. Any usual mix may be the commonest.
+fn country_with_seasons(edit rng: random.Rng, seasonal: [Str]) -> State {
+  var state = State {}, added = List<(Str, Int, Int)>()
+  for problem in seasonal {
+    make_seasonal(edit state, problem)
+    for week in 0..4 {
+      if rng.chance(0.7) { added.push((problem, week, 100 + rng.below(200))) }
+    }
+  }
+
+  for square in 0..8 {
+    village = add_village(edit state, 34.1 + 0.5 * F64(square))
+    usual = seasonal.map(problem => (problem, [0, 10, 20, 20][rng.below(4)]))
+    for (week, times) in [(0, 1), (1, 1), (2, 1), (3, 1), (9, 6)] {
+      for (problem, cases) in usual + [("blight", 100 - usual.sum(it => it.1))] {
+        add_calls(edit state, times * cases, village, problem, 7 * week)
+      }
+    }
+
+    for (problem, week, cases) in added { add_calls(edit state, cases, village, problem, 7 * week) }
+  }
+
+  state
+}
+
+test "seasons that are allowed for make no cluster, however many there are and whenever they come" (
+  seed: u32,
+) {
+  var rng = random.new(seed)
+  seasonal = ["caterpillars", "aphids", "rust"].first_items(2 + rng.below(2))
+  Findings { rises, clusters, .. } = findings(country_with_seasons(edit rng, seasonal))
+
+  // One season can mask another, which then isn't listed or allowed for.
+  if rises.count(rise => rise.allowed_for) < seasonal.size { return }
+  expect clusters.all(cluster => not cluster.in_season)
+}
+
 // Villages have their own usual mixes. Caterpillars and locusts may each have risen nearly
 // everywhere.
 fn random_country(edit rng: random.Rng) -> State {
