@@ -18,8 +18,8 @@ None.
 8. An outbreak far beyond anything that a quiet village and its neighbors have seen is reported, whatever
    else that village calls about, if their earlier calls are enough to show it and no season that's allowed
    for explains it.
-9. Where nothing has changed, about one problem in 100 has a false cluster, also when regions have
-   different usual mixes.
+9. Where nothing has changed, or nothing but the seasons that are allowed for, about one problem in 100 has
+   a false cluster, also when regions have different usual mixes.
 10. Whoever runs the server can shut out any account, and that account can then see and change nothing.
 11. However many crops a cluster's calls name, the scan reports it, and accounts for all of its cases.
 12. A scan never allows for a season without listing that rise. A problem that isn't allowed for has the

@@ -49,6 +49,7 @@ pub fn Findings.new(census: Census, seed: Int) -> Findings {
   nearest = places.nearest(census.places, max_radius_km, max_villages)
   lenders = Frozen.of(lending_of(census.places, all_calls))
   watched = squares.watched(census.places, all_calls)
+  together = allowed_together(census, watched, all_calls, by_problem)
   var clusters = List<Cluster>(), rises = List<Rise>()
   for problem, cases in by_problem {
     invariant every cluster in clusters {
@@ -74,7 +75,10 @@ pub fn Findings.new(census: Census, seed: Int) -> Findings {
     }
 
     if rise_of(census, problem, watched, survey.histories) is some(rise) {
-      if rise.allowed_for { survey.allow_for(Season.typical(watched, survey.histories)) }
+      if rise.allowed_for {
+        survey.allow_for(Season.typical(watched, survey.histories, together))
+      }
+
       rises.push(rise)
     }
 
@@ -96,6 +100,26 @@ fn lending_of(village_places: [Place], all_calls: [History]) -> Lending {
   can_lend = all_calls.map(history => history.earlier.calls > 0)
   sizes: List<Size> = all_calls.map(history => 1 + lending.limit(history))
   Lending(all_calls, places.nearest_among(village_places, can_lend, max_radius_km, sizes))
+}
+
+// Returns the histories of all the problems whose rises are allowed for, as though they were one.
+fn allowed_together(
+  census: Census,
+  watched: [Square],
+  all_calls: [History],
+  by_problem: [List<Heard>],
+) -> List<History> {
+  proved require all_calls.all(history => weekly.has_no_cases(history))
+  proved require every cases in by_problem { weekly.are_studied(cases, census.through) }
+
+  var allowed = List<Heard>()
+  for problem, cases in by_problem {
+    if not census.seasonal.has(census.problems[problem]) { continue }
+    histories = weekly.with_cases(all_calls, cases, census.through)
+    if squares.find_rise(watched, histories) is not none { allowed.extend(cases) }
+  }
+
+  weekly.with_cases(all_calls, allowed, census.through)
 }
 
 fn rise_of(census: Census, problem: Size, watched: [Square], histories: [History]) -> Rise? {

@@ -30,10 +30,10 @@ pub spec fn at_share(calls: Int, cases: Int, out_of: Int) -> Int {
   if out_of <= 0 { 0 } else { (cases * calls + out_of - 1) / out_of }
 }
 
-// Adding calls that are all cases never lowers a share.
-pub proof fn more_cases_raise_a_share(calls: Int, cases: Int, out_of: Int, added: Int) {
-  require calls >= 0, 0 <= cases <= out_of, added >= 0
-  claim at_share(calls, cases + added, out_of + added) >= at_share(calls, cases, out_of)
+// A share that's no lower gives no fewer cases.
+pub proof fn higher_share_gives_more(calls: Int, lower: Tally, higher: Tally) {
+  require calls >= 0, higher.calls > 0, not has_larger_share(lower, higher)
+  claim at_share(calls, higher.cases, higher.calls) >= at_share(calls, lower.cases, lower.calls)
 }
 
 // Returns `calls` calls with this share of cases, rounded up.
@@ -91,6 +91,38 @@ proof fn adding_a_higher_share(recent: Tally, past: Tally, added: Tally) {
   claim if past.calls > 0 and recent.cases * calls > cases * recent.calls {
     has_larger_share(recent, past)
   }
+}
+
+// The cases that a season would have added to a village's past, and the `others` that other
+// problems' seasons would have. That's negative if those have waned since.
+pub data Allowance { cases: Size = 0, others: Int = 0 }
+
+// How many of an allowance's `others` are added to calls that have that many `cases` and `others`.
+// They never lower the share of cases, or take away any but the `past_others`.
+pub spec fn others_added(allowance: Allowance, cases: Int, others: Int, past_others: Int) -> Int {
+  if allowance.others * cases > allowance.cases * others and cases > 0 {
+    return allowance.cases * others / cases
+  }
+
+  max(allowance.others, -past_others)
+}
+
+// Returns the calls that a village's `recent` ones are compared with in a season. `usual` is those
+// that they would be otherwise, which include them.
+pub fn with_allowance(recent: Tally, usual: Tally, allowance: Allowance) -> Tally {
+  require recent.others() <= usual.others()
+  claim result.cases == usual.cases + allowance.cases
+  claim result.others() - usual.others()
+    == others_added(allowance, usual.cases, usual.others(), usual.others() - recent.others())
+
+  claim not has_larger_share(usual, result)
+
+  var others = max(allowance.others, recent.others() - usual.others())
+  if others * usual.cases > allowance.cases * usual.others() {
+    others = allowance.cases * usual.others() / usual.cases
+  }
+
+  Tally { cases: usual.cases + allowance.cases, calls: usual.calls + allowance.cases + others }
 }
 
 // The sums over some villages of their recent calls, of the calls that those are compared with

@@ -41,3 +41,10 @@ test "a season that's known from few calls scales down a busy circle's score" {
   town = village(800, 1_000, 700, 1_000)
   expect town.score(season_calls: 125) == town.score().map(score => score / 5.0)
 }
+
+test "other seasons' calls are added only so far as they don't lower the share" {
+  (cases, others, calls) = each((100, 100, 500), (100, 500, 600), (0, 100, 300), (0, -500, 170))
+  (recent, usual) = (Tally { cases: 30, calls: 100 }, Tally { cases: 100, calls: 300 })
+  expect with_allowance(recent, usual, Allowance { cases, others })
+    == Tally { cases: 100 + cases, calls }
+}

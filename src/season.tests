@@ -11,7 +11,7 @@ fn village(weeks: [Tally; recent_weeks]) -> History { History { weeks, earlier: 
 // Each village is a square. Returns what other problems keep, in percent.
 fn typical_of(histories: [History]) -> List<Text> {
   watched: List<Square> = List.filled_by(histories.size, at => [at])
-  Season.typical(watched, histories).kept.map(kept => (100.0 * kept).to_fixed(0))
+  Season.typical(watched, histories, histories).kept.map(kept => (100.0 * kept).to_fixed(0))
 }
 
 test "each week has its own figure, and one with fewer cases than usual has no season" {
@@ -48,10 +48,10 @@ test "a week with enough calls takes nothing from a far busier one" {
 
 test "villages that keep their own mix, or have none yet, show no season" {
   var histories = [village([of(30, 100); 4]), History { weeks: [of(400, 500); 4] }]
-  expect Season.typical([[0, 1], [0, 1]], histories).kept == [1.0; 4]
-  expect Season.typical([[1], [1]], histories).kept == [1.0; 4]
+  expect Season.typical([[0, 1], [0, 1]], histories, histories).kept == [1.0; 4]
+  expect Season.typical([[1], [1]], histories, histories).kept == [1.0; 4]
   histories[1].earlier = of(80, 100)
-  expect Season.typical([[0, 1], [0, 1]], histories).kept == [1.0; 4]
+  expect Season.typical([[0, 1], [0, 1]], histories, histories).kept == [1.0; 4]
 }
 
 test "a village's allowance goes by the weeks in which it called" {
@@ -59,10 +59,12 @@ test "a village's allowance goes by the weeks in which it called" {
   history = village([of(0, 10), of(0, 50), silent, silent])
 
   // Of its past 150 calls, 140 were ordinary, and in the last week those would have come to 280.
-  expect season.allowance(history, 0, 1) == 130
-  expect season.allowance(history, 20, 1) == 150
-  expect season.allowance(history, 0, 2) == 33  // 45 of 60 recent calls were ordinary.
-  expect Season { kept: [1.0, 0.5, 1.0, 1.0] }.allowance(history, 0, 1) == 0
+  expect season.allowance(history, 0, 1) == Allowance { cases: 130 }
+  expect season.allowance(history, 20, 1) == Allowance { cases: 150 }
+
+  // 45 of 60 recent calls were ordinary.
+  expect season.allowance(history, 0, 2) == Allowance { cases: 33 }
+  expect Season { kept: [1.0, 0.5, 1.0, 1.0] }.allowance(history, 0, 1) == Allowance { cases: 0 }
 }
 
 test "taking a season out of some calls and adding it again gives about as many cases" {
@@ -80,9 +82,9 @@ test "a huge outbreak in one square gives the season that any other calls there 
   (week, calls) = (rng.below(recent_weeks), 10 + rng.below(100_000))
   watched: List<Square> = List.filled_by(histories.size, at => [at])
   histories[0].weeks[week] = of(rng.below(11), 10)
-  before = Season.typical(watched, histories).kept
+  before = Season.typical(watched, histories, histories).kept
   histories[0].weeks[week] = of(calls, calls)
-  expect Season.typical(watched, histories).kept == before
+  expect Season.typical(watched, histories, histories).kept == before
 }
 
 // The season is 60 calls in 100, where other problems keep 4/7 of their share. Every square shows
@@ -108,5 +110,29 @@ test "neither a huge outbreak in one square nor a handful of calls sets the seas
   heard = heard.plus(of(farms, farms))
 
   watched: List<Square> = List.filled_by(histories.size, at => [at])
-  expect Season.typical(watched, histories).kept.all(kept => 0.52 < kept < 0.62)
+  expect Season.typical(watched, histories, histories).kept.all(kept => 0.52 < kept < 0.62)
+}
+
+test "a rival's cases are told from the usual calls, whatever the villages' mixes" {
+  // Each season adds a case for every usual call. The rival usually has 20 calls in 100.
+  var histories = List<History>(), together = List<History>()
+  for usual in [30, 30, 30, 30, 30, 30, 0, 0] {
+    histories.push(History { weeks: [of(usual + 100, 300); 4], earlier: of(usual, 100) })
+    together.push(History { weeks: [of(usual + 220, 300); 4], earlier: of(usual + 20, 100) })
+  }
+
+  season = Season.typical(List.filled_by(8, at => [at]), histories, together)
+  expect season.kept[0].to_fixed(4) == "0.3333" and season.rivals[0].to_fixed(4) == "0.3333"
+  expect season.allowance(histories[0], 0, 4) == Allowance { cases: 100, others: 100 }
+  expect season.taken_from(histories[0]) == of(390, 1_300)
+
+  var rng = random.new(1), history = village([of(9_000, 30_000); 4])
+  season.add_to(edit history, edit rng)
+  expect (history.weeks[0].cases - 13_000).abs() < 300
+}
+
+test "a rival that has ended takes its cases back out of a village's past" {
+  season = Season { kept: [1.0, 0.5, 1.0, 1.0], rivals: [0.0, 0.5, 0.0, 0.0] }
+  history = village([of(30, 100), of(30, 200), silent, silent])
+  expect season.allowance(history, 0, 1) == Allowance { cases: 0, others: -100 }
 }

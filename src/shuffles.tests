@@ -1,4 +1,4 @@
-import ./mix { Tally }
+import ./mix { Allowance, Tally }
 import ./samples
 import ./season { Season }
 
@@ -51,7 +51,7 @@ test "the shuffles give the chance that can be worked out exactly" {
   var history = History { earlier: Tally { calls: 7 } }, unusual = 0
   history.weeks[0] = Tally { cases: 3, calls: 3 }
   survey = samples.survey_of([history], [[0]])
-  score = history.evidence(Tally {}, 1, 0).score() else panic("the share has risen")
+  score = history.evidence(Tally {}, 1, Allowance {}).score() else panic("the share has risen")
   for seed in 0..200 {
     chance = run(survey, [[0]], seed) else continue
     expect chance.matches(score) <= 9 and chance.threshold() < score
@@ -78,14 +78,15 @@ test "where no share has changed, about one scan in 100 finds something unusual"
 test "where only the season has changed, about one scan in 100 finds something unusual" {
   set_time_limit(120s)
 
-  // The last is a pest that's never heard of out of season.
-  (usual, kept) = each((0.3, 0.5), (0.0, 0.7))
-  (nearest, season) = (samples.line(12), Season { kept: [kept; recent_weeks] })
+  // The second is a pest that's never heard of out of season, and the third has a rival.
+  (usual, kept, rivals) = each((0.3, 0.5, 0.0), (0.0, 0.7, 0.0), (0.1, 0.4, 0.3))
+  season = Season { kept: [kept; recent_weeks], rivals: [rivals; recent_weeks] }
+  nearest = samples.line(12)
   var rng = random.new(7), alarms = 0
   for seed in 0..6_000 {
     var histories = List<History>()
     for _ in 0..12 {
-      histories.push(samples.random_village(edit rng, usual, 1.0 - kept * (1.0 - usual)))
+      histories.push(samples.random_village(edit rng, usual, 1.0 - rivals - kept * (1.0 - usual)))
     }
 
     var survey = samples.survey_of(histories, nearest)

@@ -2,7 +2,7 @@
 // shuffled.
 import random { Rng }
 import ./lending { Lending, Loan }
-import ./mix { Evidence, Tally }
+import ./mix { Allowance, Evidence, Tally }
 import ./season { Season }
 
 // A cluster covers the last 1 to 4 weeks, and the 12 before those show what's usual.
@@ -87,15 +87,17 @@ spec fn History.expected(
   borrowed_cases: Int,
   borrowed_calls: Int,
   weeks: Weeks,
-  allowance: Int,
+  allowance: Allowance,
 ) -> Int {
   (cases, calls) = (@recent_cases(weeks), @recent_calls(weeks))
   at_past_share = mix.at_share(borrowed_calls, @all_cases() - cases, @all_calls() - calls)
   compared_cases = @all_cases() + max(borrowed_cases, at_past_share)
+  others = @all_calls() + borrowed_calls - compared_cases
+  added = mix.others_added(allowance, compared_cases, others, others - (calls - cases))
   mix.at_share(
     calls * mix.unit,
-    compared_cases + allowance,
-    @all_calls() + borrowed_calls + allowance,
+    compared_cases + allowance.cases,
+    compared_cases + allowance.cases + others + added,
   )
 }
 
@@ -108,9 +110,9 @@ pub type Survey {
   loans: List<List<Loan>>,
   pub readonly season: Season?,
   pools: List<Tally>,
-  allowances: List<[Size; recent_weeks]>,
+  allowances: List<[Allowance; recent_weeks]>,
 }
-  claim if @season is none { @allowances.all(each => each.all(cases => cases == 0)) }
+  claim if @season is none { @allowances.all(each => each.all(it => it == Allowance {})) }
 
 pub fn Survey.new(take histories: List<History>, lending: Frozen<Lending>) -> Survey {
   claim result.histories == histories and result.season is none
@@ -121,7 +123,7 @@ pub fn Survey.new(take histories: List<History>, lending: Frozen<Lending>) -> Su
     pool = pool.plus(history.whole())
   }
 
-  allowances = List<[Size; recent_weeks]>.filled(histories.size, [0; recent_weeks])
+  allowances = List.filled(histories.size, [Allowance {}; recent_weeks])
   loans = List.filled_by(histories.size, village => lending.loans(village, histories))
   Survey { histories, lending, loans, season: none, pools, allowances }
 }
@@ -144,9 +146,9 @@ pub fn Survey.allow_for(edit self, season: Season) {
   @pools = pooled.map(pool => season.taken_from(pool))
 }
 
-// Returns the cases that the season adds to a village's past. That depends on its calls and not on
+// Returns what the seasons add to a village's past. That depends on its calls and not on
 // their problems, so it's the same in every shuffle.
-pub fn Survey.allowance(self, village: Size, weeks: Weeks) -> Size {
+pub fn Survey.allowance(self, village: Size, weeks: Weeks) -> Allowance {
   @allowances[village][weeks - 1]
 }
 
@@ -249,7 +251,7 @@ pub spec fn Survey.expected_in(self, village: Size, weeks: Weeks) -> Int {
 spec fn Survey.expected_out_of_season(self, village: Size, weeks: Weeks) -> Int {
   if village >= @histories.size or village >= @loans.size { return 0 }
   calls = @loans[village].sum(loan => loan.calls)
-  @histories[village].expected(@borrowed_cases(village, @histories), calls, weeks, 0)
+  @histories[village].expected(@borrowed_cases(village, @histories), calls, weeks, Allowance {})
 }
 
 // Returns the cases that are expected in a village's last `weeks`, in millionths.
@@ -263,13 +265,6 @@ pub fn Survey.expected(self, village: Size, weeks: Weeks) -> Size {
   history = @histories[village]
   compared =
     history.compared_with(@borrowed(village, @histories), weeks, @allowance(village, weeks))
-  spec added = @allowances[village][weeks - 1]
-  proof mix.more_cases_raise_a_share(
-    history.recent_calls(weeks) * mix.unit,
-    compared.cases - added,
-    compared.calls - added,
-    added,
-  )
   mix.expected_cases(history.recent(weeks).calls, compared)
 }
 
@@ -289,26 +284,27 @@ pub fn Survey.evidence(self, village: Size, weeks: Weeks) -> Evidence {
 }
 
 // Returns the calls that a village's last `weeks` are compared with, which include them, and the
-// `allowance` of cases that the season would have added to its past.
-pub fn History.compared_with(self, borrowed: Tally, weeks: Weeks, allowance: Size) -> Tally {
-  seasonal = Tally { cases: allowance, calls: allowance }
-  mix.compared_with(@recent(weeks), @whole(), borrowed).plus(seasonal)
+// `allowance` that the seasons would have added to its past.
+pub fn History.compared_with(self, borrowed: Tally, weeks: Weeks, allowance: Allowance) -> Tally {
+  recent = @recent(weeks)
+  mix.with_allowance(recent, mix.compared_with(recent, @whole(), borrowed), allowance)
 }
 
-pub fn History.evidence(self, borrowed: Tally, weeks: Weeks, allowance: Size) -> Evidence {
+pub fn History.evidence(self, borrowed: Tally, weeks: Weeks, allowance: Allowance) -> Evidence {
   claim if result.recent.cases * mix.unit > result.expected { has_risen(self, weeks) }
   claim result.recent.cases <= @recent_cases(weeks)
   claim result.recent.cases * mix.unit - result.expected
     == @recent_cases(weeks) * mix.unit - @expected(borrowed.cases, borrowed.calls, weeks, allowance)
 
-  // The cases that the season adds to borrowed calls count as borrowed too.
-  recent = @recent(weeks)
+  // What the seasons add to borrowed calls counts as borrowed too.
+  (recent, compared) = (@recent(weeks), @compared_with(borrowed, weeks, allowance))
   var all_borrowed = borrowed.calls
-  if allowance > 0 and borrowed.calls > 0 {
-    all_borrowed += allowance * borrowed.calls / (@whole().calls - recent.calls + borrowed.calls)
+  if allowance != Allowance {} and borrowed.calls > 0 {
+    past = @whole().calls - recent.calls + borrowed.calls
+    all_borrowed = borrowed.calls * (compared.calls - recent.calls) / past
   }
 
-  mix.evidence(recent, @compared_with(borrowed, weeks, allowance), all_borrowed)
+  mix.evidence(recent, compared, all_borrowed)
 }
 
 // Returns the score of the sum of some villages' evidence.
