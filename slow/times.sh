@@ -1,0 +1,11 @@
+#!/bin/sh
+# Times the scans in README.md's table. Each has to stay far inside a scan's limit on CPU time, however its
+# calls and outbreaks are shared among its problems.
+# Start it in an empty folder, with the program's path in PROGRAM and a free port in PORT.
+set -e
+for size in "20000 200000 60 60" "100000 1000000 60 0" "100000 1000000 60 60" "100000 1000000 200 200" \
+  "100000 1000000 1000 200" "100000 1000000 5 5"; do
+  echo "villages, calls, problems and outbreaks: $size"
+  DATA="$size" "$(dirname "$0")/outbreaks.py" $size
+  rm -r "$size"
+done
