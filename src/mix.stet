@@ -229,14 +229,21 @@ pub fn Evidence.score(self, season_calls: Size? = none) -> F64? {
   claim (result is not none) == (@recent.cases >= 3 and @recent.cases * unit > @expected)
 
   if @recent.cases < min_cases or @recent.cases * unit <= @expected { return none }
+  doubt = season_calls.map(calls => variance(@recent.calls, @whole.calls) / F64(calls)) else 0.0
+  @unscaled_score() / (@overcount() + doubt)
+}
+
+// This is 0 unless there are more cases than expected. By the log sum inequality, a circle's is at
+// most the sum of its villages', and scaling only lowers it.
+pub fn Evidence.unscaled_score(self) -> F64 {
+  if @recent.cases * unit <= @expected { return 0.0 }
   (observed, expected) = (@cells(@recent.cases * unit), @cells(@expected))
   var total = 0.0
   for at, count in observed {
     if count > 0.0 { total += count * (count / expected[at]).ln() }
   }
 
-  doubt = season_calls.map(calls => variance(@recent.calls, @whole.calls) / F64(calls)) else 0.0
-  total / (@overcount() + doubt)
+  total
 }
 
 // No circle scores more than its excess squared, divided by the sum of its villages' spreads.

@@ -16,7 +16,8 @@ pub const max_matches = 9
 // score.
 const min_score = 2.7
 
-// The highest scores of all the shuffles, from lowest to highest.
+// The highest scores of all the shuffles, from lowest to highest. Only those above the threshold
+// can match a cluster's, so the others may have been raised as far as that.
 pub type Chance { scores: List<F64> }
   claim @scores.size == count
   claim every later in 0..count {
@@ -44,17 +45,23 @@ pub fn p_value(matches: Size) -> F64 {
 // a few dozen shuffles.
 pub fn run(survey: Survey, nearest: [Nearest], seed: Int) -> Chance? {
   search = Search(survey, nearest)
-  strongest = search.strongest(survey, survey.histories)
+  strongest = search.strongest(survey, survey.histories, min_score)
   if strongest <= min_score { return none }
 
   villages = survey.shuffled_villages()
   var dealt = copy survey.histories, rng = random.new(seed), scores = List<F64>(), matches = 0
+  var floor = min_score
   for _ in 0..count {
     survey.shuffle(villages, edit dealt, edit rng)
-    score = search.strongest(survey, dealt)
+    score = search.strongest(survey, dealt, floor)
     if score >= strongest { matches += 1 }
     if matches > max_matches { return none }
     scores.push(score)
+
+    // The threshold will be at least this, so a lower score needn't be found.
+    if score > floor and scores.size > max_matches {
+      floor = scores.sorted_by(it => -it)[max_matches]
+    }
   }
 
   Chance { scores: scores.sorted_by(score => score) }
@@ -81,30 +88,30 @@ fn Search.new(survey: Survey, nearest: [Nearest]) -> Search {
   Search { villages, circles, circles_of }
 }
 
-// Returns the numbers of the circles that have enough recent cases for a score. For a rare problem,
-// few do.
-fn Search.circles_with_cases(self, histories: [History]) -> List<Size> {
-  var cases = List.filled(@circles.size, 0), found = List<Size>()
+// Returns the numbers of the circles whose ceilings are above `floor`. For a rare problem, few are.
+fn Search.circles_above(self, survey: Survey, histories: [History], floor: F64) -> List<Size> {
+  var ceilings = List.filled(@circles.size, F32(0.0)), found = List<Size>()
   for at, village in @villages {
-    added = histories[village].recent(recent_weeks).cases
-    if added == 0 { continue }
-    for circle in @circles_of[at] { cases[circle] += added }
+    added = F32(survey.ceiling(village, histories))
+    if added == 0.0 { continue }
+    for circle in @circles_of[at] { ceilings[circle] += added }
   }
 
-  for circle, total in cases {
-    if total >= mix.min_cases { found.push(circle) }
+  for circle, ceiling in ceilings {
+    if F64(ceiling) > floor { found.push(circle) }
   }
 
   found
 }
 
-// Returns the highest score of any circle over any period, or 0 if none has a score. `histories`
-// is the real ones or a shuffle of them. A scan spends nearly all of its time here, so it skips
-// each circle whose `spread` shows that it can't be the best.
-fn Search.strongest(self, survey: Survey, histories: [History]) -> F64 {
-  claim result >= 0.0  // So it isn't NaN, which would upset the order of the scores.
+// Returns the highest score of any circle over any period, or `floor` if that's higher.
+// `histories` is the real ones or a shuffle of them. A scan spends nearly all of its time here, so
+// it skips each circle whose ceiling or `spread` shows that it can't be the best.
+fn Search.strongest(self, survey: Survey, histories: [History], floor: F64) -> F64 {
+  // So it isn't NaN, which would upset the order of the scores.
+  claim if floor >= 0.0 { result >= 0.0 }
 
-  circles = @circles_with_cases(histories)
+  circles = @circles_above(survey, histories, floor)
   var is_searched = List.filled(@villages.size, false), borrowed = List<(Size, Tally)>()
   for circle in circles {
     for at in @circles[circle] { is_searched[at] = true }
@@ -116,7 +123,7 @@ fn Search.strongest(self, survey: Survey, histories: [History]) -> F64 {
 
   var evidence = List.filled(@villages.size, Evidence {})
   var gauges = List.filled(@villages.size, (0.0, 0.0))
-  var best = 0.0
+  var best = floor
   for weeks in 1..=recent_weeks {
     for (at, loan) in borrowed {
       village = @villages[at]

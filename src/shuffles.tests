@@ -37,13 +37,38 @@ test "the fast search finds the same highest score as the plain one" (
 
   var survey = samples.survey_of(histories, nearest)
   if is_in_season { survey.allow_for(samples.random_season(edit rng)) }
-  search = Search(survey, nearest)
-  expect search.strongest(survey, survey.histories)
-    == plain_strongest(survey, nearest, survey.histories)
+  (search, floor) = (Search(survey, nearest), [0.0, 10.0 * rng.float()][rng.below(2)])
+  expect search.strongest(survey, survey.histories, floor)
+    == max(plain_strongest(survey, nearest, survey.histories), floor)
 
   var dealt = copy survey.histories
   survey.shuffle(survey.shuffled_villages(), edit dealt, edit rng)
-  expect search.strongest(survey, dealt) == plain_strongest(survey, nearest, dealt)
+  expect search.strongest(survey, dealt, floor)
+    == max(plain_strongest(survey, nearest, dealt), floor)
+}
+
+test "the threshold and the p-values are those that searching every shuffle in full gives" (
+  seed: u32,
+) {
+  var rng = random.new(seed)
+  nearest = samples.line(6)
+  survey = samples.survey_of(samples.random_district(edit rng, 6), nearest)
+
+  var dealer = random.new(seed), dealt = copy survey.histories, scores = List<F64>()
+  for _ in 0..999 {
+    survey.shuffle(survey.shuffled_villages(), edit dealt, edit dealer)
+    scores.push(plain_strongest(survey, nearest, dealt))
+  }
+
+  threshold = max(scores.sorted_by(score => -score)[9], 2.7)
+  strongest = plain_strongest(survey, nearest, survey.histories)
+  chance = run(survey, nearest, seed)
+  expect chance?.threshold() == if strongest > threshold { some(threshold) } else { none }
+  for score in scores.filter(score => score > threshold) {
+    if chance is some(it) {
+      expect it.matches(score) == scores.count(other => other >= score)
+    }
+  }
 }
 
 test "the shuffles give the chance that can be worked out exactly" {

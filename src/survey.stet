@@ -310,6 +310,22 @@ pub fn History.evidence(self, borrowed: Tally, weeks: Weeks, allowance: Allowanc
 // Returns the score of the sum of some villages' evidence.
 pub fn Survey.score(self, total: Evidence) -> F64? { total.score(@season?.calls) }
 
+// Returns a village's ceiling, in the real calls or in a shuffle. No circle scores more than the
+// sum of its villages' ceilings, and for a rare problem most of those are 0.
+pub inline fn Survey.ceiling(self, village: Size, histories: [History]) -> F64 {
+  history = histories[village]
+  if history.recent(recent_weeks).cases == 0 { return 0.0 }
+  borrowed = @borrowed(village, histories)
+  var highest = 0.0
+  for weeks in 1..=recent_weeks {
+    if history.weeks[weeks - 1].calls == 0 or history.recent(weeks).cases == 0 { continue }
+    evidence = history.evidence(borrowed, weeks, @allowance(village, weeks))
+    highest = max(highest, evidence.unscaled_score())
+  }
+
+  1.001 * highest  // This leaves room for the sum to be rounded.
+}
+
 fn Survey.pool(self, village: Size) -> Tally { @pools[@lending.pool_of[village]] }
 
 // Returns the villages that can have any evidence, in the real calls or in a shuffle.
