@@ -41,11 +41,7 @@ pub fn Lending.new(all_calls: [History], nearest: [Nearest]) -> Lending {
   earlier_calls = all_calls.map(history => history.earlier.calls)
   offers = nearest.map(around => offers_of(around[1..], earlier_calls, limit(all_calls[around[0]])))
   pool_of = pools(offers, earlier_calls)
-
-  // A pool's last earlier calls needn't be drawn one by one, so it ends with its busiest village.
-  by_pool =
-    every_village(offers.size).sorted_by(village => (pool_of[village], earlier_calls[village]))
-
+  by_pool = every_village(offers.size).sorted_by(village => pool_of[village])
   cores = List.filled_by(offers.size, village => {
     if pool_of[village] == village {
       offers[village].map(offer => offer.lender) + [village]

@@ -48,11 +48,10 @@ pub fn run(survey: Survey, nearest: [Nearest], seed: Int) -> Chance? {
   strongest = search.strongest(survey, survey.histories, min_score)
   if strongest <= min_score { return none }
 
-  villages = survey.shuffled_villages()
   var dealt = copy survey.histories, rng = random.new(seed), scores = List<F64>(), matches = 0
-  var floor = min_score
+  var deck = survey.deck(), floor = min_score
   for _ in 0..count {
-    survey.shuffle(villages, edit dealt, edit rng)
+    survey.shuffle(edit deck, edit dealt, edit rng)
     score = search.strongest(survey, dealt, floor)
     if score >= strongest { matches += 1 }
     if matches > max_matches { return none }

@@ -343,35 +343,51 @@ pub fn Survey.informative_villages(self) -> List<Size> {
   villages
 }
 
-// Returns the villages whose cases a shuffle can change, a pool at a time.
-pub fn Survey.shuffled_villages(self) -> List<Size> {
-  if @season is not none { return @lending.by_pool }
-  @lending.by_pool.filter(village => 0 < @pool(village).cases < @pool(village).calls)
+// The calls whose problems a shuffle can change. `villages` is where those came from. `calls` has
+// them a pool at a time, and `pools` has those pools' sums, in the same order. A call is kept as
+// `village * periods + week`, where all of the earlier weeks are one.
+pub type Deck { villages: List<Size>, calls: List<u32>, pools: List<Tally> }
+
+const periods = recent_weeks + 1
+
+pub fn Survey.deck(self) -> Deck {
+  var villages = @lending.by_pool.filter(village => {
+    (pool, has_calls) = (@pool(village), @histories[village].whole().calls > 0)
+    has_calls and (@season is not none or 0 < pool.cases < pool.calls)
+  })
+
+  pools = villages.chunks_by(village => @lending.pool_of[village]).map(members => @pool(members[0]))
+  var calls = List<u32>()
+  calls.reserve(pools.sum(pool => pool.calls))
+  for village in villages {
+    for week in 0..periods {
+      calls.grow_by(@histories[village].in_week(week).calls, u32(village * periods + week))
+    }
+  }
+
+  villages.sort()  // Each shuffle goes through them, which is faster in order.
+  Deck { villages, calls, pools }
 }
 
 // Deals each pool's cases out again among its calls in `dealt`, which began as a copy of the
 // histories, and then adds the season's. Every village keeps its number of calls in each week.
-// `villages` is `shuffled_villages()`.
-pub fn Survey.shuffle(self, villages: [Size], edit dealt: [History], edit rng: Rng) {
-  var left = Tally {}
-  for village in villages {
-    if left.calls == 0 { left = @pool(village) }
-    for week in 0..=recent_weeks { deal(edit dealt[village].in_week(week), edit left, edit rng) }
-    if @season is some(season) { season.add_to(edit dealt[village], edit rng) }
+pub fn Survey.shuffle(self, edit deck: Deck, edit dealt: [History], edit rng: Rng) {
+  for village in deck.villages {
+    for week in 0..periods { dealt[village].in_week(week).cases = 0 }
   }
-}
 
-// Replaces the calls in `hand` with as many that are drawn from `left`.
-fn deal(edit hand: Tally, edit left: Tally, edit rng: Rng) {
-  var cases = 0
-  if hand.calls == left.calls {
-    cases = left.cases
-  } else {
-    for drawn in 0..hand.calls {
-      if rng.below(left.calls - drawn) < left.cases - cases { cases += 1 }
+  // It takes a draw for each case, and not for each call. Those that are drawn go to the front.
+  var first = 0
+  for pool in deck.pools {
+    edit calls = deck.calls[first..first + pool.calls]
+    for drawn in 0..pool.cases {
+      calls.swap(drawn, drawn + rng.below(calls.size - drawn))
+      dealt[calls[drawn] / periods].add_case(calls[drawn] % periods)
     }
+
+    first += pool.calls
   }
 
-  hand.cases = cases
-  left = Tally { cases: left.cases - cases, calls: left.calls - hand.calls }
+  season = @season else return
+  for village in deck.villages { season.add_to(edit dealt[village], edit rng) }
 }

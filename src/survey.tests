@@ -62,10 +62,11 @@ test "calls from outside a village's pool count at no less than the share of the
 
 test "a shuffle keeps each pool's cases, and gives each village its share of them on average" {
   survey = sample()
-  expect survey.shuffled_villages() == [0, 3, 1, 4]
+  var deck = survey.deck()
+  expect deck.villages == [0, 1, 3, 4]
   var rng = random.new(1), totals = [0; 4], dealt = copy survey.histories
   for _ in 0..10_000 {
-    survey.shuffle([0, 3, 1, 4], edit dealt, edit rng)
+    survey.shuffle(edit deck, edit dealt, edit rng)
     expect dealt[..4].sum(history => history.whole().cases) == 5 and dealt[4] == survey.histories[4]
     for at, village in [0, 3, 1, 4] { totals[at] += dealt[village].weeks[0].cases }
   }
