@@ -32,8 +32,16 @@ pub spec fn at_share(calls: Int, cases: Int, out_of: Int) -> Int {
 
 // A share that's no lower gives no fewer cases.
 pub proof fn higher_share_gives_more(calls: Int, lower: Tally, higher: Tally) {
-  require calls >= 0, higher.calls > 0, not has_larger_share(lower, higher)
+  require calls >= 0, calls == 0 or higher.calls > 0, not has_larger_share(lower, higher)
   claim at_share(calls, higher.cases, higher.calls) >= at_share(calls, lower.cases, lower.calls)
+
+  if calls == 0 or lower.calls == 0 { return }
+  spec most = at_share(calls, higher.cases, higher.calls)
+  prove most * higher.calls >= higher.cases * calls
+  prove most * higher.calls * lower.calls >= higher.cases * calls * lower.calls
+  prove higher.cases * lower.calls * calls >= lower.cases * higher.calls * calls
+  prove most * lower.calls * higher.calls >= lower.cases * calls * higher.calls
+  prove most * lower.calls >= lower.cases * calls
 }
 
 // Returns `calls` calls with this share of cases, rounded up.

@@ -51,6 +51,8 @@ pub fn run(survey: Survey, nearest: [Nearest], seed: Int) -> Chance? {
   var dealt = copy survey.histories, rng = random.new(seed), scores = List<F64>(), matches = 0
   var deck = survey.deck(), floor = min_score
   for _ in 0..count {
+    invariant floor >= 0.0 and every score in scores { score >= 0.0 }
+
     survey.shuffle(edit deck, edit dealt, edit rng)
     score = search.strongest(survey, dealt, floor)
     if score >= strongest { matches += 1 }

@@ -263,8 +263,10 @@ pub fn Survey.expected(self, village: Size, weeks: Weeks) -> Size {
   claim if @season is none { result == @expected_out_of_season(village, weeks) }
 
   history = @histories[village]
-  compared =
-    history.compared_with(@borrowed(village, @histories), weeks, @allowance(village, weeks))
+  borrowed = @borrowed(village, @histories)
+  compared = history.compared_with(borrowed, weeks, @allowance(village, weeks))
+  spec usual = mix.compared_with(history.recent(weeks), history.whole(), borrowed)
+  proof mix.higher_share_gives_more(history.recent_calls(weeks) * mix.unit, usual, compared)
   mix.expected_cases(history.recent(weeks).calls, compared)
 }
 
