@@ -2,7 +2,8 @@
 """Times a large scan in which every problem has a small outbreak, while calls are posted and read.
 
 Start it in an empty folder, with the program's path in PROGRAM and a free port in PORT. The arguments are
-the numbers of villages, calls, problems and outbreaks (100000 1000000 60 60).
+the numbers of villages, calls, problems and outbreaks, and the minutes that the scan may take
+(100000 1000000 60 60 18).
 """
 import datetime
 import itertools
@@ -15,11 +16,9 @@ import time
 sys.path.insert(0, os.path.join(os.path.dirname(__file__), "..", "test"))
 from server import log_in, send, send_all, start
 
-VILLAGES, CALLS, PROBLEMS, OUTBREAKS = map(int, sys.argv[1:] or (100_000, 1_000_000, 60, 60))
+VILLAGES, CALLS, PROBLEMS, OUTBREAKS = map(int, sys.argv[1:5] or (100_000, 1_000_000, 60, 60))
+MAX_SECONDS = 60 * float(sys.argv[5] if sys.argv[5:] else 18)
 LAST_DAY = datetime.date(2026, 5, 1)
-
-# A scan is stopped after an hour of CPU time, and has to stay well clear of that.
-MAX_SECONDS = 18 * 60 * VILLAGES / 100_000
 
 rng = random.Random(1)
 farms = itertools.count()
