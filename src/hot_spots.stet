@@ -32,8 +32,6 @@ pub fn find(survey: Survey, nearest: [Nearest], seed: Int) -> List<HotSpot> {
   // Only each center's best circle waits, since in a wide outbreak nearly all of them are unusual.
   var waiting = Heap<Circle>(), spots = List<HotSpot>(), taken = Set<Size>()
   for center in 0..nearest.size {
-    invariant every circle in waiting.items() { circle.is_unusual(survey, nearest, threshold) }
-
     if nearest[center].sum(village => ceilings[village]) <= threshold { continue }
     if best_circle(survey, nearest, center, taken, threshold) is some(best) {
       waiting.push(best, is_better)

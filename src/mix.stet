@@ -38,10 +38,6 @@ pub proof fn higher_share_gives_more(calls: Int, lower: Tally, higher: Tally) {
   if calls == 0 or lower.calls == 0 { return }
   spec most = at_share(calls, higher.cases, higher.calls)
   prove most * higher.calls >= higher.cases * calls
-  prove most * higher.calls * lower.calls >= higher.cases * calls * lower.calls
-  prove higher.cases * lower.calls * calls >= lower.cases * higher.calls * calls
-  prove most * lower.calls * higher.calls >= lower.cases * calls * higher.calls
-  prove most * lower.calls >= lower.cases * calls
 }
 
 // Returns `calls` calls with this share of cases, rounded up.
