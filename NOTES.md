@@ -39,8 +39,8 @@ None.
 - **For a problem that its own earlier calls don't have, it goes on borrowing until it has 5 cases,** or
   twice as many calls as it made about other problems in the last four weeks.
 - A quiet village and all that it might borrow from, for any problem, are shuffled as one pool, and other
-  quiet villages that might borrow from them join it. What a village borrows from outside its pool counts at no less than the problem's share
-  in the earlier calls of the villages that the pool began with.
+  quiet villages that might borrow from them join it. What a village borrows from outside its pool counts at no
+  less than the problem's share in the earlier calls of the villages that the pool began with.
 - Any other village is compared only with its own past. So one that always has caterpillars is no hot
   spot, and a rise across the whole country shows as many clusters, unless it's allowed for.
 - A cluster's `expected` includes what its villages borrowed. Its `earlier_cases` and `earlier_calls`

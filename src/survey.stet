@@ -146,8 +146,7 @@ pub fn Survey.allow_for(edit self, season: Season) {
   @pools = pooled.map(pool => season.taken_from(pool))
 }
 
-// Returns what the seasons add to a village's past. That depends on its calls and not on
-// their problems, so it's the same in every shuffle.
+// Returns what the seasons add to a village's past, which is the same in every shuffle.
 pub fn Survey.allowance(self, village: Size, weeks: Weeks) -> Allowance {
   @allowances[village][weeks - 1]
 }
