@@ -14,6 +14,10 @@ import server/scenarios {
   send_sigterm, start, wait,
 }
 import ./places { Place }
+import ./scenes/steps {
+  about, add_account, call, caterpillars, confirm, hire, log_in, numbered, of_each_cluster, outline,
+  post_batch, post_calls, put_problem, put_village, scan, try_log_in,
+}
 import ./state {
   Call, Cluster, CropCount, Problem, Scan, Sighting, State, Summary, Track, Village, VillageCount,
 }
@@ -23,17 +27,6 @@ with scenarios
 const admin_settings = ["ADMIN_NAME=root", "ADMIN_PASSWORD=root password"]
 
 fn with_server(scene: fn()) { scenarios.run(main, settings: admin_settings, scene) }
-
-fn try_log_in(name: Str) -> Reply {
-  anonymous().post("/login", "name={name}&password={name}+password", :form)
-}
-
-fn log_in(name: Str) -> TestClient { as_user(name).with_login(try_log_in(name)) }
-
-fn put_village(client: TestClient, id: Str, latitude: F64) -> Reply {
-  body = json.object().put("name", id).put("latitude", latitude).put("longitude", 35.0).finish()
-  client.put("/villages/{id}", body)
-}
 
 test "a village needs a login and a place on the map, and outlasts a kill" {
   with_server(() => {
@@ -47,11 +40,6 @@ test "a village needs a login and a place on the map, and outlasts a kill" {
     start([])
     expect put_village(admin, "kiptere", -0.25).status() == 200
   })
-}
-
-fn add_account(admin: TestClient, name: Str, role: Str) -> Reply {
-  body = json.object().put("name", name).put("password", "{name} password").put("role", role)
-  admin.post("/staff", body.finish())
 }
 
 test "an admin gives people their roles, and can take them away" {
@@ -95,11 +83,6 @@ test "people can change their password, and an admin can replace a forgotten one
     expect admin.patch(path, `{"password":"amina password"}`).status() == 200
     expect log_in("amina").post("/logout", "").status() == 204
   })
-}
-
-fn hire(admin: TestClient, name: Str, role: Str) -> TestClient {
-  expect add_account(admin, name, role).status() == 201
-  log_in(name)
 }
 
 fn restart_as(name: Str) {
@@ -334,29 +317,12 @@ test "a new name that's put at the same time doesn't undo a problem's being made
 // admin.
 fn set_up_lists() -> TestClient {
   admin = log_in("root")
-  for id in ["armyworm", "blight"] {
-    expect admin.put("/problems/{id}", json.object().put("name", id).finish()).status() < 300
-  }
-
+  for id in ["armyworm", "blight"] { put_problem(admin, id) }
   for n in 0..10 {
     expect put_village(admin, "v{n}", F64(n) * 0.04).status() < 300
   }
 
   admin
-}
-
-fn call(farm: Str, village: Str, problem: Str, day: Str, crop: Str = "Maize") -> Text {
-  json.object()
-    .put("farm", farm)
-    .put("village", village)
-    .put("crop", crop)
-    .put("problem", problem)
-    .put("day", day)
-    .finish()
-}
-
-fn post_batch(client: TestClient, calls: [Text]) -> Reply {
-  client.post("/calls/batch", `{"calls":[` + calls.join(",") + "]}")
 }
 
 test "a call needs a farm, a listed village and problem, and a day that has come" {
@@ -440,30 +406,15 @@ test "whatever fails, an acknowledged call is kept and a retry doesn't save it t
   })
 }
 
-// Posts `count` calls, each from a farm of its own.
-fn post_calls(client: TestClient, count: Size, village: Int, problem: Str, day: Str) {
-  calls =
-    List.filled_by(count, n => call("{n} {village} {day} {problem}", "v{village}", problem, day))
-  expect post_batch(client, calls).status() == 201
-}
-
 // Gives each of `villages` a usual mix, in which armyworm is one call in ten. Returns the admin.
 fn set_up_history(villages: [Int]) -> TestClient {
   admin = set_up_lists()
   for village in villages {
-    post_calls(admin, 2, village, "armyworm", "2026-12-20")
-    post_calls(admin, 18, village, "blight", "2026-12-20")
+    post_calls(admin, ["v{village}"], about("armyworm", 2), "2026-12-20")
+    post_calls(admin, ["v{village}"], about("blight", 18), "2026-12-20")
   }
 
   admin
-}
-
-// Runs a scan, and returns its report.
-fn scan(client: TestClient, through: Str, seed: Int = 1) -> Reply {
-  body = json.object().put("through", through).put("seed", seed).finish()
-  id = client.post("/scans", body).int_at("id")
-  expect becomes_true(1m, () => client.get("/scans/{id}").text_at("status") == "done")
-  client.get("/clusters?scan={id}")
 }
 
 test "a scan reports an outbreak, and not a busy village or a worried farm" {
@@ -471,9 +422,9 @@ test "a scan reports an outbreak, and not a busy village or a worried farm" {
     admin = set_up_history([0, 4, 9])
     expect admin.get("/clusters").status() == 409
 
-    post_calls(admin, 10, 0, "armyworm", "2027-02-27")
-    post_calls(admin, 10, 4, "armyworm", "2027-02-27")
-    post_calls(admin, 90, 4, "blight", "2027-02-27")
+    post_calls(admin, ["v0"], about("armyworm", 10), "2027-02-27")
+    post_calls(admin, ["v4"], about("armyworm", 10), "2027-02-27")
+    post_calls(admin, ["v4"], about("blight", 90), "2027-02-27")
     spellings = ["0712345678", "+254 712 345678"]
     repeats = List.filled_by(20, n => call(spellings[n % 2], "v9", "armyworm", "2027-02-27"))
     expect post_batch(admin, repeats).status() == 201
@@ -506,7 +457,7 @@ const six_spellings: List<Text> = [
 test "a farm whose number is written in six ways counts once" {
   with_server(() => {
     admin = set_up_lists()
-    post_calls(admin, 20, 0, "blight", "2026-03-10")
+    post_calls(admin, ["v0"], about("blight", 20), "2026-03-10")
     repeats = six_spellings.map(farm => call(farm, "v0", "armyworm", "2026-04-29"))
     expect post_batch(admin, repeats).status() == 201
     expect scan(admin, "2026-05-01").json_at("scan")
@@ -576,8 +527,8 @@ test "later scans match a farm's calls in older data, and a finished one stays a
 test "a quiet village's cluster shows its own calls, and what was expected with its neighbors'" {
   with_server(() => {
     admin = set_up_history([1, 2])
-    post_calls(admin, 1, 0, "blight", "2026-12-20")
-    post_calls(admin, 30, 0, "armyworm", "2027-02-27")
+    post_calls(admin, ["v0"], about("blight", 1), "2026-12-20")
+    post_calls(admin, ["v0"], about("armyworm", 30), "2027-02-27")
     report = scan(admin, "2027-03-01")
     expect report.json_at("items.0.villages")
       == `[{"id":"v0","name":"v0","cases":30,"calls":30,"earlier_cases":0,"earlier_calls":1,"confirmed":0,"not_found":0}]`
@@ -590,9 +541,9 @@ test "a quiet village's cluster shows its own calls, and what was expected with 
 test "a cluster is sent with all of its figures" {
   with_server(() => {
     admin = set_up_history([0, 1])
-    post_calls(admin, 12, 0, "armyworm", "2027-02-20")
-    post_calls(admin, 8, 1, "armyworm", "2027-02-27")
-    post_calls(admin, 2, 1, "blight", "2027-02-27")
+    post_calls(admin, ["v0"], about("armyworm", 12), "2027-02-20")
+    post_calls(admin, ["v1"], about("armyworm", 8), "2027-02-27")
+    post_calls(admin, ["v1"], about("blight", 2), "2027-02-27")
     cluster = json.parse(scan(admin, "2027-03-01").json_at("items.0"))
 
     // By hand, 12 × 14 / 32 + 10 × 10 / 30 are expected, and the score is from 20, 2, 4 and 36.
@@ -620,8 +571,8 @@ test "a cluster is sent with all of its figures" {
 test "a cluster lists its first 20 crops, and counts its cases on the others" {
   with_server(() => {
     admin = set_up_lists()
-    post_calls(admin, 20, 0, "blight", "2026-03-10")
-    post_calls(admin, 5, 0, "armyworm", "2026-04-29")
+    post_calls(admin, ["v0"], about("blight", 20), "2026-03-10")
+    post_calls(admin, ["v0"], about("armyworm", 5))
     crops = List.filled_by(25, n => "crop {(n + 1).zero_pad(2)}")
     others = crops.map(crop => call("of {crop}", "v0", "armyworm", "2026-04-29", crop))
     expect post_batch(admin, others.reversed()).status() == 201
@@ -637,7 +588,7 @@ test "a cluster lists its first 20 crops, and counts its cases on the others" {
 test "later scans leave out a withdrawn call, and a finished scan stays as it was" {
   with_server(() => {
     admin = set_up_history([0])
-    post_calls(admin, 10, 0, "armyworm", "2027-02-27")
+    post_calls(admin, ["v0"], about("armyworm", 10), "2027-02-27")
     first = scan(admin, "2027-03-01")
     mistake = admin.get("/calls?day=2027-02-27").text_at("items.0.id")
     expect admin.delete("/calls/{mistake}").status() == 204
@@ -652,8 +603,8 @@ test "a scan's seed decides its shuffles" {
   with_server(() => {
     // All four cases fall in the recent calls in one shuffle of 210, so about 5 of the 999 match.
     admin = set_up_lists()
-    post_calls(admin, 6, 0, "blight", "2026-12-20")
-    post_calls(admin, 4, 0, "armyworm", "2027-02-27")
+    post_calls(admin, ["v0"], about("blight", 6), "2026-12-20")
+    post_calls(admin, ["v0"], about("armyworm", 4), "2027-02-27")
     p_values = [1, 2, 3, 4, 1].map(seed => {
       id = admin.post("/scans", json.object().put("seed", seed).finish()).int_at("id")
       wait(1m)
@@ -681,7 +632,7 @@ fn set_up_small_outbreak() -> TestClient {
   expect put_village(admin, "v0", 0.0).status() == 201
   for (problem, count, day) in [("blight", 10, "2026-12-20"), ("armyworm", 4, "2027-02-27")] {
     expect admin.put("/problems/{problem}", `{"name":"A problem"}`).status() == 201
-    post_calls(admin, count, 0, problem, day)
+    post_calls(admin, ["v0"], about(problem, count), day)
   }
 
   admin
@@ -792,30 +743,20 @@ test "restarts don't use up a scan's tries" {
   })
 }
 
-// Describes each of a report's clusters by its number, its problem and its villages that have
-// cases.
-fn outline(report: Reply) -> List<Text> {
-  json.parse(report.body).at("items").items().map(cluster => {
-    villages = cluster.at("villages").items().filter(village => village.at("cases").int() > 0)
-    ids = villages.map(village => village.at("id").text()).sorted()
-    "{cluster.at("id").int()} {cluster.at("problem").text()} {ids.join(" ")}"
-  })
-}
-
 test "a cluster keeps its number as it grows and moves, even across a restart" {
   with_server(() => {
     admin = set_up_history([0, 1, 3, 9])
     expect put_village(admin, "v9", 2.0).status() == 200
-    post_calls(admin, 10, 0, "armyworm", "2027-01-20")
+    post_calls(admin, ["v0"], about("armyworm", 10), "2027-01-20")
     expect outline(scan(admin, "2027-01-21")) == ["1 armyworm v0"]
 
-    post_calls(admin, 10, 1, "armyworm", "2027-01-22")
+    post_calls(admin, ["v1"], about("armyworm", 10), "2027-01-22")
     expect outline(scan(admin, "2027-01-23")) == ["1 armyworm v0 v1"]
 
     power_loss()
     start([])
-    post_calls(admin, 10, 3, "armyworm", "2027-02-19")
-    post_calls(admin, 30, 9, "armyworm", "2027-02-19")
+    post_calls(admin, ["v3"], about("armyworm", 10), "2027-02-19")
+    post_calls(admin, ["v9"], about("armyworm", 30), "2027-02-19")
     expect outline(scan(admin, "2027-02-20")) == ["2 armyworm v9", "1 armyworm v3"]
 
     story = admin.get("/clusters/1")
@@ -828,8 +769,8 @@ test "a cluster keeps its number as it grows and moves, even across a restart" {
 test "a cluster that merges says into which" {
   with_server(() => {
     admin = set_up_history([0, 4, 9])
-    post_calls(admin, 12, 0, "armyworm", "2027-02-20")
-    post_calls(admin, 10, 9, "armyworm", "2027-02-20")
+    post_calls(admin, ["v0"], about("armyworm", 12), "2027-02-20")
+    post_calls(admin, ["v9"], about("armyworm", 10), "2027-02-20")
     expect put_village(admin, "v9", 2.0).status() == 200
     expect outline(scan(admin, "2027-02-21")) == ["1 armyworm v0", "2 armyworm v9"]
 
@@ -843,17 +784,17 @@ test "a cluster that merges says into which" {
 test "a new outbreak doesn't take the number of a cluster that merges nearby" {
   with_server(() => {
     admin = set_up_history([0, 1, 2, 3, 4, 5])
-    post_calls(admin, 14, 0, "armyworm", "2027-02-20")
-    post_calls(admin, 12, 2, "armyworm", "2027-02-20")
+    post_calls(admin, ["v0"], about("armyworm", 14), "2027-02-20")
+    post_calls(admin, ["v2"], about("armyworm", 12), "2027-02-20")
     for village in [1, 3, 4] {
-      post_calls(admin, 4, village, "armyworm", "2027-02-20")
-      post_calls(admin, 36, village, "blight", "2027-02-20")
+      post_calls(admin, ["v{village}"], about("armyworm", 4), "2027-02-20")
+      post_calls(admin, ["v{village}"], about("blight", 36), "2027-02-20")
     }
 
     expect outline(scan(admin, "2027-02-21")) == ["1 armyworm v0", "2 armyworm v2"]
 
-    post_calls(admin, 60, 1, "armyworm", "2027-02-23")
-    post_calls(admin, 8, 5, "armyworm", "2027-02-23")
+    post_calls(admin, ["v1"], about("armyworm", 60), "2027-02-23")
+    post_calls(admin, ["v5"], about("armyworm", 8), "2027-02-23")
     report = scan(admin, "2027-02-23")
     expect outline(report) == ["1 armyworm v0 v1 v2", "3 armyworm v5"]
     expect report.text_at("items.1.first_seen") == "2027-02-23"
@@ -868,26 +809,21 @@ test "a cluster that fades keeps its number for 28 days, and only for its own pr
   with_server(() => {
     admin = set_up_history([0])
     expect admin.put("/problems/rust", `{"name":"Rust"}`).status() == 201
-    post_calls(admin, 10, 0, "armyworm", "2027-01-01")
+    post_calls(admin, ["v0"], about("armyworm", 10), "2027-01-01")
     expect outline(scan(admin, "2027-01-21")) == ["1 armyworm v0"]
     expect outline(scan(admin, "2027-02-01")).is_empty()
     expect admin.get("/clusters/1").text_at("status") == "faded"
 
-    post_calls(admin, 30, 0, problem, day)
+    post_calls(admin, ["v0"], about(problem, 30), day)
     expect outline(scan(admin, day)) == ["{number} {problem} v0"]
   })
-}
-
-fn confirm(client: TestClient, village: Str, problem: Str, day: Str, found: Bool = true) -> Reply {
-  body = json.object().put("village", village).put("crop", "maize").put("problem", problem)
-  client.post("/confirmations", body.put("day", day).put("found", found).finish())
 }
 
 test "a cluster shows the visits to its villages, which neither make nor change a cluster" {
   with_server(() => {
     admin = set_up_history([0, 9])
     officer = hire(admin, "baraka", "officer")
-    post_calls(admin, 10, 0, "armyworm", "2027-01-30")
+    post_calls(admin, ["v0"], about("armyworm", 10), "2027-01-30")
     score = scan(admin, "2027-01-30").json_at("items.0.score")
 
     for day in ["2027-01-01", "2027-01-02", "2027-02-27", "2027-02-28"] {
@@ -918,7 +854,7 @@ test "a cluster shows the visits to its villages, which neither make nor change 
 test "a scan runs every night without being asked for" {
   with_server(() => {
     admin = set_up_history([0])
-    post_calls(admin, 10, 0, "armyworm", "2027-03-01")
+    post_calls(admin, ["v0"], about("armyworm", 10), "2027-03-01")
     wait(48h)
     expect admin.get("/scans").int_at("items.size") == 2
     report = admin.get("/clusters")
@@ -929,7 +865,7 @@ test "a scan runs every night without being asked for" {
 
 test "scans go on after a clock that was far ahead is put right" {
   with_server(() => {
-    post_calls(set_up_history([0]), 10, 0, "armyworm", "2027-03-01")
+    post_calls(set_up_history([0]), ["v0"], about("armyworm", 10), "2027-03-01")
     move_clock(24h * 400)
     expect outline(scan(log_in("root"), "2028-04-01")).is_empty()
     move_clock(24h * -400)
@@ -940,50 +876,8 @@ test "scans go on after a clock that was far ahead is put right" {
   })
 }
 
-fn put_problem(client: TestClient, id: Str, seasonal: Bool) {
-  body = json.object().put("name", id).put("seasonal", seasonal).finish()
-  expect client.put("/problems/{id}", body).status() < 300
-}
-
-// Puts a village on the longitude of the `n`th square of the map.
-fn put_in_square(client: TestClient, id: Str, n: Int, latitude: F64 = 0.1) {
-  place = json.object().put("latitude", latitude).put("longitude", 33.6 + 0.5 * F64(n))
-  expect client.put("/villages/{id}", place.put("name", id).finish()).status() == 201
-}
-
-// Posts `calls` calls from new farms, of which `cases` are about caterpillars and the rest blight.
-// To post more for the same village and day, give the farms another name.
-fn post_mix(
-  client: TestClient,
-  village: Str,
-  cases: Size,
-  calls: Size,
-  day: Str = "2026-04-29",
-  farms: Str = "",
-) {
-  all = List.filled_by(calls, n => {
-    call(
-      "{farms}{n} {village} {day}",
-      village,
-      if n < cases { "caterpillar" } else { "blight" },
-      day,
-    )
-  })
-
-  for batch in all.chunks(1_000) { expect post_batch(client, batch).status() == 201 }
-}
-
-// Posts that mix from each of the villages v`first` to v`last`.
-fn post_mixes(
-  client: TestClient,
-  first: Int,
-  last: Int,
-  cases: Size,
-  calls: Size,
-  day: Str = "2026-04-29",
-) {
-  for n in first..=last { post_mix(client, "v{n}", cases, calls, day) }
-}
+// Returns a longitude in the `n`th square of the map. These are 55 km apart.
+fn square_longitude(n: Int) -> F64 { 33.6 + 0.5 * F64(n) }
 
 // Lists villages from v1 on, each in a square of its own and with 30 cases in 100 earlier calls.
 // Caterpillars are seasonal. Returns the admin.
@@ -991,8 +885,11 @@ fn set_up_country(villages: Int = 12) -> TestClient {
   admin = log_in("root")
   put_problem(admin, "caterpillar", seasonal: true)
   put_problem(admin, "blight", seasonal: false)
-  for n in 1..=villages { put_in_square(admin, "v{n}", n) }
-  post_mixes(admin, 1, villages, 30, 100, "2026-03-10")
+  for n in 1..=villages {
+    expect put_village(admin, "v{n}", 0.1, square_longitude(n)).status() == 201
+  }
+
+  post_calls(admin, numbered(1, villages), caterpillars(30, 100), "2026-03-10")
   admin
 }
 
@@ -1013,19 +910,14 @@ fn scan_for_rises(client: TestClient) -> List<Text> {
   found
 }
 
-// Returns one field of each of the latest scan's clusters, as JSON.
-fn of_each_cluster(client: TestClient, field: Str) -> List<Text> {
-  json.parse(client.get("/clusters").body).at("items").items().map(it => Text(it.at(field).json()))
-}
-
 test "a rise needs two thirds of the watched squares, and without one nothing is allowed for" {
   (last_risen, found, clusters) =
     each((8, ["caterpillar since 2026-04-25 in 8 of 12: 600 for 360"], 0), (7, List<Text>(), 7))
 
   with_server(() => {
     admin = set_up_country()
-    post_mixes(admin, 1, last_risen, 60, 100)
-    post_mixes(admin, last_risen + 1, 12, 30, 100)
+    post_calls(admin, numbered(1, last_risen), caterpillars(60, 100))
+    post_calls(admin, numbered(last_risen + 1, 12), caterpillars(30, 100))
     expect scan_for_rises(admin) == found
     expect of_each_cluster(admin, "in_season") == List.filled(clusters, "false")
   })
@@ -1037,9 +929,9 @@ test "a rise needs eight squares that had 30 earlier calls" {
 
   with_server(() => {
     admin = set_up_country(villages: 7)
-    put_in_square(admin, "v8", 8)
-    post_mix(admin, "v8", 9, earlier_calls, "2026-03-10")
-    post_mixes(admin, 1, 8, 60, 100)
+    expect put_village(admin, "v8", 0.1, square_longitude(8)).status() == 201
+    post_calls(admin, ["v8"], caterpillars(9, earlier_calls), "2026-03-10")
+    post_calls(admin, numbered(1, 8), caterpillars(60, 100))
     expect scan_for_rises(admin) == found
   })
 }
@@ -1054,7 +946,7 @@ test "a square has risen if it has more than 1.25 times its usual cases, and mor
 
   with_server(() => {
     admin = set_up_country()
-    post_mixes(admin, 1, 12, cases, calls)
+    post_calls(admin, numbered(1, 12), caterpillars(cases, calls))
     expect scan_for_rises(admin) == found
   })
 }
@@ -1063,12 +955,12 @@ test "more calls from villages that keep their own mix, or from worried farms, a
   has_twins = each(true, false)
   with_server(() => {
     admin = set_up_country()
-    post_mixes(admin, 1, 12, 30, 100)
+    post_calls(admin, numbered(1, 12), caterpillars(30, 100))
     for n in 1..=12 {
       if has_twins {
-        put_in_square(admin, "twin{n}", n, latitude: 0.11)
-        post_mix(admin, "twin{n}", 80, 100, "2026-03-10")
-        post_mix(admin, "twin{n}", 400, 500)
+        expect put_village(admin, "twin{n}", 0.11, square_longitude(n)).status() == 201
+        post_calls(admin, ["twin{n}"], caterpillars(80, 100), "2026-03-10")
+        post_calls(admin, ["twin{n}"], caterpillars(400, 500))
       } else {
         repeats = List.filled(60, call("worried {n}", "v{n}", "caterpillar", "2026-04-29"))
         expect post_batch(admin, repeats).status() == 201
@@ -1083,12 +975,12 @@ test "rises are ranked, and are asked for as clusters are" {
   with_server(() => {
     admin = set_up_country(villages: 9)
     expect admin.get("/rises").status() == 409
-    post_mix(admin, "v9", 0, 1, "2026-03-11")
-    post_mixes(admin, 1, 9, 0, 1)
+    post_calls(admin, ["v9"], caterpillars(0, 1), "2026-03-11")
+    post_calls(admin, numbered(1, 9), caterpillars(0, 1))
     for (problem, last) in [("rust", 9), ("aphids", 8), ("locusts", 9), ("caterpillar", 8)] {
       put_problem(admin, problem, seasonal: false)
       farms = if problem == "caterpillar" { 12 } else { 3 }
-      for n in 1..=last { post_calls(admin, farms, n, problem, "2026-04-29") }
+      for n in 1..=last { post_calls(admin, ["v{n}"], about(problem, farms)) }
     }
 
     // Eight villages usually have 22 × 30 / 100 caterpillar cases, and v9 has 7 × 30 / 101.
@@ -1139,7 +1031,7 @@ test "a rise is allowed for once its problem is seasonal, and the clusters that 
   with_server(() => {
     admin = set_up_country()
     put_problem(admin, "caterpillar", seasonal: false)
-    post_mixes(admin, 1, 12, 60, 100)
+    post_calls(admin, numbered(1, 12), caterpillars(60, 100))
     first = scan(admin, "2026-05-01")
     listed = admin.get("/rises")
     expect first.int_at("scan.rises") == 1
@@ -1162,9 +1054,9 @@ test "a rise is allowed for once its problem is seasonal, and the clusters that 
 test "outbreaks stand out from a season, and a huge one doesn't hide another" {
   with_server(() => {
     admin = set_up_country()
-    post_mix(admin, "v1", 190, 200)
-    post_mix(admin, "v2", 5_000, 5_040)
-    post_mixes(admin, 3, 12, 60, 100)
+    post_calls(admin, ["v1"], caterpillars(190, 200))
+    post_calls(admin, ["v2"], caterpillars(5_000, 5_040))
+    post_calls(admin, numbered(3, 12), caterpillars(60, 100))
     expect scan_for_rises(admin) == ["caterpillar since 2026-04-25 in 12 of 12: 5790 for 1872"]
     expect outline(admin.get("/clusters")) == ["1 caterpillar v2", "2 caterpillar v1"]
     expect of_each_cluster(admin, "in_season") == ["true", "true"]
@@ -1179,9 +1071,9 @@ test "outbreaks stand out from a season, and a huge one doesn't hide another" {
 // make just one call, about caterpillars. Returns the admin.
 fn set_up_season_with_single_calls(single: Int) -> TestClient {
   admin = set_up_country(villages: 8)
-  post_mixes(admin, 1, 8, 60, 100, "2026-04-20")
-  post_mixes(admin, 1, single, 1, 1)
-  post_mixes(admin, single + 1, 8, 60, 100)
+  post_calls(admin, numbered(1, 8), caterpillars(60, 100), "2026-04-20")
+  post_calls(admin, numbered(1, single), caterpillars(1, 1))
+  post_calls(admin, numbered(single + 1, 8), caterpillars(60, 100))
   admin
 }
 
@@ -1195,11 +1087,11 @@ test "a few single calls elsewhere don't hide an outbreak in a season" {
   with_server(() => {
     admin = set_up_season_with_single_calls(4)
     if village == "q" {
-      put_in_square(admin, "q", 8, latitude: 0.11)
-      post_mix(admin, "q", 0, 1, "2026-03-10")
+      expect put_village(admin, "q", 0.11, square_longitude(8)).status() == 201
+      post_calls(admin, ["q"], caterpillars(0, 1), "2026-03-10")
     }
 
-    post_mix(admin, village, cases, 500, farms: "more")
+    post_calls(admin, [village], caterpillars(cases, 500))
     expect outline(scan(admin, "2026-05-01")) == found
     expect admin.get("/rises").json_at("items.0.allowed_for") == "true"
     expect of_each_cluster(admin, "in_season") == List.filled(found.size, "true")
@@ -1209,13 +1101,13 @@ test "a few single calls elsewhere don't hide an outbreak in a season" {
 test "a huge outbreak in a season hides neither itself nor another, beside a few single calls" {
   with_server(() => {
     admin = set_up_season_with_single_calls(3)
-    put_in_square(admin, "v9", 9)
-    post_mix(admin, "v9", 6, 20, "2026-03-10")
-    post_mix(admin, "v9", 190, 200)
+    expect put_village(admin, "v9", 0.1, square_longitude(9)).status() == 201
+    post_calls(admin, ["v9"], caterpillars(6, 20), "2026-03-10")
+    post_calls(admin, ["v9"], caterpillars(190, 200))
     first = scan(admin, "2026-05-01")
     expect outline(first) == ["1 caterpillar v9"]
 
-    post_mix(admin, "v8", 5_000, 5_000, farms: "more")
+    post_calls(admin, ["v8"], caterpillars(5_000, 5_000))
     second = scan(admin, "2026-05-01")
     expect outline(second) == ["2 caterpillar v8", "1 caterpillar v9"]
     before = json.parse(first.json_at("items.0")).at("expected").float()
@@ -1232,15 +1124,15 @@ test "two seasons at once are two rises and no cluster, and an outbreak stands o
     }
 
     for n in 1..=8 {
-      put_in_square(admin, "v{n}", n)
+      expect put_village(admin, "v{n}", 0.1, square_longitude(n)).status() == 201
       usual: Size = if n <= 6 { 60 } else { 0 }
       for (more, day) in [(0, "2026-03-10"), (200, "2026-04-29")] {
-        post_mix(admin, "v{n}", usual + more, 160 + more, day)
-        post_calls(admin, 40 + more, n, "aphid", day)
+        post_calls(admin, ["v{n}"], caterpillars(usual + more, 160 + more), day)
+        post_calls(admin, ["v{n}"], about("aphid", 40 + more), day)
       }
     }
 
-    for village in outbreaks { post_mix(admin, village, 600, 600, farms: "more") }
+    for village in outbreaks { post_calls(admin, [village], caterpillars(600, 600)) }
     expect outline(scan(admin, "2026-05-01")) == outbreaks.map(id => "1 caterpillar {id}")
     rises = json.parse(admin.get("/rises").body).at("items").items()
     expect rises.map(rise => rise.at("allowed_for").bool()) == [true, true]
@@ -1250,7 +1142,10 @@ test "two seasons at once are two rises and no cluster, and an outbreak stands o
 test "a season that began three weeks ago is allowed for in each of them" {
   with_server(() => {
     admin = set_up_country()
-    for day in ["2026-04-15", "2026-04-29"] { post_mixes(admin, 1, 12, 60, 100, day) }
+    for day in ["2026-04-15", "2026-04-29"] {
+      post_calls(admin, numbered(1, 12), caterpillars(60, 100), day)
+    }
+
     expect scan_for_rises(admin) == ["caterpillar since 2026-04-11 in 12 of 12: 1440 for 720"]
     expect outline(admin.get("/clusters")).is_empty()
   })
@@ -1260,10 +1155,10 @@ test "a season is allowed for in a quiet village too" {
   (cases, calls, found) = each((60, 100, List<Text>()), (200, 200, ["1 caterpillar q"]))
   with_server(() => {
     admin = set_up_country()
-    post_mixes(admin, 1, 12, 60, 100)
-    put_in_square(admin, "q", 1, latitude: 0.11)
-    post_mix(admin, "q", 0, 1, "2026-03-10")
-    post_mix(admin, "q", cases, calls)
+    post_calls(admin, numbered(1, 12), caterpillars(60, 100))
+    expect put_village(admin, "q", 0.11, square_longitude(1)).status() == 201
+    post_calls(admin, ["q"], caterpillars(0, 1), "2026-03-10")
+    post_calls(admin, ["q"], caterpillars(cases, calls))
     expect outline(scan(admin, "2026-05-01")) == found
     expect of_each_cluster(admin, "in_season") == List.filled(found.size, "true")
   })
@@ -1272,19 +1167,19 @@ test "a season is allowed for in a quiet village too" {
 test "a cluster keeps its number as a season begins and ends" {
   with_server(() => {
     admin = set_up_country()
-    post_mix(admin, "v1", 90, 100, "2026-04-22")
+    post_calls(admin, ["v1"], caterpillars(90, 100), "2026-04-22")
     first = scan(admin, "2026-04-24")
     expect first.int_at("scan.rises") == 0 and outline(first) == ["1 caterpillar v1"]
     expect of_each_cluster(admin, "in_season") == ["false"]
 
-    post_mix(admin, "v1", 190, 200)
-    post_mixes(admin, 2, 12, 60, 100)
+    post_calls(admin, ["v1"], caterpillars(190, 200))
+    post_calls(admin, numbered(2, 12), caterpillars(60, 100))
     second = scan(admin, "2026-05-01")
     expect second.int_at("scan.rises") == 1 and outline(second) == ["1 caterpillar v1"]
     expect of_each_cluster(admin, "in_season") == ["true"]
 
-    post_mix(admin, "v1", 190, 200, "2026-05-28")
-    post_mixes(admin, 2, 12, 30, 100, "2026-05-28")
+    post_calls(admin, ["v1"], caterpillars(190, 200), "2026-05-28")
+    post_calls(admin, numbered(2, 12), caterpillars(30, 100), "2026-05-28")
     expect outline(scan(admin, "2026-05-29")) == ["1 caterpillar v1"]
     expect rises_in(admin.get("/rises?problem=caterpillar")).is_empty()
     story = json.parse(admin.get("/clusters/1").body).at("items").items()
@@ -1297,9 +1192,9 @@ test "a cluster in older data keeps its number as a season begins" {
     admin = set_up_country()
     first = admin.get("/clusters?scan=1")
     put_problem(admin, "armyworm", seasonal: true)
-    post_calls(admin, 190, 0, "armyworm", "2026-04-29")
-    for n in 1..=12 { post_calls(admin, 20, n, "armyworm", "2026-04-29") }
-    post_mixes(admin, 1, 12, 24, 80)
+    post_calls(admin, ["v0"], about("armyworm", 190))
+    for n in 1..=12 { post_calls(admin, ["v{n}"], about("armyworm", 20)) }
+    post_calls(admin, numbered(1, 12), caterpillars(24, 80))
 
     second = scan(admin, "2026-05-01")
     expect second.int_at("scan.rises") == 1 and outline(second) == ["1 armyworm v0"]
@@ -1318,23 +1213,22 @@ fn set_up_kiptere(earlier: Size) -> TestClient {
   }
 
   for n, longitude in [35.11, 35.12, 35.13, 35.14, 35.15] {
-    place = json.object().put("latitude", -0.35).put("longitude", longitude)
-    expect admin.put("/villages/v{n}", place.put("name", "v{n}").finish()).status() == 201
+    expect put_village(admin, "v{n}", -0.35, longitude).status() == 201
   }
 
-  post_mixes(admin, 1, 4, earlier * 3 / 10, earlier, "2026-03-10")
-  post_mixes(admin, 1, 4, earlier * 3 / 20, earlier / 2)
+  post_calls(admin, numbered(1, 4), caterpillars(earlier * 3 / 10, earlier), "2026-03-10")
+  post_calls(admin, numbered(1, 4), caterpillars(earlier * 3 / 20, earlier / 2))
   admin
 }
 
 test "a quiet village's outbreak is still reported after a radio show brings it 200 other calls" {
   with_server(() => {
     admin = set_up_kiptere(earlier: 20)
-    post_mix(admin, "v0", 0, 1, "2026-03-10")
-    post_calls(admin, 30, 0, "locust", "2026-04-29")
+    post_calls(admin, ["v0"], caterpillars(0, 1), "2026-03-10")
+    post_calls(admin, ["v0"], about("locust", 30))
     expect outline(scan(admin, "2026-05-01")) == ["1 locust v0"]
 
-    post_mix(admin, "v0", 60, 200)
+    post_calls(admin, ["v0"], caterpillars(60, 200))
     for seed in 1..=5 {
       report = scan(admin, "2026-05-01", seed)
       expect outline(report) == ["1 locust v0"] and report.int_at("items.0.cases") == 30
@@ -1348,9 +1242,9 @@ test "a quiet village can have two outbreaks at once, and its radio show alone i
 
   with_server(() => {
     admin = set_up_kiptere(earlier: 20)
-    post_mix(admin, "v0", 0, 1, "2026-03-10")
-    if locusts > 0 { post_calls(admin, locusts, 0, "locust", "2026-04-29") }
-    post_mix(admin, "v0", cases, calls)
+    post_calls(admin, ["v0"], caterpillars(0, 1), "2026-03-10")
+    if locusts > 0 { post_calls(admin, ["v0"], about("locust", locusts)) }
+    post_calls(admin, ["v0"], caterpillars(cases, calls))
     expect outline(scan(admin, "2026-05-01")) == found
   })
 }
@@ -1358,9 +1252,9 @@ test "a quiet village can have two outbreaks at once, and its radio show alone i
 test "busy neighbors show a quiet village's outbreak among 1,000 other calls" {
   with_server(() => {
     admin = set_up_kiptere(earlier: 1_000)
-    post_mix(admin, "v0", 0, 1, "2026-03-10")
-    post_calls(admin, 30, 0, "locust", "2026-04-29")
-    post_mix(admin, "v0", 300, 1_000)
+    post_calls(admin, ["v0"], caterpillars(0, 1), "2026-03-10")
+    post_calls(admin, ["v0"], about("locust", 30))
+    post_calls(admin, ["v0"], caterpillars(300, 1_000))
     report = scan(admin, "2026-05-01")
     expect outline(report) == ["1 locust v0"] and report.int_at("items.0.cases") == 30
   })
@@ -1370,8 +1264,8 @@ test "busy neighbors don't make an outbreak of a quiet village's own mix" {
   with_server(() => {
     admin = set_up_kiptere(earlier: 1_000)
     for (times, day) in [(1, "2026-03-10"), (30, "2026-04-29")] {
-      post_calls(admin, times, 0, "locust", day)
-      post_mix(admin, "v0", 0, 7 * times, day)
+      post_calls(admin, ["v0"], about("locust", times), day)
+      post_calls(admin, ["v0"], caterpillars(0, 7 * times), day)
     }
 
     expect outline(scan(admin, "2026-05-01")).is_empty()
@@ -1384,8 +1278,8 @@ fn set_up_three_villages() -> TestClient {
   admin = log_in("root")
   for problem in ["caterpillar", "blight"] { put_problem(admin, problem, seasonal: false) }
   for (village, square) in [("a", 1), ("b", 3), ("c", 5)] {
-    put_in_square(admin, village, square)
-    post_mix(admin, village, 30, 100, "2026-03-10")
+    expect put_village(admin, village, 0.1, square_longitude(square)).status() == 201
+    post_calls(admin, [village], caterpillars(30, 100), "2026-03-10")
   }
 
   admin
@@ -1415,10 +1309,10 @@ fn pages(client: TestClient, query: Str) -> List<List<Text>> {
 
 // Scans 1 and 2 report clusters 1 and 2, and scan 3 reports 2 and 3.
 fn run_three_scans(admin: TestClient) {
-  post_mix(admin, "a", 60, 100, "2026-04-20")
+  post_calls(admin, ["a"], caterpillars(60, 100), "2026-04-20")
   expect outline(scan(admin, "2026-04-20")) == ["1 caterpillar a"]
-  post_mix(admin, "a", 0, 100, "2026-04-20", farms: "further ")
-  post_mix(admin, "b", 90, 100, "2026-04-22")
+  post_calls(admin, ["a"], caterpillars(0, 100), "2026-04-20")
+  post_calls(admin, ["b"], caterpillars(90, 100), "2026-04-22")
   expect outline(scan(admin, "2026-04-22")) == ["2 caterpillar b"]
   expect listed(admin, "days=2") == ["2 as 2.1"]
   both = admin.get("/clusters?days=3")
@@ -1426,8 +1320,8 @@ fn run_three_scans(admin: TestClient) {
   expect ["through", "cases", "calls", "expected"].map(field => both.json_at("items.1.{field}"))
     == [`"2026-04-20"`, "60", "100", "45"]
 
-  post_mix(admin, "b", 90, 100, "2026-04-23")
-  post_mix(admin, "c", 0, 100, "2026-04-23")
+  post_calls(admin, ["b"], caterpillars(90, 100), "2026-04-23")
+  post_calls(admin, ["c"], caterpillars(0, 100), "2026-04-23")
   expect outline(scan(admin, "2026-04-23")) == ["2 caterpillar b", "3 blight c"]
 }
 
@@ -1446,14 +1340,14 @@ test "a list of several days has each cluster as its last scan showed it" {
     expect admin.get("/clusters?scan=2&days=7").int_at("items.0.cases") == 90
     expect listed(admin, "scan=1&days=28") == ["1 as 1.1"]
 
-    post_mix(admin, "b", 0, 400, "2026-04-22", farms: "further ")
+    post_calls(admin, ["b"], caterpillars(0, 400), "2026-04-22")
     expect outline(scan(admin, "2026-04-23")) == ["3 blight c"]
     expect listed(admin, "") == ["3 as 4.1"]
     expect listed(admin, "days=1") == ["3 as 4.1", "2 as 3.1"]
     expect listed(admin, "days=7") == ["3 as 4.1", "2 as 3.1", "1 as 1.1"]
     fourth = admin.get("/clusters?days=7")
 
-    post_mix(admin, "a", 100, 100, "2026-04-24")
+    post_calls(admin, ["a"], caterpillars(100, 100), "2026-04-24")
     expect outline(scan(admin, "2026-04-24")) == ["3 blight c", "1 caterpillar a"]
     fifth = admin.get("/clusters?days=7")
     expect sightings_in(fifth) == ["3 as 5.1", "1 as 5.2", "2 as 3.1"]
@@ -1497,13 +1391,13 @@ test "later pages stay with the first page's scan, though another finishes as th
   with_server(() => {
     admin = set_up_small_outbreak()
     expect put_village(admin, "v1", 2.0).status() == 201
-    post_calls(admin, 10, 1, "blight", "2026-12-20")
-    post_calls(admin, 5, 1, "armyworm", "2027-02-27")
+    post_calls(admin, ["v1"], about("blight", 10), "2026-12-20")
+    post_calls(admin, ["v1"], about("armyworm", 5), "2027-02-27")
     expect outline(scan(admin, "2027-03-01")) == ["1 armyworm v1", "2 armyworm v0"]
     next = admin.get("/clusters?days=7&limit=1").text_at("next")
 
     // The next scan ranks them the other way round.
-    post_calls(admin, 4, 0, "armyworm", "2027-02-28")
+    post_calls(admin, ["v0"], about("armyworm", 4), "2027-02-28")
     simulate(only: [], () => {
       _ = tasks.map_index(2, n => {
         if n == 0 {
@@ -1551,8 +1445,8 @@ test "a list of several days takes in a scan from older data" {
 test "a list of several days has no village twice for one problem, though clusters have merged" {
   with_server(() => {
     admin = set_up_history([0, 4, 9])
-    post_calls(admin, 12, 0, "armyworm", "2027-02-20")
-    post_calls(admin, 10, 9, "armyworm", "2027-02-20")
+    post_calls(admin, ["v0"], about("armyworm", 12), "2027-02-20")
+    post_calls(admin, ["v9"], about("armyworm", 10), "2027-02-20")
     expect put_village(admin, "v9", 2.0).status() == 200
     expect outline(scan(admin, "2027-02-21")) == ["1 armyworm v0", "2 armyworm v9"]
 
@@ -1562,7 +1456,7 @@ test "a list of several days has no village twice for one problem, though cluste
     expect listed(admin, "scan=1&days=7") == ["1 as 1.1", "2 as 1.2"]
 
     // Once cluster 1 has left v9, nothing that's listed has cluster 2's village.
-    post_calls(admin, 200, 9, "blight", "2027-02-22")
+    post_calls(admin, ["v9"], about("blight", 200), "2027-02-22")
     expect outline(scan(admin, "2027-02-22")) == ["1 armyworm v0"]
     expect listed(admin, "days=7") == ["1 as 3.1", "2 as 1.2"]
   })
@@ -1571,9 +1465,9 @@ test "a list of several days has no village twice for one problem, though cluste
 test "a list of several days may have one village for two problems" {
   with_server(() => {
     admin = set_up_three_villages()
-    post_mix(admin, "a", 60, 100, "2026-04-20")
+    post_calls(admin, ["a"], caterpillars(60, 100), "2026-04-20")
     expect outline(scan(admin, "2026-04-20")) == ["1 caterpillar a"]
-    post_mix(admin, "a", 0, 400, "2026-04-21")
+    post_calls(admin, ["a"], caterpillars(0, 400), "2026-04-21")
     expect outline(scan(admin, "2026-04-21")) == ["2 blight a"]
     expect listed(admin, "days=2") == ["2 as 2.1", "1 as 1.1"]
   })
@@ -1590,8 +1484,8 @@ fn set_up_staff(name: Str) -> Customer {
   leaver = log_in("{name}-leaver")
   expect admin.patch("/staff/{leaver_id}", `{"disabled":true}`).status() == 200
 
-  post_calls(adviser, 20, 0, "blight", "2026-12-20")
-  post_calls(adviser, 10, 0, "armyworm", "2027-03-01")
+  post_calls(adviser, ["v0"], about("blight", 20), "2026-12-20")
+  post_calls(adviser, ["v0"], about("armyworm", 10), "2027-03-01")
   expect adviser.post("/calls", call(name, "v0", "blight", "2027-03-01")).status() == 201
   expect confirm(officer, "v0", "armyworm", "2027-03-01").status() == 201
   _ = scan(coordinator, "2027-03-01")

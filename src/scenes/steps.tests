@@ -1,0 +1,101 @@
+// The requests that scenes of every subject send, and how they read the replies.
+import json
+import server/scenarios { Reply, TestClient, anonymous, as_user, becomes_true }
+
+pub fn try_log_in(name: Str) -> Reply {
+  anonymous().post("/login", "name={name}&password={name}+password", :form)
+}
+
+pub fn log_in(name: Str) -> TestClient { as_user(name).with_login(try_log_in(name)) }
+
+pub fn add_account(admin: TestClient, name: Str, role: Str) -> Reply {
+  body = json.object().put("name", name).put("password", "{name} password").put("role", role)
+  admin.post("/staff", body.finish())
+}
+
+pub fn hire(admin: TestClient, name: Str, role: Str) -> TestClient {
+  expect add_account(admin, name, role).status() == 201
+  log_in(name)
+}
+
+pub fn put_village(client: TestClient, id: Str, latitude: F64, longitude: F64 = 35.0) -> Reply {
+  body = json.object().put("name", id).put("latitude", latitude).put("longitude", longitude)
+  client.put("/villages/{id}", body.finish())
+}
+
+pub fn put_problem(client: TestClient, id: Str, seasonal: Bool = false) {
+  body = json.object().put("name", id).put("seasonal", seasonal).finish()
+  expect client.put("/problems/{id}", body).status() < 300
+}
+
+// Returns the ids v`first` to v`last`.
+pub fn numbered(first: Int, last: Int) -> List<Text> {
+  List.filled_by(last - first + 1, at => "v{first + at}")
+}
+
+pub fn call(farm: Str, village: Str, problem: Str, day: Str, crop: Str = "Maize") -> Text {
+  json.object()
+    .put("farm", farm)
+    .put("village", village)
+    .put("crop", crop)
+    .put("problem", problem)
+    .put("day", day)
+    .finish()
+}
+
+pub fn post_batch(client: TestClient, calls: [Text]) -> Reply {
+  client.post("/calls/batch", `{"calls":[` + calls.join(",") + "]}")
+}
+
+// The problem of each of some calls. Join two with `+`.
+pub type Mix = List<Text>
+
+pub fn about(problem: Str, calls: Size) -> Mix { List.filled(calls, Text(problem)) }
+
+// Of `calls` calls, `cases` are about caterpillars and the rest about blight.
+pub fn caterpillars(cases: Size, calls: Size) -> Mix {
+  about("caterpillar", cases) + about("blight", calls - cases)
+}
+
+// Posts that mix from each village. Every call is from a new farm, so they all count, however often
+// this is called for one village and day.
+pub fn post_calls(client: TestClient, villages: [Text], mix: Mix, day: Str = "2026-04-29") {
+  for village in villages {
+    calls = mix.map(problem => call("farm {Random.below(1 << 62)}", village, problem, day))
+    for batch in calls.chunks(1_000) { expect post_batch(client, batch).status() == 201 }
+  }
+}
+
+pub fn confirm(
+  client: TestClient,
+  village: Str,
+  problem: Str,
+  day: Str,
+  found: Bool = true,
+) -> Reply {
+  body = json.object().put("village", village).put("crop", "maize").put("problem", problem)
+  client.post("/confirmations", body.put("day", day).put("found", found).finish())
+}
+
+// Runs a scan, and returns its report.
+pub fn scan(client: TestClient, through: Str, seed: Int = 1) -> Reply {
+  body = json.object().put("through", through).put("seed", seed).finish()
+  id = client.post("/scans", body).int_at("id")
+  expect becomes_true(1m, () => client.get("/scans/{id}").text_at("status") == "done")
+  client.get("/clusters?scan={id}")
+}
+
+// Describes each of a report's clusters by its number, its problem and its villages that have
+// cases.
+pub fn outline(report: Reply) -> List<Text> {
+  json.parse(report.body).at("items").items().map(cluster => {
+    villages = cluster.at("villages").items().filter(village => village.at("cases").int() > 0)
+    ids = villages.map(village => village.at("id").text()).sorted()
+    "{cluster.at("id").int()} {cluster.at("problem").text()} {ids.join(" ")}"
+  })
+}
+
+// Returns one field of each of the latest scan's clusters, as JSON.
+pub fn of_each_cluster(client: TestClient, field: Str) -> List<Text> {
+  json.parse(client.get("/clusters").body).at("items").items().map(it => Text(it.at(field).json()))
+}
