@@ -14,6 +14,9 @@ import server/scenarios {
   send_sigterm, start, wait,
 }
 import ./places { Place }
+import ./scenes/countries {
+  set_up_kiptere, set_up_line, set_up_small_outbreak, set_up_squares, square_longitude,
+}
 import ./scenes/steps {
   about, add_account, call, caterpillars, confirm, hire, log_in, numbered, of_each_cluster, outline,
   post_batch, post_calls, put_problem, put_village, scan, try_log_in,
@@ -313,21 +316,9 @@ test "a new name that's put at the same time doesn't undo a problem's being made
   })
 }
 
-// Lists two problems, and the villages v0 to v9, which are 4.4 km apart on a line. Returns the
-// admin.
-fn set_up_lists() -> TestClient {
-  admin = log_in("root")
-  for id in ["armyworm", "blight"] { put_problem(admin, id) }
-  for n in 0..10 {
-    expect put_village(admin, "v{n}", F64(n) * 0.04).status() < 300
-  }
-
-  admin
-}
-
 test "a call needs a farm, a listed village and problem, and a day that has come" {
   with_server(() => {
-    adviser = hire(set_up_lists(), "amina", "adviser")
+    adviser = hire(set_up_line(), "amina", "adviser")
     refusals = [
       ("farm", call(" ", "v0", "blight", "2027-03-01")),
       ("village", call("f", "v10", "blight", "2027-03-01")),
@@ -351,7 +342,7 @@ test "a call needs a farm, a listed village and problem, and a day that has come
 
 test "a batch is recorded whole or not at all" {
   with_server(() => {
-    admin = set_up_lists()
+    admin = set_up_line()
     good = call("f", "v0", "blight", "2027-03-01")
     refused = post_batch(admin, [good, call("f", "v0", "rust", "2027-03-01")])
     expect refused.status() == 400 and refused.text_at("field") == "calls[1].problem"
@@ -363,7 +354,7 @@ test "a batch is recorded whole or not at all" {
 
 test "a call is withdrawn once, by its adviser or a coordinator" {
   with_server(() => {
-    admin = set_up_lists()
+    admin = set_up_line()
     amina = hire(admin, "amina", "adviser")
     path = "/calls/{amina.post("/calls", call("f", "v0", "blight", "2027-03-01")).text_at("id")}"
     expect hire(admin, "baraka", "officer").delete(path).status() == 403
@@ -379,7 +370,7 @@ test "a call that's withdrawn twice at once is withdrawn once" {
   with_server(() => {
     admin = log_in("root")
     expect put_village(admin, "v0", 0.0).status() == 201
-    expect admin.put("/problems/blight", `{"name":"Blight"}`).status() == 201
+    put_problem(admin, "blight")
     path = "/calls/{admin.post("/calls", call("f", "v0", "blight", "2027-03-01")).text_at("id")}"
     statuses = simulate(only: [], () => tasks.map_index(2, _ => admin.delete(path).status()))
     expect statuses.sorted() == [204, 404]
@@ -393,7 +384,7 @@ fn post_once(client: TestClient, n: Int) -> Reply {
 
 test "whatever fails, an acknowledged call is kept and a retry doesn't save it twice" {
   with_server(() => {
-    admin = set_up_lists()
+    admin = set_up_line()
     replies = simulate(() => tasks.map_index(3, n => post_once(admin, n)))
 
     saved = admin.get("/calls")
@@ -406,25 +397,13 @@ test "whatever fails, an acknowledged call is kept and a retry doesn't save it t
   })
 }
 
-// Gives each of `villages` a usual mix, in which armyworm is one call in ten. Returns the admin.
-fn set_up_history(villages: [Int]) -> TestClient {
-  admin = set_up_lists()
-  for village in villages {
-    post_calls(admin, ["v{village}"], about("armyworm", 2), "2026-12-20")
-    post_calls(admin, ["v{village}"], about("blight", 18), "2026-12-20")
-  }
-
-  admin
-}
-
 test "a scan reports an outbreak, and not a busy village or a worried farm" {
   with_server(() => {
-    admin = set_up_history([0, 4, 9])
+    admin = set_up_line(with_history: ["v0", "v4", "v9"])
     expect admin.get("/clusters").status() == 409
 
     post_calls(admin, ["v0"], about("armyworm", 10), "2027-02-27")
-    post_calls(admin, ["v4"], about("armyworm", 10), "2027-02-27")
-    post_calls(admin, ["v4"], about("blight", 90), "2027-02-27")
+    post_calls(admin, ["v4"], about("armyworm", 10) + about("blight", 90), "2027-02-27")
     spellings = ["0712345678", "+254 712 345678"]
     repeats = List.filled_by(20, n => call(spellings[n % 2], "v9", "armyworm", "2027-02-27"))
     expect post_batch(admin, repeats).status() == 201
@@ -456,7 +435,7 @@ const six_spellings: List<Text> = [
 
 test "a farm whose number is written in six ways counts once" {
   with_server(() => {
-    admin = set_up_lists()
+    admin = set_up_line()
     post_calls(admin, ["v0"], about("blight", 20), "2026-03-10")
     repeats = six_spellings.map(farm => call(farm, "v0", "armyworm", "2026-04-29"))
     expect post_batch(admin, repeats).status() == 201
@@ -526,7 +505,7 @@ test "later scans match a farm's calls in older data, and a finished one stays a
 
 test "a quiet village's cluster shows its own calls, and what was expected with its neighbors'" {
   with_server(() => {
-    admin = set_up_history([1, 2])
+    admin = set_up_line(with_history: ["v1", "v2"])
     post_calls(admin, ["v0"], about("blight", 1), "2026-12-20")
     post_calls(admin, ["v0"], about("armyworm", 30), "2027-02-27")
     report = scan(admin, "2027-03-01")
@@ -540,10 +519,9 @@ test "a quiet village's cluster shows its own calls, and what was expected with 
 
 test "a cluster is sent with all of its figures" {
   with_server(() => {
-    admin = set_up_history([0, 1])
+    admin = set_up_line(with_history: ["v0", "v1"])
     post_calls(admin, ["v0"], about("armyworm", 12), "2027-02-20")
-    post_calls(admin, ["v1"], about("armyworm", 8), "2027-02-27")
-    post_calls(admin, ["v1"], about("blight", 2), "2027-02-27")
+    post_calls(admin, ["v1"], about("armyworm", 8) + about("blight", 2), "2027-02-27")
     cluster = json.parse(scan(admin, "2027-03-01").json_at("items.0"))
 
     // By hand, 12 × 14 / 32 + 10 × 10 / 30 are expected, and the score is from 20, 2, 4 and 36.
@@ -570,7 +548,7 @@ test "a cluster is sent with all of its figures" {
 
 test "a cluster lists its first 20 crops, and counts its cases on the others" {
   with_server(() => {
-    admin = set_up_lists()
+    admin = set_up_line()
     post_calls(admin, ["v0"], about("blight", 20), "2026-03-10")
     post_calls(admin, ["v0"], about("armyworm", 5))
     crops = List.filled_by(25, n => "crop {(n + 1).zero_pad(2)}")
@@ -587,7 +565,7 @@ test "a cluster lists its first 20 crops, and counts its cases on the others" {
 
 test "later scans leave out a withdrawn call, and a finished scan stays as it was" {
   with_server(() => {
-    admin = set_up_history([0])
+    admin = set_up_line(with_history: ["v0"])
     post_calls(admin, ["v0"], about("armyworm", 10), "2027-02-27")
     first = scan(admin, "2027-03-01")
     mistake = admin.get("/calls?day=2027-02-27").text_at("items.0.id")
@@ -602,7 +580,7 @@ test "later scans leave out a withdrawn call, and a finished scan stays as it wa
 test "a scan's seed decides its shuffles" {
   with_server(() => {
     // All four cases fall in the recent calls in one shuffle of 210, so about 5 of the 999 match.
-    admin = set_up_lists()
+    admin = set_up_line()
     post_calls(admin, ["v0"], about("blight", 6), "2026-12-20")
     post_calls(admin, ["v0"], about("armyworm", 4), "2027-02-27")
     p_values = [1, 2, 3, 4, 1].map(seed => {
@@ -624,18 +602,6 @@ test "scans go forward in time" {
 
     expect statuses == [202, 202, 409, 400, 202]
   })
-}
-
-// The least that gives a cluster, since a simulation tries fewer faults if each run is long.
-fn set_up_small_outbreak() -> TestClient {
-  admin = log_in("root")
-  expect put_village(admin, "v0", 0.0).status() == 201
-  for (problem, count, day) in [("blight", 10, "2026-12-20"), ("armyworm", 4, "2027-02-27")] {
-    expect admin.put("/problems/{problem}", `{"name":"A problem"}`).status() == 201
-    post_calls(admin, ["v0"], about(problem, count), day)
-  }
-
-  admin
 }
 
 // Asks for two scans at once, and gives them time to run.
@@ -745,7 +711,7 @@ test "restarts don't use up a scan's tries" {
 
 test "a cluster keeps its number as it grows and moves, even across a restart" {
   with_server(() => {
-    admin = set_up_history([0, 1, 3, 9])
+    admin = set_up_line(with_history: ["v0", "v1", "v3", "v9"])
     expect put_village(admin, "v9", 2.0).status() == 200
     post_calls(admin, ["v0"], about("armyworm", 10), "2027-01-20")
     expect outline(scan(admin, "2027-01-21")) == ["1 armyworm v0"]
@@ -768,7 +734,7 @@ test "a cluster keeps its number as it grows and moves, even across a restart" {
 
 test "a cluster that merges says into which" {
   with_server(() => {
-    admin = set_up_history([0, 4, 9])
+    admin = set_up_line(with_history: ["v0", "v4", "v9"])
     post_calls(admin, ["v0"], about("armyworm", 12), "2027-02-20")
     post_calls(admin, ["v9"], about("armyworm", 10), "2027-02-20")
     expect put_village(admin, "v9", 2.0).status() == 200
@@ -783,14 +749,10 @@ test "a cluster that merges says into which" {
 
 test "a new outbreak doesn't take the number of a cluster that merges nearby" {
   with_server(() => {
-    admin = set_up_history([0, 1, 2, 3, 4, 5])
+    admin = set_up_line(with_history: numbered(0, 5))
     post_calls(admin, ["v0"], about("armyworm", 14), "2027-02-20")
     post_calls(admin, ["v2"], about("armyworm", 12), "2027-02-20")
-    for village in [1, 3, 4] {
-      post_calls(admin, ["v{village}"], about("armyworm", 4), "2027-02-20")
-      post_calls(admin, ["v{village}"], about("blight", 36), "2027-02-20")
-    }
-
+    post_calls(admin, ["v1", "v3", "v4"], about("armyworm", 4) + about("blight", 36), "2027-02-20")
     expect outline(scan(admin, "2027-02-21")) == ["1 armyworm v0", "2 armyworm v2"]
 
     post_calls(admin, ["v1"], about("armyworm", 60), "2027-02-23")
@@ -807,8 +769,8 @@ test "a cluster that fades keeps its number for 28 days, and only for its own pr
     each(("armyworm", "2027-02-18", 1), ("armyworm", "2027-02-19", 2), ("rust", "2027-02-18", 2))
 
   with_server(() => {
-    admin = set_up_history([0])
-    expect admin.put("/problems/rust", `{"name":"Rust"}`).status() == 201
+    admin = set_up_line(with_history: ["v0"])
+    put_problem(admin, "rust")
     post_calls(admin, ["v0"], about("armyworm", 10), "2027-01-01")
     expect outline(scan(admin, "2027-01-21")) == ["1 armyworm v0"]
     expect outline(scan(admin, "2027-02-01")).is_empty()
@@ -821,7 +783,7 @@ test "a cluster that fades keeps its number for 28 days, and only for its own pr
 
 test "a cluster shows the visits to its villages, which neither make nor change a cluster" {
   with_server(() => {
-    admin = set_up_history([0, 9])
+    admin = set_up_line(with_history: ["v0", "v9"])
     officer = hire(admin, "baraka", "officer")
     post_calls(admin, ["v0"], about("armyworm", 10), "2027-01-30")
     score = scan(admin, "2027-01-30").json_at("items.0.score")
@@ -853,7 +815,7 @@ test "a cluster shows the visits to its villages, which neither make nor change 
 
 test "a scan runs every night without being asked for" {
   with_server(() => {
-    admin = set_up_history([0])
+    admin = set_up_line(with_history: ["v0"])
     post_calls(admin, ["v0"], about("armyworm", 10), "2027-03-01")
     wait(48h)
     expect admin.get("/scans").int_at("items.size") == 2
@@ -865,32 +827,17 @@ test "a scan runs every night without being asked for" {
 
 test "scans go on after a clock that was far ahead is put right" {
   with_server(() => {
-    post_calls(set_up_history([0]), ["v0"], about("armyworm", 10), "2027-03-01")
+    post_calls(set_up_line(with_history: ["v0"]), ["v0"], about("armyworm", 10), "2027-03-01")
+
+    // The nightly scan is then overdue and may come first, so this one is for the same day.
     move_clock(24h * 400)
-    expect outline(scan(log_in("root"), "2028-04-01")).is_empty()
+    expect outline(scan(log_in("root"), "2028-04-04")).is_empty()
     move_clock(24h * -400)
     admin = log_in("root")
     expect outline(scan(admin, "2027-03-01")) == ["1 armyworm v0"]
     wait(48h)
     expect admin.get("/clusters").text_at("scan.through") == "2027-03-03"
   })
-}
-
-// Returns a longitude in the `n`th square of the map. These are 55 km apart.
-fn square_longitude(n: Int) -> F64 { 33.6 + 0.5 * F64(n) }
-
-// Lists villages from v1 on, each in a square of its own and with 30 cases in 100 earlier calls.
-// Caterpillars are seasonal. Returns the admin.
-fn set_up_country(villages: Int = 12) -> TestClient {
-  admin = log_in("root")
-  put_problem(admin, "caterpillar", seasonal: true)
-  put_problem(admin, "blight", seasonal: false)
-  for n in 1..=villages {
-    expect put_village(admin, "v{n}", 0.1, square_longitude(n)).status() == 201
-  }
-
-  post_calls(admin, numbered(1, villages), caterpillars(30, 100), "2026-03-10")
-  admin
 }
 
 // Describes each rise that a request lists.
@@ -915,7 +862,7 @@ test "a rise needs two thirds of the watched squares, and without one nothing is
     each((8, ["caterpillar since 2026-04-25 in 8 of 12: 600 for 360"], 0), (7, List<Text>(), 7))
 
   with_server(() => {
-    admin = set_up_country()
+    admin = set_up_squares(numbered(1, 12))
     post_calls(admin, numbered(1, last_risen), caterpillars(60, 100))
     post_calls(admin, numbered(last_risen + 1, 12), caterpillars(30, 100))
     expect scan_for_rises(admin) == found
@@ -928,7 +875,7 @@ test "a rise needs eight squares that had 30 earlier calls" {
     each((30, ["caterpillar since 2026-04-25 in 8 of 8: 480 for 240"]), (29, List<Text>()))
 
   with_server(() => {
-    admin = set_up_country(villages: 7)
+    admin = set_up_squares(numbered(1, 7))
     expect put_village(admin, "v8", 0.1, square_longitude(8)).status() == 201
     post_calls(admin, ["v8"], caterpillars(9, earlier_calls), "2026-03-10")
     post_calls(admin, numbered(1, 8), caterpillars(60, 100))
@@ -945,7 +892,7 @@ test "a square has risen if it has more than 1.25 times its usual cases, and mor
   )
 
   with_server(() => {
-    admin = set_up_country()
+    admin = set_up_squares(numbered(1, 12))
     post_calls(admin, numbered(1, 12), caterpillars(cases, calls))
     expect scan_for_rises(admin) == found
   })
@@ -954,7 +901,7 @@ test "a square has risen if it has more than 1.25 times its usual cases, and mor
 test "more calls from villages that keep their own mix, or from worried farms, are no rise" {
   has_twins = each(true, false)
   with_server(() => {
-    admin = set_up_country()
+    admin = set_up_squares(numbered(1, 12))
     post_calls(admin, numbered(1, 12), caterpillars(30, 100))
     for n in 1..=12 {
       if has_twins {
@@ -973,14 +920,14 @@ test "more calls from villages that keep their own mix, or from worried farms, a
 
 test "rises are ranked, and are asked for as clusters are" {
   with_server(() => {
-    admin = set_up_country(villages: 9)
+    admin = set_up_squares(numbered(1, 9))
     expect admin.get("/rises").status() == 409
     post_calls(admin, ["v9"], caterpillars(0, 1), "2026-03-11")
     post_calls(admin, numbered(1, 9), caterpillars(0, 1))
     for (problem, last) in [("rust", 9), ("aphids", 8), ("locusts", 9), ("caterpillar", 8)] {
-      put_problem(admin, problem, seasonal: false)
+      put_problem(admin, problem)
       farms = if problem == "caterpillar" { 12 } else { 3 }
-      for n in 1..=last { post_calls(admin, ["v{n}"], about(problem, farms)) }
+      post_calls(admin, numbered(1, last), about(problem, farms))
     }
 
     // Eight villages usually have 22 × 30 / 100 caterpillar cases, and v9 has 7 × 30 / 101.
@@ -1029,7 +976,7 @@ test "a scan in older data never looked for rises, and says so" {
 
 test "a rise is allowed for once its problem is seasonal, and the clusters that it explains fade" {
   with_server(() => {
-    admin = set_up_country()
+    admin = set_up_squares(numbered(1, 12))
     put_problem(admin, "caterpillar", seasonal: false)
     post_calls(admin, numbered(1, 12), caterpillars(60, 100))
     first = scan(admin, "2026-05-01")
@@ -1053,7 +1000,7 @@ test "a rise is allowed for once its problem is seasonal, and the clusters that 
 
 test "outbreaks stand out from a season, and a huge one doesn't hide another" {
   with_server(() => {
-    admin = set_up_country()
+    admin = set_up_squares(numbered(1, 12))
     post_calls(admin, ["v1"], caterpillars(190, 200))
     post_calls(admin, ["v2"], caterpillars(5_000, 5_040))
     post_calls(admin, numbered(3, 12), caterpillars(60, 100))
@@ -1067,14 +1014,12 @@ test "outbreaks stand out from a season, and a huge one doesn't hide another" {
   })
 }
 
-// Lists v1 to v8, whose season is 60 calls in 100. In the latest week, the first `single` of them
-// make just one call, about caterpillars. Returns the admin.
-fn set_up_season_with_single_calls(single: Int) -> TestClient {
-  admin = set_up_country(villages: 8)
+// Gives v1 to v8 a season of 60 calls in 100. In the latest week, the first `single` of them make
+// just one call, about caterpillars.
+fn post_season_with_single_calls(admin: TestClient, single: Int) {
   post_calls(admin, numbered(1, 8), caterpillars(60, 100), "2026-04-20")
   post_calls(admin, numbered(1, single), caterpillars(1, 1))
   post_calls(admin, numbered(single + 1, 8), caterpillars(60, 100))
-  admin
 }
 
 test "a few single calls elsewhere don't hide an outbreak in a season" {
@@ -1085,7 +1030,8 @@ test "a few single calls elsewhere don't hide an outbreak in a season" {
   )
 
   with_server(() => {
-    admin = set_up_season_with_single_calls(4)
+    admin = set_up_squares(numbered(1, 8))
+    post_season_with_single_calls(admin, 4)
     if village == "q" {
       expect put_village(admin, "q", 0.11, square_longitude(8)).status() == 201
       post_calls(admin, ["q"], caterpillars(0, 1), "2026-03-10")
@@ -1100,7 +1046,8 @@ test "a few single calls elsewhere don't hide an outbreak in a season" {
 
 test "a huge outbreak in a season hides neither itself nor another, beside a few single calls" {
   with_server(() => {
-    admin = set_up_season_with_single_calls(3)
+    admin = set_up_squares(numbered(1, 8))
+    post_season_with_single_calls(admin, 3)
     expect put_village(admin, "v9", 0.1, square_longitude(9)).status() == 201
     post_calls(admin, ["v9"], caterpillars(6, 20), "2026-03-10")
     post_calls(admin, ["v9"], caterpillars(190, 200))
@@ -1132,7 +1079,7 @@ test "two seasons at once are two rises and no cluster, and an outbreak stands o
       }
     }
 
-    for village in outbreaks { post_calls(admin, [village], caterpillars(600, 600)) }
+    post_calls(admin, outbreaks, about("caterpillar", 600))
     expect outline(scan(admin, "2026-05-01")) == outbreaks.map(id => "1 caterpillar {id}")
     rises = json.parse(admin.get("/rises").body).at("items").items()
     expect rises.map(rise => rise.at("allowed_for").bool()) == [true, true]
@@ -1141,7 +1088,7 @@ test "two seasons at once are two rises and no cluster, and an outbreak stands o
 
 test "a season that began three weeks ago is allowed for in each of them" {
   with_server(() => {
-    admin = set_up_country()
+    admin = set_up_squares(numbered(1, 12))
     for day in ["2026-04-15", "2026-04-29"] {
       post_calls(admin, numbered(1, 12), caterpillars(60, 100), day)
     }
@@ -1154,7 +1101,7 @@ test "a season that began three weeks ago is allowed for in each of them" {
 test "a season is allowed for in a quiet village too" {
   (cases, calls, found) = each((60, 100, List<Text>()), (200, 200, ["1 caterpillar q"]))
   with_server(() => {
-    admin = set_up_country()
+    admin = set_up_squares(numbered(1, 12))
     post_calls(admin, numbered(1, 12), caterpillars(60, 100))
     expect put_village(admin, "q", 0.11, square_longitude(1)).status() == 201
     post_calls(admin, ["q"], caterpillars(0, 1), "2026-03-10")
@@ -1166,7 +1113,7 @@ test "a season is allowed for in a quiet village too" {
 
 test "a cluster keeps its number as a season begins and ends" {
   with_server(() => {
-    admin = set_up_country()
+    admin = set_up_squares(numbered(1, 12))
     post_calls(admin, ["v1"], caterpillars(90, 100), "2026-04-22")
     first = scan(admin, "2026-04-24")
     expect first.int_at("scan.rises") == 0 and outline(first) == ["1 caterpillar v1"]
@@ -1189,12 +1136,11 @@ test "a cluster keeps its number as a season begins and ends" {
 
 test "a cluster in older data keeps its number as a season begins" {
   with_old_data(() => {
-    admin = set_up_country()
+    admin = set_up_squares(numbered(1, 12))
     first = admin.get("/clusters?scan=1")
     put_problem(admin, "armyworm", seasonal: true)
     post_calls(admin, ["v0"], about("armyworm", 190))
-    for n in 1..=12 { post_calls(admin, ["v{n}"], about("armyworm", 20)) }
-    post_calls(admin, numbered(1, 12), caterpillars(24, 80))
+    post_calls(admin, numbered(1, 12), about("armyworm", 20) + caterpillars(24, 80))
 
     second = scan(admin, "2026-05-01")
     expect second.int_at("scan.rises") == 1 and outline(second) == ["1 armyworm v0"]
@@ -1202,23 +1148,6 @@ test "a cluster in older data keeps its number as a season begins" {
     expect admin.get("/clusters?scan=1").body == first.body
     expect admin.get("/rises?scan=1").status() == 409
   })
-}
-
-// Lists Kiptere, which is v0, and four neighbors. Each of those has 30% caterpillars, in `earlier`
-// calls and in half as many recent ones. Returns the admin.
-fn set_up_kiptere(earlier: Size) -> TestClient {
-  admin = log_in("root")
-  for problem in ["caterpillar", "blight", "locust"] {
-    put_problem(admin, problem, seasonal: false)
-  }
-
-  for n, longitude in [35.11, 35.12, 35.13, 35.14, 35.15] {
-    expect put_village(admin, "v{n}", -0.35, longitude).status() == 201
-  }
-
-  post_calls(admin, numbered(1, 4), caterpillars(earlier * 3 / 10, earlier), "2026-03-10")
-  post_calls(admin, numbered(1, 4), caterpillars(earlier * 3 / 20, earlier / 2))
-  admin
 }
 
 test "a quiet village's outbreak is still reported after a radio show brings it 200 other calls" {
@@ -1243,8 +1172,7 @@ test "a quiet village can have two outbreaks at once, and its radio show alone i
   with_server(() => {
     admin = set_up_kiptere(earlier: 20)
     post_calls(admin, ["v0"], caterpillars(0, 1), "2026-03-10")
-    if locusts > 0 { post_calls(admin, ["v0"], about("locust", locusts)) }
-    post_calls(admin, ["v0"], caterpillars(cases, calls))
+    post_calls(admin, ["v0"], about("locust", locusts) + caterpillars(cases, calls))
     expect outline(scan(admin, "2026-05-01")) == found
   })
 }
@@ -1253,8 +1181,7 @@ test "busy neighbors show a quiet village's outbreak among 1,000 other calls" {
   with_server(() => {
     admin = set_up_kiptere(earlier: 1_000)
     post_calls(admin, ["v0"], caterpillars(0, 1), "2026-03-10")
-    post_calls(admin, ["v0"], about("locust", 30))
-    post_calls(admin, ["v0"], caterpillars(300, 1_000))
+    post_calls(admin, ["v0"], about("locust", 30) + caterpillars(300, 1_000))
     report = scan(admin, "2026-05-01")
     expect outline(report) == ["1 locust v0"] and report.int_at("items.0.cases") == 30
   })
@@ -1264,25 +1191,11 @@ test "busy neighbors don't make an outbreak of a quiet village's own mix" {
   with_server(() => {
     admin = set_up_kiptere(earlier: 1_000)
     for (times, day) in [(1, "2026-03-10"), (30, "2026-04-29")] {
-      post_calls(admin, ["v0"], about("locust", times), day)
-      post_calls(admin, ["v0"], caterpillars(0, 7 * times), day)
+      post_calls(admin, ["v0"], about("locust", times) + about("blight", 7 * times), day)
     }
 
     expect outline(scan(admin, "2026-05-01")).is_empty()
   })
-}
-
-// Lists the villages a, b and c, far apart and with 30 cases in 100 earlier calls. Returns the
-// admin.
-fn set_up_three_villages() -> TestClient {
-  admin = log_in("root")
-  for problem in ["caterpillar", "blight"] { put_problem(admin, problem, seasonal: false) }
-  for (village, square) in [("a", 1), ("b", 3), ("c", 5)] {
-    expect put_village(admin, village, 0.1, square_longitude(square)).status() == 201
-    post_calls(admin, [village], caterpillars(30, 100), "2026-03-10")
-  }
-
-  admin
 }
 
 // Describes each of a list's clusters by its number, and the scan and rank that it's shown with.
@@ -1327,7 +1240,7 @@ fn run_three_scans(admin: TestClient) {
 
 test "a list of several days has each cluster as its last scan showed it" {
   with_server(() => {
-    admin = set_up_three_villages()
+    admin = set_up_squares(["a", "b", "c"])
     expect admin.get("/clusters?days=7").status() == 409
     run_three_scans(admin)
     expect listed(admin, "days=7") == ["2 as 3.1", "3 as 3.2", "1 as 1.1"]
@@ -1418,7 +1331,7 @@ test "later pages stay with the first page's scan, though another finishes as th
 
 test "a cursor that isn't from that list of days gets its first page" {
   with_server(() => {
-    admin = set_up_three_villages()
+    admin = set_up_squares(["a", "b", "c"])
     run_three_scans(admin)
     first = admin.get("/clusters?days=7")
     for from in ["x", ".", "2", "3.x", "99.x", admin.get("/clusters?limit=1").text_at("next")] {
@@ -1444,7 +1357,7 @@ test "a list of several days takes in a scan from older data" {
 
 test "a list of several days has no village twice for one problem, though clusters have merged" {
   with_server(() => {
-    admin = set_up_history([0, 4, 9])
+    admin = set_up_line(with_history: ["v0", "v4", "v9"])
     post_calls(admin, ["v0"], about("armyworm", 12), "2027-02-20")
     post_calls(admin, ["v9"], about("armyworm", 10), "2027-02-20")
     expect put_village(admin, "v9", 2.0).status() == 200
@@ -1464,7 +1377,7 @@ test "a list of several days has no village twice for one problem, though cluste
 
 test "a list of several days may have one village for two problems" {
   with_server(() => {
-    admin = set_up_three_villages()
+    admin = set_up_squares(["a", "b", "c"])
     post_calls(admin, ["a"], caterpillars(60, 100), "2026-04-20")
     expect outline(scan(admin, "2026-04-20")) == ["1 caterpillar a"]
     post_calls(admin, ["a"], caterpillars(0, 400), "2026-04-21")
@@ -1476,7 +1389,7 @@ test "a list of several days may have one village for two problems" {
 // All staff share the line's data, so these two tests look only at roles and at people who've left.
 // They find each route by themselves.
 fn set_up_staff(name: Str) -> Customer {
-  admin = set_up_lists()
+  admin = set_up_line()
   coordinator = hire(admin, "{name}-coordinator", "coordinator")
   officer = hire(admin, "{name}-officer", "officer")
   adviser = hire(admin, "{name}-adviser", "adviser")
