@@ -1,6 +1,6 @@
 // The requests that scenes of every subject send, and how they read the replies.
 import json
-import server/scenarios { Reply, TestClient, anonymous, as_user, becomes_true }
+import server/scenarios { Reply, TestClient, anonymous, as_user, becomes_true, start }
 
 pub fn try_log_in(name: Str) -> Reply {
   anonymous().post("/login", "name={name}&password={name}+password", :form)
@@ -17,6 +17,14 @@ pub fn hire(admin: TestClient, name: Str, role: Str) -> TestClient {
   expect add_account(admin, name, role).status() == 201
   log_in(name)
 }
+
+pub fn restart_as(name: Str) {
+  start(["ADMIN_NAME={name}", "ADMIN_PASSWORD={name} password"])
+}
+
+pub fn path_of(name: Str) -> Text { "/staff/{try_log_in(name).text_at("id")}" }
+
+pub const disable = `{"disabled":true}`
 
 pub fn put_village(client: TestClient, id: Str, latitude: F64, longitude: F64 = 35.0) -> Reply {
   body = json.object().put("name", id).put("latitude", latitude).put("longitude", longitude)
