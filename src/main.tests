@@ -9,8 +9,7 @@ import server/request_search
 import server/rules
 import server/saved_state { Tx }
 import server/scenarios {
-  Reply, TestClient, anonymous, kill, move_clock, power_loss, run_command, send_sigterm, start,
-  wait,
+  Reply, TestClient, kill, move_clock, power_loss, run_command, send_sigterm, start, wait,
 }
 import ./places { Place }
 import ./scenes/countries {
@@ -19,6 +18,7 @@ import ./scenes/countries {
 import ./scenes/steps {
   about, add_account, call, caterpillars, confirm, disable, hire, log_in, numbered, of_each_cluster,
   outline, path_of, post_batch, post_calls, put_problem, put_village, restart_as, scan,
+  six_spellings,
 }
 import ./state {
   Call, Cluster, CropCount, Problem, Scan, Sighting, State, Summary, Track, Village, VillageCount,
@@ -29,20 +29,6 @@ with scenarios
 const admin_settings = ["ADMIN_NAME=root", "ADMIN_PASSWORD=root password"]
 
 pub fn with_server(scene: fn()) { scenarios.run(main, settings: admin_settings, scene) }
-
-test "a village needs a login and a place on the map, and outlasts a kill" {
-  with_server(() => {
-    admin = log_in("root")
-    expect put_village(anonymous(), "kiptere", 0.0).status() == 401
-    expect put_village(admin, "kiptere", 90.5).status() == 400
-    expect put_village(admin, "Kiptere", 0.0).status() == 404
-    expect put_village(admin, "kiptere", 0.0).status() == 201
-
-    kill()
-    start([])
-    expect put_village(admin, "kiptere", -0.25).status() == 200
-  })
-}
 
 // Saves an admin, some calls and a scan, as a release from before there were founding admins did.
 fn save_old_data() {
@@ -85,137 +71,6 @@ test "an admin in older data is no founding admin, and can be shut out by one" {
   })
 }
 
-test "advisers page through the villages and problems that a coordinator lists" {
-  with_server(() => {
-    admin = log_in("root")
-    (adviser, coordinator) = (hire(admin, "amina", "adviser"), hire(admin, "chege", "coordinator"))
-    for id in ["c", "a", "b"] { expect put_village(coordinator, id, 0.5).status() == 201 }
-    expect coordinator.put("/problems/armyworm", `{"name":"Armyworm"}`).status() == 201
-    expect coordinator.put("/problems/armyworm", `{"name":"Fall armyworm"}`).status() == 200
-    expect coordinator.put("/problems/aphids", `{"name":" "}`).status() == 400
-    expect adviser.put("/problems/aphids", `{"name":"Aphids"}`).status() == 403
-
-    expect adviser.get("/problems").json_at("items")
-      == `[{"id":"armyworm","name":"Fall armyworm","seasonal":false}]`
-    next = adviser.get("/villages?limit=2").text_at("next")
-    expect adviser.get("/villages?from={next}").json_at("items")
-      == `[{"id":"c","name":"c","latitude":0.5,"longitude":35}]`
-  })
-}
-
-test "a problem is seasonal from when a coordinator says so until one says that it isn't" {
-  with_server(() => {
-    admin = log_in("root")
-    steps = [
-      (`{"name":"Rust"}`, "false"),
-      (`{"name":"Rust","seasonal":true}`, "true"),
-      (`{"name":"Stem rust"}`, "true"),
-      (`{"name":"Stem rust","seasonal":false}`, "false"),
-    ]
-
-    for (body, seasonal) in steps {
-      expect admin.put("/problems/rust", body).json_at("seasonal") == seasonal
-      expect admin.get("/problems").json_at("items.0.seasonal") == seasonal
-    }
-
-    for body in [`{"name":"Rust","seasonal":"yes"}`, `{"name":"Rust","seasonal":null}`] {
-      expect admin.put("/problems/rust", body).status() == 400
-    }
-  })
-}
-
-test "a new name that's put at the same time doesn't undo a problem's being made seasonal" {
-  with_server(() => {
-    admin = log_in("root")
-    bodies = [`{"name":"Rust","seasonal":true}`, `{"name":"Stem rust"}`]
-    replies =
-      simulate(only: [], () => tasks.map_index(2, n => admin.put("/problems/rust", bodies[n])))
-    expect replies.map(reply => reply.status()).sorted() == [200, 201]
-    expect admin.get("/problems").json_at("items.0.seasonal") == "true"
-  })
-}
-
-test "a call needs a farm, a listed village and problem, and a day that has come" {
-  with_server(() => {
-    adviser = hire(set_up_line(), "amina", "adviser")
-    refusals = [
-      ("farm", call(" ", "v0", "blight", "2027-03-01")),
-      ("village", call("f", "v10", "blight", "2027-03-01")),
-      ("problem", call("f", "v0", "rust", "2027-03-01")),
-      ("day", call("f", "v0", "blight", "2027-03-02")),
-      ("day", call("f", "v0", "blight", "2027-02-29")),
-      ("day", call("f", "v0", "blight", "0027-03-01")),
-    ]
-
-    for (field, body) in refusals {
-      reply = adviser.post("/calls", body)
-      expect reply.status() == 400 and reply.text_at("field") == field
-    }
-
-    body = `{"farm":"0712 345678","village":"v0","crop":"Maize","problem":"blight"}`
-    expect adviser.post("/calls", body).text_at("day") == "2027-03-01"
-    expect adviser.get("/calls").text_at("items.0.farm") == "+254712345678"
-    expect adviser.get("/calls?day=2027-02-28").int_at("items.size") == 0
-  })
-}
-
-test "a batch is recorded whole or not at all" {
-  with_server(() => {
-    admin = set_up_line()
-    good = call("f", "v0", "blight", "2027-03-01")
-    refused = post_batch(admin, [good, call("f", "v0", "rust", "2027-03-01")])
-    expect refused.status() == 400 and refused.text_at("field") == "calls[1].problem"
-    expect post_batch(admin, List.filled(1_001, good)).status() == 400
-    expect post_batch(admin, [good, good]).int_at("recorded") == 2
-    expect admin.get("/calls").int_at("items.size") == 2
-  })
-}
-
-test "a call is withdrawn once, by its adviser or a coordinator" {
-  with_server(() => {
-    admin = set_up_line()
-    amina = hire(admin, "amina", "adviser")
-    path = "/calls/{amina.post("/calls", call("f", "v0", "blight", "2027-03-01")).text_at("id")}"
-    expect hire(admin, "baraka", "officer").delete(path).status() == 403
-
-    clients = [amina, hire(admin, "chege", "coordinator")]
-    statuses = simulate(only: [], () => tasks.map_index(2, n => clients[n].delete(path).status()))
-    expect statuses.sorted() == [204, 404]
-  })
-}
-
-// The simulation above is too long to be run in all of its orders.
-test "a call that's withdrawn twice at once is withdrawn once" {
-  with_server(() => {
-    admin = log_in("root")
-    expect put_village(admin, "v0", 0.0).status() == 201
-    put_problem(admin, "blight")
-    path = "/calls/{admin.post("/calls", call("f", "v0", "blight", "2027-03-01")).text_at("id")}"
-    statuses = simulate(only: [], () => tasks.map_index(2, _ => admin.delete(path).status()))
-    expect statuses.sorted() == [204, 404]
-  })
-}
-
-fn post_once(client: TestClient, n: Int) -> Reply {
-  body = call("farm {n}", "v0", "blight", "2027-03-01")
-  client.with_header("idempotency-key", "key-{n}").post("/calls", body)
-}
-
-test "whatever fails, an acknowledged call is kept and a retry doesn't save it twice" {
-  with_server(() => {
-    admin = set_up_line()
-    replies = simulate(() => tasks.map_index(3, n => post_once(admin, n)))
-
-    saved = admin.get("/calls")
-    for reply in replies {
-      if reply.end is :status(201) { expect saved.contains(reply.text_at("id")) }
-    }
-
-    expect tasks.map_index(3, n => post_once(admin, n)).all(reply => reply.status() == 201)
-    expect admin.get("/calls").int_at("items.size") == 3
-  })
-}
-
 test "a scan reports an outbreak, and not a busy village or a worried farm" {
   with_server(() => {
     admin = set_up_line(with_history: ["v0", "v4", "v9"])
@@ -239,27 +94,6 @@ test "a scan reports an outbreak, and not a busy village or a worried farm" {
     expect admin.get("/clusters?problem=blight").int_at("items.size") == 0
     expect admin.get("/clusters?problem=army-worm").status() == 400
     expect admin.get("/clusters?scan=2").status() == 404
-  })
-}
-
-// One farm's number, as it was entered in six calls.
-const six_spellings: List<Text> = [
-  "0712345678",
-  "712345678",
-  "00254712345678",
-  "000254712345678",
-  "0712.345.678",
-  "\u{202a}+254 712 345678\u{202c}",
-]
-
-test "a farm whose number is written in six ways counts once" {
-  with_server(() => {
-    admin = set_up_line()
-    post_calls(admin, ["v0"], about("blight", 20), "2026-03-10")
-    repeats = six_spellings.map(farm => call(farm, "v0", "armyworm", "2026-04-29"))
-    expect post_batch(admin, repeats).status() == 201
-    expect scan(admin, "2026-05-01").json_at("scan")
-      == `{"id":1,"through":"2026-05-01","seed":1,"status":"done","calls":26,"episodes":21,"clusters":0,"rises":0}`
   })
 }
 
@@ -379,20 +213,6 @@ test "a cluster lists its first 20 crops, and counts its cases on the others" {
     expect listed.map(it => "{it.at("cases").int()} on {it.at("crop").text()}")
       == ["5 on maize"] + crops[..19].map(crop => "1 on {crop}")
     expect report.int_at("items.0.cases") == 30 and report.int_at("items.0.other_crop_cases") == 6
-  })
-}
-
-test "later scans leave out a withdrawn call, and a finished scan stays as it was" {
-  with_server(() => {
-    admin = set_up_line(with_history: ["v0"])
-    post_calls(admin, ["v0"], about("armyworm", 10), "2027-02-27")
-    first = scan(admin, "2027-03-01")
-    mistake = admin.get("/calls?day=2027-02-27").text_at("items.0.id")
-    expect admin.delete("/calls/{mistake}").status() == 204
-    expect put_village(admin, "v0", 1.0).status() == 200
-
-    expect scan(admin, "2027-03-01").int_at("items.0.cases") == 9
-    expect admin.get("/clusters?scan=1").body == first.body
   })
 }
 

@@ -51,6 +51,16 @@ pub fn call(farm: Str, village: Str, problem: Str, day: Str, crop: Str = "Maize"
     .finish()
 }
 
+// One farm's number, as it was entered in six calls.
+pub const six_spellings: List<Text> = [
+  "0712345678",
+  "712345678",
+  "00254712345678",
+  "000254712345678",
+  "0712.345.678",
+  "\u{202a}+254 712 345678\u{202c}",
+]
+
 pub fn post_batch(client: TestClient, calls: [Text]) -> Reply {
   client.post("/calls/batch", `{"calls":[` + calls.join(",") + "]}")
 }
