@@ -1,16 +1,13 @@
 // These tests run the real server on a simulated network, disk and clock, which starts on
 // 2027-03-01.
 import json
-import sim
 import tasks
 import time { Date }
 import server/access_test { Customer }
 import server/request_search
 import server/rules
 import server/saved_state { Tx }
-import server/scenarios {
-  Reply, TestClient, kill, move_clock, power_loss, run_command, send_sigterm, start, wait,
-}
+import server/scenarios { Reply, TestClient, kill, power_loss, run_command, start, wait }
 import ./places { Place }
 import ./scenes/countries {
   set_up_kiptere, set_up_line, set_up_small_outbreak, set_up_squares, square_longitude,
@@ -68,32 +65,6 @@ test "an admin in older data is no founding admin, and can be shut out by one" {
     restart_as("chief")
     expect log_in("chief").patch(path_of("root"), `{"role":"adviser"}`).status() == 200
     expect root.get("/staff").status() == 403
-  })
-}
-
-test "a scan reports an outbreak, and not a busy village or a worried farm" {
-  with_server(() => {
-    admin = set_up_line(with_history: ["v0", "v4", "v9"])
-    expect admin.get("/clusters").status() == 409
-
-    post_calls(admin, ["v0"], about("armyworm", 10), "2027-02-27")
-    post_calls(admin, ["v4"], about("armyworm", 10) + about("blight", 90), "2027-02-27")
-    spellings = ["0712345678", "+254 712 345678"]
-    repeats = List.filled_by(20, n => call(spellings[n % 2], "v9", "armyworm", "2027-02-27"))
-    expect post_batch(admin, repeats).status() == 201
-
-    report = scan(admin, "2027-03-01")
-    expect report.json_at("scan")
-      == `{"id":1,"through":"2027-03-01","seed":1,"status":"done","calls":190,"episodes":171,"clusters":1,"rises":0}`
-    expect report.json_at("items.0.villages")
-      == `[{"id":"v0","name":"v0","cases":10,"calls":10,"earlier_cases":2,"earlier_calls":20,"confirmed":0,"not_found":0}]`
-    expect report.text_at("items.0.since") == "2027-02-23"
-    expect report.json_at("items.0.expected") == "4"
-      and report.json_at("items.0.p_value") == "0.001"
-    expect admin.get("/clusters?problem=armyworm").body == report.body
-    expect admin.get("/clusters?problem=blight").int_at("items.size") == 0
-    expect admin.get("/clusters?problem=army-worm").status() == 400
-    expect admin.get("/clusters?scan=2").status() == 404
   })
 }
 
@@ -170,114 +141,6 @@ test "a quiet village's cluster shows its own calls, and what was expected with 
   })
 }
 
-test "a cluster is sent with all of its figures" {
-  with_server(() => {
-    admin = set_up_line(with_history: ["v0", "v1"])
-    post_calls(admin, ["v0"], about("armyworm", 12), "2027-02-20")
-    post_calls(admin, ["v1"], about("armyworm", 8) + about("blight", 2), "2027-02-27")
-    cluster = json.parse(scan(admin, "2027-03-01").json_at("items.0"))
-
-    // By hand, 12 × 14 / 32 + 10 × 10 / 30 are expected, and the score is from 20, 2, 4 and 36.
-    figures = [
-      ("rank", "1"),
-      ("since", `"2027-02-16"`),
-      ("through", `"2027-03-01"`),
-      ("cases", "20"),
-      ("calls", "22"),
-      ("earlier_cases", "4"),
-      ("earlier_calls", "40"),
-      ("expected", "8.58"),
-      ("score", "21.45"),
-      ("latitude", "0"),
-      ("longitude", "35"),
-      ("radius_km", "4.45"),
-      ("crops", `[{"crop":"maize","cases":20}]`),
-      ("other_crop_cases", "0"),
-    ]
-
-    for (name, value) in figures { expect cluster.at(name).json() == value }
-  })
-}
-
-test "a cluster lists its first 20 crops, and counts its cases on the others" {
-  with_server(() => {
-    admin = set_up_line()
-    post_calls(admin, ["v0"], about("blight", 20), "2026-03-10")
-    post_calls(admin, ["v0"], about("armyworm", 5))
-    crops = List.filled_by(25, n => "crop {(n + 1).zero_pad(2)}")
-    others = crops.map(crop => call("of {crop}", "v0", "armyworm", "2026-04-29", crop))
-    expect post_batch(admin, others.reversed()).status() == 201
-
-    report = scan(admin, "2026-05-01")
-    listed = json.parse(report.json_at("items.0")).at("crops").items()
-    expect listed.map(it => "{it.at("cases").int()} on {it.at("crop").text()}")
-      == ["5 on maize"] + crops[..19].map(crop => "1 on {crop}")
-    expect report.int_at("items.0.cases") == 30 and report.int_at("items.0.other_crop_cases") == 6
-  })
-}
-
-test "a scan's seed decides its shuffles" {
-  with_server(() => {
-    // All four cases fall in the recent calls in one shuffle of 210, so about 5 of the 999 match.
-    admin = set_up_line()
-    post_calls(admin, ["v0"], about("blight", 6), "2026-12-20")
-    post_calls(admin, ["v0"], about("armyworm", 4), "2027-02-27")
-    p_values = [1, 2, 3, 4, 1].map(seed => {
-      id = admin.post("/scans", json.object().put("seed", seed).finish()).int_at("id")
-      wait(1m)
-      admin.get("/clusters?scan={id}").json_at("items.0.p_value")
-    })
-
-    expect p_values[4] == p_values[0] and p_values.any(p_value => p_value != p_values[0])
-  })
-}
-
-test "scans go forward in time" {
-  with_server(() => {
-    admin = log_in("root")
-    statuses = ["2027-02-10", "2027-02-10", "2027-02-09", "2027-03-02", "2027-03-01"].map(day => {
-      admin.post("/scans", json.object().put("through", day).finish()).status()
-    })
-
-    expect statuses == [202, 202, 409, 400, 202]
-  })
-}
-
-// Asks for two scans at once, and gives them time to run.
-fn ask_together(client: TestClient) -> List<Reply> {
-  asked = tasks.map_index(2, _ => client.post("/scans", `{}`))
-  wait(2s)
-  asked
-}
-
-fn check_each_finished_once(client: TestClient, asked: [Reply]) {
-  last = scan(client, "2027-03-01")
-  expect last.int_at("scan.id") > asked.count(reply => reply.end is :status(202))
-  expect outline(last) == ["1 armyworm v0"]
-  expect client.get("/clusters/1").int_at("items.size") == last.int_at("scan.id")
-  for id in 1..last.int_at("scan.id") {
-    expect client.get("/clusters?scan={id}").json_at("items")
-      == last.json_at("items").replace(`"scan":` + last.json_at("scan.id"), `"scan":` + "{id}")
-  }
-}
-
-// The next two tests share out the kinds of fault, so that each can try all of its own.
-const crashes: List<sim.FaultKind> = [:crash, :power_loss]
-
-test "whenever the server dies, scans each finish once, with the same clusters" {
-  with_server(() => {
-    admin = set_up_small_outbreak()
-    check_each_finished_once(admin, simulate(only: crashes, () => ask_together(admin)))
-  })
-}
-
-test "whatever else fails, scans each finish once, with the same clusters" {
-  with_server(() => {
-    admin = set_up_small_outbreak()
-    check_each_finished_once(admin, simulate(except: crashes, () => ask_together(admin)))
-  })
-}
-
 // The server with the routes that a scan needs, and a scanner that runs into trouble.
 fn troubled_server(trouble: scanner.Trouble, bad_tries: Int) {
   with saved_state.Store = database.open() {
@@ -302,50 +165,11 @@ fn troubled_server(trouble: scanner.Trouble, bad_tries: Int) {
   }
 }
 
-fn with_troubled_server(trouble: scanner.Trouble, bad_tries: Int, scene: fn()) {
+pub fn with_troubled_server(trouble: scanner.Trouble, bad_tries: Int, scene: fn()) {
   scenarios.run(() => {
     troubled_server(trouble, bad_tries) catch e { panic("{e}") }
     0
   }, settings: admin_settings, scene)
-}
-
-test "a scan that fails five times is given up, changes no cluster, and doesn't hold up the next" {
-  trouble = each(scanner.Trouble.failure, :panic, :refused_save)
-  bad_tries = each(4, 5, 1_000)
-  if trouble is :panic { sim.allow_panics(min(bad_tries, 5)) }
-  with_troubled_server(trouble, bad_tries, () => {
-    admin = set_up_small_outbreak()
-    _ = ask_together(admin)
-    expect admin.get("/scans/2").text_at("status") == "waiting"
-    expect admin.get("/clusters?scan=1").status() == 409
-
-    wait(5m)
-    is_given_up = bad_tries >= 5
-    expect admin.get("/scans/1").text_at("status") == if is_given_up { "failed" } else { "done" }
-    for path in ["/clusters?scan=1", "/rises?scan=1"] {
-      expect admin.get(path).status() == if is_given_up { 409 } else { 200 }
-    }
-
-    expect outline(admin.get("/clusters?scan=2")) == ["1 armyworm v0"]
-    expect admin.get("/clusters/1").int_at("items.size") == if is_given_up { 1 } else { 2 }
-  })
-}
-
-test "restarts don't use up a scan's tries" {
-  is_sudden = each(true, false)
-  with_troubled_server(:long_work, 1_000, () => {
-    admin = set_up_small_outbreak()
-    _ = ask_together(admin)
-    for _ in 0..6 {
-      if is_sudden { kill() } else { send_sigterm() }
-      wait(1m)
-      start([])
-      wait(1m)
-    }
-
-    wait(1h)
-    expect outline(admin.get("/clusters?scan=1")) == ["1 armyworm v0"]
-  })
 }
 
 test "a cluster keeps its number as it grows and moves, even across a restart" {
@@ -417,65 +241,6 @@ test "a cluster that fades keeps its number for 28 days, and only for its own pr
 
     post_calls(admin, ["v0"], about(problem, 30), day)
     expect outline(scan(admin, day)) == ["{number} {problem} v0"]
-  })
-}
-
-test "a cluster shows the visits to its villages, which neither make nor change a cluster" {
-  with_server(() => {
-    admin = set_up_line(with_history: ["v0", "v9"])
-    officer = hire(admin, "baraka", "officer")
-    post_calls(admin, ["v0"], about("armyworm", 10), "2027-01-30")
-    score = scan(admin, "2027-01-30").json_at("items.0.score")
-
-    for day in ["2027-01-01", "2027-01-02", "2027-02-27", "2027-02-28"] {
-      expect confirm(officer, "v0", "armyworm", day).status() == 201
-    }
-
-    for _ in 0..10 {
-      expect confirm(officer, "v9", "armyworm", "2027-01-30").status() == 201
-    }
-
-    expect confirm(officer, "v0", "blight", "2027-01-30").status() == 201
-    absent = confirm(officer, "v0", "armyworm", "2027-01-30", found: false).text_at("id")
-    shown = admin.get("/clusters")
-    expect shown.int_at("items.0.confirmed") == 2 and shown.int_at("items.0.not_found") == 1
-
-    expect hire(admin, "dalia", "officer").delete("/confirmations/{absent}").status() == 403
-    expect officer.get("/confirmations").text_at("items.0.id") == absent
-    expect officer.delete("/confirmations/{absent}").status() == 204
-    again = scan(admin, "2027-01-30")
-    expect again.int_at("items.size") == 1 and again.json_at("items.0.score") == score
-    expect again.int_at("items.0.not_found") == 0
-
-    expect confirm(officer, "v10", "armyworm", "2027-01-30").status() == 400
-    expect confirm(officer, "v0", "armyworm", "2027-03-02").status() == 400
-  })
-}
-
-test "a scan runs every night without being asked for" {
-  with_server(() => {
-    admin = set_up_line(with_history: ["v0"])
-    post_calls(admin, ["v0"], about("armyworm", 10), "2027-03-01")
-    wait(48h)
-    expect admin.get("/scans").int_at("items.size") == 2
-    report = admin.get("/clusters")
-    expect outline(report) == ["1 armyworm v0"] and report.text_at("scan.through") == "2027-03-03"
-    expect report.text_at("items.0.first_seen") == "2027-03-02"
-  })
-}
-
-test "scans go on after a clock that was far ahead is put right" {
-  with_server(() => {
-    post_calls(set_up_line(with_history: ["v0"]), ["v0"], about("armyworm", 10), "2027-03-01")
-
-    // The nightly scan is then overdue and may come first, so this one is for the same day.
-    move_clock(24h * 400)
-    expect outline(scan(log_in("root"), "2028-04-04")).is_empty()
-    move_clock(24h * -400)
-    admin = log_in("root")
-    expect outline(scan(admin, "2027-03-01")) == ["1 armyworm v0"]
-    wait(48h)
-    expect admin.get("/clusters").text_at("scan.through") == "2027-03-03"
   })
 }
 
