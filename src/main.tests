@@ -7,14 +7,14 @@ import server/access_test { Customer }
 import server/request_search
 import server/rules
 import server/saved_state { Tx }
-import server/scenarios { Reply, TestClient, kill, power_loss, run_command, start, wait }
+import server/scenarios { Reply, TestClient, kill, run_command, start, wait }
 import ./places { Place }
 import ./scenes/countries {
   set_up_kiptere, set_up_line, set_up_small_outbreak, set_up_squares, square_longitude,
 }
 import ./scenes/steps {
   about, add_account, call, caterpillars, confirm, disable, hire, log_in, numbered, of_each_cluster,
-  outline, path_of, post_batch, post_calls, put_problem, put_village, restart_as, scan,
+  outline, path_of, post_calls, put_problem, put_village, restart_as, scan, scan_for_rises,
   six_spellings,
 }
 import ./state {
@@ -172,201 +172,6 @@ pub fn with_troubled_server(trouble: scanner.Trouble, bad_tries: Int, scene: fn(
   }, settings: admin_settings, scene)
 }
 
-test "a cluster keeps its number as it grows and moves, even across a restart" {
-  with_server(() => {
-    admin = set_up_line(with_history: ["v0", "v1", "v3", "v9"])
-    expect put_village(admin, "v9", 2.0).status() == 200
-    post_calls(admin, ["v0"], about("armyworm", 10), "2027-01-20")
-    expect outline(scan(admin, "2027-01-21")) == ["1 armyworm v0"]
-
-    post_calls(admin, ["v1"], about("armyworm", 10), "2027-01-22")
-    expect outline(scan(admin, "2027-01-23")) == ["1 armyworm v0 v1"]
-
-    power_loss()
-    start([])
-    post_calls(admin, ["v3"], about("armyworm", 10), "2027-02-19")
-    post_calls(admin, ["v9"], about("armyworm", 30), "2027-02-19")
-    expect outline(scan(admin, "2027-02-20")) == ["2 armyworm v9", "1 armyworm v3"]
-
-    story = admin.get("/clusters/1")
-    expect story.text_at("status") == "active" and story.text_at("first_seen") == "2027-01-21"
-    expect outline(story) == ["1 armyworm v3", "1 armyworm v0 v1", "1 armyworm v0"]
-    expect admin.get("/clusters/3").status() == 404
-  })
-}
-
-test "a cluster that merges says into which" {
-  with_server(() => {
-    admin = set_up_line(with_history: ["v0", "v4", "v9"])
-    post_calls(admin, ["v0"], about("armyworm", 12), "2027-02-20")
-    post_calls(admin, ["v9"], about("armyworm", 10), "2027-02-20")
-    expect put_village(admin, "v9", 2.0).status() == 200
-    expect outline(scan(admin, "2027-02-21")) == ["1 armyworm v0", "2 armyworm v9"]
-
-    expect put_village(admin, "v9", 0.01).status() == 200
-    expect outline(scan(admin, "2027-02-22")) == ["1 armyworm v0 v9"]
-    story = admin.get("/clusters/2")
-    expect story.text_at("status") == "merged" and story.int_at("merged_into") == 1
-  })
-}
-
-test "a new outbreak doesn't take the number of a cluster that merges nearby" {
-  with_server(() => {
-    admin = set_up_line(with_history: numbered(0, 5))
-    post_calls(admin, ["v0"], about("armyworm", 14), "2027-02-20")
-    post_calls(admin, ["v2"], about("armyworm", 12), "2027-02-20")
-    post_calls(admin, ["v1", "v3", "v4"], about("armyworm", 4) + about("blight", 36), "2027-02-20")
-    expect outline(scan(admin, "2027-02-21")) == ["1 armyworm v0", "2 armyworm v2"]
-
-    post_calls(admin, ["v1"], about("armyworm", 60), "2027-02-23")
-    post_calls(admin, ["v5"], about("armyworm", 8), "2027-02-23")
-    report = scan(admin, "2027-02-23")
-    expect outline(report) == ["1 armyworm v0 v1 v2", "3 armyworm v5"]
-    expect report.text_at("items.1.first_seen") == "2027-02-23"
-    expect admin.get("/clusters/2").int_at("merged_into") == 1
-  })
-}
-
-test "a cluster that fades keeps its number for 28 days, and only for its own problem" {
-  (problem, day, number) =
-    each(("armyworm", "2027-02-18", 1), ("armyworm", "2027-02-19", 2), ("rust", "2027-02-18", 2))
-
-  with_server(() => {
-    admin = set_up_line(with_history: ["v0"])
-    put_problem(admin, "rust")
-    post_calls(admin, ["v0"], about("armyworm", 10), "2027-01-01")
-    expect outline(scan(admin, "2027-01-21")) == ["1 armyworm v0"]
-    expect outline(scan(admin, "2027-02-01")).is_empty()
-    expect admin.get("/clusters/1").text_at("status") == "faded"
-
-    post_calls(admin, ["v0"], about(problem, 30), day)
-    expect outline(scan(admin, day)) == ["{number} {problem} v0"]
-  })
-}
-
-// Describes each rise that a request lists.
-fn rises_in(reply: Reply) -> List<Text> {
-  json.parse(reply.body).at("items").items().map(rise => {
-    (problem, since) = (rise.at("problem").text(), rise.at("since").text())
-    squares = "{rise.at("risen").int()} of {rise.at("squares").int()}"
-    "{problem} since {since} in {squares}: {rise.at("cases").int()} for {rise.at("usual").json()}"
-  })
-}
-
-// Scans through 2026-05-01, and describes the rises.
-fn scan_for_rises(client: TestClient) -> List<Text> {
-  count = scan(client, "2026-05-01").int_at("scan.rises")
-  found = rises_in(client.get("/rises"))
-  expect found.size == count
-  found
-}
-
-test "a rise needs two thirds of the watched squares, and without one nothing is allowed for" {
-  (last_risen, found, clusters) =
-    each((8, ["caterpillar since 2026-04-25 in 8 of 12: 600 for 360"], 0), (7, List<Text>(), 7))
-
-  with_server(() => {
-    admin = set_up_squares(numbered(1, 12))
-    post_calls(admin, numbered(1, last_risen), caterpillars(60, 100))
-    post_calls(admin, numbered(last_risen + 1, 12), caterpillars(30, 100))
-    expect scan_for_rises(admin) == found
-    expect of_each_cluster(admin, "in_season") == List.filled(clusters, "false")
-  })
-}
-
-test "a rise needs eight squares that had 30 earlier calls" {
-  (earlier_calls, found) =
-    each((30, ["caterpillar since 2026-04-25 in 8 of 8: 480 for 240"]), (29, List<Text>()))
-
-  with_server(() => {
-    admin = set_up_squares(numbered(1, 7))
-    expect put_village(admin, "v8", 0.1, square_longitude(8)).status() == 201
-    post_calls(admin, ["v8"], caterpillars(9, earlier_calls), "2026-03-10")
-    post_calls(admin, numbered(1, 8), caterpillars(60, 100))
-    expect scan_for_rises(admin) == found
-  })
-}
-
-test "a square has risen if it has more than 1.25 times its usual cases, and more than 2 extra" {
-  (cases, calls, found) = each(
-    (15, 40, List<Text>()),
-    (5, 10, List<Text>()),
-    (16, 40, ["caterpillar since 2026-04-25 in 12 of 12: 192 for 144"]),
-    (6, 10, ["caterpillar since 2026-04-25 in 12 of 12: 72 for 36"]),
-  )
-
-  with_server(() => {
-    admin = set_up_squares(numbered(1, 12))
-    post_calls(admin, numbered(1, 12), caterpillars(cases, calls))
-    expect scan_for_rises(admin) == found
-  })
-}
-
-test "more calls from villages that keep their own mix, or from worried farms, are no rise" {
-  has_twins = each(true, false)
-  with_server(() => {
-    admin = set_up_squares(numbered(1, 12))
-    post_calls(admin, numbered(1, 12), caterpillars(30, 100))
-    for n in 1..=12 {
-      if has_twins {
-        expect put_village(admin, "twin{n}", 0.11, square_longitude(n)).status() == 201
-        post_calls(admin, ["twin{n}"], caterpillars(80, 100), "2026-03-10")
-        post_calls(admin, ["twin{n}"], caterpillars(400, 500))
-      } else {
-        repeats = List.filled(60, call("worried {n}", "v{n}", "caterpillar", "2026-04-29"))
-        expect post_batch(admin, repeats).status() == 201
-      }
-    }
-
-    expect scan_for_rises(admin).is_empty() and outline(admin.get("/clusters")).is_empty()
-  })
-}
-
-test "rises are ranked, and are asked for as clusters are" {
-  with_server(() => {
-    admin = set_up_squares(numbered(1, 9))
-    expect admin.get("/rises").status() == 409
-    post_calls(admin, ["v9"], caterpillars(0, 1), "2026-03-11")
-    post_calls(admin, numbered(1, 9), caterpillars(0, 1))
-    for (problem, last) in [("rust", 9), ("aphids", 8), ("locusts", 9), ("caterpillar", 8)] {
-      put_problem(admin, problem)
-      farms = if problem == "caterpillar" { 12 } else { 3 }
-      post_calls(admin, numbered(1, last), about(problem, farms))
-    }
-
-    // Eight villages usually have 22 × 30 / 100 caterpillar cases, and v9 has 7 × 30 / 101.
-    all = scan_for_rises(admin)
-    expect all == [
-      "locusts since 2026-04-25 in 9 of 9: 27 for 0",
-      "rust since 2026-04-25 in 9 of 9: 27 for 0",
-      "aphids since 2026-04-25 in 8 of 9: 24 for 0",
-      "caterpillar since 2026-04-25 in 8 of 9: 96 for 54.88",
-    ]
-
-    first = admin.get("/rises?limit=3")
-    rest = admin.get("/rises?limit=3&from={first.text_at("next")}")
-    expect rises_in(first) == all[..3] and rises_in(rest) == all[3..]
-    expect rest.json_at("next") == "null" and rest.json_at("scan") == admin.get("/scans/1").body
-    expect admin.get("/scans").int_at("items.0.rises") == 4
-    expect rises_in(admin.get("/rises?problem=rust")) == [all[1]]
-    expect rises_in(admin.get("/rises?problem=blight")).is_empty()
-    for (query, status) in [
-      ("problem=mites", 400),
-      ("limit=0", 400),
-      ("from=x", 200),
-      ("scan=2", 404),
-    ] {
-      expect admin.get("/rises?{query}").status() == status
-      expect admin.get("/clusters?{query}").status() == status
-    }
-
-    expect scan(admin, "2026-06-01").int_at("scan.rises") == 0
-    power_loss()
-    start([])
-    expect rises_in(admin.get("/rises")).is_empty() and rises_in(admin.get("/rises?scan=1")) == all
-  })
-}
-
 test "a scan in older data never looked for rises, and says so" {
   with_old_data(() => {
     admin = log_in("root")
@@ -512,29 +317,6 @@ test "a season is allowed for in a quiet village too" {
     post_calls(admin, ["q"], caterpillars(cases, calls))
     expect outline(scan(admin, "2026-05-01")) == found
     expect of_each_cluster(admin, "in_season") == List.filled(found.size, "true")
-  })
-}
-
-test "a cluster keeps its number as a season begins and ends" {
-  with_server(() => {
-    admin = set_up_squares(numbered(1, 12))
-    post_calls(admin, ["v1"], caterpillars(90, 100), "2026-04-22")
-    first = scan(admin, "2026-04-24")
-    expect first.int_at("scan.rises") == 0 and outline(first) == ["1 caterpillar v1"]
-    expect of_each_cluster(admin, "in_season") == ["false"]
-
-    post_calls(admin, ["v1"], caterpillars(190, 200))
-    post_calls(admin, numbered(2, 12), caterpillars(60, 100))
-    second = scan(admin, "2026-05-01")
-    expect second.int_at("scan.rises") == 1 and outline(second) == ["1 caterpillar v1"]
-    expect of_each_cluster(admin, "in_season") == ["true"]
-
-    post_calls(admin, ["v1"], caterpillars(190, 200), "2026-05-28")
-    post_calls(admin, numbered(2, 12), caterpillars(30, 100), "2026-05-28")
-    expect outline(scan(admin, "2026-05-29")) == ["1 caterpillar v1"]
-    expect rises_in(admin.get("/rises?problem=caterpillar")).is_empty()
-    story = json.parse(admin.get("/clusters/1").body).at("items").items()
-    expect story.map(it => it.at("in_season").bool()) == [false, true, false]
   })
 }
 

@@ -117,3 +117,20 @@ pub fn outline(report: Reply) -> List<Text> {
 pub fn of_each_cluster(client: TestClient, field: Str) -> List<Text> {
   json.parse(client.get("/clusters").body).at("items").items().map(it => Text(it.at(field).json()))
 }
+
+// Describes each rise that a request lists.
+pub fn rises_in(reply: Reply) -> List<Text> {
+  json.parse(reply.body).at("items").items().map(rise => {
+    (problem, since) = (rise.at("problem").text(), rise.at("since").text())
+    squares = "{rise.at("risen").int()} of {rise.at("squares").int()}"
+    "{problem} since {since} in {squares}: {rise.at("cases").int()} for {rise.at("usual").json()}"
+  })
+}
+
+// Scans through 2026-05-01, and describes the rises.
+pub fn scan_for_rises(client: TestClient) -> List<Text> {
+  count = scan(client, "2026-05-01").int_at("scan.rises")
+  found = rises_in(client.get("/rises"))
+  expect found.size == count
+  found
+}
