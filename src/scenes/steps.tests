@@ -134,3 +134,14 @@ pub fn scan_for_rises(client: TestClient) -> List<Text> {
   expect found.size == count
   found
 }
+
+// Describes each of a list's clusters by its number, and the scan and rank that it's shown with.
+pub fn sightings_in(reply: Reply) -> List<Text> {
+  json.parse(reply.body).at("items").items().map(it => {
+    "{it.at("id").int()} as {it.at("scan").int()}.{it.at("rank").int()}"
+  })
+}
+
+pub fn listed(client: TestClient, query: Str) -> List<Text> {
+  sightings_in(client.get("/clusters?{query}"))
+}
