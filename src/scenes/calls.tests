@@ -4,7 +4,8 @@ import server/scenarios { Reply, TestClient }
 import /src/main { with_server }
 import ./countries { set_up_line }
 import ./steps {
-  about, call, hire, log_in, post_batch, post_calls, put_problem, put_village, scan, six_spellings,
+  about, call, confirm, outline, pages, hire, log_in, post_batch, post_calls, put_problem,
+  put_village, scan, six_spellings,
 }
 
 with scenarios
@@ -112,5 +113,62 @@ test "later scans leave out a withdrawn call, and a finished scan stays as it wa
 
     expect scan(admin, "2027-03-01").int_at("items.0.cases") == 9
     expect admin.get("/clusters?scan=1").body == first.body
+  })
+}
+
+// Eight farms call about locusts on beans in b, and are then posted again for maize in a. Only the
+// first calls count, until they're withdrawn. Returns the admin, after a scan before and after.
+fn withdraw_first_calls() -> TestClient {
+  admin = log_in("root")
+  for problem in ["blight", "locust"] { put_problem(admin, problem) }
+  for (village, longitude) in [("a", 34.1), ("b", 35.1)] {
+    expect put_village(admin, village, 0.1, longitude).status() == 201
+  }
+
+  post_calls(admin, ["a", "b"], about("blight", 20), "2026-03-10")
+  from_b = List.filled_by(8, n => {
+    admin.post("/calls", call("f{n}", "b", "locust", "2026-04-29", "beans")).text_at("id")
+  })
+
+  from_a = List.filled_by(8, n => call("f{n}", "a", "locust", "2026-04-29", "maize"))
+  expect post_batch(admin, from_a).status() == 201
+  _ = scan(admin, "2026-05-01")
+
+  for id in from_b { expect admin.delete("/calls/{id}").status() == 204 }
+  _ = scan(admin, "2026-05-01")
+  admin
+}
+
+test "an episode counts for the village and crop of its first call that hasn't been withdrawn" {
+  with_server(() => {
+    admin = withdraw_first_calls()
+    (first, second) = (admin.get("/clusters?scan=1"), admin.get("/clusters?scan=2"))
+    expect first.int_at("scan.calls") == 56 and first.int_at("scan.episodes") == 48
+    expect outline(first) == ["1 locust b"] and first.int_at("items.0.cases") == 8
+    expect first.json_at("items.0.crops") == `[{"crop":"beans","cases":8}]`
+
+    expect second.int_at("scan.calls") == 48 and second.int_at("scan.episodes") == 48
+    expect outline(second) == ["2 locust a"] and second.int_at("items.0.cases") == 8
+    expect second.json_at("items.0.crops") == `[{"crop":"maize","cases":8}]`
+    expect admin.get("/clusters/1").text_at("status") == "faded"
+  })
+}
+
+test "calls, confirmations and scans are paged through with the last to be added first" {
+  with_server(() => {
+    admin = withdraw_first_calls()
+    _ = scan(admin, "2026-05-01")
+    for day in ["2026-04-29", "2026-04-27", "2026-04-28"] {
+      expect confirm(admin, "a", "locust", day).status() == 201
+    }
+
+    expect pages(admin, "/scans?limit=1").map(page => page.int_at("items.0.id")) == [3, 2, 1]
+    expect pages(admin, "/clusters/2?limit=1").map(page => page.int_at("items.0.scan")) == [3, 2]
+    expect pages(admin, "/confirmations?limit=1").map(page => page.text_at("items.0.day"))
+      == ["2026-04-28", "2026-04-27", "2026-04-29"]
+
+    calls = pages(admin, "/calls?day=2026-04-29&limit=1")
+    expect calls.map(page => "{page.text_at("items.0.farm")} {page.text_at("items.0.village")}")
+      == List.filled_by(8, n => "f{7 - n} a")
   })
 }

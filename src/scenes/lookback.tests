@@ -4,20 +4,13 @@ import server/scenarios { TestClient, kill, start, wait }
 import /src/main { with_server }
 import ./countries { set_up_line, set_up_small_outbreak, set_up_squares }
 import ./steps {
-  about, caterpillars, hire, listed, outline, post_calls, put_village, scan, sightings_in,
+  about, caterpillars, hire, listed, outline, pages, post_calls, put_village, scan, sightings_in,
 }
 
 with scenarios
 
-// Follows `next` to the end of a list.
-fn pages(client: TestClient, query: Str) -> List<List<Text>> {
-  var found = List<List<Text>>(), from = ""
-  loop {
-    page = client.get("/clusters?{query}&from={from}")
-    found.push(sightings_in(page))
-    if page.json_at("next") == "null" { return found }
-    from = page.text_at("next")
-  }
+fn listed_pages(client: TestClient, query: Str) -> List<List<Text>> {
+  pages(client, "/clusters?{query}").map(sightings_in)
 }
 
 // Scans 1 and 2 report clusters 1 and 2, and scan 3 reports 2 and 3.
@@ -47,8 +40,8 @@ test "a list of several days has each cluster as its last scan showed it" {
     expect admin.get("/clusters?days=7").int_at("items.0.cases") == 180
     expect listed(admin, "days=7&problem=caterpillar") == ["2 as 3.1", "1 as 1.1"]
     expect listed(admin, "days=7&problem=blight") == ["3 as 3.2"]
-    expect pages(admin, "days=7&limit=1") == [["2 as 3.1"], ["3 as 3.2"], ["1 as 1.1"]]
-    expect pages(admin, "days=7&limit=2") == [["2 as 3.1", "3 as 3.2"], ["1 as 1.1"]]
+    expect listed_pages(admin, "days=7&limit=1") == [["2 as 3.1"], ["3 as 3.2"], ["1 as 1.1"]]
+    expect listed_pages(admin, "days=7&limit=2") == [["2 as 3.1", "3 as 3.2"], ["1 as 1.1"]]
     expect listed(admin, "scan=2&days=7") == ["2 as 2.1", "1 as 1.1"]
     expect admin.get("/clusters?scan=2&days=7").int_at("items.0.cases") == 90
     expect listed(admin, "scan=1&days=28") == ["1 as 1.1"]
@@ -116,7 +109,7 @@ test "later pages stay with the first page's scan, though another finishes as th
         if n == 0 {
           expect admin.post("/scans", `{}`).status() == 202
         } else {
-          expect pages(admin, "days=7&limit=1") is [["1 as 1.1"], ["2 as 1.2"]]
+          expect listed_pages(admin, "days=7&limit=1") is [["1 as 1.1"], ["2 as 1.2"]]
             | [["2 as 2.1"], ["1 as 2.2"]]
         }
       })
@@ -155,7 +148,7 @@ test "a list of several days has no village twice for one problem, though cluste
 
     expect put_village(admin, "v9", 0.01).status() == 200
     expect outline(scan(admin, "2027-02-22")) == ["1 armyworm v0 v9"]
-    expect pages(admin, "days=7&limit=1") == [["1 as 2.1"]]
+    expect listed_pages(admin, "days=7&limit=1") == [["1 as 2.1"]]
     expect listed(admin, "scan=1&days=7") == ["1 as 1.1", "2 as 1.2"]
 
     // Once cluster 1 has left v9, nothing that's listed has cluster 2's village.

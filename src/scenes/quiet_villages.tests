@@ -67,3 +67,17 @@ test "busy neighbors don't make an outbreak of a quiet village's own mix" {
     expect outline(scan(admin, "2026-05-01")).is_empty()
   })
 }
+
+test "nine earlier calls let a village borrow enough to show an outbreak, and ten don't" {
+  (earlier_calls, found) = each((9, ["1 locust v0"]), (10, List<Text>()))
+  with_server(() => {
+    admin = set_up_kiptere(earlier: 20)
+    post_calls(admin, ["v0"], caterpillars(3, earlier_calls), "2026-03-10")
+    post_calls(admin, ["v0"], about("locust", 30) + caterpillars(60, 200))
+    report = scan(admin, "2026-05-01")
+    expect outline(report) == found
+    if found.is_empty() { return }
+    expect ["cases", "expected", "score"].map(field => report.json_at("items.0.{field}"))
+      == ["30", "21.63", "10.4"]
+  })
+}

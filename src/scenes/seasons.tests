@@ -146,3 +146,16 @@ test "a season is allowed for in a quiet village too" {
     expect of_each_cluster(admin, "in_season") == List.filled(found.size, "true")
   })
 }
+
+test "a week in which only one square calls takes its season from the later of the two beside it" {
+  (before, after, expected) = each((44, 65, "165"), (65, 44, "156.92"))
+  with_server(() => {
+    admin = set_up_squares(numbered(1, 9))
+    post_calls(admin, numbered(1, 8), caterpillars(before, 100), "2026-04-15")
+    post_calls(admin, ["v9"], caterpillars(200, 200), "2026-04-22")
+    post_calls(admin, numbered(1, 8), caterpillars(after, 100), "2026-04-29")
+    expect outline(scan(admin, "2026-05-01")) == ["1 caterpillar v9"]
+    expect of_each_cluster(admin, "in_season") == ["true"]
+    expect of_each_cluster(admin, "expected") == [expected]
+  })
+}

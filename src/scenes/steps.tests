@@ -103,6 +103,17 @@ pub fn scan(client: TestClient, through: Str, seed: Int = 1) -> Reply {
   client.get("/clusters?scan={id}")
 }
 
+// Follows `next` to the end of a list. `path` has to have a query already.
+pub fn pages(client: TestClient, path: Str) -> List<Reply> {
+  var found = List<Reply>(), from = ""
+  loop {
+    page = client.get("{path}&from={from}")
+    found.push(page)
+    if page.json_at("next") == "null" { return found }
+    from = page.text_at("next")
+  }
+}
+
 // Describes each of a report's clusters by its number, its problem and its villages that have
 // cases.
 pub fn outline(report: Reply) -> List<Text> {
