@@ -1,14 +1,11 @@
 import random
 import tasks
 import ./mix { Tally }
-import ./samples
+import ./samples { of }
 
 // A village with 10 calls a week, of which `cases` are about the problem.
 fn steady(cases: Size) -> History {
-  History {
-    weeks: [Tally { cases, calls: 10 }; recent_weeks],
-    earlier: Tally { cases: 12 * cases, calls: 120 },
-  }
+  samples.village(of(12 * cases, 120), [of(cases, 10); recent_weeks])
 }
 
 fn spots_in(histories: List<History>, seed: Int = 1) -> List<HotSpot> {

@@ -1,12 +1,11 @@
-import ./samples
+import ./samples { of, village }
 
-fn village(cases: Size, calls: Size, recent_calls: Size = 0) -> History {
-  var history = History { earlier: Tally { cases, calls } }
-  history.weeks[3].calls = recent_calls
-  history
+// Returns the four recent weeks, with calls only in the oldest.
+fn oldest_week(heard: Tally) -> [Tally; recent_weeks] { [Tally {}, Tally {}, Tally {}, heard] }
+
+fn with_calls(earlier_calls: [Size]) -> List<History> {
+  earlier_calls.map(it => village(of(0, it)))
 }
-
-fn with_calls(earlier_calls: [Size]) -> List<History> { earlier_calls.map(it => village(0, it)) }
 
 // Returns the calls that the first village borrows from each of the others, which are in order.
 fn borrowed(histories: [History]) -> List<Size> {
@@ -23,19 +22,18 @@ test "a quiet village borrows the nearest earlier calls, until it has 30 or ther
 
 test "it goes on borrowing until it has five cases, or twice its recent calls about others" {
   (cases, calls) = each((0, [20, 379]), (10, [20, 379]), (20, [20, 200]), (500, [20, 9]))
-  expect borrowed([village(0, 1, 200), village(1, 20), village(cases, 1_000), village(0, 99)])
-    == calls
+  lenders = [of(1, 20), of(cases, 1_000), of(0, 99)].map(earlier => village(earlier))
+  expect borrowed([village(of(0, 1), oldest_week(of(0, 200)))] + lenders) == calls
 }
 
 test "it borrows no more for a problem that it has had itself, or with only 15 other calls" {
-  var borrower = village(each(1, 0), 9, 200)
-  if borrower.earlier.cases == 0 { borrower.weeks[3].cases = 185 }
-  expect borrowed([borrower, village(0, 1_000)]) == [21]
+  (earlier, recent) = each((of(1, 9), of(0, 200)), (of(0, 9), of(185, 200)))
+  expect borrowed([village(earlier, oldest_week(recent)), village(of(0, 1_000))]) == [21]
 }
 
 test "a village with ten earlier calls borrows none, and is shuffled alone unless it lends" {
   var histories = with_calls([10, 10, 10, 30, 9])
-  histories[0] = village(0, 10, 200)
+  histories[0] = village(of(0, 10), oldest_week(of(0, 200)))
   lending = Lending(histories, samples.line(5))
   expect every_village(5).map(at => lending.loans(at, histories).size) == [0, 0, 0, 0, 1]
   expect lending.pool_of == [0, 1, 2, 4, 4]
@@ -50,7 +48,7 @@ type Drawn = List<u8> where it.size <= 200  // A much longer line would run past
 
 // With fewer, an outbreak there would look the same in too many shuffles.
 test "a village's pool has at least as many earlier calls as it's compared with" (drawn: Drawn) {
-  histories = drawn.map(it => village(0, Size(it % 6).pow(2), it / 6))
+  histories = drawn.map(it => village(of(0, Size(it % 6).pow(2)), oldest_week(of(0, it / 6))))
   lending = Lending(histories, samples.line(drawn.size))
   for at, history in histories {
     pool = lending.by_pool.filter(other => lending.pool_of[other] == lending.pool_of[at])

@@ -1,10 +1,19 @@
-// Made-up districts, for the tests of the search.
+// Made-up villages, districts and clusters, for the tests that don't run the server.
 import random { Rng }
 import ./lending { Lending }
 import ./mix { Tally }
 import ./places { Nearest, Place }
 import ./season { Season }
 import ./survey { History, Survey }
+
+pub fn of(cases: Size, calls: Size) -> Tally { Tally { cases, calls } }
+
+// `weeks` begins with the latest, and the village made no calls in any that it leaves out.
+pub fn village(earlier: Tally, weeks: [Tally] = []) -> History {
+  var history = History { earlier }
+  for at, week in weeks { history.weeks[at] = week }
+  history
+}
 
 // Villages 4.4 km apart on a line, with up to five in a circle.
 pub fn line(size: Size) -> List<Nearest> {

@@ -1,12 +1,5 @@
 import random
-
-fn of(cases: Size, calls: Size) -> Tally { Tally { cases, calls } }
-
-fn village(earlier: Tally, last_week: Tally) -> History {
-  var history = History { earlier }
-  history.weeks[0] = last_week
-  history
-}
+import ./samples { of, village }
 
 // Deals the villages out among `count` watched squares.
 fn rise_in(histories: [History], count: Size) -> Period? {
@@ -25,13 +18,12 @@ test "squares begin at each quarter of a degree, on both sides of zero" {
     }
   })
 
-  expect watched(places, List.filled(7, History { earlier: of(0, 30) }))
-    == [[0], [1, 2], [3, 4, 5], [6]]
+  expect watched(places, List.filled(7, village(of(0, 30)))) == [[0], [1, 2], [3, 4, 5], [6]]
 }
 
 test "a square is watched if its villages had 30 earlier calls between them" {
   calls = each(14, 15)
-  histories = [village(of(0, 15), of(0, 100)), village(of(0, calls), of(0, 100))]
+  histories = [village(of(0, 15), [of(0, 100)]), village(of(0, calls), [of(0, 100)])]
   places = List.filled(2, Place { latitude: 0.1, longitude: 34.1 })
   expect watched(places, histories).size == calls - 14
 }
@@ -41,7 +33,7 @@ test "a square that's just at a limit hasn't risen, even if its villages' shares
   (recent, has_rise) =
     each((of(2, 4), false), (of(3, 4), true), (of(8, 20), false), (of(9, 20), true))
 
-  var histories = List.filled(24, village(of(10, 30), recent))
+  var histories = List.filled(24, village(of(10, 30), [recent]))
   expect (rise_in(histories, 8) is not none) == has_rise
 
   for edit history in histories[..8] { history.weeks[0] = of(9, 20) }
@@ -50,17 +42,17 @@ test "a square that's just at a limit hasn't risen, even if its villages' shares
 }
 
 test "a problem that was never heard of before can rise" {
-  expect rise_in(List.filled(8, village(of(0, 30), of(3, 10))), 8)
+  expect rise_in(List.filled(8, village(of(0, 30), [of(3, 10)])), 8)
     == Period { weeks: 1, risen: 8, cases: 24, usual: 0.0 }
 }
 
 test "three cases in each of two thirds of the squares can be a rise" {
-  histories = List.filled_by(12, at => village(of(0, 30), of(if at < 8 { 3 } else { 0 }, 10)))
+  histories = List.filled_by(12, at => village(of(0, 30), [of(if at < 8 { 3 } else { 0 }, 10)]))
   expect rise_in(histories, 12)?.risen == 8
 }
 
 test "the usual cases of 100,000 villages are right to two decimals" {
-  rise = rise_in(List.filled(100_000, village(of(1, 3), of(1, 1))), 8) else panic("it has risen")
+  rise = rise_in(List.filled(100_000, village(of(1, 3), [of(1, 1)])), 8) else panic("it has risen")
   expect rise.usual.to_fixed(2) == "33333.33"
 }
 

@@ -1,21 +1,14 @@
-import ./samples
-
-// A village whose recent calls were all in the latest week.
-fn village(cases: Size, calls: Size, earlier_cases: Size, earlier_calls: Size) -> History {
-  var history = History { earlier: Tally { cases: earlier_cases, calls: earlier_calls } }
-  history.weeks[0] = Tally { cases, calls }
-  history
-}
+import ./samples { of, village }
 
 // Villages 0 and 3 have no earlier calls and are next to village 1. Village 4 has no neighbor.
 fn sample() -> Survey {
   samples.survey_of(
     [
-      village(2, 2, 0, 0),
-      village(1, 5, 1, 15),
-      village(0, 4, 0, 10),
-      village(1, 3, 0, 0),
-      village(3, 4, 0, 0),
+      village(of(0, 0), [of(2, 2)]),
+      village(of(1, 15), [of(1, 5)]),
+      village(of(0, 10), [of(0, 4)]),
+      village(of(0, 0), [of(1, 3)]),
+      village(of(0, 0), [of(3, 4)]),
     ],
     [[0, 3, 1], [1, 0], [2, 1], [3, 1], [4]],
   )
@@ -27,18 +20,18 @@ fn Survey.compared_in_last_week(self, village: Size) -> Tally {
 
 test "quiet villages are compared with their neighbor's earlier calls, but not it with theirs" {
   survey = sample()
-  expect survey.compared_in_last_week(0) == Tally { cases: 3, calls: 17 }
-  expect survey.compared_in_last_week(3) == Tally { cases: 2, calls: 18 }
-  expect survey.compared_in_last_week(1) == Tally { cases: 2, calls: 20 }
-  expect survey.compared_in_last_week(4) == Tally { cases: 3, calls: 4 }
+  expect survey.compared_in_last_week(0) == of(3, 17)
+  expect survey.compared_in_last_week(3) == of(2, 18)
+  expect survey.compared_in_last_week(1) == of(2, 20)
+  expect survey.compared_in_last_week(4) == of(3, 4)
   expect survey.informative_villages() == [0, 1, 3, 4]
 }
 
 test "borrowed calls count at the lender's share or the borrower's, whichever is higher" {
   (own, lent, cases) = each((0, 0, 0), (0, 1, 1), (0, 500, 14), (1, 0, 15), (1, 750, 22))
-  histories: List<History> = [village(0, 5, own, 2), village(0, 0, lent, 1_000)]
+  histories: List<History> = [village(of(own, 2), [of(0, 5)]), village(of(lent, 1_000))]
   survey = samples.survey_of(histories, samples.line(2))
-  expect survey.compared_in_last_week(0) == Tally { cases, calls: 35 }
+  expect survey.compared_in_last_week(0) == of(cases, 35)
 }
 
 test "calls from outside a village's pool count at no less than the share of the pool's core" {
@@ -48,16 +41,16 @@ test "calls from outside a village's pool count at no less than the share of the
   // from 4.
   survey = samples.survey_of(
     [
-      village(0, 0, 0, 0),
-      village(0, 0, 0, 10),
-      village(0, 0, core_cases, 90),
-      village(0, 5, 0, 0),
-      village(0, 0, outside_cases, 20),
+      village(of(0, 0)),
+      village(of(0, 10)),
+      village(of(core_cases, 90)),
+      village(of(0, 0), [of(0, 5)]),
+      village(of(outside_cases, 20)),
     ],
     [[0, 1, 2], [1], [2], [3, 1, 4], [4]],
   )
 
-  expect survey.compared_in_last_week(3) == Tally { cases, calls: 35 }
+  expect survey.compared_in_last_week(3) == of(cases, 35)
 }
 
 test "a shuffle keeps each pool's cases, and gives each village its share of them on average" {

@@ -4,7 +4,7 @@ import server/scenarios { Reply, TestClient }
 import /src/main { with_server }
 import ./countries { set_up_line }
 import ./steps {
-  about, call, confirm, outline, pages, hire, log_in, post_batch, post_calls, put_problem,
+  about, call, confirm, hire, log_in, outline, pages, post_batch, post_calls, put_problem,
   put_village, scan, six_spellings,
 }
 
