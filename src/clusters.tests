@@ -1,24 +1,15 @@
 import random { Rng }
-import ./places { Place }
-import ./state { Cluster, CropCount, Problem, Scan, Slug, Summary, Village, VillageCount }
+import ./samples { somewhere }
+import ./state { Cluster, CropCount, Problem, Scan, Slug, Summary, Village }
 
 test "a cluster that an older release saved with more than 20 crops still shows them all" {
-  (day, place) = (Date { year: 2026, month: 5, day: 1 }, Place { latitude: 0.0, longitude: 35.0 })
+  day = Date { year: 2026, month: 5, day: 1 }
   var state = State {}
-  state.villages.put("v0", Village { name: "Kiptere", place })
+  state.villages.put("v0", Village { name: "Kiptere", place: somewhere })
   state.scans.put(1, Scan { through: day, seed: 1 })
   state.tracks.put(1, Track { first_seen: day, last_seen: day, last_sighting: (1, 1) })
   cluster = Cluster {
-    problem: "armyworm",
-    center: place,
-    radius_km: 0.0,
-    weeks: 1,
-    expected: 13.89,
-    score: 30.91,
-    matches: 0,
-    villages: [
-      VillageCount { id: "v0", cases: 25, calls: 25, earlier_cases: 0, earlier_calls: 20 },
-    ],
+    ..samples.cluster("armyworm", ["v0"], cases: 25),
     crops: List.filled_by(25, n => CropCount { crop: "crop {n.zero_pad(2)}", cases: 1 }),
   }
 
@@ -28,7 +19,6 @@ test "a cluster that an older release saved with more than 20 crops still shows 
 
 const problems: List<Slug> = ["armyworm", "blight"]
 const village_ids: List<Text> = ["a", "b", "c", "d", "e", "f"]
-const somewhere = Place { latitude: 0.0, longitude: 35.0 }
 
 fn state_with_lists() -> State {
   var state = State {}
@@ -38,22 +28,6 @@ fn state_with_lists() -> State {
   }
 
   state
-}
-
-fn cluster_of(problem: Str, villages: [Text]) -> Cluster {
-  Cluster {
-    problem,
-    center: somewhere,
-    radius_km: 0.0,
-    weeks: 1,
-    expected: 1.0,
-    score: 9.0,
-    matches: 0,
-    villages: villages.map(id => {
-      VillageCount { id, cases: 5, calls: 5, earlier_cases: 0, earlier_calls: 20 }
-    }),
-    crops: [],
-  }
 }
 
 // Adds a scan for any of 40 days, as a wrong clock could. Unless it fails, it reports some of ten
@@ -73,7 +47,7 @@ fn add_random_scan(edit state: State, edit rng: Rng) {
     if ids.is_empty() { continue }
     villages = ids.split_off(max(ids.size - 1 - rng.below(3), 0))
     rank += 1
-    cluster = cluster_of(problems[number % 2], villages)
+    cluster = samples.cluster(problems[number % 2], villages)
     state.sightings.insert((scan, rank), Sighting { number, cluster })
     first_seen = state.tracks.get(number)?.first_seen else through
     state.tracks.put(number, Track { first_seen, last_seen: through, last_sighting: (scan, rank) })

@@ -4,6 +4,7 @@ import ./lending { Lending }
 import ./mix { Tally }
 import ./places { Nearest, Place }
 import ./season { Season }
+import ./state { Cluster, VillageCount }
 import ./survey { History, Survey }
 
 pub fn of(cases: Size, calls: Size) -> Tally { Tally { cases, calls } }
@@ -64,4 +65,24 @@ pub fn random_season(edit rng: Rng) -> Season {
   for edit kept in season.kept { kept = [1.0, 0.0001, 0.1 + 0.8 * rng.float()][rng.below(3)] }
   for week, kept in season.kept { season.rivals[week] = (1.0 - kept) * F64(rng.below(3)) / 2.0 }
   season
+}
+
+pub const somewhere = Place { latitude: 0.0, longitude: 35.0 }
+
+// A cluster in which each village had 20 earlier calls about other problems, and now has `cases`
+// calls about this one.
+pub fn cluster(problem: Str, villages: [Text], cases: Size = 5) -> Cluster {
+  Cluster {
+    problem,
+    center: somewhere,
+    radius_km: 0.0,
+    weeks: 1,
+    expected: 1.0,
+    score: 9.0,
+    matches: 0,
+    villages: villages.map(id => {
+      VillageCount { id, cases, calls: cases, earlier_cases: 0, earlier_calls: 20 }
+    }),
+    crops: [],
+  }
 }

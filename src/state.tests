@@ -1,8 +1,8 @@
 // These tests break the store's rules on purpose. The routes never do, so nothing else would notice
 // if one were weakened.
+import ./samples { somewhere }
 
 const day = Date { year: 2027, month: 3, day: 1 }
-const here = Place { latitude: 0.0, longitude: 35.0 }
 
 const call = Call {
   farm: "f",
@@ -40,31 +40,13 @@ const visit = Confirmation {
   posted_by: "baraka",
 }
 
-fn sighting(number: Int, problem: Str, villages: [Str]) -> Sighting {
-  cluster = Cluster {
-    problem,
-    center: here,
-    radius_km: 0.0,
-    weeks: 1,
-    expected: 1.0,
-    score: 9.0,
-    matches: 0,
-    villages: villages.map(id => VillageCount {
-      id,
-      cases: 5,
-      calls: 5,
-      earlier_cases: 0,
-      earlier_calls: 20,
-    }),
-    crops: [],
-  }
-
-  Sighting { number, cluster }
+fn sighting(number: Int, problem: Str, villages: [Text]) -> Sighting {
+  Sighting { number, cluster: samples.cluster(problem, villages) }
 }
 
 fn sample() -> State {
   var state = State {}
-  state.villages.put("a", Village { name: "A", place: here })
+  state.villages.put("a", Village { name: "A", place: somewhere })
   state.problems.put("rust", Problem { name: "Rust" })
   state.calls.put("1", call)
   state.confirmations.put("1", visit)
@@ -88,7 +70,8 @@ fn is_allowed(role: Role, make_edit: fn(edit State)) -> Bool {
 test "only a coordinator changes the lists, and nothing leaves them" {
   role = each(Role.all)
   may = role is :coordinator | :admin
-  expect is_allowed(role, it => it.villages.put("b", Village { name: "B", place: here })) == may
+  expect is_allowed(role, it => it.villages.put("b", Village { name: "B", place: somewhere }))
+    == may
   expect is_allowed(role, it => it.problems.put("rust", Problem { name: "Stem rust" })) == may
   expect not is_allowed(role, it => it.villages.remove("a"))
   expect not is_allowed(role, it => it.problems.remove("rust"))
@@ -104,7 +87,7 @@ test "there are at most 1,000 problems" {
 
 test "there are at most 100,000 villages" {
   count = each(99_999, 100_000)
-  village = Village { name: "V", place: here }
+  village = Village { name: "V", place: somewhere }
   expect is_allowed(:admin, it => for n in 0..count { it.villages.put("{n}", village) })
     == (count == 99_999)
 }

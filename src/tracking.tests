@@ -1,20 +1,12 @@
 import ./places { Place }
-import ./state { VillageCount }
+import ./samples
 
 // A cluster of the villages from `first` to `last` on a line, where they're 4.4 km apart.
 fn area(first: Int, last: Int) -> Cluster {
   Cluster {
-    problem: "armyworm",
+    ..samples.cluster("armyworm", List.filled_by(last - first + 1, at => "v{first + at}")),
     center: Place { latitude: F64(first + last) * 0.02, longitude: 35.0 },
     radius_km: F64(last - first) * 2.224,
-    weeks: 1,
-    expected: 1.0,
-    score: 9.0,
-    matches: 0,
-    villages: List.filled_by(last - first + 1, at => {
-      VillageCount { id: "v{first + at}", cases: 5, calls: 5, earlier_cases: 0, earlier_calls: 20 }
-    }),
-    crops: [],
   }
 }
 

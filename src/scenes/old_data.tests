@@ -5,10 +5,9 @@ import server/members
 import server/rules
 import server/saved_state { Tx }
 import server/scenarios
-import /src/places { Place }
+import /src/samples
 import /src/state {
   database, Call, Cluster, CropCount, Problem, Scan, Sighting, State, Summary, Track, Village,
-  VillageCount,
 }
 import /src/main { with_server_after }
 import ./countries { set_up_squares }
@@ -19,13 +18,12 @@ import ./steps {
 
 with scenarios
 
-const old_place = Place { latitude: 0.0, longitude: 35.0 }
 const old_scan = Scan { through: Date { year: 2026, month: 5, day: 1 }, seed: 1 }
 
 // Adds 20 farms' earlier calls, and six recent ones from one farm, as an older release stored them.
 // It knew only the first spelling.
 fn add_old_calls(edit state: State, edit tx: Tx) {
-  state.villages.put("v0", Village { name: "Kiptere", place: old_place })
+  state.villages.put("v0", Village { name: "Kiptere", place: samples.somewhere })
   for (problem, farms, day) in [
     ("blight", List.filled_by(20, n => "farm {n}"), Date { year: 2026, month: 3, day: 10 }),
     ("armyworm", ["+254712345678"] + six_spellings[1..], Date { year: 2026, month: 4, day: 29 }),
@@ -43,14 +41,9 @@ fn add_old_calls(edit state: State, edit tx: Tx) {
 // Saves what that release found in them.
 fn finish_old_scan(edit state: State) {
   cluster = Cluster {
-    problem: "armyworm",
-    center: old_place,
-    radius_km: 0.0,
-    weeks: 1,
+    ..samples.cluster("armyworm", ["v0"], cases: 6),
     expected: 1.38,
     score: 14.05,
-    matches: 0,
-    villages: [VillageCount { id: "v0", cases: 6, calls: 6, earlier_cases: 0, earlier_calls: 20 }],
     crops: [CropCount { crop: "maize", cases: 6 }],
   }
 
