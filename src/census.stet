@@ -2,10 +2,10 @@
 import time { Date, DayNumber }
 import ./episodes { Heard }
 import ./farms { farm_key }
+import ./history { earlier_weeks, recent_weeks }
 import ./numbering { are_distinct, Numbering }
 import ./places { Place }
 import ./state { Call, State }
-import ./survey { earlier_weeks, recent_weeks }
 import ./weekly
 
 const studied_days = 7 * (recent_weeks + earlier_weeks)

@@ -1,6 +1,7 @@
 // The clusters and the rises that a scan finds in its census.
 import ./census { Census }
 import ./episodes { Heard }
+import ./history { recent_weeks, History, Weeks }
 import ./hot_spots { HotSpot }
 import ./lending { Lending }
 import ./mix
@@ -12,7 +13,7 @@ import ./soundness {
 }
 import ./squares { Square }
 import ./state { Cluster, CropCount, Rise, VillageCount }
-import ./survey { recent_weeks, History, Survey, Weeks }
+import ./survey { Survey }
 import ./weekly { week_of }
 
 part proofs/findings

@@ -1,8 +1,9 @@
 // The circles where one problem's share has risen by more than chance explains.
+import ./history { has_risen, recent_weeks, History, Weeks }
 import ./mix { Evidence }
 import ./places { Nearest }
 import ./shuffles
-import ./survey { has_risen, recent_weeks, History, Survey, Weeks }
+import ./survey { Survey }
 
 // `villages` begins with the center. `matches` is how many shuffles scored as much.
 pub data HotSpot { villages: List<Size>, weeks: Weeks, score: F64, matches: Size }

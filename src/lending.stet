@@ -1,8 +1,8 @@
 // Which earlier calls each quiet village borrows from those around it, and which villages are
 // shuffled together. The pools depend only on how many calls there were, and not on their problems.
+import ./history { recent_weeks, History }
 import ./mix { Tally }
 import ./places { Nearest }
-import ./survey { recent_weeks, History }
 
 // A village with fewer earlier calls than this is quiet, and borrows enough to have `wanted_calls`.
 // Borrowing more would find more outbreaks, but reach further into areas with another mix.

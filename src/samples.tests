@@ -1,11 +1,12 @@
 // Made-up villages, districts and clusters, for the tests that don't run the server.
 import random { Rng }
+import ./history { History }
 import ./lending { Lending }
 import ./mix { Tally }
 import ./places { Nearest, Place }
 import ./season { Season }
 import ./state { Cluster, VillageCount }
-import ./survey { History, Survey }
+import ./survey { Survey }
 
 pub fn of(cases: Size, calls: Size) -> Tally { Tally { cases, calls } }
 

@@ -4,9 +4,9 @@
 // that's hardly heard of out of season. The seasons of other problems are its *rivals*, whose cases
 // are added in the same way.
 import random { Rng }
+import ./history { recent_weeks, History, Weeks }
 import ./mix { Allowance, Tally }
 import ./squares { Square }
-import ./survey { recent_weeks, History, Weeks }
 
 // The fraction of their share that the usual calls keep. If they kept none, there would be no end
 // to the cases that the season adds.

@@ -1,9 +1,10 @@
 // How often chance alone gives a score. Each shuffle is searched as the real calls are, and only
 // its highest score is kept, which allows for how many circles and periods were tried.
 import random
+import ./history { recent_weeks, History }
 import ./mix { Evidence, Tally }
 import ./places { Nearest }
-import ./survey { recent_weeks, History, Survey }
+import ./survey { Survey }
 
 pub const count = 999
 

@@ -1,7 +1,7 @@
 // Looks for a problem that has risen nearly everywhere, a square of the map at a time.
+import ./history { recent_weeks, History, Weeks }
 import ./mix { Tally }
 import ./places { Place }
-import ./survey { recent_weeks, History, Weeks }
 
 // A square is watched if it had this many earlier calls.
 const min_calls = 30

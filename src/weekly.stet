@@ -1,7 +1,7 @@
 // Adds up the calls that count, by village and week.
 import time { DayNumber }
 import ./episodes { Heard }
-import ./survey { History, Weeks }
+import ./history { History, Weeks }
 
 // The seven days that end on `through` are week 0.
 pub fn week_of(call: Heard, through: DayNumber) -> Size { (through - call.day) / 7 }
