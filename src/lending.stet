@@ -13,13 +13,17 @@ const wanted_calls = 30
 // about others. For such a problem it goes on borrowing, until it has this many cases.
 const wanted_cases = 5
 
+// The most of a lender's earlier calls that a village may borrow, whatever the problem.
+data Offer { lender: Size, calls: Size }
+
+// The calls that it does borrow from that lender, for one problem.
 pub data Loan { lender: Size, calls: Size }
 
-// Each village has the most that it may borrow, nearest first, and is in one pool, which is named
-// by its founder. `by_pool` lists the villages a pool at a time. `cores` has the villages that each
-// pool began with: its founder and the founder's lenders.
+// Each village has its `offers`, nearest first, and is in one pool, which is named by its founder.
+// `by_pool` lists the villages a pool at a time. `cores` has the villages that each pool began
+// with: its founder and the founder's lenders.
 pub type Lending {
-  offers: List<List<Loan>>,
+  offers: List<List<Offer>>,
   pub readonly pool_of: List<Size>,
   pub readonly by_pool: List<Size>,
   pub readonly cores: List<List<Size>>,
@@ -40,7 +44,7 @@ pub fn Lending.new(all_calls: [History], nearest: [Nearest]) -> Lending {
 
   earlier_calls = all_calls.map(history => history.earlier.calls)
   offers = nearest.map(around => offers_of(around[1..], earlier_calls, limit(all_calls[around[0]])))
-  pool_of = pools(offers, earlier_calls)
+  pool_of = assign_pools(offers, earlier_calls)
   by_pool = every_village(offers.size).sorted_by(village => pool_of[village])
   cores = List.filled_by(offers.size, village => {
     if pool_of[village] == village {
@@ -82,11 +86,11 @@ fn calls_with(cases: Size, earlier: Tally) -> Size {
 
 fn every_village(count: Size) -> List<Size> { List.filled_by(count, village => village) }
 
-fn offers_of(lenders: [Size], earlier_calls: [Size], most: Size) -> List<Loan> {
-  var offers = List<Loan>(), left = most
+fn offers_of(lenders: [Size], earlier_calls: [Size], most: Size) -> List<Offer> {
+  var offers = List<Offer>(), left = most
   for lender in lenders {
     calls = min(earlier_calls[lender], left)
-    if calls > 0 { offers.push(Loan { lender, calls }) }
+    if calls > 0 { offers.push(Offer { lender, calls }) }
     left -= calls
   }
 
@@ -97,7 +101,7 @@ fn offers_of(lenders: [Size], earlier_calls: [Size], most: Size) -> List<Loan> {
 // compared with. Borrowers take turns, beginning with those that may be compared with the most.
 // Each founds a pool with its lenders, unless one of them can't be spared, when it joins that one's
 // pool.
-fn pools(offers: [List<Loan>], earlier_calls: [Size]) -> List<Size> {
+fn assign_pools(offers: [List<Offer>], earlier_calls: [Size]) -> List<Size> {
   totals = List.filled_by(offers.size, at => earlier_calls[at] + offers[at].sum(it => it.calls))
   var pool_of = every_village(offers.size), has_founded = List.filled(offers.size, false)
   for village in every_village(offers.size).sorted_by(village => -totals[village]) {

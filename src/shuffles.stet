@@ -120,7 +120,9 @@ fn Search.strongest(self, survey: Survey, histories: [History], floor: F64) -> F
   }
 
   for at, village in @villages {
-    if is_searched[at] { borrowed.push((at, survey.borrowed(village, histories))) }
+    if is_searched[at] {
+      borrowed.push((at, survey.borrowing.total(village, histories)))
+    }
   }
 
   var evidence = List.filled(@villages.size, Evidence {})

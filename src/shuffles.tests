@@ -11,7 +11,7 @@ fn plain_strongest(survey: Survey, nearest: [Nearest], histories: [History]) -> 
       for village in around {
         total = total.plus(
           histories[village].evidence(
-            survey.borrowed(village, histories),
+            survey.borrowing.total(village, histories),
             weeks,
             survey.allowance(village, weeks),
           )

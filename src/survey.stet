@@ -1,18 +1,17 @@
 // One problem's calls in every village, what each village is compared with, and how they're
 // shuffled.
 import random { Rng }
+import ./borrowing { Borrowing }
 import ./history { has_risen, recent_weeks, History, Weeks }
-import ./lending { Lending, Loan }
+import ./lending { Lending }
 import ./mix { Allowance, Evidence, Tally }
 import ./season { Season }
 
 // `pools` has the sum of each pool's calls as they'd be without the season, and is indexed by the
-// pool's founder. `loans` has each village's, and `allowances` each village's for the last 1 to 4
-// weeks. Both are the same in every shuffle.
+// pool's founder. `allowances` has each village's for the last 1 to 4 weeks.
 pub type Survey {
   pub readonly histories: List<History>,
-  lending: Frozen<Lending>,
-  loans: List<List<Loan>>,
+  pub readonly borrowing: Borrowing,
   pub readonly season: Season?,
   pools: List<Tally>,
   allowances: List<[Allowance; recent_weeks]>,
@@ -29,20 +28,20 @@ pub fn Survey.new(take histories: List<History>, lending: Frozen<Lending>) -> Su
   }
 
   allowances = List.filled(histories.size, [Allowance {}; recent_weeks])
-  loans = List.filled_by(histories.size, village => lending.loans(village, histories))
-  Survey { histories, lending, loans, season: none, pools, allowances }
+  borrowing = Borrowing(histories, lending)
+  Survey { histories, borrowing, season: none, pools, allowances }
 }
 
 // Makes the expected cases, the evidence and the shuffles allow for a season.
 pub fn Survey.allow_for(edit self, season: Season) {
   claim @histories == old @histories and @season is not none
-  claim identical(@lending, old @lending) and @loans == old @loans
+  claim identical(@borrowing, old @borrowing)
 
   @season = season
   var pooled = List.filled(@histories.size, History {})
   for village, history in @histories {
-    pooled[@lending.pool_of[village]].add_all(history)
-    borrowed = @loans[village].sum(loan => loan.calls)
+    pooled[@borrowing.lending.pool_of[village]].add_all(history)
+    borrowed = @borrowing.calls(village)
     for weeks in 1..=recent_weeks {
       @allowances[village][weeks - 1] = season.allowance(history, borrowed, weeks)
     }
@@ -56,95 +55,19 @@ pub fn Survey.allowance(self, village: Size, weeks: Weeks) -> Allowance {
   @allowances[village][weeks - 1]
 }
 
-// Returns the sum of the earlier calls that a village borrows. `histories` is the real ones or a
-// shuffle of them.
-//
-// A shuffle gives a village its pool's share, so calls from outside the pool count at no less than
-// its core's share. Otherwise a pool with more of a problem than the next would show a rise in
-// every shuffle, and that would hide real outbreaks all over the country.
-pub fn Survey.borrowed(self, village: Size, histories: [History]) -> Tally {
-  claim village < @loans.size
-  claim result.cases == @borrowed_cases(village, histories)
-  claim result.calls == @loans[village].sum(loan => loan.calls)
-
-  (loans, pool) = (@loans[village], @lending.pool_of[village])
-  var inside = Tally {}, outside = Tally {}
-  for done, loan in loans {
-    invariant inside.cases == lent_cases(@from_pool(loans[..done], pool), histories)
-    invariant outside.cases == lent_cases(@from_outside(loans[..done], pool), histories)
-    invariant outside.calls == @from_outside(loans[..done], pool).sum(each => each.calls)
-
-    lent = histories[loan.lender].earlier.scaled_to(loan.calls)
-    if @lending.pool_of[loan.lender] == pool {
-      inside = inside.plus(lent)
-    } else {
-      outside = outside.plus(lent)
-    }
-  }
-
-  if outside.calls > 0 {
-    core = earlier_total(@lending.cores[pool], histories)
-    outside.cases = max(outside.cases, core.scaled_to(outside.calls).cases)
-  }
-
-  inside.plus(outside)
-}
-
-fn earlier_total(villages: [Size], histories: [History]) -> Tally {
-  claim result.cases == villages.sum(village => earlier_in(village, histories).cases)
-  claim result.calls == villages.sum(village => earlier_in(village, histories).calls)
-
-  var total = Tally {}
-  for village in villages { total = total.plus(histories[village].earlier) }
-  total
-}
-
-spec fn earlier_in(village: Size, histories: [History]) -> Tally {
-  histories.get(village)?.earlier else Tally {}
-}
-
-spec fn lent_cases(loans: [Loan], histories: [History]) -> Int {
-  loans.sum(loan => {
-    earlier = earlier_in(loan.lender, histories)
-    mix.at_share(loan.calls, earlier.cases, earlier.calls)
-  })
-}
-
-spec fn Survey.from_pool(self, loans: [Loan], pool: Size) -> [Loan] {
-  loans.filter(loan => @lending.pool_of.get(loan.lender) == pool)
-}
-
-spec fn Survey.from_outside(self, loans: [Loan], pool: Size) -> [Loan] {
-  loans.filter(loan => @lending.pool_of.get(loan.lender) != pool)
-}
-
-spec fn Survey.borrowed_cases(self, village: Size, histories: [History]) -> Int {
-  loans = @loans.get(village) else return 0
-  pool = @lending.pool_of.get(village) else return 0
-  core = @lending.cores.get(pool) else []
-  (inside, outside) = (@from_pool(loans, pool), @from_outside(loans, pool))
-  at_core_share = mix.at_share(
-    outside.sum(loan => loan.calls),
-    core.sum(member => earlier_in(member, histories).cases),
-    core.sum(member => earlier_in(member, histories).calls),
-  )
-
-  lent_cases(inside, histories) + max(lent_cases(outside, histories), at_core_share)
-}
-
 pub spec fn Survey.cases_in(self, village: Size, weeks: Weeks) -> Int {
   if village < @histories.size { @histories[village].recent_cases(weeks) } else { 0 }
 }
 
 pub spec fn Survey.expected_in(self, village: Size, weeks: Weeks) -> Int {
   opaque
-  if village >= @histories.size or village >= @loans.size or village >= @allowances.size {
+  if village >= @histories.size or village >= @borrowing.loans.size or village >= @allowances.size {
     return 0
   }
 
-  calls = @loans[village].sum(loan => loan.calls)
+  calls = @borrowing.loans[village].sum(loan => loan.calls)
   @histories[village].expected(
-    @borrowed_cases(village, @histories),
+    @borrowing.cases(village, @histories),
     calls,
     weeks,
     @allowances[village][weeks - 1],
@@ -153,9 +76,9 @@ pub spec fn Survey.expected_in(self, village: Size, weeks: Weeks) -> Int {
 
 // The same if no season were allowed for.
 spec fn Survey.expected_out_of_season(self, village: Size, weeks: Weeks) -> Int {
-  if village >= @histories.size or village >= @loans.size { return 0 }
-  calls = @loans[village].sum(loan => loan.calls)
-  @histories[village].expected(@borrowed_cases(village, @histories), calls, weeks, Allowance {})
+  if village >= @histories.size or village >= @borrowing.loans.size { return 0 }
+  calls = @borrowing.loans[village].sum(loan => loan.calls)
+  @histories[village].expected(@borrowing.cases(village, @histories), calls, weeks, Allowance {})
 }
 
 // Returns the cases that are expected in a village's last `weeks`, in millionths.
@@ -167,7 +90,7 @@ pub fn Survey.expected(self, village: Size, weeks: Weeks) -> Size {
   claim if @season is none { result == @expected_out_of_season(village, weeks) }
 
   history = @histories[village]
-  borrowed = @borrowed(village, @histories)
+  borrowed = @borrowing.total(village, @histories)
   compared = history.compared_with(borrowed, weeks, @allowance(village, weeks))
   spec usual = mix.compared_with(history.recent(weeks), history.whole(), borrowed)
   proof mix.higher_share_gives_more(history.recent_calls(weeks) * mix.unit, usual, compared)
@@ -186,7 +109,11 @@ pub fn Survey.evidence(self, village: Size, weeks: Weeks) -> Evidence {
     == @cases_in(village, weeks) * mix.unit - @expected_in(village, weeks)
   claim if result.recent.calls == 0 { result.expected == 0 }
 
-  @histories[village].evidence(@borrowed(village, @histories), weeks, @allowance(village, weeks))
+  @histories[village].evidence(
+    @borrowing.total(village, @histories),
+    weeks,
+    @allowance(village, weeks),
+  )
 }
 
 // Returns the score of the sum of some villages' evidence.
@@ -197,7 +124,7 @@ pub fn Survey.score(self, total: Evidence) -> F64? { total.score(@season?.calls)
 pub inline fn Survey.ceiling(self, village: Size, histories: [History]) -> F64 {
   history = histories[village]
   if history.recent(recent_weeks).cases == 0 { return 0.0 }
-  borrowed = @borrowed(village, histories)
+  borrowed = @borrowing.total(village, histories)
   var highest = 0.0
   for weeks in 1..=recent_weeks {
     if history.weeks[weeks - 1].calls == 0 or history.recent(weeks).cases == 0 { continue }
@@ -208,7 +135,7 @@ pub inline fn Survey.ceiling(self, village: Size, histories: [History]) -> F64 {
   1.001 * highest  // This leaves room for the sum to be rounded.
 }
 
-fn Survey.pool(self, village: Size) -> Tally { @pools[@lending.pool_of[village]] }
+fn Survey.pool(self, village: Size) -> Tally { @pools[@borrowing.lending.pool_of[village]] }
 
 // Returns the villages that can have any evidence, in the real calls or in a shuffle.
 pub fn Survey.informative_villages(self) -> List<Size> {
@@ -217,7 +144,7 @@ pub fn Survey.informative_villages(self) -> List<Size> {
     if history.recent(recent_weeks).calls == 0 { continue }
     if @season is not none
         or @pool(village).cases > 0
-        or @loans[village].any(loan => @pool(loan.lender).cases > 0) {
+        or @borrowing.loans[village].any(loan => @pool(loan.lender).cases > 0) {
       villages.push(village)
     }
   }
@@ -233,12 +160,14 @@ pub type Deck { villages: List<Size>, calls: List<u32>, pools: List<Tally> }
 const periods = recent_weeks + 1
 
 pub fn Survey.deck(self) -> Deck {
-  var villages = @lending.by_pool.filter(village => {
+  var villages = @borrowing.lending.by_pool.filter(village => {
     (pool, has_calls) = (@pool(village), @histories[village].whole().calls > 0)
     has_calls and (@season is not none or 0 < pool.cases < pool.calls)
   })
 
-  pools = villages.chunks_by(village => @lending.pool_of[village]).map(members => @pool(members[0]))
+  pools = villages
+    .chunks_by(village => @borrowing.lending.pool_of[village])
+    .map(members => @pool(members[0]))
   var calls = List<u32>()
   calls.reserve(pools.sum(pool => pool.calls))
   for village in villages {

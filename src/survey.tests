@@ -15,7 +15,11 @@ fn sample() -> Survey {
 }
 
 fn Survey.compared_in_last_week(self, village: Size) -> Tally {
-  @histories[village].compared_with(@borrowed(village, @histories), 1, @allowance(village, 1))
+  @histories[village].compared_with(
+    @borrowing.total(village, @histories),
+    1,
+    @allowance(village, 1),
+  )
 }
 
 test "quiet villages are compared with their neighbor's earlier calls, but not it with theirs" {
