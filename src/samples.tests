@@ -33,6 +33,20 @@ pub fn survey_of(histories: List<History>, nearest: [Nearest]) -> Survey {
   Survey(histories, Frozen.of(Lending(histories, nearest)))
 }
 
+// Villages 0 and 3 have no earlier calls and are next to village 1. Village 4 has no neighbor.
+pub fn five_villages() -> Survey {
+  survey_of(
+    [
+      village(of(0, 0), [of(2, 2)]),
+      village(of(1, 15), [of(1, 5)]),
+      village(of(0, 10), [of(0, 4)]),
+      village(of(0, 0), [of(1, 3)]),
+      village(of(0, 0), [of(3, 4)]),
+    ],
+    [[0, 3, 1], [1, 0], [2, 1], [3, 1], [4]],
+  )
+}
+
 fn draw(edit rng: Rng, calls: Size, share: F64) -> Tally {
   var cases = 0
   for _ in 0..calls {

@@ -1,6 +1,7 @@
 // How often chance alone gives a score. Each shuffle is searched as the real calls are, and only
 // its highest score is kept, which allows for how many circles and periods were tried.
 import random
+import ./deck { Deck }
 import ./history { recent_weeks, History }
 import ./mix { Evidence, Tally }
 import ./places { Nearest }
@@ -50,11 +51,11 @@ pub fn run(survey: Survey, nearest: [Nearest], seed: Int) -> Chance? {
   if strongest <= min_score { return none }
 
   var dealt = copy survey.histories, rng = random.new(seed), scores = List<F64>(), matches = 0
-  var deck = survey.deck(), floor = min_score
+  var deck = Deck(survey), floor = min_score
   for _ in 0..count {
     invariant floor >= 0.0 and every score in scores { score >= 0.0 }
 
-    survey.shuffle(edit deck, edit dealt, edit rng)
+    deck.shuffle(edit dealt, edit rng)
     score = search.strongest(survey, dealt, floor)
     if score >= strongest { matches += 1 }
     if matches > max_matches { return none }

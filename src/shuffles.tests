@@ -41,8 +41,8 @@ test "the fast search finds the same highest score as the plain one" (
   expect search.strongest(survey, survey.histories, floor)
     == max(plain_strongest(survey, nearest, survey.histories), floor)
 
-  var deck = survey.deck(), dealt = copy survey.histories
-  survey.shuffle(edit deck, edit dealt, edit rng)
+  var deck = Deck(survey), dealt = copy survey.histories
+  deck.shuffle(edit dealt, edit rng)
   expect search.strongest(survey, dealt, floor)
     == max(plain_strongest(survey, nearest, dealt), floor)
 }
@@ -55,9 +55,9 @@ test "the threshold and the p-values are those that searching every shuffle in f
   survey = samples.survey_of(samples.random_district(edit rng, 6), nearest)
 
   var dealer = random.new(seed), dealt = copy survey.histories, scores = List<F64>()
-  var deck = survey.deck()
+  var deck = Deck(survey)
   for _ in 0..999 {
-    survey.shuffle(edit deck, edit dealt, edit dealer)
+    deck.shuffle(edit dealt, edit dealer)
     scores.push(plain_strongest(survey, nearest, dealt))
   }
 

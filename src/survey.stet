@@ -1,19 +1,17 @@
-// One problem's calls in every village, what each village is compared with, and how they're
-// shuffled.
-import random { Rng }
+// One problem's calls in every village, and what's expected of each, in a season or out of one.
 import ./borrowing { Borrowing }
 import ./history { has_risen, recent_weeks, History, Weeks }
 import ./lending { Lending }
 import ./mix { Allowance, Evidence, Tally }
 import ./season { Season }
 
-// `pools` has the sum of each pool's calls as they'd be without the season, and is indexed by the
-// pool's founder. `allowances` has each village's for the last 1 to 4 weeks.
+// `pool_totals` has the sum of each pool's calls as they'd be without the season, and is indexed by
+// the pool's founder. `allowances` has each village's for the last 1 to 4 weeks.
 pub type Survey {
   pub readonly histories: List<History>,
   pub readonly borrowing: Borrowing,
   pub readonly season: Season?,
-  pools: List<Tally>,
+  pool_totals: List<Tally>,
   allowances: List<[Allowance; recent_weeks]>,
 }
   claim if @season is none { @allowances.all(each => each.all(it => it == Allowance {})) }
@@ -21,15 +19,15 @@ pub type Survey {
 pub fn Survey.new(take histories: List<History>, lending: Frozen<Lending>) -> Survey {
   claim result.histories == histories and result.season is none
 
-  var pools = List.filled(histories.size, Tally {})
+  var pool_totals = List.filled(histories.size, Tally {})
   for village, history in histories {
-    edit pool = pools[lending.pool_of[village]]
-    pool = pool.plus(history.whole())
+    edit total = pool_totals[lending.pool_of[village]]
+    total = total.plus(history.whole())
   }
 
   allowances = List.filled(histories.size, [Allowance {}; recent_weeks])
   borrowing = Borrowing(histories, lending)
-  Survey { histories, borrowing, season: none, pools, allowances }
+  Survey { histories, borrowing, season: none, pool_totals, allowances }
 }
 
 // Makes the expected cases, the evidence and the shuffles allow for a season.
@@ -47,7 +45,7 @@ pub fn Survey.allow_for(edit self, season: Season) {
     }
   }
 
-  @pools = pooled.map(pool => season.taken_from(pool))
+  @pool_totals = pooled.map(pool => season.taken_from(pool))
 }
 
 // Returns what the seasons add to a village's past, which is the same in every shuffle.
@@ -135,7 +133,10 @@ pub inline fn Survey.ceiling(self, village: Size, histories: [History]) -> F64 {
   1.001 * highest  // This leaves room for the sum to be rounded.
 }
 
-fn Survey.pool(self, village: Size) -> Tally { @pools[@borrowing.lending.pool_of[village]] }
+// Returns the calls of a village's pool, and the cases that a shuffle deals out among them.
+pub fn Survey.pool_total(self, village: Size) -> Tally {
+  @pool_totals[@borrowing.lending.pool_of[village]]
+}
 
 // Returns the villages that can have any evidence, in the real calls or in a shuffle.
 pub fn Survey.informative_villages(self) -> List<Size> {
@@ -143,62 +144,11 @@ pub fn Survey.informative_villages(self) -> List<Size> {
   for village, history in @histories {
     if history.recent(recent_weeks).calls == 0 { continue }
     if @season is not none
-        or @pool(village).cases > 0
-        or @borrowing.loans[village].any(loan => @pool(loan.lender).cases > 0) {
+        or @pool_total(village).cases > 0
+        or @borrowing.loans[village].any(loan => @pool_total(loan.lender).cases > 0) {
       villages.push(village)
     }
   }
 
   villages
-}
-
-// The calls whose problems a shuffle can change. `villages` is where those came from. `calls` has
-// them a pool at a time, and `pools` has those pools' sums, in the same order. A call is kept as
-// `village * periods + week`, where all of the earlier weeks are one.
-pub type Deck { villages: List<Size>, calls: List<u32>, pools: List<Tally> }
-
-const periods = recent_weeks + 1
-
-pub fn Survey.deck(self) -> Deck {
-  var villages = @borrowing.lending.by_pool.filter(village => {
-    (pool, has_calls) = (@pool(village), @histories[village].whole().calls > 0)
-    has_calls and (@season is not none or 0 < pool.cases < pool.calls)
-  })
-
-  pools = villages
-    .chunks_by(village => @borrowing.lending.pool_of[village])
-    .map(members => @pool(members[0]))
-  var calls = List<u32>()
-  calls.reserve(pools.sum(pool => pool.calls))
-  for village in villages {
-    for week in 0..periods {
-      calls.grow_by(@histories[village].in_week(week).calls, u32(village * periods + week))
-    }
-  }
-
-  villages.sort()  // Each shuffle goes through them, which is faster in order.
-  Deck { villages, calls, pools }
-}
-
-// Deals each pool's cases out again among its calls in `dealt`, which began as a copy of the
-// histories, and then adds the season's. Every village keeps its number of calls in each week.
-pub fn Survey.shuffle(self, edit deck: Deck, edit dealt: [History], edit rng: Rng) {
-  for village in deck.villages {
-    for week in 0..periods { dealt[village].in_week(week).cases = 0 }
-  }
-
-  // It takes a draw for each case, and not for each call. Those that are drawn go to the front.
-  var first = 0
-  for pool in deck.pools {
-    edit calls = deck.calls[first..first + pool.calls]
-    for drawn in 0..pool.cases {
-      calls.swap(drawn, drawn + rng.below(calls.size - drawn))
-      dealt[calls[drawn] / periods].add_case(calls[drawn] % periods)
-    }
-
-    first += pool.calls
-  }
-
-  season = @season else return
-  for village in deck.villages { season.add_to(edit dealt[village], edit rng) }
 }

@@ -1,19 +1,5 @@
 import ./samples { of, village }
 
-// Villages 0 and 3 have no earlier calls and are next to village 1. Village 4 has no neighbor.
-fn sample() -> Survey {
-  samples.survey_of(
-    [
-      village(of(0, 0), [of(2, 2)]),
-      village(of(1, 15), [of(1, 5)]),
-      village(of(0, 10), [of(0, 4)]),
-      village(of(0, 0), [of(1, 3)]),
-      village(of(0, 0), [of(3, 4)]),
-    ],
-    [[0, 3, 1], [1, 0], [2, 1], [3, 1], [4]],
-  )
-}
-
 fn Survey.compared_in_last_week(self, village: Size) -> Tally {
   @histories[village].compared_with(
     @borrowing.total(village, @histories),
@@ -23,7 +9,7 @@ fn Survey.compared_in_last_week(self, village: Size) -> Tally {
 }
 
 test "quiet villages are compared with their neighbor's earlier calls, but not it with theirs" {
-  survey = sample()
+  survey = samples.five_villages()
   expect survey.compared_in_last_week(0) == of(3, 17)
   expect survey.compared_in_last_week(3) == of(2, 18)
   expect survey.compared_in_last_week(1) == of(2, 20)
@@ -55,18 +41,4 @@ test "calls from outside a village's pool count at no less than the share of the
   )
 
   expect survey.compared_in_last_week(3) == of(cases, 35)
-}
-
-test "a shuffle keeps each pool's cases, and gives each village its share of them on average" {
-  survey = sample()
-  var deck = survey.deck()
-  expect deck.villages == [0, 1, 3, 4]
-  var rng = random.new(1), totals = [0; 4], dealt = copy survey.histories
-  for _ in 0..10_000 {
-    survey.shuffle(edit deck, edit dealt, edit rng)
-    expect dealt[..4].sum(history => history.whole().cases) == 5 and dealt[4] == survey.histories[4]
-    for at, village in [0, 3, 1, 4] { totals[at] += dealt[village].weeks[0].cases }
-  }
-
-  for at, expected in [4_000, 6_000, 10_000, 30_000] { expect (totals[at] - expected).abs() < 200 }
 }
