@@ -2,6 +2,7 @@
 import ./history { has_risen, recent_weeks, History, Weeks }
 import ./mix { Evidence }
 import ./places { Nearest }
+import ./search
 import ./shuffles
 import ./survey { Survey }
 
@@ -28,7 +29,8 @@ pub fn find(survey: Survey, nearest: [Nearest], seed: Int) -> List<HotSpot> {
 
   chance = shuffles.run(survey, nearest, seed) else return []
   threshold = chance.threshold()
-  ceilings = List.filled_by(nearest.size, village => survey.ceiling(village, survey.histories))
+  ceilings =
+    List.filled_by(nearest.size, village => search.ceiling(survey, village, survey.histories))
 
   // Only each center's best circle waits, since in a wide outbreak nearly all of them are unusual.
   var waiting = Heap<Circle>(), spots = List<HotSpot>(), taken = Set<Size>()

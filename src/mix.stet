@@ -199,7 +199,7 @@ pub fn Evidence.excess(self) -> F64 { to_float(@recent.cases * unit - @expected)
 
 // Returns the recent cases, recent other calls, earlier cases and earlier other calls that there
 // would be if `cases` millionths of the cases were recent.
-fn Evidence.cells(self, cases: Int) -> [F64; 4] {
+pub fn Evidence.cells(self, cases: Int) -> [F64; 4] {
   earlier_cases = @whole.cases * unit - cases
   earlier_calls = (@whole.calls - @recent.calls) * unit
   others = @recent.calls * unit - cases
@@ -248,12 +248,4 @@ pub fn Evidence.unscaled_score(self) -> F64 {
   }
 
   total
-}
-
-// No circle scores more than its excess squared, divided by the sum of its villages' spreads.
-// That's because a score is at most Pearson's statistic, which is that with the circle's own
-// spread, and a circle's spread is at least the sum of its parts'.
-pub fn Evidence.spread(self) -> F64 {
-  cells = @cells(@expected)
-  if cells.any(cell => cell == 0.0) { 0.0 } else { 1.0 / cells.sum(cell => 1.0 / cell) }
 }

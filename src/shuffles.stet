@@ -2,9 +2,8 @@
 // its highest score is kept, which allows for how many circles and periods were tried.
 import random
 import ./deck { Deck }
-import ./history { recent_weeks, History }
-import ./mix { Evidence, Tally }
 import ./places { Nearest }
+import ./search { Search }
 import ./survey { Survey }
 
 pub const count = 999
@@ -68,96 +67,4 @@ pub fn run(survey: Survey, nearest: [Nearest], seed: Int) -> Chance? {
   }
 
   Chance { scores: scores.sorted_by(score => score) }
-}
-
-// The circles without the villages that can't have any evidence, as positions in `villages`.
-// `circles_of` lists the circles that each of those is in.
-type Search { villages: List<Size>, circles: List<List<u32>>, circles_of: List<List<u32>> }
-
-fn Search.new(survey: Survey, nearest: [Nearest]) -> Search {
-  villages = survey.informative_villages()
-  var positions = List<u32?>.filled(nearest.size, none), circles = List<List<u32>>()
-  for at, village in villages { positions[village] = u32(at) }
-  for around in nearest {
-    circle = around.filter_map(village => positions[village])
-    if not circle.is_empty() { circles.push(circle) }
-  }
-
-  var circles_of = List.filled(villages.size, List<u32>())
-  for number, circle in circles {
-    for at in circle { circles_of[at].push(u32(number)) }
-  }
-
-  Search { villages, circles, circles_of }
-}
-
-// Returns the numbers of the circles whose ceilings are above `floor`. For a rare problem, few are.
-fn Search.circles_above(self, survey: Survey, histories: [History], floor: F64) -> List<Size> {
-  var ceilings = List.filled(@circles.size, F32(0.0)), found = List<Size>()
-  for at, village in @villages {
-    added = F32(survey.ceiling(village, histories))
-    if added == 0.0 { continue }
-    for circle in @circles_of[at] { ceilings[circle] += added }
-  }
-
-  for circle, ceiling in ceilings {
-    if F64(ceiling) > floor { found.push(circle) }
-  }
-
-  found
-}
-
-// Returns the highest score of any circle over any period, or `floor` if that's higher.
-// `histories` is the real ones or a shuffle of them. A scan spends nearly all of its time here, so
-// it skips each circle whose ceiling or `spread` shows that it can't be the best.
-fn Search.strongest(self, survey: Survey, histories: [History], floor: F64) -> F64 {
-  // So it isn't NaN, which would upset the order of the scores.
-  claim if floor >= 0.0 { result >= 0.0 }
-
-  circles = @circles_above(survey, histories, floor)
-  var is_searched = List.filled(@villages.size, false), borrowed = List<(Size, Tally)>()
-  for circle in circles {
-    for at in @circles[circle] { is_searched[at] = true }
-  }
-
-  for at, village in @villages {
-    if is_searched[at] {
-      borrowed.push((at, survey.borrowing.total(village, histories)))
-    }
-  }
-
-  var evidence = List.filled(@villages.size, Evidence {})
-  var gauges = List.filled(@villages.size, (0.0, 0.0))
-  var best = floor
-  for weeks in 1..=recent_weeks {
-    for (at, loan) in borrowed {
-      village = @villages[at]
-      evidence[at] = histories[village].evidence(loan, weeks, survey.allowance(village, weeks))
-      gauges[at] = (evidence[at].excess(), evidence[at].spread())
-    }
-
-    for number in circles {
-      circle = @circles[number]
-      var total = Evidence {}
-      for at in circle[..promising_size(circle, gauges, best)] {
-        total = total.plus(evidence[at])
-        if survey.score(total) is some(score) and score > best { best = score }
-      }
-    }
-  }
-
-  best
-}
-
-// Returns the size of the largest of `circle`'s prefixes that might score more than `best`, or 0.
-// `gauges` has each village's excess and spread.
-fn promising_size(circle: [u32], gauges: [(F64, F64)], best: F64) -> Size {
-  var excess = 0.0, spread = 0.0, size = 0
-  for last, at in circle {
-    excess += gauges[at].0
-    spread += gauges[at].1
-    if excess * excess.abs() > best * spread { size = last + 1 }
-  }
-
-  size
 }

@@ -1,51 +1,8 @@
+import ./history { recent_weeks, History }
 import ./mix { Allowance, Tally }
 import ./samples
+import ./search { plain_strongest }
 import ./season { Season }
-
-// Scores every circle over every period, with nothing skipped.
-fn plain_strongest(survey: Survey, nearest: [Nearest], histories: [History]) -> F64 {
-  var best = 0.0
-  for around in nearest {
-    for weeks in 1..=recent_weeks {
-      var total = Evidence {}
-      for village in around {
-        total = total.plus(
-          histories[village].evidence(
-            survey.borrowing.total(village, histories),
-            weeks,
-            survey.allowance(village, weeks),
-          )
-        )
-        best = max(best, survey.score(total) else 0.0)
-      }
-    }
-  }
-
-  best
-}
-
-test "the fast search finds the same highest score as the plain one" (
-  seed: u32,
-  is_in_season: Bool,
-) {
-  var rng = random.new(seed)
-  nearest = samples.line(12)
-  var histories = samples.random_district(edit rng, 12)
-  if rng.chance(0.5) {  // With a rare problem, many villages and circles are left out.
-    for edit history in histories { history = samples.random_village(edit rng, 0.01, 0.04) }
-  }
-
-  var survey = samples.survey_of(histories, nearest)
-  if is_in_season { survey.allow_for(samples.random_season(edit rng)) }
-  (search, floor) = (Search(survey, nearest), [0.0, 10.0 * rng.float()][rng.below(2)])
-  expect search.strongest(survey, survey.histories, floor)
-    == max(plain_strongest(survey, nearest, survey.histories), floor)
-
-  var deck = Deck(survey), dealt = copy survey.histories
-  deck.shuffle(edit dealt, edit rng)
-  expect search.strongest(survey, dealt, floor)
-    == max(plain_strongest(survey, nearest, dealt), floor)
-}
 
 test "the threshold and the p-values are those that searching every shuffle in full gives" (
   seed: u32,

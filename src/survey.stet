@@ -117,38 +117,7 @@ pub fn Survey.evidence(self, village: Size, weeks: Weeks) -> Evidence {
 // Returns the score of the sum of some villages' evidence.
 pub fn Survey.score(self, total: Evidence) -> F64? { total.score(@season?.calls) }
 
-// Returns a village's ceiling, in the real calls or in a shuffle. No circle scores more than the
-// sum of its villages' ceilings, and for a rare problem most of those are 0.
-pub inline fn Survey.ceiling(self, village: Size, histories: [History]) -> F64 {
-  history = histories[village]
-  if history.recent(recent_weeks).cases == 0 { return 0.0 }
-  borrowed = @borrowing.total(village, histories)
-  var highest = 0.0
-  for weeks in 1..=recent_weeks {
-    if history.weeks[weeks - 1].calls == 0 or history.recent(weeks).cases == 0 { continue }
-    evidence = history.evidence(borrowed, weeks, @allowance(village, weeks))
-    highest = max(highest, evidence.unscaled_score())
-  }
-
-  1.001 * highest  // This leaves room for the sum to be rounded.
-}
-
 // Returns the calls of a village's pool, and the cases that a shuffle deals out among them.
 pub fn Survey.pool_total(self, village: Size) -> Tally {
   @pool_totals[@borrowing.lending.pool_of[village]]
-}
-
-// Returns the villages that can have any evidence, in the real calls or in a shuffle.
-pub fn Survey.informative_villages(self) -> List<Size> {
-  var villages = List<Size>()
-  for village, history in @histories {
-    if history.recent(recent_weeks).calls == 0 { continue }
-    if @season is not none
-        or @pool_total(village).cases > 0
-        or @borrowing.loans[village].any(loan => @pool_total(loan.lender).cases > 0) {
-      villages.push(village)
-    }
-  }
-
-  villages
 }

@@ -14,7 +14,6 @@ test "quiet villages are compared with their neighbor's earlier calls, but not i
   expect survey.compared_in_last_week(3) == of(2, 18)
   expect survey.compared_in_last_week(1) == of(2, 20)
   expect survey.compared_in_last_week(4) == of(3, 4)
-  expect survey.informative_villages() == [0, 1, 3, 4]
 }
 
 test "borrowed calls count at the lender's share or the borrower's, whichever is higher" {
