@@ -89,7 +89,7 @@ pub spec fn History.expected(
   at_past_share = mix.at_share(borrowed_calls, @all_cases() - cases, @all_calls() - calls)
   compared_cases = @all_cases() + max(borrowed_cases, at_past_share)
   others = @all_calls() + borrowed_calls - compared_cases
-  added = mix.others_added(allowance, compared_cases, others, others - (calls - cases))
+  added = mix.rival_calls_added(allowance, compared_cases, others, others - (calls - cases))
   mix.at_share(
     calls * mix.unit,
     compared_cases + allowance.cases,

@@ -23,6 +23,7 @@ pub fn Tally.plus(self, other: Tally) -> Tally {
   Tally { cases: @cases + other.cases, calls: @calls + other.calls }
 }
 
+// Returns how many of the calls were about other problems.
 pub fn Tally.others(self) -> Size { @calls - @cases }
 
 // The cases that `calls` calls would have if `cases` in every `out_of` were cases, rounded up.
@@ -97,18 +98,23 @@ proof fn adding_a_higher_share(recent: Tally, past: Tally, added: Tally) {
   }
 }
 
-// The cases that a season would have added to a village's past, and the `others` that other
-// problems' seasons would have. That's negative if those have waned since.
-pub data Allowance { cases: Size = 0, others: Int = 0 }
+// The cases that a season would have added to a village's past, and the calls that its rivals
+// would have, which are other problems' seasons. That's negative if they've waned since.
+pub data Allowance { cases: Size = 0, rival_calls: Int = 0 }
 
-// How many of an allowance's `others` are added to calls that have that many `cases` and `others`.
-// They never lower the share of cases, or take away any but the `past_others`.
-pub spec fn others_added(allowance: Allowance, cases: Int, others: Int, past_others: Int) -> Int {
-  if allowance.others * cases > allowance.cases * others and cases > 0 {
+// How many of an allowance's `rival_calls` are added to calls that have that many `cases` and
+// `others`. They never lower the share of cases, or take away any but the `past_others`.
+pub spec fn rival_calls_added(
+  allowance: Allowance,
+  cases: Int,
+  others: Int,
+  past_others: Int,
+) -> Int {
+  if allowance.rival_calls * cases > allowance.cases * others and cases > 0 {
     return allowance.cases * others / cases
   }
 
-  max(allowance.others, -past_others)
+  max(allowance.rival_calls, -past_others)
 }
 
 // Returns the calls that a village's `recent` ones are compared with in a season. `usual` is those
@@ -117,16 +123,20 @@ pub fn with_allowance(recent: Tally, usual: Tally, allowance: Allowance) -> Tall
   require recent.others() <= usual.others()
   claim result.cases == usual.cases + allowance.cases
   claim result.others() - usual.others()
-    == others_added(allowance, usual.cases, usual.others(), usual.others() - recent.others())
+    == rival_calls_added(allowance, usual.cases, usual.others(), usual.others() - recent.others())
 
   claim not has_larger_share(usual, result)
 
-  var others = max(allowance.others, recent.others() - usual.others())
-  if others * usual.cases > allowance.cases * usual.others() {
-    others = allowance.cases * usual.others() / usual.cases
+  // A rival that has waned can take back only calls from the past.
+  past_others = usual.others() - recent.others()
+  var rival_calls = max(allowance.rival_calls, -past_others)
+
+  // With more than this, the added calls would have a lower share of cases than the usual ones.
+  if rival_calls * usual.cases > allowance.cases * usual.others() {
+    rival_calls = allowance.cases * usual.others() / usual.cases
   }
 
-  Tally { cases: usual.cases + allowance.cases, calls: usual.calls + allowance.cases + others }
+  Tally { cases: usual.cases + allowance.cases, calls: usual.calls + allowance.cases + rival_calls }
 }
 
 // The sums over some villages of their recent calls, of the calls that those are compared with

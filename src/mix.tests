@@ -18,15 +18,14 @@ test "a share that's the same or lower has no score, and nor have two cases" {
 
 test "a circle has no score when its village with the highest share merely calls more" {
   // The circle's own share goes from 35% to 59%.
-  expect evidence_of(of(60, 100), of(600, 1_000)).plus(evidence_of(of(10, 100), of(1, 10))).score()
-    is none
+  busier = evidence_of(of(60, 100), of(600, 1_000))
+  expect busier.plus(evidence_of(of(10, 100), of(1, 10))).score() is none
 }
 
 test "a village with no recent calls, or no earlier ones, leaves a circle's score alone" {
   hot = evidence_of(of(10, 100), of(10, 20))
-  expect hot.plus(each(evidence_of(of(30, 90), of(0, 0)), evidence_of(of(0, 0), of(30, 90))))
-      .score()
-    == hot.score()
+  (earlier, recent) = each((of(30, 90), of(0, 0)), (of(0, 0), of(30, 90)))
+  expect hot.plus(evidence_of(earlier, recent)).score() == hot.score()
 }
 
 test "villages that borrow the same calls score about as one village would with those calls" {
@@ -46,7 +45,8 @@ test "a season that's known from few calls scales down a busy circle's score" {
 }
 
 test "other seasons' calls are added only so far as they don't lower the share" {
-  (cases, others, calls) = each((100, 100, 500), (100, 500, 600), (0, 100, 300), (0, -500, 170))
+  (cases, rival_calls, calls) =
+    each((100, 100, 500), (100, 500, 600), (0, 100, 300), (0, -500, 170))
   (recent, usual) = (of(30, 100), of(100, 300))
-  expect with_allowance(recent, usual, Allowance { cases, others }) == of(100 + cases, calls)
+  expect with_allowance(recent, usual, Allowance { cases, rival_calls }) == of(100 + cases, calls)
 }

@@ -77,8 +77,14 @@ pub fn random_district(edit rng: Rng, size: Size) -> List<History> {
 
 pub fn random_season(edit rng: Rng) -> Season {
   var season = Season { calls: 20 + rng.below(1_000) }
-  for edit kept in season.kept { kept = [1.0, 0.0001, 0.1 + 0.8 * rng.float()][rng.below(3)] }
-  for week, kept in season.kept { season.rivals[week] = (1.0 - kept) * F64(rng.below(3)) / 2.0 }
+  for edit ordinary in season.ordinary {
+    ordinary = [1.0, 0.0001, 0.1 + 0.8 * rng.float()][rng.below(3)]
+  }
+
+  for week, ordinary in season.ordinary {
+    season.rivals[week] = (1.0 - ordinary) * F64(rng.below(3)) / 2.0
+  }
+
   season
 }
 

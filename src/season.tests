@@ -6,10 +6,10 @@ const silent = Tally {}
 // The earlier calls of most of the villages here.
 const usual_mix = of(30, 100)
 
-// Each village is a square. Returns what other problems keep, in percent.
+// Each village is a square. Returns each week's ordinary share, in percent.
 fn typical_of(histories: [History]) -> List<Text> {
   watched: List<Square> = List.filled_by(histories.size, at => [at])
-  Season.typical(watched, histories, histories).kept.map(kept => (100.0 * kept).to_fixed(0))
+  Season.typical(watched, histories, histories).ordinary.map(share => (100.0 * share).to_fixed(0))
 }
 
 test "each week has its own figure, and one with fewer cases than usual has no season" {
@@ -48,14 +48,14 @@ test "a week with enough calls takes nothing from a far busier one" {
 
 test "villages that keep their own mix, or have none yet, show no season" {
   var histories = [village(usual_mix, [of(30, 100); 4]), village(silent, [of(400, 500); 4])]
-  expect Season.typical([[0, 1], [0, 1]], histories, histories).kept == [1.0; 4]
-  expect Season.typical([[1], [1]], histories, histories).kept == [1.0; 4]
+  expect Season.typical([[0, 1], [0, 1]], histories, histories).ordinary == [1.0; 4]
+  expect Season.typical([[1], [1]], histories, histories).ordinary == [1.0; 4]
   histories[1].earlier = of(80, 100)
-  expect Season.typical([[0, 1], [0, 1]], histories, histories).kept == [1.0; 4]
+  expect Season.typical([[0, 1], [0, 1]], histories, histories).ordinary == [1.0; 4]
 }
 
 test "a village's allowance goes by the weeks in which it called" {
-  season = Season { kept: [0.5, 0.8, 1.0, 1.0] }
+  season = Season { ordinary: [0.5, 0.8, 1.0, 1.0] }
   history = village(usual_mix, [of(0, 10), of(0, 50)])
 
   // Of its past 150 calls, 140 were ordinary, and in the last week those would have come to 280.
@@ -64,11 +64,12 @@ test "a village's allowance goes by the weeks in which it called" {
 
   // 45 of 60 recent calls were ordinary.
   expect season.allowance(history, 0, 2) == Allowance { cases: 33 }
-  expect Season { kept: [1.0, 0.5, 1.0, 1.0] }.allowance(history, 0, 1) == Allowance { cases: 0 }
+  expect Season { ordinary: [1.0, 0.5, 1.0, 1.0] }.allowance(history, 0, 1)
+    == Allowance { cases: 0 }
 }
 
 test "taking a season out of some calls and adding it again gives about as many cases" {
-  season = Season { kept: [0.5, 1.0, 1.0, 1.0] }
+  season = Season { ordinary: [0.5, 1.0, 1.0, 1.0] }
   expect season.taken_from(village(usual_mix, [of(65, 100)])) == of(60, 200)
   expect season.taken_from(village(silent, [of(0, 10); 4])) == of(0, 40)
 
@@ -82,12 +83,12 @@ test "a huge outbreak in one square gives the season that any other calls there 
   (week, calls) = (rng.below(recent_weeks), 10 + rng.below(100_000))
   watched: List<Square> = List.filled_by(histories.size, at => [at])
   histories[0].weeks[week] = of(rng.below(11), 10)
-  before = Season.typical(watched, histories, histories).kept
+  before = Season.typical(watched, histories, histories).ordinary
   histories[0].weeks[week] = of(calls, calls)
-  expect Season.typical(watched, histories, histories).kept == before
+  expect Season.typical(watched, histories, histories).ordinary == before
 }
 
-// The season is 60 calls in 100, where other problems keep 4/7 of their share. Every square shows
+// The season is 60 calls in 100, so the ordinary share is 4/7. Every square shows
 // it in one week. In each of the others, any number of squares are silent.
 test "neither a huge outbreak in one square nor a handful of calls sets the season" (seed: u32) {
   var rng = random.new(seed), histories = List.filled(8 + rng.below(8), village(usual_mix))
@@ -110,7 +111,7 @@ test "neither a huge outbreak in one square nor a handful of calls sets the seas
   heard = heard.plus(of(farms, farms))
 
   watched: List<Square> = List.filled_by(histories.size, at => [at])
-  expect Season.typical(watched, histories, histories).kept.all(kept => 0.52 < kept < 0.62)
+  expect Season.typical(watched, histories, histories).ordinary.all(share => 0.52 < share < 0.62)
 }
 
 test "a rival's cases are told from the usual calls, whatever the villages' mixes" {
@@ -122,8 +123,8 @@ test "a rival's cases are told from the usual calls, whatever the villages' mixe
   }
 
   season = Season.typical(List.filled_by(8, at => [at]), histories, together)
-  expect season.kept[0].to_fixed(4) == "0.3333" and season.rivals[0].to_fixed(4) == "0.3333"
-  expect season.allowance(histories[0], 0, 4) == Allowance { cases: 100, others: 100 }
+  expect season.ordinary[0].to_fixed(4) == "0.3333" and season.rivals[0].to_fixed(4) == "0.3333"
+  expect season.allowance(histories[0], 0, 4) == Allowance { cases: 100, rival_calls: 100 }
   expect season.taken_from(histories[0]) == of(390, 1_300)
 
   var rng = random.new(1), history = village(usual_mix, [of(9_000, 30_000); 4])
@@ -132,7 +133,7 @@ test "a rival's cases are told from the usual calls, whatever the villages' mixe
 }
 
 test "a rival that has ended takes its cases back out of a village's past" {
-  season = Season { kept: [1.0, 0.5, 1.0, 1.0], rivals: [0.0, 0.5, 0.0, 0.0] }
+  season = Season { ordinary: [1.0, 0.5, 1.0, 1.0], rivals: [0.0, 0.5, 0.0, 0.0] }
   history = village(usual_mix, [of(30, 100), of(30, 200)])
-  expect season.allowance(history, 0, 1) == Allowance { cases: 0, others: -100 }
+  expect season.allowance(history, 0, 1) == Allowance { cases: 0, rival_calls: -100 }
 }

@@ -62,14 +62,16 @@ test "where only the season has changed, about one scan in 100 finds something u
   set_time_limit(120s)
 
   // The second is a pest that's never heard of out of season, and the third has a rival.
-  (usual, kept, rivals) = each((0.3, 0.5, 0.0), (0.0, 0.7, 0.0), (0.1, 0.4, 0.3))
-  season = Season { kept: [kept; recent_weeks], rivals: [rivals; recent_weeks] }
+  (usual, ordinary, rivals) = each((0.3, 0.5, 0.0), (0.0, 0.7, 0.0), (0.1, 0.4, 0.3))
+  season = Season { ordinary: [ordinary; recent_weeks], rivals: [rivals; recent_weeks] }
   nearest = samples.line(12)
   var rng = random.new(7), alarms = 0
   for seed in 0..6_000 {
     var histories = List<History>()
     for _ in 0..12 {
-      histories.push(samples.random_village(edit rng, usual, 1.0 - rivals - kept * (1.0 - usual)))
+      histories.push(
+        samples.random_village(edit rng, usual, 1.0 - rivals - ordinary * (1.0 - usual))
+      )
     }
 
     var survey = samples.survey_of(histories, nearest)

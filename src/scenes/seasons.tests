@@ -44,8 +44,8 @@ test "outbreaks stand out from a season, and a huge one doesn't hide another" {
     expect outline(admin.get("/clusters")) == ["1 caterpillar v2", "2 caterpillar v1"]
     expect of_each_cluster(admin, "in_season") == ["true", "true"]
 
-    // v2 is left out and v1 pulls by 3 calls, so other problems keep (400 - 3) / 700 of their
-    // share. That adds 76 cases to v1's past, so this is 200 × (220 + 76) / (300 + 76).
+    // v2 is left out and v1 pulls by 3 calls, so the ordinary share is (400 - 3) / 700. That
+    // adds 76 cases to v1's past, so this is 200 × (220 + 76) / (300 + 76).
     expect of_each_cluster(admin, "expected")[1] == "157.45"
   })
 }
