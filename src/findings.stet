@@ -50,8 +50,14 @@ pub fn Findings.new(census: Census, seed: Int) -> Findings {
   nearest = places.nearest(census.places, max_radius_km, max_villages)
   lenders = Frozen.of(lending_of(census.places, all_calls))
   watched = squares.watched(census.places, all_calls)
-  together = allowed_together(census, watched, all_calls, by_problem)
-  var clusters = List<Cluster>(), rises = List<Rise>()
+
+  // All of the rises come first, since each season is told apart from the others.
+  rises = rises_of(census, watched, all_calls, by_problem)
+  is_in_season =
+    census.problems.map(id => rises.any(rise => rise.problem == id and rise.allowed_for))
+  together = weekly.with_cases(all_calls, cases_of_any(is_in_season, by_problem), census.through)
+
+  var clusters = List<Cluster>()
   for problem, cases in by_problem {
     invariant every cluster in clusters {
       has_true_counts(cluster, census) and is_warranted(cluster)
@@ -59,34 +65,19 @@ pub fn Findings.new(census: Census, seed: Int) -> Findings {
 
     invariant every cluster in clusters { census.problems[..problem].has(cluster.problem) }
     invariant are_all_apart(clusters)
-    invariant every rise in rises {
-      is_true_rise(rise, census) and census.problems[..problem].has(rise.problem)
-    }
-
     invariant every cluster in clusters {
       cluster.in_season == is_allowed_for(cluster.problem, rises)
     }
 
-    recent_cases = cases.count(case => week_of(case, census.through) < recent_weeks)
-    if recent_cases < mix.min_cases { continue }
-
-    var survey = Survey(weekly.with_cases(all_calls, cases, census.through), lenders)
-    prove are_histories_of(survey.histories, census, problem) by {
-      counted_by_name(census, problem, all_calls, survey.histories)
-    }
-
-    if rise_of(census, problem, watched, survey.histories) is some(rise) {
-      if rise.allowed_for {
-        survey.allow_for(Season.typical(watched, survey.histories, together))
-      }
-
-      rises.push(rise)
+    if count_recent(cases, census) < mix.min_cases { continue }
+    var survey = Survey(histories_of(census, problem, all_calls, by_problem), lenders)
+    if is_in_season[problem] {
+      survey.allow_for(Season.typical(watched, survey.histories, together))
     }
 
     clusters.append(clusters_of(census, problem, cases, survey, nearest, seed))
   }
 
-  rises.sort_by(rise => (-rise.risen, rise.problem[..]))
   Findings {
     calls: census.studied_calls(),
     episodes: counted.size,
@@ -103,24 +94,53 @@ fn lending_of(village_places: [Place], all_calls: [History]) -> Lending {
   Lending(all_calls, places.nearest_among(village_places, can_lend, max_radius_km, sizes))
 }
 
-// Returns the histories of all the problems whose rises are allowed for, as though they were one.
-fn allowed_together(
+fn count_recent(cases: [Heard], census: Census) -> Size {
+  cases.count(case => week_of(case, census.through) < recent_weeks)
+}
+
+// Returns each village's calls, and its cases of one problem.
+fn histories_of(
+  census: Census,
+  problem: Size,
+  all_calls: [History],
+  by_problem: [List<Heard>],
+) -> List<History> {
+  proved require are_calls_of(census, all_calls, by_problem) and problem < by_problem.size
+  claim are_histories_of(result, census, problem)
+
+  histories = weekly.with_cases(all_calls, by_problem[problem], census.through)
+  proof counted_by_name(census, problem, all_calls, histories)
+  histories
+}
+
+// Returns the cases of all the problems that are `chosen`, as though they were one.
+fn cases_of_any(chosen: [Bool], by_problem: [List<Heard>]) -> List<Heard> {
+  var all = List<Heard>()
+  for problem, cases in by_problem {
+    if chosen[problem] { all.extend(cases) }
+  }
+
+  all
+}
+
+// Returns every problem's rise, ranked.
+fn rises_of(
   census: Census,
   watched: [Square],
   all_calls: [History],
   by_problem: [List<Heard>],
-) -> List<History> {
-  proved require all_calls.all(history => weekly.has_no_cases(history))
-  proved require every cases in by_problem { weekly.are_studied(cases, census.through) }
+) -> List<Rise> {
+  proved require are_calls_of(census, all_calls, by_problem)
+  claim every rise in result { is_true_rise(rise, census) }
 
-  var allowed = List<Heard>()
+  var rises = List<Rise>()
   for problem, cases in by_problem {
-    if not census.seasonal.has(census.problems[problem]) { continue }
-    histories = weekly.with_cases(all_calls, cases, census.through)
-    if squares.find_rise(watched, histories) is not none { allowed.extend(cases) }
+    if not squares.are_enough_for_a_rise(watched, count_recent(cases, census)) { continue }
+    histories = histories_of(census, problem, all_calls, by_problem)
+    if rise_of(census, problem, watched, histories) is some(rise) { rises.push(rise) }
   }
 
-  weekly.with_cases(all_calls, allowed, census.through)
+  rises.sorted_by(rise => (-rise.risen, rise.problem[..]))
 }
 
 fn rise_of(census: Census, problem: Size, watched: [Square], histories: [History]) -> Rise? {

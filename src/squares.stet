@@ -32,6 +32,12 @@ fn quarter(degrees: F64) -> Int {
 // A problem's last `weeks` in all of the watched squares, of which `risen` have risen.
 pub data Period { weeks: Weeks, risen: Size, cases: Size, usual: F64 }
 
+// Two squares in three need three cases each, so a rare problem can be passed over before its cases
+// are added up by village.
+pub fn are_enough_for_a_rise(watched: [Square], recent_cases: Size) -> Bool {
+  watched.size >= min_squares and recent_cases >= 2 * watched.size
+}
+
 // Returns the period of a problem's widespread rise, if it has one.
 pub fn find_rise(watched: [Square], histories: [History]) -> Period? {
   claim if result is some(period) { watched.size >= 8 and 3 * period.risen >= 2 * watched.size }
@@ -40,10 +46,6 @@ pub fn find_rise(watched: [Square], histories: [History]) -> Period? {
   claim if result is some(period) { has_changed_mix(histories, period.weeks) }
 
   if watched.size < min_squares { return none }
-
-  // Two squares in three need three cases each, so a rare problem is quickly passed over.
-  if histories.sum(history => history.recent(recent_weeks).cases) < 2 * watched.size { return none }
-
   var best: Period? = none
   for weeks in 1..=recent_weeks {
     period = period_of(watched, histories, weeks)

@@ -1,10 +1,14 @@
 import random
 import ./samples { of, village }
 
-// Deals the villages out among `count` watched squares.
+// Deals the villages out among `count` watched squares. A scan mustn't pass over their rise.
 fn rise_in(histories: [History], count: Size) -> Period? {
   all: List<Size> = List.filled_by(histories.size, at => at)
-  find_rise(List.filled_by(count, square => all.filter(at => at % count == square)), histories)
+  squares = List.filled_by(count, square => all.filter(at => at % count == square))
+  rise = find_rise(squares, histories)
+  recent_cases = histories.sum(history => history.recent(recent_weeks).cases)
+  expect rise is none or are_enough_for_a_rise(squares, recent_cases)
+  rise
 }
 
 test "squares begin at each quarter of a degree, on both sides of zero" {

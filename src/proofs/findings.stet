@@ -1,6 +1,20 @@
 // Terms and a lemma that only the proofs in findings.stet use.
 part of findings
 
+// Whether `all_calls` has each village's calls that count, and `by_problem` each problem's.
+spec fn are_calls_of(census: Census, all_calls: [History], by_problem: [List<Heard>]) -> Bool {
+  all_calls.size == census.villages.size
+    and by_problem.size == census.problems.size
+    and weekly.are_studied(census.counted(), census.through)
+    and every village, history in all_calls {
+      weekly.has_calls(history, census.counted(), village, census.through)
+        and weekly.has_no_cases(history)
+    }
+    and every problem, cases in by_problem {
+      cases == census.counted().filter(call => call.problem == problem)
+    }
+}
+
 // Whether `histories` has each village's stored calls that count, and its cases of one problem.
 spec fn are_histories_of(histories: [History], census: Census, problem: Int) -> Bool {
   0 <= problem < census.problems.size
