@@ -18,7 +18,7 @@ pub fn Borrowing.calls(self, village: Size) -> Size { @loans[village].sum(loan =
 // shuffle of them.
 //
 // A shuffle gives a village its pool's share, so calls from outside the pool count at no less than
-// its core's share. Otherwise a pool with more of a problem than the next would show a rise in
+// its core's share. Otherwise a pool with more of a problem than the next would seem to go up in
 // every shuffle, and that would hide real outbreaks all over the country.
 pub fn Borrowing.total(self, village: Size, histories: [History]) -> Tally {
   claim village < @loans.size

@@ -8,7 +8,7 @@ import ./access { Coordinator }
 import ./confirmations
 import ./lookback { Days }
 import ./paging
-import ./reports { to_hundredths, Report, Wanted }
+import ./reports { to_hundredths, ScanPage, Wanted }
 import ./scans
 import ./shuffles
 import ./state { database, Sighting, State, Track }
@@ -112,20 +112,21 @@ fn view(state: State, key: (Int, Int), sighting: Sighting) -> ClusterView {
   }
 }
 
-data Period { days: Days? }
-Period is http.Query { null_is_none = false }
+data WantedDays { days: Days? }
+WantedDays is http.Query { null_is_none = false }
 
-fn list(_: Coordinator, request: Request, wanted: Wanted, period: Period) -> Report<ClusterView> {
+fn list(
+  _: Coordinator,
+  request: Request,
+  wanted: Wanted,
+  span: WantedDays,
+) -> ScanPage<ClusterView> {
   database.read(request, state => {
-    if period.days is some(days) {
-      list_days(state, wanted, days)
-    } else {
-      list_scan(state, wanted)
-    }
+    if span.days is some(days) { list_days(state, wanted, days) } else { list_scan(state, wanted) }
   })
 }
 
-fn list_scan(state: State, wanted: Wanted) -> Report<ClusterView> {
+fn list_scan(state: State, wanted: Wanted) -> ScanPage<ClusterView> {
   (number, scan) = wanted.done_scan(state)
   rows = state.sightings.all().under(number)
   page = rows.page(wanted.from, wanted.limit, (key, sighting) => {
@@ -133,10 +134,10 @@ fn list_scan(state: State, wanted: Wanted) -> Report<ClusterView> {
     view(state, key, sighting)
   })
 
-  Report { scan: scans.view(number, scan), items: page.items, next: page.next }
+  ScanPage { scan: scans.view(number, scan), items: page.items, next: page.next }
 }
 
-fn list_days(state: State, asked: Wanted, days: Days) -> Report<ClusterView> {
+fn list_days(state: State, asked: Wanted, days: Days) -> ScanPage<ClusterView> {
   wanted = resumed(state, asked)
   (number, scan) = wanted.done_scan(state)
   within = lookback.scans_within(state, number, days)
@@ -149,7 +150,7 @@ fn list_days(state: State, asked: Wanted, days: Days) -> Report<ClusterView> {
   })
 
   next = page.next.map(cursor => "{number}.{cursor}")
-  Report { scan: scans.view(number, scan), items: page.items, next }
+  ScanPage { scan: scans.view(number, scan), items: page.items, next }
 }
 
 // With `days`, a cursor begins with its list's scan, and later pages stay with that one. A newer

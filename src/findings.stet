@@ -9,7 +9,7 @@ import ./places { Nearest, Place }
 import ./season { Season }
 import ./soundness {
   are_all_apart, has_true_counts, is_allowed_for, is_ranked, is_true_rise, is_warranted,
-  shows_a_rise,
+  shows_share_up,
 }
 import ./squares { Square }
 import ./state { Cluster, CropCount, Rise, VillageCount }
@@ -220,7 +220,7 @@ fn describe(
 ) -> Cluster {
   proved require are_histories_of(survey.histories, census, problem)
   proved require spot.villages.size <= 50 and spot.villages.all_distinct(at => at)
-  proved require hot_spots.has_rise(survey.histories, spot.villages, spot.weeks)
+  proved require hot_spots.is_any_share_up(survey.histories, spot.villages, spot.weeks)
   proved require hot_spots.has_excess(survey, spot.villages, spot.weeks)
   proved require spot.matches <= 9 and spot.score > 2.7
   claim result.problem == census.problems[problem] and has_villages(result, spot, census)
@@ -239,7 +239,7 @@ fn describe(
     mix.float_stays_below(expected, total)
   }
 
-  prove villages.any(village => shows_a_rise(village))
+  prove villages.any(village => shows_share_up(village))
 
   center = census.places[spot.villages[0]]
   Cluster {

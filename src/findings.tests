@@ -402,7 +402,7 @@ test "villages that each keep their own mix are no cluster, however quiet they w
   expect outline(state).is_empty()
 }
 
-test "a slight rise in a quiet village is no cluster, even of a pest that's known only there" {
+test "a slight increase in a quiet village is no cluster, even of a pest that's known only there" {
   var state = State {}
   village = add_village(edit state, 35.11)
   add_history(edit state, village, Farms { locusts: 1, blight: 1 }, Farms { locusts: 3, blight: 2 })

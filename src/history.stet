@@ -68,8 +68,8 @@ pub fn History.add_all(edit self, other: History) {
 }
 
 // Whether the problem has become more common in a village. One that had no calls before those weeks
-// has no usual mix, so there any case is a rise.
-pub spec fn has_risen(history: History, weeks: Weeks) -> Bool {
+// has no usual mix, so there any case puts its share up.
+pub spec fn is_share_up(history: History, weeks: Weeks) -> Bool {
   cases = history.weeks[..weeks].sum(week => week.cases)
   calls = history.weeks[..weeks].sum(week => week.calls)
   if calls == history.all_calls() { return cases > 0 }
@@ -105,7 +105,7 @@ pub fn History.compared_with(self, borrowed: Tally, weeks: Weeks, allowance: All
 }
 
 pub fn History.evidence(self, borrowed: Tally, weeks: Weeks, allowance: Allowance) -> Evidence {
-  claim if result.recent.cases * mix.unit > result.expected { has_risen(self, weeks) }
+  claim if result.recent.cases * mix.unit > result.expected { is_share_up(self, weeks) }
   claim result.recent.cases <= @recent_cases(weeks)
   claim result.recent.cases * mix.unit - result.expected
     == @recent_cases(weeks) * mix.unit - @expected(borrowed.cases, borrowed.calls, weeks, allowance)

@@ -1,5 +1,5 @@
-// The circles where one problem's share has risen by more than chance explains.
-import ./history { has_risen, recent_weeks, History, Weeks }
+// The circles where one problem's share has gone up by more than chance explains.
+import ./history { is_share_up, recent_weeks, History, Weeks }
 import ./mix { Evidence }
 import ./places { Nearest }
 import ./search
@@ -12,7 +12,7 @@ pub data HotSpot { villages: List<Size>, weeks: Weeks, score: F64, matches: Size
 // Returns the hot spots, strongest first.
 pub fn find(survey: Survey, nearest: [Nearest], seed: Int) -> List<HotSpot> {
   // However many calls an area makes, it isn't a hot spot unless its mix has changed.
-  claim every spot in result { has_rise(survey.histories, spot.villages, spot.weeks) }
+  claim every spot in result { is_any_share_up(survey.histories, spot.villages, spot.weeks) }
 
   // Each is a circle that as a whole has at least three cases, and more than are expected.
   claim every spot in result { is_circle(nearest, spot.villages) }
@@ -65,9 +65,9 @@ pub fn find(survey: Survey, nearest: [Nearest], seed: Int) -> List<HotSpot> {
   spots
 }
 
-pub spec fn has_rise(histories: [History], villages: [Size], weeks: Weeks) -> Bool {
+pub spec fn is_any_share_up(histories: [History], villages: [Size], weeks: Weeks) -> Bool {
   any village in villages {
-    village < histories.size and has_risen(histories[village], weeks)
+    village < histories.size and is_share_up(histories[village], weeks)
   }
 }
 
@@ -126,7 +126,7 @@ fn best_circle(
 // Returns the size and the score of each circle around one village that has a score.
 fn scores_outward(survey: Survey, around: [Size], weeks: Weeks) -> List<(Size, F64)> {
   claim every found in result {
-    found.0 <= around.size and has_rise(survey.histories, around[..found.0], weeks)
+    found.0 <= around.size and is_any_share_up(survey.histories, around[..found.0], weeks)
   }
 
   claim every found in result { has_excess(survey, around[..found.0], weeks) }
@@ -134,7 +134,7 @@ fn scores_outward(survey: Survey, around: [Size], weeks: Weeks) -> List<(Size, F
   var scores = List<(Size, F64)>(), total = Evidence {}
   for last, village in around {
     invariant if total.recent.cases * mix.unit > total.expected {
-      has_rise(survey.histories, around[..last], weeks)
+      is_any_share_up(survey.histories, around[..last], weeks)
     }
 
     spec cases = around[..last].sum(each => survey.cases_in(each, weeks))
@@ -155,7 +155,7 @@ fn scores_outward(survey: Survey, around: [Size], weeks: Weeks) -> List<(Size, F
 spec fn Circle.is_unusual(self, survey: Survey, nearest: [Nearest], threshold: F64) -> Bool {
   @center < nearest.size
     and @size <= nearest[@center].size
-    and has_rise(survey.histories, nearest[@center][..@size], @weeks)
+    and is_any_share_up(survey.histories, nearest[@center][..@size], @weeks)
     and has_excess(survey, nearest[@center][..@size], @weeks)
     and @score > threshold
 }

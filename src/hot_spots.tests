@@ -36,10 +36,10 @@ test "a village that always has the problem isn't a hot spot, even when it calls
 test "any rise in calls that keeps each village's mix finds nothing" (
   villages: List<(u8, [u8; 4])>,
 ) {
-  histories = villages.first_items(20).map(((share, rises)) => {
+  histories = villages.first_items(20).map(((share, times)) => {
     var history = steady(share % 11)
     for at, edit week in history.weeks {
-      week = Tally { cases: week.cases * rises[at], calls: week.calls * rises[at] }
+      week = Tally { cases: week.cases * times[at], calls: week.calls * times[at] }
     }
 
     history
@@ -105,11 +105,13 @@ test "a rise across the whole country takes no more memory to search than one ou
   expect spots_in_little_memory(histories).sum(spot => spot.villages.size) == 300
 }
 
-test "a search takes little memory, wherever and whenever the shares have risen" (seed: u32) {
+test "a search takes little memory, wherever and whenever the shares have gone up" (seed: u32) {
   var rng = random.new(seed), histories = List<History>()
-  risen = rng.float()
+  affected = rng.float()
   for _ in 0..200 {
-    histories.push(samples.random_village(edit rng, 0.1, if rng.chance(risen) { 0.9 } else { 0.1 }))
+    histories.push(
+      samples.random_village(edit rng, 0.1, if rng.chance(affected) { 0.9 } else { 0.1 })
+    )
   }
 
   expect spots_in_little_memory(histories) == plain_spots(histories, samples.dense_line(200))

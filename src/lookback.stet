@@ -90,14 +90,14 @@ pub fn listed(state: State, scans: [Int]) -> Set<Key> {
   lasts = last_sightings(state, scans)
   groups = by_problem(state, lasts)
   var keys = List<Key>()
-  for _, rivals in groups {
+  for _, candidates in groups {
     invariant every key in keys { lasts.has(key) and not _rest.has(problem_of(state, key)) }
     invariant are_all_apart(state, keys)
     invariant every key in lasts {
       _rest.has(problem_of(state, key)) or is_settled(state, keys, key)
     }
 
-    keys.append(kept_apart(state, rivals))
+    keys.append(kept_apart(state, candidates))
   }
 
   Set.of(keys)
@@ -195,14 +195,17 @@ spec fn is_settled(state: State, kept: [Key], key: Key) -> Bool {
 }
 
 // Takes each of one problem's sightings in turn, unless one of its villages is already taken.
-fn kept_apart(state: State, rivals: [Key]) -> List<Key> {
-  proved require are_in_order(rivals)
-  proved require every key in rivals { problem_of(state, key) == problem_of(state, rivals[0]) }
-  claim are_all_apart(state, result) and every key in result { rivals.has(key) }
-  claim every key in rivals { is_settled(state, result, key) }
+fn kept_apart(state: State, candidates: [Key]) -> List<Key> {
+  proved require are_in_order(candidates)
+  proved require every key in candidates {
+    problem_of(state, key) == problem_of(state, candidates[0])
+  }
+
+  claim are_all_apart(state, result) and every key in result { candidates.has(key) }
+  claim every key in candidates { is_settled(state, result, key) }
 
   var taken = Set<Text>(), kept = List<Key>()
-  for key in rivals {
+  for key in candidates {
     invariant every id: Text {
       taken.has(id) == kept.any(earlier => has_village(state, earlier, id))
     }

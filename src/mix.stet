@@ -1,11 +1,11 @@
-// How strongly a circle of villages suggests that one problem's share of calls has risen. In this
+// How strongly a circle of villages suggests that one problem's share of calls has gone up. In this
 // module and those that build on it, a call is one that began an episode.
 
 // One or two cases are never a cluster, however unlikely they are.
 pub const min_cases = 3
 
 // Expected cases are counted in millionths and not as floats. So a circle's total doesn't depend on
-// the order of its villages, and rounding can't make an unchanged share look like a rise.
+// the order of its villages, and rounding can't make an unchanged share look higher.
 pub const unit = 1_000_000
 
 pub fn to_float(millionths: Int) -> F64 { F64(millionths) / F64(unit) }
@@ -67,7 +67,7 @@ pub fn expected_cases(calls: Size, whole: Tally) -> Size {
 
 // Returns the calls that a village's `recent` ones are compared with, which are its `own`
 // (including the recent ones) and those that it has `borrowed`. If its own past has the higher
-// share, the borrowed calls count at that share, so they can't make its usual mix look like a rise.
+// share, the borrowed calls count at that share, so they can't make its usual mix look unusual.
 pub fn compared_with(recent: Tally, own: Tally, borrowed: Tally) -> Tally {
   require recent.cases <= own.cases and recent.calls - recent.cases <= own.calls - own.cases
   claim result.calls == own.calls + borrowed.calls and result.cases >= own.cases + borrowed.cases

@@ -10,8 +10,9 @@ import ./state { Scan, Slug, State }
 
 pub data Wanted is http.Query { scan: Int?, problem: Slug?, from: Text = "", limit: PageSize = 50 }
 
-pub data Report<T> { scan: ScanView, items: List<T>, next: Text? }
-pub Report<T: Json> is Json { writes_null = true }
+// A page of a scan's clusters or rises.
+pub data ScanPage<T> { scan: ScanView, items: List<T>, next: Text? }
+pub ScanPage<T: Json> is Json { writes_null = true }
 
 // Returns the scan that's wanted, and its number. One that isn't done gets an error and not an
 // empty list, which would read as an all-clear.

@@ -5,7 +5,7 @@ import time { Date }
 import server/http { Request }
 import server/verbs { Verbs }
 import ./access { Coordinator }
-import ./reports { to_hundredths, Report, Wanted }
+import ./reports { to_hundredths, ScanPage, Wanted }
 import ./scans
 import ./state { database, Rise, Scan }
 
@@ -33,7 +33,7 @@ fn view(scan: Scan, rise: Rise) -> RiseView {
   }
 }
 
-fn list(_: Coordinator, request: Request, wanted: Wanted) -> Report<RiseView> {
+fn list(_: Coordinator, request: Request, wanted: Wanted) -> ScanPage<RiseView> {
   database.read(request, state => {
     (number, scan) = wanted.done_scan(state)
     shown = scans.view(number, scan)
@@ -46,6 +46,6 @@ fn list(_: Coordinator, request: Request, wanted: Wanted) -> Report<RiseView> {
       view(scan, rise)
     })
 
-    Report { scan: shown, items: page.items, next: page.next }
+    ScanPage { scan: shown, items: page.items, next: page.next }
   })
 }

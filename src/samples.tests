@@ -64,7 +64,7 @@ pub fn random_village(edit rng: Rng, usual: F64, recent: F64) -> History {
   history
 }
 
-// Every village has a share of its own, which rises in one of every five.
+// Every village has a share of its own, which goes up in one of every five.
 pub fn random_district(edit rng: Rng, size: Size) -> List<History> {
   var histories = List<History>()
   for _ in 0..size {

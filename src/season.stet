@@ -35,9 +35,9 @@ pub fn Season.typical(watched: [Square], histories: [History], together: [Histor
   calls = watched.map(square => square.sum(at => histories[at].recent(recent_weeks).calls)).sorted()
   var season = Season { calls: calls[calls.size / 2] * calls.size }
   for week in 0..recent_weeks {
-    samples = samples_for(week, watched, histories, together)
-    season.rivals[week] = rival_share(samples)
-    season.ordinary[week] = ordinary_share(samples, season.rivals[week])
+    readings = readings_for(week, watched, histories, together)
+    season.rivals[week] = rival_share(readings)
+    season.ordinary[week] = ordinary_share(readings, season.rivals[week])
   }
 
   season
@@ -45,13 +45,13 @@ pub fn Season.typical(watched: [Square], histories: [History], together: [Histor
 
 // One square's calls in one week. `others` is those that weren't about this problem, and
 // `unseasonal` those that weren't about any problem that's allowed for. The shares solve these two
-// equations, as nearly as they can for all of the samples:
+// equations, as nearly as they can for all of the readings:
 //
 //   unseasonal.heard = ordinary × unseasonal.usual                  (1)
 //   others.heard     = ordinary × others.usual + rivals × calls     (2)
 //
 // That's because no season adds an unseasonal call, and only rivals add to the others.
-data Sample {
+data Reading {
   calls: Size = 0,
   others: Topic = Topic {},
   unseasonal: Topic = Topic {},
@@ -63,12 +63,12 @@ data Topic { heard: F64 = 0.0, usual: F64 = 0.0 }
 
 // Equation (1) gives an ordinary share. Taking (1) from (2) leaves the calls about the rivals'
 // problems, and those beyond the ordinary ones are what the rivals added.
-fn rival_share(samples: [Sample]) -> F64 {
-  ordinary = balance(samples.map(it => it.vote(it.unseasonal.heard, it.unseasonal.usual)), 1.0)
+fn rival_share(readings: [Reading]) -> F64 {
+  ordinary = balance(readings.map(it => it.vote(it.unseasonal.heard, it.unseasonal.usual)), 1.0)
 
   // The vote is on the share that they didn't add. So with no rival this is exactly 0, and a tie
   // goes to the stronger rivals, as it does to the stronger season.
-  votes = samples.map(it => {
+  votes = readings.map(it => {
     (heard, usual) = (it.others.heard - it.unseasonal.heard, it.others.usual - it.unseasonal.usual)
     added = heard - ordinary * usual
     it.vote(F64(it.calls) - added, F64(it.calls))
@@ -78,8 +78,8 @@ fn rival_share(samples: [Sample]) -> F64 {
 }
 
 // This solves equation (2), which has more calls to go by than (1).
-fn ordinary_share(samples: [Sample], rivals: F64) -> F64 {
-  votes = samples.map(it => it.vote(it.others.heard - rivals * F64(it.calls), it.others.usual))
+fn ordinary_share(readings: [Reading], rivals: F64) -> F64 {
+  votes = readings.map(it => it.vote(it.others.heard - rivals * F64(it.calls), it.others.usual))
   balance(votes, max(1.0 - rivals, least_share))
 }
 
@@ -87,23 +87,23 @@ fn ordinary_share(samples: [Sample], rivals: F64) -> F64 {
 const enough_calls = 30
 const most_from_a_square = 5
 
-// Returns the samples that a week's shares come from. If it has too few calls, the nearest weeks
+// Returns the readings that a week's shares come from. If it has too few calls, the nearest weeks
 // make up the rest. A week's busiest square is left out, since a huge outbreak would be there.
-fn samples_for(
+fn readings_for(
   week: Size,
   watched: [Square],
   histories: [History],
   together: [History],
-) -> List<Sample> {
-  var found = List<Sample>(), lacking = enough_calls
+) -> List<Reading> {
+  var found = List<Reading>(), lacking = enough_calls
 
   // The sort is stable, so of two weeks that are as near, the later comes first.
   for near in List.filled_by(recent_weeks, at => at).sorted_by(at => (at - week).abs()) {
-    var samples = watched.map(square => sample_of(square, near, histories, together))
-    if samples.find_max_by(it => it.calls) is some(busiest) { _ = samples.remove(busiest) }
-    calls = samples.sum(it => min(it.calls, most_from_a_square))
+    var readings = watched.map(square => reading_of(square, near, histories, together))
+    if readings.find_max_by(it => it.calls) is some(busiest) { _ = readings.remove(busiest) }
+    calls = readings.sum(it => min(it.calls, most_from_a_square))
     weight = if calls > lacking { F64(lacking) / F64(calls) } else { 1.0 }
-    found.append(samples.map(it => Sample { ..it, weight }))
+    found.append(readings.map(it => Reading { ..it, weight }))
     lacking -= calls
     if lacking <= 0 { break }
   }
@@ -112,16 +112,16 @@ fn samples_for(
 }
 
 // A village with no earlier calls has no usual mix, and is left out.
-fn sample_of(square: Square, week: Size, histories: [History], together: [History]) -> Sample {
-  var sample = Sample {}
+fn reading_of(square: Square, week: Size, histories: [History], together: [History]) -> Reading {
+  var reading = Reading {}
   for village in square {
     if histories[village].earlier.calls == 0 { continue }
-    sample.calls += histories[village].weeks[week].calls
-    sample.others.add_others(histories[village], week)
-    sample.unseasonal.add_others(together[village], week)
+    reading.calls += histories[village].weeks[week].calls
+    reading.others.add_others(histories[village], week)
+    reading.unseasonal.add_others(together[village], week)
   }
 
-  sample
+  reading
 }
 
 // Adds those of a village's calls in one week that aren't cases.
@@ -131,10 +131,11 @@ fn Topic.add_others(edit self, history: History, week: Size) {
   @usual += F64(heard.calls) * F64(earlier.others()) / F64(earlier.calls)
 }
 
-// A sample's say in a share, which by that sample alone would be `part / whole`. Both are in calls.
+// A reading's say in a share, which by that reading alone would be `part / whole`. Both are in
+// calls.
 data Vote { part: F64, whole: F64, weight: F64 }
 
-fn Sample.vote(self, part: F64, whole: F64) -> Vote { Vote { part, whole, weight: @weight } }
+fn Reading.vote(self, part: F64, whole: F64) -> Vote { Vote { part, whole, weight: @weight } }
 
 // However many calls a square has, it pulls a share by at most this many. So among busy squares the
 // share is about their median, and among quiet ones about that of all their calls.

@@ -34,7 +34,7 @@ test "the shuffles give the chance that can be worked out exactly" {
   var history = History { earlier: Tally { calls: 7 } }, unusual = 0
   history.weeks[0] = Tally { cases: 3, calls: 3 }
   survey = samples.survey_of([history], [[0]])
-  score = history.evidence(Tally {}, 1, Allowance {}).score() else panic("the share has risen")
+  score = history.evidence(Tally {}, 1, Allowance {}).score() else panic("the share is up")
   for seed in 0..200 {
     chance = run(survey, [[0]], seed) else continue
     expect chance.matches(score) <= 9 and chance.threshold() < score

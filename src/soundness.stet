@@ -23,15 +23,15 @@ pub spec fn is_warranted(cluster: Cluster) -> Bool {
     and cluster.villages.size <= 50
     and cluster.crops.size <= 20
     and cluster.villages.all_distinct(village => village.id)
-    and cluster.villages.any(village => shows_a_rise(village))
+    and cluster.villages.any(village => shows_share_up(village))
     and cases >= 3
     and (cases > 1_000_000_000 or cluster.expected < F64(cases))
     and cluster.score > 2.7
     and cluster.matches <= 9
 }
 
-// A village that had no calls before the cluster's weeks has no usual mix, so any case is a rise.
-pub spec fn shows_a_rise(village: VillageCount) -> Bool {
+// A village that had no calls before the cluster's weeks has no usual mix, so any case counts.
+pub spec fn shows_share_up(village: VillageCount) -> Bool {
   if village.earlier_calls == 0 { return village.cases > 0 }
   village.cases * village.earlier_calls > village.earlier_cases * village.calls
 }

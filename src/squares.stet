@@ -82,17 +82,18 @@ fn period_of(watched: [Square], histories: [History], weeks: Weeks) -> Period {
   Period { weeks, risen, cases, usual: F64(usual) / F64(unit) }
 }
 
-data Count { cases: Size = 0, usual: i128 = 0 }
+// A square's cases in one period, and its usual ones times `unit`.
+data SquareCases { cases: Size = 0, usual: i128 = 0 }
 
-fn Count.has_risen(self) -> Bool {
+fn SquareCases.has_risen(self) -> Bool {
   cases = @cases * unit
   4 * cases > 5 * @usual and cases > @usual + 2 * unit
 }
 
-fn count_in(square: Square, histories: [History], weeks: Weeks) -> Count {
+fn count_in(square: Square, histories: [History], weeks: Weeks) -> SquareCases {
   claim if result.cases * unit > result.usual { has_changed_mix(histories, weeks) }
 
-  var count = Count {}
+  var count = SquareCases {}
   for village in square {
     (recent, whole) = (histories[village].recent(weeks), histories[village].whole())
     if recent.calls == whole.calls { continue }

@@ -1,6 +1,6 @@
 // One problem's calls in every village, and what's expected of each, in a season or out of one.
 import ./borrowing { Borrowing }
-import ./history { has_risen, recent_weeks, History, Weeks }
+import ./history { is_share_up, recent_weeks, History, Weeks }
 import ./lending { Lending }
 import ./mix { Allowance, Evidence, Tally }
 import ./season { Season }
@@ -99,7 +99,7 @@ pub fn Survey.expected(self, village: Size, weeks: Weeks) -> Size {
 pub fn Survey.evidence(self, village: Size, weeks: Weeks) -> Evidence {
   claim village < @histories.size
   claim if result.recent.cases * mix.unit > result.expected {
-    has_risen(@histories[village], weeks)
+    is_share_up(@histories[village], weeks)
   }
 
   claim result.recent.cases <= @cases_in(village, weeks)
