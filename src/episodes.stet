@@ -1,7 +1,8 @@
 // Which calls count. A farm's calls about one problem form an episode, and only the first counts.
 import time { DayNumber }
 
-// An episode goes on for as long as the farm's next call comes within this many days.
+// An episode goes on for as long as the farm's next call comes within this many days. The claims
+// spell the number out, so that a slip here fails a proof (soundness.stet).
 pub const gap_days = 21
 
 // A call, with numbers in place of its names.

@@ -18,7 +18,8 @@ import ./weekly { week_of }
 
 part proofs/findings
 
-// A circle has a village at its center, and stops at whichever of these it reaches first.
+// A circle has a village at its center, and stops at whichever of these it reaches first. The
+// claims spell out the 50, and the 20 below, so that a slip here fails a proof (soundness.stet).
 const max_radius_km = 25.0
 const max_villages = 50
 

@@ -82,17 +82,8 @@ pub fn Memory.identify(self, ranked: [Cluster]) -> Report {
     }
   }
 
-  // It has a new one only if others have the numbers of all that it may continue.
-  claim every sighting in result.sightings {
-    every earlier in @known {
-      if sighting.number > @last_number
-          and may_continue(earlier.cluster, sighting.cluster, ranked) {
-        result.has(earlier.number)
-      }
-    }
-  }
-
-  // A cluster misses a number that it could have kept only for a pair with as good a right.
+  // A cluster misses a number that it could have kept only for a pair with as good a right. So it
+  // has a new one only if others have the numbers of all that it may continue.
   claim every earlier in @known {
     every sighting in result.sightings {
       if may_continue(earlier.cluster, sighting.cluster, ranked) {

@@ -6,6 +6,7 @@ import ./places { Nearest }
 import ./search { Search }
 import ./survey { Survey }
 
+// The claims spell these numbers out, so that a slip in a constant fails a proof (soundness.stet).
 pub const count = 999
 
 // A score is unusual if at most this many shuffles match it, which is a p-value of 0.01. The usual

@@ -1,4 +1,8 @@
 // What's proved of the clusters that a scan reports, in terms of what a coordinator sees.
+//
+// Claims, here and in every other module, spell out numbers such as 9, 2.7, 21 and 50 where the
+// code has constants. That's on purpose. A claim that used the code's constant would still be
+// proved after a slip in it. So to change a rule, change the constant, its claims and README.md.
 import ./census { Census }
 import ./state { Cluster, Rise, VillageCount }
 

@@ -264,12 +264,8 @@ fn pair_off(ranked: [Link], found_count: Size) -> List<Size?> {
     if result[at] is some(known) { ranked.any(link => link.found == at and link.known == known) }
   }
 
-  // A cluster is new only if all that it's linked to have gone to others.
-  claim every link in ranked {
-    result[link.found] is not none or result.has(some(link.known))
-  }
-
-  // A link is passed over only for one before it that has the same end.
+  // A link is passed over only for one before it that has the same end. So a cluster is new only if
+  // all that it's linked to have gone to others.
   claim every at in 0..ranked.size { is_settled(ranked, result, at) }
 
   var continues = List<Size?>.filled(found_count, none), taken = Set<Size>()
