@@ -6,6 +6,6 @@ set -e
 for size in "20000 200000 60 60 3.6" "100000 1000000 60 0 18" "100000 1000000 1000 0 18" \
   "100000 1000000 1000 200 18" "100000 1000000 60 60 18" "100000 1000000 5 5 40" "100000 1000000 200 200 40"; do
   echo "villages, calls, problems, outbreaks and minutes allowed: $size"
-  DATA="$size" "$(dirname "$0")/outbreaks.py" $size
-  rm -r "$size"
+  "$(dirname "$0")/outbreaks.py" $size
+  rm -r data
 done

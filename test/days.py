@@ -1,14 +1,14 @@
 #!/usr/bin/env python3
 """Pages through 28 days of scans, which each report a wide cluster for every problem and place.
 
-The program's path is in PROGRAM, and a free port in PORT. The arguments, if there are any, are
-the numbers of places and problems.
+The arguments, if there are any, are the numbers of places and problems.
 """
 import math
 import sys
 import time
 
-from server import log_in, send, send_all, start
+from made_up import call
+from server import post_calls, put_problems, put_villages, running, scan, send
 
 PLACES, PROBLEMS = map(int, sys.argv[1:]) if sys.argv[1:] else (12, 5)
 
@@ -20,25 +20,13 @@ def village(place, n):
 # A place's 50 villages are on a ring. Every fifth one calls, so a circle needs 46 to hold its cases.
 def position(place, n):
     angle = n * math.tau / 50
-    return {"latitude": 0.05 * math.sin(angle), "longitude": 30 + place / 2 + 0.05 * math.cos(angle)}
-
-
-def call(farm, caller, problem, day):
-    return {"farm": f"{farm} {caller}", "village": caller, "crop": "maize", "problem": problem, "day": day}
+    return 0.05 * math.sin(angle), 30 + place / 2 + 0.05 * math.cos(angle)
 
 
 problems = [f"problem-{n}" for n in range(PROBLEMS)]
 callers = [village(place, n) for place in range(PLACES) for n in range(0, 50, 5)]
-calls = [call(n, caller, "usual", "2026-03-01") for caller in callers for n in range(3 * PROBLEMS)]
-calls += [call(problem, caller, problem, "2026-04-01") for caller in callers for problem in problems]
-
-
-def scan(through):
-    number = send("POST", "/scans", {"through": through})["id"]
-    while (status := send("GET", f"/scans/{number}")["status"]) == "waiting":
-        time.sleep(0.02)
-    assert status == "done", status
-    return number
+calls = [call(caller, "usual", "2026-03-01") for caller in callers for _ in range(3 * PROBLEMS)]
+calls += [call(caller, problem, "2026-04-01") for caller in callers for problem in problems]
 
 
 def read_all(query):
@@ -53,13 +41,10 @@ def read_all(query):
     return items
 
 
-server = start()
-try:
-    log_in()
-    send_all([("PUT", f"/problems/{id}", {"name": id}) for id in problems + ["usual"]], 32)
-    send_all([("PUT", f"/villages/{village(place, n)}", {"name": "A village", **position(place, n)})
-              for place in range(PLACES) for n in range(50)], 32)
-    send_all([("POST", "/calls/batch", {"calls": calls[n:n + 1000]}) for n in range(0, len(calls), 1000)], 2)
+with running():
+    put_problems(problems + ["usual"])
+    put_villages({village(place, n): position(place, n) for place in range(PLACES) for n in range(50)})
+    post_calls(calls)
 
     numbers = [scan(f"2026-04-{day:02}") for day in range(1, 29)]
     own = read_all(f"scan={numbers[-1]}")
@@ -70,5 +55,3 @@ try:
     assert read_all(f"scan={scan('2026-04-29')}") == []
     assert read_all("days=28") == own
     assert read_all("days=2&problem=problem-0") == [it for it in own if it["problem"] == "problem-0"]
-finally:
-    server.kill()

@@ -1,43 +1,42 @@
 #!/usr/bin/env python3
-"""Runs the built server on a made-up season, and checks that it finds the outbreaks and nothing else.
+"""Runs the built server on a large made-up country, and checks that it finds the outbreaks and nothing else.
 
-The program's path is in PROGRAM, and a free port in PORT. The arguments, which slow/largest.sh gives,
-are the numbers of villages, calls and problems.
+It also kills the server, adds a season, and stops the server during a scan. The arguments, which
+slow/largest.sh gives, are the numbers of villages, calls and problems.
 """
 import datetime
-import math
 import random
 import sys
 import time
 
-from server import log_in, send, send_all, start
+from made_up import by_id, call, nearest, scatter, side_for, villages_in
+from server import post_calls, put_problems, put_villages, report, running, scan, send
 
 VILLAGES, CALLS, PROBLEMS = map(int, sys.argv[1:]) if sys.argv[1:] else (3_000, 40_000, 20)
 LAST_DAY = datetime.date(2024, 5, 1)
 
 rng = random.Random(1)
 
-# The villages are scattered over a square, about 3 km apart. Armyworm is always common in its north.
-side = math.sqrt(VILLAGES) * 3 / 111
-places = [(rng.uniform(-side / 2, side / 2), 34 + rng.uniform(0, side)) for _ in range(VILLAGES)]
+side = side_for(VILLAGES)
+places = scatter(rng, VILLAGES, side, south=-side / 2)
 busyness = [rng.lognormvariate(0, 1) for _ in places]
 problems = ["armyworm"] + [f"problem-{n}" for n in range(1, PROBLEMS)]
 calls = []
 
 
 def around(latitude, count):
-    return sorted(range(VILLAGES), key=lambda n: math.dist(places[n], (latitude, 34 + side / 2)))[:count]
+    return nearest(places, (latitude, 34 + side / 2), count)
 
 
 def usual_problem(village):
+    """Armyworm is always common in the north."""
     share = 0.4 if places[village][0] > 0 else 0.1
     return "armyworm" if rng.random() < share else rng.choice(problems[1:])
 
 
 def add_call(village, problem, days, farm=None):
     day = LAST_DAY - datetime.timedelta(rng.randrange(days))
-    farm = farm or f"07{len(calls):08}"
-    calls.append({"farm": farm, "village": f"v{village}", "crop": "maize", "problem": problem, "day": str(day)})
+    calls.append(call(f"v{village}", problem, day, farm or f"07{len(calls):08}"))
 
 
 for village in rng.choices(range(VILLAGES), busyness, k=CALLS):
@@ -55,33 +54,27 @@ for problem, villages in outbreaks.items():
         add_call(village, problem, 14)
 
 
-def post(new_calls):
-    send_all([("POST", "/calls/batch", {"calls": new_calls[n:n + 1000]}) for n in range(0, len(new_calls), 1000)], 2)
+def timed_scan():
+    began, reply_times = time.time(), [0]
 
-
-def scan(seed):
-    began = time.time()
-    number = send("POST", "/scans", {"through": str(LAST_DAY), "seed": seed})["id"]
-    slowest = 0
-    while True:
+    def time_a_reply():
         asked = time.time()
-        status = send("GET", f"/scans/{number}")["status"]
-        slowest = max(slowest, time.time() - asked)
-        if status != "waiting":
-            break
+        send("GET", "/scans?limit=1")
+        reply_times.append(time.time() - asked)
         time.sleep(0.05)
-    print(f"a scan took {time.time() - began:.1f} s, and the slowest reply meanwhile {slowest:.2f} s")
-    return send("GET", f"/clusters?scan={number}&limit=200")
+
+    number = scan(LAST_DAY, seed=7, meanwhile=time_a_reply)
+    print(f"a scan took {time.time() - began:.1f} s, and the slowest reply meanwhile {max(reply_times):.2f} s")
+    return report(number)
 
 
-def check(report):
-    assert report["scan"]["calls"] == len(calls) and report["scan"]["episodes"] == len(calls) - 199
-    clusters = report["items"]
+def check(scanned):
+    assert scanned["scan"]["calls"] == len(calls) and scanned["scan"]["episodes"] == len(calls) - 199
+    clusters = scanned["items"]
     print([(it["id"], it["problem"], it["cases"], it["expected"], it["p_value"]) for it in clusters])
     strongest = [next(it for it in clusters if it["problem"] == problem) for problem in outbreaks]
     for cluster in strongest:
-        found = {village["id"] for village in cluster["villages"]}
-        planted = {f"v{n}" for n in outbreaks[cluster["problem"]]}
+        found, planted = villages_in([cluster]), set(outbreaks[cluster["problem"]])
         assert len(found & planted) >= len(planted) * 0.75 and len(found) <= len(planted) * 2, cluster
 
     # By chance, about one problem in 100 has a false cluster.
@@ -89,14 +82,11 @@ def check(report):
     assert len(clusters) <= 3 + PROBLEMS // 50
 
 
-server = start()
-try:
-    log_in()
-    send_all([("PUT", f"/problems/{id}", {"name": id}) for id in problems], 32)
-    villages = [{"name": f"Village {n}", "latitude": y, "longitude": x} for n, (y, x) in enumerate(places)]
-    send_all([("PUT", f"/villages/v{n}", village) for n, village in enumerate(villages)], 32)
-    post(calls)
-    first = scan(seed=7)
+with running():
+    put_problems(problems)
+    put_villages(by_id(places))
+    post_calls(calls)
+    first = timed_scan()
     check(first)
     assert {it["problem"] for it in first["items"][:2]} == set(outbreaks)
     assert first["scan"]["rises"] == 0
@@ -105,21 +95,19 @@ try:
     longest = {**calls[0], "farm": "é" * 100, "crop": "é" * 100, "day": "2020-01-01"}
     assert send("POST", "/calls/batch", {"calls": [longest] * 1000})["recorded"] == 1000
 
-    # After a kill the report is still there, and the same seed finds it again.
-    server.kill()
-    server.wait()
-    server = start()
-    assert send("GET", f"/clusters?scan={first['scan']['id']}&limit=200") == first
-    second = scan(seed=7)
+# After a kill the session and the report are still there, and the same seed finds it again.
+with running(logs_in=False) as server:
+    assert report(first["scan"]["id"]) == first
+    second = timed_scan()
     assert [{**it, "scan": 0} for it in second["items"]] == [{**it, "scan": 0} for it in first["items"]]
 
     # The rains bring two more armyworm calls for every five usual ones, and the outbreaks still stand out.
     posted = len(calls)
     for village in rng.choices(range(VILLAGES), busyness, k=CALLS // 20):
         add_call(village, "armyworm", 14)
-    post(calls[posted:])
-    send("PUT", "/problems/armyworm", {"name": "armyworm", "seasonal": True})
-    third = scan(seed=7)
+    post_calls(calls[posted:])
+    put_problems(["armyworm"], seasonal=True)
+    third = timed_scan()
     check(third)
     assert [(it["problem"], it["allowed_for"]) for it in send("GET", "/rises")["items"]] == [("armyworm", True)]
     assert all(it["in_season"] == (it["problem"] == "armyworm") for it in third["items"])
@@ -128,5 +116,3 @@ try:
     send("POST", "/scans", {"through": str(LAST_DAY)})
     server.terminate()
     assert server.wait(60) == 0
-finally:
-    server.kill()

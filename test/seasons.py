@@ -1,34 +1,23 @@
 #!/usr/bin/env python3
-"""Scans made-up seasons of 1,000 quiet villages, and counts the outbreaks found and the false alarms.
-
-The program's path is in PROGRAM, and a free port in PORT.
-"""
-import datetime
+"""Scans 1,000 quiet villages with many sets of made-up calls, and counts the outbreaks found and the false alarms."""
 import itertools
-import math
 import random
-import time
 
-from server import log_in, send, send_all, start
+from made_up import by_id, calls_before, far_apart_days, nearest, scatter, side_for, villages_in
+from server import post_calls, put_problems, put_villages, report, running, scan
 
 VILLAGES, CALLS = 1_000, 4_000
 PROBLEMS = ["caterpillars", "blight", "aphids", "rust", "locusts"]
 USUAL_MIX = [30, 40, 20, 8, 2]
 
 rng = random.Random(1)
-farms = itertools.count()
-
-# Seasons are far enough apart that a scan reads only its own.
-last_days = (datetime.date(2001, 1, 1) + datetime.timedelta(140 * n) for n in itertools.count())
-
-# The villages are scattered over a square, about 3 km apart.
-side = math.sqrt(VILLAGES) * 3 / 111
-places = [(rng.uniform(0, side), 34 + rng.uniform(0, side)) for _ in range(VILLAGES)]
+last_days = far_apart_days()
+side = side_for(VILLAGES)
+places = scatter(rng, VILLAGES, side, south=0)
 
 
 def somewhere(count):
-    center = rng.choice(places)
-    return sorted(range(VILLAGES), key=lambda n: math.dist(places[n], center))[:count]
+    return nearest(places, rng.choice(places), count)
 
 
 def usual_calls(villages, count, days, mix_in):
@@ -37,24 +26,17 @@ def usual_calls(villages, count, days, mix_in):
             for village in rng.choices(villages, busyness, k=count)]
 
 
-def clusters_in(calls):
-    """Posts a season's calls, each a village, a problem and an age in days, and scans them."""
+def clusters_in(heard, problem=""):
     last_day = next(last_days)
-    bodies = [{"farm": f"farm {next(farms)}", "village": f"v{village}", "crop": "maize", "problem": problem,
-               "day": str(last_day - datetime.timedelta(age))} for village, problem, age in calls]
-    send_all([("POST", "/calls/batch", {"calls": bodies[n:n + 1000]}) for n in range(0, len(bodies), 1000)], 2)
-    number = send("POST", "/scans", {"through": str(last_day)})["id"]
-    while send("GET", f"/scans/{number}")["status"] == "waiting":
-        time.sleep(0.02)
-    return send("GET", f"/clusters?scan={number}")["items"]
+    post_calls(calls_before(last_day, heard))
+    return report(scan(last_day), problem)["items"]
 
 
 def is_found(cases, spread_over):
     planted = somewhere(spread_over)
     calls = usual_calls(range(VILLAGES), CALLS, 112, lambda _: USUAL_MIX)
     calls += [(planted[n % spread_over], "caterpillars", rng.randrange(7)) for n in range(cases)]
-    return any(cluster["problem"] == "caterpillars" and int(village["id"][1:]) in planted
-               for cluster in clusters_in(calls) for village in cluster["villages"])
+    return not villages_in(clusters_in(calls, "caterpillars")).isdisjoint(planted)
 
 
 def false_alarms():
@@ -65,12 +47,9 @@ def false_alarms():
     return len({cluster["problem"] for cluster in clusters_in(calls)})
 
 
-server = start()
-try:
-    log_in()
-    send_all([("PUT", f"/problems/{id}", {"name": id}) for id in PROBLEMS], 5)
-    villages = [{"name": f"Village {n}", "latitude": y, "longitude": x} for n, (y, x) in enumerate(places)]
-    send_all([("PUT", f"/villages/v{n}", village) for n, village in enumerate(villages)], 32)
+with running():
+    put_problems(PROBLEMS)
+    put_villages(by_id(places))
 
     in_one = sum(is_found(30, spread_over=1) for _ in range(10))
     in_five = sum(is_found(20, spread_over=5) for _ in range(10))
@@ -82,5 +61,3 @@ try:
 
     # At one in 100, more than 6 would come by chance in one run of 230.
     assert alarms <= 6
-finally:
-    server.kill()
