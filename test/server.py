@@ -13,7 +13,7 @@ import time
 from concurrent.futures import ThreadPoolExecutor
 
 PORT = int(os.environ["PORT"])
-ADMIN = {"name": "root", "password": "a password for tests"}
+ADMIN = {"name": "root", "password": "a long password"}
 
 local = threading.local()
 token = ""
