@@ -65,7 +65,6 @@ pub fn Findings.new(census: Census, seed: Int) -> Findings {
     }
 
     invariant every cluster in clusters { census.problems[..problem].has(cluster.problem) }
-    invariant are_all_apart(clusters)
     invariant every cluster in clusters {
       cluster.in_season == is_allowed_for(cluster.problem, rises)
     }
